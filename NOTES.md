@@ -1,0 +1,15 @@
+# Notes
+
+## Open questions
+- **Should a set be refused if it fits at full speed, but has no room left for stalls?** It's admitted, and held at one speed, so it never stalls and never reclaims.
+- **What should happen when a job overruns its declared cycles?** It runs to its end, with no extra speed, and later jobs of its task wait behind it. Any task may then be late, and a run counts the misses.
+- **Should a slowdown be skipped if its stall costs more energy than it saves?** It isn't, since the spec lowers the speed "whenever" jobs finish under budget. So with costly stalls a run can use more energy than full speed, and then reports that.
+
+## Rules that must always hold
+1. If my tasks were admitted and their jobs stay within their declared cycles, no deadline is missed, stalls included.
+2. The chosen speed is never below the demand that's reserved at that moment.
+3. Each job gets exactly the cycles that it needs, however often the speed changes.
+4. The job that runs is the one with the earliest deadline.
+5. Cycles that a job didn't use are given back as it ends, and jobs run no faster than what's still reserved calls for.
+6. No speed is used if finishing faster and sleeping would cost less.
+7. The energy that's reported is that of the timeline, and is compared with the same work over the same time at full speed.

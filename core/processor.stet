@@ -1,0 +1,68 @@
+// Describes a processor, and finds which of its speeds are worth using.
+
+// Time is counted in ticks, whose length is the caller's choice. With ticks of a microsecond, a
+// Rate is in MHz. The ranges here are those that keep the package's arithmetic from overflowing.
+pub type Tick = Int where 0 <= it <= 1 << 60
+
+// Cycles per tick.
+pub type Rate = Int where 1 <= it <= 1 << 24
+
+// Energy per tick, in any unit.
+pub type Power = Int where 0 <= it <= 1 << 32
+
+pub type StallTicks = Int where 0 <= it <= 1 << 32
+
+pub data Speed { rate: Rate, power: Power }
+
+pub data Processor {
+  speeds: List<Speed>,  // In any order.
+  sleep_power: Power,
+  stall_ticks: StallTicks,  // How long nothing runs after each change of speed.
+  stall_power: Power,
+} where speeds.size > 0
+
+// Returns the fastest speed, or the cheapest of those if there are several.
+pub fn Processor.full_speed(self) -> Speed {
+  claim @speeds.has(result)
+  claim every speed in @speeds {
+    speed.rate < result.rate or (speed.rate == result.rate and speed.power >= result.power)
+  }
+
+  @speeds.min_by(speed => (-speed.rate, speed.power)) else panic("a processor has a speed")
+}
+
+// Whether some work costs less at the slow speed than it does to finish it at the fast one and
+// sleep for the rest of that time.
+fn saves_energy(slow: Speed, fast: Speed, sleep_power: Power) -> Bool {
+  // Doing slow.rate * fast.rate cycles takes fast.rate ticks one way, and slow.rate the other.
+  claim result
+    == (slow.power * fast.rate < fast.power * slow.rate + sleep_power * (fast.rate - slow.rate))
+
+  (slow.power - sleep_power) * fast.rate < (fast.power - sleep_power) * slow.rate
+}
+
+// Returns the speeds that save energy over every faster one, slowest first. The last is full speed.
+pub fn Processor.useful_speeds(self) -> List<Speed> {
+  claim result.size > 0 and result[result.size - 1] == @full_speed()
+  claim every speed in result { @speeds.has(speed) }
+  claim every i in 0..result.size {
+    every j in 0..i { result[j].rate <= result[i].rate }
+  }
+
+  claim every speed in @speeds { result.has(speed) == @is_useful(speed) }
+
+  var useful = @speeds.filter(speed => @is_useful(speed))
+  useful.sort_by(speed => speed.rate)
+  useful.dedup()
+  prove useful.has(@full_speed())
+  useful
+}
+
+// A tie goes to the faster speed, since changing to the slower one would stall for no gain.
+fn Processor.is_useful(self, speed: Speed) -> Bool {
+  @speeds.all(other => if other.rate > speed.rate {
+    saves_energy(speed, other, @sleep_power)
+  } else {
+    other.rate < speed.rate or speed.power <= other.power
+  })
+}

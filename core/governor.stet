@@ -1,0 +1,167 @@
+// Keeps a running total of the demand that tasks have reserved, and chooses a speed that covers it.
+//
+// A task reserves some cycles in each of its periods: its whole budget from a job's release, and
+// only what the job used once it has finished. Demand is counted in units of 1/scale cycles per
+// tick, so a decision takes no division, and what's added is later subtracted exactly.
+
+import ./processor { Speed, StallTicks, Tick }
+
+pub type Period = Int where 1 <= it <= 1 << 48
+pub type Cycles = Int where 0 <= it <= 1 << 56
+
+// Releases a job at `offset`, and then one in each period. A job is due when the next is released.
+pub data Task {
+  period: Period,
+  cycles: Cycles,  // The most that one job may need.
+  offset: Tick = 0,
+} where cycles > 0
+
+const max_scale = 1 << 62
+
+type Scale = Int where 1 <= it <= max_scale
+type Reservation = Int where 0 <= it <= 1 << 58
+
+type Account {
+  task: Task,
+  weight: Scale,        // The demand of one cycle in each period.
+  budget: Reservation,  // The declared cycles, and what a job can lose.
+  held: Reservation,
+}
+
+pub type Governor {
+  pub readonly speeds: List<Speed>,
+  scale: Scale,
+  allowance: Reservation,  // The most cycles that one job can lose to stalls and its last tick.
+  standing: i128,          // The demand that's reserved at all times.
+  accounts: List<Account>,
+  total: i128,
+}
+  // The running total never drifts, and full speed covers it even when every task has a job.
+  claim @total == @standing + @accounts.sum(account => account.held * account.weight)
+  claim @speeds.size > 0 and @standing >= 0
+  claim @standing + @accounts.sum(account => account.budget * account.weight)
+    <= @speeds[@speeds.size - 1].rate * @scale
+  claim every account in @accounts { account.held <= account.budget }
+
+  // Rounding never makes a task's demand look smaller than it is.
+  claim every account in @accounts {
+    account.weight * account.task.period >= @scale and account.budget >= account.task.cycles
+  }
+
+// Returns a governor that chooses among these speeds, which are slowest first, or none if it
+// couldn't promise every deadline. No task has released a job yet.
+pub fn Governor.new(speeds: [Speed], stall_ticks: StallTicks, tasks: [Task]) -> Governor? {
+  require speeds.size > 0
+  claim if result is some(governor) { governor.speeds == speeds and governor.tasks() == tasks }
+
+  top = speeds[speeds.size - 1].rate
+  is_steady = speeds.size == 1
+  scale = scale_for(tasks)
+
+  // A job's release and its end can each change the speed, and it can waste most of its last tick.
+  stall_cycles = if is_steady { 0 } else { stall_ticks * top }
+  allowance = 2 * stall_cycles + top - 1
+
+  // A job can also be stalled once for each other task, by the release of a job that's due later.
+  // That job pays too late to help, so there's room for these stalls in even the shortest period.
+  shortest = tasks.min_by(task => task.period)?.period else 1
+  standing = try (i128(stall_cycles) * scale.ceil_div(shortest)).checked_mul(max(tasks.size - 1, 0))
+
+  capacity = i128(top) * scale
+  if standing > capacity { return none }
+
+  var accounts = List<Account>(), total = standing, peak = standing
+  for at, task in tasks {
+    invariant accounts.map(account => account.task) == tasks[..at]
+    invariant total == standing + accounts.sum(account => account.held * account.weight)
+    invariant peak == standing + accounts.sum(account => account.budget * account.weight)
+
+    // At one speed, we know just how much of its last tick the longest job wastes.
+    budget = if is_steady { task.cycles.round_up(top) } else { task.cycles + allowance }
+    weight = scale.ceil_div(task.period)
+    held = min(allowance, budget)
+
+    peak += i128(budget) * weight
+    if peak > capacity { return none }
+    total += i128(held) * weight
+    accounts.push(Account { task, weight, budget, held })
+  }
+
+  Governor { speeds, scale, allowance, standing, accounts, total }
+}
+
+// Returns the periods' least common multiple, which makes every weight exact. If that's too large,
+// each weight is rounded up, by less than period / max_scale of itself.
+fn scale_for(tasks: [Task]) -> Scale {
+  var scale: Scale = 1
+  for task in tasks {
+    multiple = i128(scale) * (task.period / task.period.gcd(scale))
+    if multiple > max_scale { return max_scale }
+    scale = Int(multiple)
+  }
+
+  scale
+}
+
+// Reserves a task's whole budget, for a job that it has just released.
+pub fn Governor.release(edit self, task: Size) {
+  claim @holds_budget(task) and @differs_only_for(task, old self)
+
+  @hold(task, @accounts[task].budget)
+}
+
+// Gives back the cycles that a task's job didn't use, until its next release.
+pub fn Governor.reclaim(edit self, task: Size, used: Cycles) {
+  claim @accounts[task].held == min(used + @allowance, @accounts[task].budget)
+  claim @differs_only_for(task, old self)
+
+  @hold(task, min(used + @allowance, @accounts[task].budget))
+}
+
+fn Governor.hold(edit self, task: Size, cycles: Reservation) {
+  proved require task >= @accounts.size or cycles <= @accounts[task].budget
+
+  edit account = @accounts[task]
+  @total += i128(cycles - account.held) * account.weight
+  account.held = cycles
+}
+
+// Returns the slowest speed that covers the reserved demand.
+pub fn Governor.speed(self) -> Speed {
+  claim never panics
+  claim @speeds.has(result) and @is_covered_by(result)
+  claim every speed in @speeds[..@speeds.find(result) else 0] { not @is_covered_by(speed) }
+
+  proof sum_le(
+    @accounts,
+    account => account.held * account.weight,
+    account => account.budget * account.weight,
+  )
+  @speeds.first_where(speed => i128(speed.rate) * @scale >= @total) else never
+}
+
+// These are the terms that claims use.
+
+pub spec fn Governor.tasks(self) -> [Task] { @accounts.map(account => account.task) }
+
+// This adds up the reservations afresh, and doesn't look at the running total.
+pub spec fn Governor.is_covered_by(self, speed: Speed) -> Bool {
+  @standing + @accounts.sum(account => account.held * account.weight) <= speed.rate * @scale
+}
+
+pub spec fn Governor.holds_budget(self, task: Int) -> Bool {
+  0 <= task < @accounts.size and @accounts[task].held == @accounts[task].budget
+}
+
+spec fn Governor.differs_only_for(self, task: Int, before: Governor) -> Bool {
+  @speeds == before.speeds
+    and @scale == before.scale
+    and @allowance == before.allowance
+    and @standing == before.standing
+    and 0 <= task < before.accounts.size
+    and @accounts.size == before.accounts.size
+    and every other, account in before.accounts {
+      @accounts[other]
+        == if other == task { Account { ..account, held: @accounts[task].held } } else { account }
+    }
+}

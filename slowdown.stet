@@ -3,6 +3,8 @@
 
 pub module
 
+import ./core/governor
+import ./core/plan
 import ./core/processor
 
 pub type Tick = processor.Tick
@@ -11,3 +13,10 @@ pub type Power = processor.Power
 pub type StallTicks = processor.StallTicks
 pub type Speed = processor.Speed
 pub type Processor = processor.Processor
+
+pub type Period = governor.Period
+pub type Cycles = governor.Cycles
+pub type Task = governor.Task
+
+pub type Plan = plan.Plan
+pub type Overloaded = plan.Overloaded

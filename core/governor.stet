@@ -140,6 +140,14 @@ pub fn Governor.speed(self) -> Speed {
   @speeds.first_where(speed => i128(speed.rate) * @scale >= @total) else never
 }
 
+// Returns the slowest speed that the next job to be released could be given.
+pub fn Governor.slowest_after_release(self) -> Speed {
+  lightest = @accounts.find_min_by(account => i128(account.budget - account.held) * account.weight)
+  var trial = copy self
+  if lightest is some(task) { trial.release(task) }
+  trial.speed()
+}
+
 // These are the terms that claims use.
 
 pub spec fn Governor.tasks(self) -> [Task] { @accounts.map(account => account.task) }

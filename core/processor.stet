@@ -59,7 +59,7 @@ pub fn Processor.useful_speeds(self) -> List<Speed> {
 }
 
 // A tie goes to the faster speed, since changing to the slower one would stall for no gain.
-fn Processor.is_useful(self, speed: Speed) -> Bool {
+internal fn Processor.is_useful(self, speed: Speed) -> Bool {
   @speeds.all(other => if other.rate > speed.rate {
     saves_energy(speed, other, @sleep_power)
   } else {

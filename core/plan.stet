@@ -1,0 +1,66 @@
+// Decides whether a set of tasks can meet every deadline, and which speeds it may use.
+
+import ./governor { Governor, Task }
+import ./processor { Processor, Speed }
+
+// A set of tasks that has been admitted to a processor.
+pub type Plan {
+  pub readonly processor: Processor,
+  pub readonly tasks: List<Task>,
+  governor: Governor,
+}
+
+pub data Overloaded {
+  load: F64,  // The share of the processor's time that the tasks would need at full speed.
+}
+
+Overloaded is Shown {
+  fn text(self) -> Text {
+    "the tasks need more time than there is at full speed: {(@load * 100.0).to_fixed(2)}% of it"
+  }
+}
+
+// Admits the tasks if they fit at full speed. They're held at one steady speed if there's no room
+// for stalls, or if making room would keep every job at least that fast.
+pub fn Plan.admit(processor: Processor, tasks: [Task]) -> Plan fails Overloaded {
+  claim if succeeds { result.processor == processor and result.tasks == tasks }
+  claim if succeeds { result.governor.tasks() == tasks }
+  claim if succeeds {
+    every speed in result.governor.speeds { processor.is_useful(speed) }
+  }
+
+  speeds = processor.useful_speeds()
+  steady = slowest_steady(speeds, tasks) else fail Overloaded { load: load(processor, tasks) }
+  if Governor.new(speeds, processor.stall_ticks, tasks) is some(reclaiming)
+      and reclaiming.slowest_after_release().rate < steady.speed().rate {
+    return Plan { processor, tasks, governor: reclaiming }
+  }
+
+  Plan { processor, tasks, governor: steady }
+}
+
+// Returns a governor whose only speed is the slowest one that the tasks fit in.
+fn slowest_steady(speeds: [Speed], tasks: [Task]) -> Governor? {
+  for speed in speeds {
+    if Governor.new([speed], 0, tasks) is some(governor) { return governor }
+  }
+
+  none
+}
+
+// This is only for the message. The decision is made in integers.
+fn load(processor: Processor, tasks: [Task]) -> F64 {
+  rate = processor.full_speed().rate
+  var total = 0.0
+  for task in tasks { total += F64(task.cycles.ceil_div(rate)) / F64(task.period) }
+  total
+}
+
+// Returns the speeds that the plan chooses among, slowest first.
+pub fn Plan.speeds(self) -> [Speed] { @governor.speeds }
+
+// Whether the plan never changes speed, and so never reclaims a cycle.
+pub fn Plan.is_steady(self) -> Bool { @speeds().size == 1 }
+
+// Returns a governor for a schedule that's about to start.
+internal fn Plan.new_governor(self) -> Governor { @governor }

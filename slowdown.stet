@@ -6,6 +6,7 @@ pub module
 import ./core/governor
 import ./core/plan
 import ./core/processor
+import ./core/scheduler
 
 pub type Tick = processor.Tick
 pub type Rate = processor.Rate
@@ -20,3 +21,8 @@ pub type Task = governor.Task
 
 pub type Plan = plan.Plan
 pub type Overloaded = plan.Overloaded
+
+pub type Scheduler = scheduler.Scheduler
+pub type Step = scheduler.Step
+pub type Action = scheduler.Action
+pub type Job = scheduler.Job

@@ -1,0 +1,117 @@
+// Decides what the processor does next. It never reads a clock or runs a job, so the same code can
+// drive a device or a simulation.
+
+import ./governor { Cycles, Governor, Period }
+import ./plan { Plan }
+import ./processor { Speed, StallTicks, Tick }
+import ./tournament { Tournament, no_time }
+
+pub data Job {
+  task: Size,   // Its task's position in the list that was admitted.
+  number: Int,  // A task's first job is number 0.
+  deadline: Int,
+}
+
+pub type Action = run(Job) | stall | sleep
+
+pub data Step {
+  action: Action,
+  speed: Speed,  // A step with a new speed is always a stall.
+  until: Int,    // The tick at which to ask again, unless the job finishes first.
+}
+
+type Progress { period: Period, released: Int = 0, finished: Int = 0 }
+
+pub type Scheduler {
+  governor: Governor,
+  stall_ticks: StallTicks,
+  progress: List<Progress>,
+  releases: Tournament,   // When each task releases its next job.
+  deadlines: Tournament,  // When each task's oldest unfinished job is due.
+  pub readonly speed: Speed,
+  now: Tick = 0,
+  stall_end: Int = 0,
+  running: Job? = none,
+}
+
+// Returns a scheduler at tick 0. Set the processor to its `speed` before you start the clock.
+pub fn Scheduler.new(plan: Plan) -> Scheduler {
+  var releases = Tournament.new(plan.tasks.size)
+  for index, task in plan.tasks { releases.set(index, task.offset) }
+
+  governor = plan.new_governor()
+  var scheduler = Scheduler {
+    speed: governor.speed(),
+    governor,
+    stall_ticks: plan.processor.stall_ticks,
+    progress: plan.tasks.map(task => Progress { period: task.period }),
+    releases,
+    deadlines: Tournament.new(plan.tasks.size),
+  }
+
+  scheduler.release_jobs()
+  scheduler.speed = scheduler.governor.speed()
+  scheduler
+}
+
+// Returns what to do from this tick on. Call it at tick 0, after each `finish`, and at each step's
+// `until`. Calling it more often does no harm.
+pub fn Scheduler.next(edit self, now: Tick) -> Step {
+  require now >= @now
+
+  @now = now
+  @running = none
+
+  // A stall can't be interrupted, so a release that falls inside one is seen at its end.
+  if now < @stall_end {
+    return Step { action: :stall, speed: @speed, until: @stall_end }
+  }
+
+  @release_jobs()
+  until = @releases.earliest().time
+  due = @deadlines.earliest()
+
+  // Slowing down just to sleep would gain nothing, and the next release might undo it.
+  if due.time == no_time { return Step { action: :sleep, speed: @speed, until } }
+
+  speed = @governor.speed()
+  if speed != @speed {
+    @speed = speed
+    @stall_end = now + @stall_ticks
+    return Step { action: :stall, speed, until: @stall_end }
+  }
+
+  job = Job { task: due.task, number: @progress[due.task].finished, deadline: due.time }
+  @running = job
+  Step { action: :run(job), speed, until }
+}
+
+// Reports that the job of the last step has finished, and how many cycles it took in all.
+pub fn Scheduler.finish(edit self, used: Cycles) {
+  job = @running.take() else panic("finish was called, but the last step has no unfinished job")
+  edit progress = @progress[job.task]
+  progress.finished += 1
+
+  if progress.finished < progress.released {
+    // The job was late, and the next one already needs the task's budget.
+    @deadlines.set(job.task, job.deadline + progress.period)
+  } else {
+    @deadlines.set(job.task, no_time)
+    @governor.reclaim(job.task, used)
+  }
+}
+
+// Releases every job whose time has come.
+fn Scheduler.release_jobs(edit self) {
+  loop {
+    release = @releases.earliest()
+    if release.time > @now { return }
+
+    edit progress = @progress[release.task]
+    deadline = release.time + progress.period
+    if progress.finished == progress.released { @deadlines.set(release.task, deadline) }
+    progress.released += 1
+    @releases.set(release.task, deadline)
+    @governor.release(release.task)
+  }
+}

@@ -1,0 +1,75 @@
+import ./governor { Task }
+import ./processor { Processor }
+
+const slow = Speed { rate: 50, power: 100 }
+const fast = Speed { rate: 100, power: 400 }
+
+fn start(tasks: [Task], stall_ticks: StallTicks = 10) -> Scheduler {
+  processor = Processor { speeds: [slow, fast], sleep_power: 0, stall_ticks, stall_power: 0 }
+  Scheduler.new(Plan.admit(processor, tasks))
+}
+
+fn runs(task: Size, number: Int, deadline: Int, speed: Speed, until: Int) -> Step {
+  Step { action: :run(Job { task, number, deadline }), speed, until }
+}
+
+const pair: List<Task> = [
+  Task { period: 3000, cycles: 60_000 },
+  Task { period: 1000, cycles: 50_000 },
+]
+
+test "it slows down after a short job, and speeds up for the next" {
+  var scheduler = start(pair)
+  expect scheduler.speed == fast
+  expect scheduler.next(0) == runs(1, 0, 1000, fast, 1000)
+  scheduler.finish(10_000)
+  expect scheduler.next(100) == Step { action: :stall, speed: slow, until: 110 }
+  expect scheduler.next(110) == runs(0, 0, 3000, slow, 1000)
+  expect scheduler.next(1000) == Step { action: :stall, speed: fast, until: 1010 }
+  expect scheduler.next(1010) == runs(1, 1, 2000, fast, 2000)
+}
+
+test "asking early changes nothing" {
+  var scheduler = start(pair)
+  expect scheduler.next(0) == scheduler.next(50)
+  scheduler.finish(10_000)
+  expect scheduler.next(100) == scheduler.next(109)
+}
+
+test "it doesn't stall just to sleep" {
+  var scheduler = start(pair)
+  _ = scheduler.next(0)
+  scheduler.finish(50_000)
+  _ = scheduler.next(500)
+  scheduler.finish(100)
+  expect scheduler.next(501) == Step { action: :sleep, speed: fast, until: 1000 }
+}
+
+test "a release during a stall is served at its end" {
+  var scheduler = start(pair + [Task { period: 1000, cycles: 20_000, offset: 105 }])
+  _ = scheduler.next(0)
+  scheduler.finish(10_000)
+  expect scheduler.next(100) == Step { action: :stall, speed: slow, until: 110 }
+  expect scheduler.next(110) == Step { action: :stall, speed: fast, until: 120 }
+  expect scheduler.next(120) == runs(2, 0, 1105, fast, 1000)
+}
+
+test "a new speed is announced even if it takes no time" {
+  var scheduler = start(pair, stall_ticks: 0)
+  _ = scheduler.next(0)
+  scheduler.finish(10_000)
+  expect scheduler.next(100) == Step { action: :stall, speed: slow, until: 100 }
+  expect scheduler.next(100) == runs(0, 0, 3000, slow, 1000)
+}
+
+test "a late job doesn't give away the budget of the one behind it" {
+  var scheduler = start(pair)
+  expect scheduler.next(1200) == runs(1, 0, 1000, fast, 2000)
+  scheduler.finish(0)
+  expect scheduler.next(1200) == runs(1, 1, 2000, fast, 2000)
+}
+
+test "with no tasks it sleeps for good" {
+  var scheduler = start([])
+  expect scheduler.next(0) == Step { action: :sleep, speed: slow, until: Int.max_value() }
+}

@@ -7,6 +7,7 @@ import ./core/governor
 import ./core/plan
 import ./core/processor
 import ./core/scheduler
+import ./core/simulation
 
 pub type Tick = processor.Tick
 pub type Rate = processor.Rate
@@ -26,3 +27,24 @@ pub type Scheduler = scheduler.Scheduler
 pub type Step = scheduler.Step
 pub type Action = scheduler.Action
 pub type Job = scheduler.Job
+
+pub type Run = simulation.Run
+pub type Span = simulation.Span
+pub type Summary = simulation.Summary
+
+// Simulates the ticks from 0 up to `duration`, and keeps the timeline. `cycles_of` is asked once
+// for each job, as it first runs, how many cycles it really needs.
+pub fn run<E>(plan: Plan, duration: Tick, cycles_of: fn(Job) -> Cycles fails E) -> Run fails E {
+  simulation.run(plan, duration, cycles_of)
+}
+
+// Does the same as `run`, but passes each span to `visit`, so its memory doesn't grow with time.
+// A span here ends at every decision, even if the next one carries on with the same job.
+pub fn simulate<E>(
+  plan: Plan,
+  duration: Tick,
+  cycles_of: fn(Job) -> Cycles fails E,
+  visit: fn(Span) fails E,
+) -> Summary fails E {
+  simulation.simulate(plan, duration, cycles_of, visit)
+}

@@ -1,0 +1,111 @@
+// A slow, plain scheduler that's written from the rules in README.md, and calls none of the
+// package's code. It takes one tick at a time, and adds up the demand afresh for each decision.
+
+import slowdown { Action, Cycles, Job, Processor, Speed, Task }
+
+// Every period in these tests divides this, so the model's fractions are exact.
+pub const hyperperiod = 720
+
+pub data Slot { action: Action, speed: Speed, cycles: Int }
+
+// Returns the speeds that an admitted set may use, or none if the set has to be refused.
+pub fn admitted_speeds(processor: Processor, tasks: [Task]) -> List<Speed>? {
+  useful = useful_speeds(processor)
+  steady = try useful.first_where(speed => {
+    tasks.sum(task => task.cycles.ceil_div(speed.rate) * (hyperperiod / task.period)) <= hyperperiod
+  })
+
+  can_reclaim = speed_for(processor, useful, tasks, tasks.map(task => task.cycles)) is not none
+  can_go_slower = List.filled_by(tasks.size, i => i).any(running => {
+    reserved =
+      List.filled_by(tasks.size, i => Cycles(if i == running { tasks[i].cycles } else { 0 }))
+    speed_for(processor, useful, tasks, reserved) is some(speed) and speed.rate < steady.rate
+  })
+
+  if can_reclaim and can_go_slower { useful } else { List.filled(1, steady) }
+}
+
+fn useful_speeds(processor: Processor) -> List<Speed> {
+  var useful = List<Speed>()
+  for speed in processor.speeds.sorted_by(each_speed => (each_speed.rate, each_speed.power)) {
+    // Over as many ticks as the other's rate, the other needs only as many as this one's.
+    is_beaten = processor.speeds.any(other => {
+      asleep = other.rate - speed.rate
+      cost = other.power * speed.rate + processor.sleep_power * asleep
+      asleep > 0 and cost <= speed.power * other.rate or asleep == 0 and other.power < speed.power
+    })
+
+    if not is_beaten { useful.push_unique(speed) }
+  }
+
+  useful
+}
+
+// Returns the slowest speed that covers these cycles in each period, with all that can be lost.
+fn speed_for(processor: Processor, speeds: [Speed], tasks: [Task], reserved: [Cycles]) -> Speed? {
+  top = speeds[speeds.size - 1].rate
+  stall = processor.stall_ticks * top
+  var demand = 0, most_jobs = 0
+  for i, task in tasks {
+    demand += (reserved[i] + 2 * stall + top - 1) * (hyperperiod / task.period)
+    most_jobs = max(most_jobs, hyperperiod / task.period)
+  }
+
+  demand += (tasks.size - 1) * stall * most_jobs
+  speeds.first_where(speed => demand <= speed.rate * hyperperiod)
+}
+
+type Pending { job: Job, required: Cycles, left: Int }
+
+// Returns what the processor does in each tick.
+pub fn schedule(
+  processor: Processor,
+  speeds: [Speed],
+  tasks: [Task],
+  duration: Int,
+  cycles_of: fn(Job) -> Cycles,
+) -> List<Slot> {
+  var reserved = tasks.map(task => Cycles(if task.offset == 0 { task.cycles } else { 0 }))
+  var speed = chosen_speed(processor, speeds, tasks, reserved)
+  var pending = List<Pending>(), slots = List<Slot>(), stall_left = 0
+
+  for now in 0..duration {
+    for i, task in tasks {
+      if now < task.offset or (now - task.offset) % task.period != 0 { continue }
+      job = Job { task: i, number: (now - task.offset) / task.period, deadline: now + task.period }
+      pending.push(Pending { job, required: cycles_of(job), left: cycles_of(job) })
+      reserved[i] = task.cycles
+    }
+
+    pending.sort_by(waiting => (waiting.job.deadline, waiting.job.task))
+
+    // Empty jobs and instant changes of speed don't use up the tick.
+    while slots.size == now {
+      wanted = chosen_speed(processor, speeds, tasks, reserved)
+      if stall_left > 0 {
+        stall_left -= 1
+        slots.push(Slot { action: :stall, speed, cycles: 0 })
+      } else if pending.is_empty() {
+        slots.push(Slot { action: :sleep, speed, cycles: 0 })
+      } else if wanted != speed {
+        (speed, stall_left) = (wanted, processor.stall_ticks)
+      } else {
+        Pending { job, required, left } = pending[0]
+        cycles = min(left, speed.rate)
+        if cycles > 0 { slots.push(Slot { action: :run(job), speed, cycles }) }
+        pending[0].left -= cycles
+        if cycles == left { _ = pending.remove(0) }
+        if not pending.any(waiting => waiting.job.task == job.task) {
+          reserved[job.task] = min(required, tasks[job.task].cycles)
+        }
+      }
+    }
+  }
+
+  slots
+}
+
+fn chosen_speed(processor: Processor, speeds: [Speed], tasks: [Task], reserved: [Cycles]) -> Speed {
+  if speeds.size == 1 { return speeds[0] }
+  speed_for(processor, speeds, tasks, reserved) else panic("the set was admitted")
+}

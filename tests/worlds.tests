@@ -1,0 +1,63 @@
+// Makes small processors and task sets, most of them near the limit of what's admitted.
+
+import random { Rng }
+import slowdown { Cycles, Job, Processor, Speed, Task }
+
+pub fn random_processor(edit rng: Rng) -> Processor {
+  var speeds = List<Speed>()
+  for _ in 0..rng.between(2, 6) {
+    rate = rng.between(1, 12)
+    speeds.push(Speed { rate, power: rate * rate + rng.below(12) })
+  }
+
+  Processor {
+    speeds,
+    sleep_power: rng.below(8),
+    stall_ticks: rng.below(4),
+    stall_power: rng.below(50),
+  }
+}
+
+// The tasks declare one cycle each, for the caller to raise.
+pub fn random_tasks(edit rng: Rng, count: Int) -> List<Task> {
+  periods = [16, 24, 36, 45, 60, 80, 90, 120, 144, 180, 240, 360]
+  var tasks = List<Task>()
+  for _ in 0..count {
+    period = periods[rng.below(periods.size)]
+    tasks.push(Task {
+      period,
+      cycles: 1,
+      offset: if rng.chance(0.5) { 0 } else { rng.below(period) },
+    })
+  }
+
+  tasks
+}
+
+// Raises the declared cycles at random, until no task can have one more and still be allowed.
+pub fn fill(edit rng: Rng, edit tasks: List<Task>, is_allowed: fn([Task]) -> Bool) {
+  for step in [256, 64, 16, 4, 1] {
+    var open = List.filled_by(tasks.size, i => i)
+    while not open.is_empty() {
+      pick = rng.below(open.size)
+      task = open[pick]
+      tasks[task].cycles += step
+      if not is_allowed(tasks) {
+        tasks[task].cycles -= step
+        _ = open.swap_remove(pick)
+      }
+    }
+  }
+}
+
+// Returns the same cycles whenever it's asked about the same job. They lean toward the extremes,
+// which make the speed swing furthest.
+pub fn cycles_within_budget(seed: u32, tasks: [Task], job: Job) -> Cycles {
+  var rng = random.new((u64(seed) << 24) + u64(job.number * 64 + job.task))
+  declared = tasks[job.task].cycles
+  match rng.below(5) {
+    0 => rng.below(2)
+    1 => rng.between(0, declared)
+    else => declared
+  }
+}

@@ -1,0 +1,146 @@
+// Checks the spec's three promises on the fullest sets that are admitted. These tests read only the
+// timeline and know nothing of the allowances, so they'd catch a mistake that the model shares.
+
+import random
+import slowdown { Cycles, Job, Plan, Processor, Span, Speed, Task }
+import ../core/governor { Governor }
+import ./model { hyperperiod }
+import ./worlds
+
+fn is_admitted(processor: Processor, tasks: [Task]) -> Bool {
+  _ = Plan.admit(processor, tasks) catch _ { return false }
+  true
+}
+
+fn reclaims(processor: Processor, tasks: [Task]) -> Bool {
+  plan = Plan.admit(processor, tasks) catch _ { return false }
+  not plan.is_steady()
+}
+
+fn expect_promises(plan: Plan, duration: Int, cycles_of: fn(Job) -> Cycles) {
+  result = slowdown.run(plan, duration, cycles_of)
+  expect result.summary.missed_deadlines == 0 and result.summary.overruns == 0
+
+  var executed = Map<Job, Int>()
+  for span in result.timeline {
+    ticks = span.end - span.start
+    for now in span.start..span.end {
+      // A job that's released during a stall reserves its cycles at the end of it.
+      if span.action is not :stall { expect_covered(plan.tasks, executed, now, span, cycles_of) }
+    }
+
+    :run(job) = span.action else continue
+    expect job.deadline - plan.tasks[job.task].period <= span.start and span.end <= job.deadline
+    expect (ticks - 1) * span.speed.rate < span.cycles <= ticks * span.speed.rate
+    executed.get_or_insert(job, 0) += span.cycles
+  }
+
+  for index, task in plan.tasks {
+    for number in 0..max(duration - task.offset, 0) / task.period {
+      job = Job { task: index, number, deadline: task.offset + (number + 1) * task.period }
+      expect (executed.get(job) else 0) == cycles_of(job)
+    }
+  }
+}
+
+// An unfinished job reserves at least what was declared, and a finished one what it used.
+fn expect_covered(
+  tasks: [Task],
+  executed: Map<Job, Int>,
+  now: Int,
+  span: Span,
+  cycles_of: fn(Job) -> Cycles,
+) {
+  var common = 1, demand = 0
+  for task in tasks { common *= task.period / task.period.gcd(common) }
+  for index, task in tasks {
+    if now < task.offset { continue }
+    number = (now - task.offset) / task.period
+    job = Job { task: index, number, deadline: task.offset + (number + 1) * task.period }
+    is_finished = (executed.get(job) else 0) == cycles_of(job)
+    demand += (if is_finished { cycles_of(job) } else { task.cycles }) * (common / task.period)
+  }
+
+  expect demand <= span.speed.rate * common
+}
+
+test "the promises hold for the fullest sets" (seed: u32, must_reclaim: Bool) {
+  var rng = random.new(seed)
+  processor = worlds.random_processor(edit rng)
+  var tasks = worlds.random_tasks(edit rng, rng.between(1, 6))
+  if must_reclaim {
+    // The lightest sets are steady too, so this starts from a middling one.
+    top = processor.full_speed().rate
+    for edit task in tasks { task.cycles = rng.between(1, task.period * top / 4) }
+    while tasks.size > 0 and not reclaims(processor, tasks) { _ = tasks.pop() }
+    worlds.fill(edit rng, edit tasks, fuller => reclaims(processor, fuller))
+  } else {
+    worlds.fill(edit rng, edit tasks, fuller => is_admitted(processor, fuller))
+  }
+
+  plan = Plan.admit(processor, tasks)
+  expect_promises(plan, hyperperiod, job => worlds.cycles_within_budget(seed, tasks, job))
+}
+
+// Speeds that are close together, so that even a small change in demand causes a stall.
+fn fine_processor(stall_ticks: Int) -> Processor {
+  speeds = List.filled_by(100, i => Speed { rate: i + 1, power: (i + 1) * (i + 1) })
+  Processor { speeds, sleep_power: 0, stall_ticks, stall_power: 0 }
+}
+
+// Gives the first task as many cycles as it can have in a plan that reclaims.
+fn fullest_plan(processor: Processor, take tasks: List<Task>) -> Plan {
+  for bit in reverse 0..18 {
+    tasks[0].cycles += 1 << bit
+    has_room = Governor.new(processor.speeds, processor.stall_ticks, tasks) is not none
+    if not has_room { tasks[0].cycles -= 1 << bit }
+  }
+
+  expect reclaims(processor, tasks)
+  Plan.admit(processor, tasks)
+}
+
+// Charging each job for its own two stalls isn't enough here.
+test "a short job survives a burst of releases that each raise the speed" {
+  var tasks: List<Task> = [Task { period: 36, cycles: 1 }]
+  for i in 0..each(1..=7) {
+    tasks.push(Task { period: 720, cycles: 720, offset: 22 + i })
+  }
+
+  plan = fullest_plan(fine_processor(1), tasks)
+  expect_promises(plan, hyperperiod, job => plan.tasks[job.task].cycles)
+}
+
+// Each of the other tasks is released, finishes and is released again within the first job's
+// period.
+test "a job survives three stalls by every other task" {
+  var tasks: List<Task> = [Task { period: 2200, cycles: 1 }]
+  for i in 0..8 {
+    tasks.push(Task { period: 2000, cycles: 2001, offset: 1 + 21 * i })
+  }
+
+  plan = fullest_plan(fine_processor(10), tasks)
+  expect_promises(plan, 2200, job => if job.task == 0 { plan.tasks[0].cycles } else { 1 })
+}
+
+test "a long job survives a short task that changes the speed twice in each period" {
+  tasks = [Task { period: 720, cycles: 1 }, Task { period: each(24, 36), cycles: 200 }]
+  plan = fullest_plan(fine_processor(each(0, 1, 3)), tasks)
+  expect_promises(plan, hyperperiod, job => if job.task == 0 { plan.tasks[0].cycles } else { 1 })
+}
+
+test "the promises hold for every mix of short and full jobs in a small world" {
+  tasks = [
+    Task { period: 90, cycles: 1 },
+    Task { period: 30, cycles: 300, offset: each(0, 1) },
+    Task { period: 45, cycles: 500, offset: each(0, 2, 28) },
+  ]
+
+  plan = fullest_plan(fine_processor(1), tasks)
+  for short_jobs in 0..1 << 9 {
+    expect_promises(plan, 120, job => {
+      bit = [0, 2, 6][job.task] + job.number
+      if ((short_jobs >> bit) & 1) == 1 { 1 } else { plan.tasks[job.task].cycles }
+    })
+  }
+}

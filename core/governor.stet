@@ -114,6 +114,7 @@ pub fn Governor.release(edit self, task: Size) {
 pub fn Governor.reclaim(edit self, task: Size, used: Cycles) {
   claim @accounts[task].held == min(used + @allowance, @accounts[task].budget)
   claim @differs_only_for(task, old self)
+  claim if (old self).holds_budget(task) { @demand() <= (old self).demand() }
 
   @hold(task, min(used + @allowance, @accounts[task].budget))
 }
@@ -153,9 +154,11 @@ pub fn Governor.slowest_after_release(self) -> Speed {
 pub spec fn Governor.tasks(self) -> [Task] { @accounts.map(account => account.task) }
 
 // This adds up the reservations afresh, and doesn't look at the running total.
-pub spec fn Governor.is_covered_by(self, speed: Speed) -> Bool {
-  @standing + @accounts.sum(account => account.held * account.weight) <= speed.rate * @scale
+pub spec fn Governor.demand(self) -> Int {
+  @standing + @accounts.sum(account => account.held * account.weight)
 }
+
+pub spec fn Governor.is_covered_by(self, speed: Speed) -> Bool { @demand() <= speed.rate * @scale }
 
 pub spec fn Governor.holds_budget(self, task: Int) -> Bool {
   0 <= task < @accounts.size and @accounts[task].held == @accounts[task].budget

@@ -20,7 +20,8 @@ pub data Step {
   until: Int,    // The tick at which to ask again, unless the job finishes first.
 }
 
-type Progress { period: Period, released: Int = 0, finished: Int = 0 }
+type Progress { period: Period, offset: Tick, released: Int = 0, finished: Int = 0 }
+  where 0 <= finished <= released
 
 pub type Scheduler {
   governor: Governor,
@@ -33,9 +34,38 @@ pub type Scheduler {
   stall_end: Int = 0,
   running: Job? = none,
 }
+  // Both tournaments hold the times that the tasks' periods call for.
+  claim every task, progress in @progress {
+    @releases.time_of(task) == progress.next_release()
+      and @deadlines.time_of(task) == progress.deadline()
+  }
+
+  claim every progress in @progress { progress.next_release() < no_time }
+
+  // An unfinished job has its whole budget reserved.
+  claim every task, progress in @progress {
+    if progress.has_job() { @governor.holds_budget(task) }
+  }
+
+  claim if @running is some(job) {
+    job.task < @progress.size
+      and @progress[job.task].has_job()
+      and job.deadline == @progress[job.task].deadline()
+  }
+
+  // Demand can only be above the speed in the middle of a decision.
+  claim @governor.is_covered_by(@speed)
+    or (@running is none
+      and @now >= @stall_end
+      and any progress in @progress { progress.has_job() })
 
 // Returns a scheduler at tick 0. Set the processor to its `speed` before you start the clock.
 pub fn Scheduler.new(plan: Plan) -> Scheduler {
+  claim result.progress.size == plan.tasks.size
+  claim every index, task in plan.tasks {
+    result.progress[index].period == task.period and result.progress[index].offset == task.offset
+  }
+
   var releases = Tournament.new(plan.tasks.size)
   for index, task in plan.tasks { releases.set(index, task.offset) }
 
@@ -44,7 +74,7 @@ pub fn Scheduler.new(plan: Plan) -> Scheduler {
     speed: governor.speed(),
     governor,
     stall_ticks: plan.processor.stall_ticks,
-    progress: plan.tasks.map(task => Progress { period: task.period }),
+    progress: plan.tasks.map(task => Progress { period: task.period, offset: task.offset }),
     releases,
     deadlines: Tournament.new(plan.tasks.size),
   }
@@ -58,6 +88,28 @@ pub fn Scheduler.new(plan: Plan) -> Scheduler {
 // `until`. Calling it more often does no harm.
 pub fn Scheduler.next(edit self, now: Tick) -> Step {
   require now >= @now
+  claim never allocates
+  claim result.speed == @speed and @governor.is_covered_by(@speed)
+  claim if @speed != old @speed {
+    result.action is :stall and result.until == now + @stall_ticks
+  }
+
+  // Outside a stall no release is overdue, and none falls inside the step.
+  claim if result.action is not :stall {
+    every progress in @progress { now < result.until <= progress.next_release() }
+  }
+
+  claim if result.action is :sleep {
+    every progress in @progress { not progress.has_job() }
+  }
+
+  claim if result.action is :run(job) {
+    result.speed == @governor.speed()
+      and now >= @stall_end
+      and @progress[job.task].has_job()
+      and job.deadline == @progress[job.task].deadline()
+      and every progress in @progress { job.deadline <= progress.deadline() }
+  }
 
   @now = now
   @running = none
@@ -88,6 +140,8 @@ pub fn Scheduler.next(edit self, now: Tick) -> Step {
 
 // Reports that the job of the last step has finished, and how many cycles it took in all.
 pub fn Scheduler.finish(edit self, used: Cycles) {
+  claim never allocates
+
   job = @running.take() else panic("finish was called, but the last step has no unfinished job")
   edit progress = @progress[job.task]
   progress.finished += 1
@@ -103,6 +157,9 @@ pub fn Scheduler.finish(edit self, used: Cycles) {
 
 // Releases every job whose time has come.
 fn Scheduler.release_jobs(edit self) {
+  proved require @running is none and @now >= @stall_end
+  claim @releases.earliest().time > @now
+
   loop {
     release = @releases.earliest()
     if release.time > @now { return }
@@ -114,4 +171,14 @@ fn Scheduler.release_jobs(edit self) {
     @releases.set(release.task, deadline)
     @governor.release(release.task)
   }
+}
+
+// These are the terms that claims use.
+
+spec fn Progress.has_job(self) -> Bool { @finished < @released }
+
+spec fn Progress.next_release(self) -> Int { @offset + @released * @period }
+
+spec fn Progress.deadline(self) -> Int {
+  if @has_job() { @offset + (@finished + 1) * @period } else { no_time }
 }

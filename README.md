@@ -1,2 +1,88 @@
 # slowdown
-A deadline scheduler that lowers the processor's speed when jobs finish under budget. SPEC.md describes it.
+A Stet package that schedules periodic tasks by earliest deadline, and lowers the processor's speed when jobs finish under budget. It allows for the stall at each change of speed, and skips speeds where finishing quickly and sleeping would cost less.
+
+Add it with `stet add DIR power/slowdown`. Then:
+
+```stet
+import power/slowdown { Plan, Processor, Speed, Task }
+
+fn main() {
+  // A tick is a microsecond here, so a rate is in MHz.
+  chip = Processor {
+    speeds: [Speed { rate: 50, power: 100 }, Speed { rate: 100, power: 400 }],
+    sleep_power: 2,
+    stall_ticks: 10,
+    stall_power: 30,
+  }
+
+  // This fails with Overloaded if the tasks don't fit at full speed.
+  tasks = [Task { period: 1000, cycles: 50_000 }, Task { period: 3000, cycles: 60_000 }]
+  plan = Plan.admit(chip, tasks)
+
+  // Simulate 3 ms, in which each job needs a fifth of what its task declared.
+  result = slowdown.run(plan, 3000, job => tasks[job.task].cycles / 5)
+  for span in result.timeline { Console.print("{span.start} {span.speed.rate} {span.action}") }
+  Console.print("{result.summary.energy} against {result.summary.full_speed_energy}")
+}
+```
+
+It ends by printing `149480 against 173160`. demo/main.stet is a podcast player, which `stet run demo/main.stet` runs.
+
+| Call | What it does |
+|-|-|
+| `Plan.admit(processor, tasks)` | Admits the tasks, or fails. The plan has `speeds()` and `is_steady()`. |
+| `run(plan, duration, cycles_of)` | Simulates it, and returns a timeline and a summary of jobs, misses and energy. |
+| `simulate(plan, duration, cycles_of, visit)` | The same, but passes each span to `visit` and keeps none. |
+| `Scheduler.new(plan)` | Returns a scheduler for a real device. |
+| `scheduler.next(now)` | Says whether to run a job, stall or sleep, at what speed and until when. |
+| `scheduler.finish(used)` | Reports that the running job has ended, and reclaims its unused cycles. |
+
+Time is in ticks of your choice, a speed is a whole number of cycles per tick, and power is energy per tick. A task releases a job at its `offset` and once in each period after that, and a job is due at the next release.
+
+## On a device
+Set the processor to `scheduler.speed`, start the clock at 0, and follow the steps. Here `device` is your own code.
+
+```stet
+var scheduler = Scheduler.new(plan)
+device.set_speed(scheduler.speed)
+while device.is_on() {
+  step = scheduler.next(device.now())
+  match step.action {
+    :run(job) => if device.run_until(job, step.until) is some(used) { scheduler.finish(used) }
+    :stall => {
+      device.set_speed(step.speed)
+      device.wait_until(step.until)
+    }
+    :sleep => device.wait_until(step.until)
+  }
+}
+```
+
+A job that ends inside a tick keeps the rest of that tick. Decisions, preemptions and waking up are taken to cost nothing, so count them in each task's cycles. Going back in time, or calling `finish` with no job running, panics.
+
+## How it chooses a speed
+Each task reserves its declared cycles per period from a job's release, and only the cycles that the job used once it has ended. Jobs run at the slowest useful speed that covers the total. So the saving comes from the jobs that run after a short one, and a task that's alone gains nothing from finishing early.
+
+Two allowances are always reserved too, counted in cycles at full speed:
+- In each of a task's periods, two stalls, and one cycle less than a tick.
+- In each length of the shortest period, one stall for every task but one.
+
+If the allowances don't fit, or would keep every job at least as fast as one constant speed that fits, the plan is *steady*. It stays at the slowest useful speed that fits, and never stalls or reclaims.
+
+**Why no deadline is missed.** Suppose that a job is the first to miss. Take the longest interval that ends at its deadline, and throughout which some job that's due by then is waiting or running. The processor spends it on stalls and on m jobs, whose periods all lie inside it. Each stall after the first follows a release or the end of a job. There are m releases and at most m - 1 ends for those jobs, and for n tasks, at most n - 1 releases of jobs that are due later. That makes at most 2m + n - 1 stalls, which the allowances cover, since the interval is no shorter than the shortest period. Each job also had its own cycles and its last tick reserved over its period, and the speed never fell below the total. So every job was supplied with all its cycles, and none missed.
+
+## What's proved, and what's tested
+Proved, for calls that return:
+- The speed of every step covers the demand that's reserved then. The running total always equals the sum of the reservations, and an unfinished job has all its declared cycles reserved.
+- The job that runs has the earliest deadline of those that are released and unfinished, and the processor never sleeps while there's one.
+- Every change of speed is a stall of the declared length.
+- A plan has no speed at which finishing faster and sleeping would cost less.
+- Each slice of a simulated job takes just the cycles that it executed off what's left, and no more than its ticks supply. Adding the slices up over a run is only tested.
+- `next` and `finish` never allocate.
+
+Only tested:
+- **An admitted set misses no deadline** while jobs stay within their declared cycles. The argument above isn't checked by machine. The tests try the fullest sets that are admitted, patterns that cause the most stalls, and a set of 100,000 tasks.
+- Which sets are admitted, the sizes of the allowances, that no faster speed is chosen than is needed, the timelines and the energy. These are compared with a plain model that takes one tick at a time.
+
+## Speed
+A release or the end of a job takes O(log tasks) steps, and choosing a speed takes no division. bench/main.stet simulates ten million jobs. On one core, a job took about 55 ns with 4 tasks, 75 ns with 1,000, and 700 ns with a million, which need 260 MB.

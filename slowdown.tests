@@ -1,0 +1,60 @@
+// The examples in README.md.
+
+const chip = Processor {
+  speeds: [Speed { rate: 50, power: 100 }, Speed { rate: 100, power: 400 }],
+  sleep_power: 2,
+  stall_ticks: 10,
+  stall_power: 30,
+}
+
+const tasks = [Task { period: 1000, cycles: 50_000 }, Task { period: 3000, cycles: 60_000 }]
+
+test "a run reports its energy against full speed" {
+  summary = run(Plan.admit(chip, tasks), 3000, job => tasks[job.task].cycles / 5).summary
+  expect summary.energy == 149_480 and summary.full_speed_energy == 173_160
+  expect simulate(Plan.admit(chip, tasks), 3000, job => tasks[job.task].cycles / 5, _ => {})
+    == summary
+}
+
+// Each of its jobs needs 40,000 cycles, and it's switched off at tick 3000.
+type Device { clock: Tick = 0, rate: Rate = 1, executed: [Int; 2] = [0, 0], ends: List<Int> = [] }
+
+fn Device.is_on(self) -> Bool { @clock < 3000 }
+fn Device.now(self) -> Tick { @clock }
+fn Device.set_speed(edit self, speed: Speed) { @rate = speed.rate }
+fn Device.wait_until(edit self, until: Int) { @clock = until }
+
+fn Device.run_until(edit self, job: Job, until: Int) -> Cycles? {
+  while @clock < until {
+    @clock += 1
+    @executed[job.task] += @rate
+    if @executed[job.task] >= 40_000 {
+      @executed[job.task] = 0
+      @ends.push(@clock)
+      return 40_000
+    }
+  }
+
+  none
+}
+
+test "a device can follow the scheduler's steps" {
+  plan = Plan.admit(chip, tasks)
+  var device = Device {}
+
+  var scheduler = Scheduler.new(plan)
+  device.set_speed(scheduler.speed)
+  while device.is_on() {
+    step = scheduler.next(device.now())
+    match step.action {
+      :run(job) => if device.run_until(job, step.until) is some(used) { scheduler.finish(used) }
+      :stall => {
+        device.set_speed(step.speed)
+        device.wait_until(step.until)
+      }
+      :sleep => device.wait_until(step.until)
+    }
+  }
+
+  expect device.ends == [400, 800, 1400, 2400]
+}

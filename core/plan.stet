@@ -29,6 +29,18 @@ pub fn Plan.admit(processor: Processor, tasks: [Task]) -> Plan fails Overloaded 
     every speed in result.governor.speeds { processor.is_useful(speed) }
   }
 
+  // Whatever an allowed speed does in some time, a faster one can't do for less by then sleeping.
+  claim if succeeds {
+    every speed in result.governor.speeds {
+      every fast in processor.speeds {
+        if fast.rate > speed.rate {
+          speed.power * fast.rate
+            < fast.power * speed.rate + processor.sleep_power * (fast.rate - speed.rate)
+        }
+      }
+    }
+  }
+
   speeds = processor.useful_speeds()
   steady = slowest_steady(speeds, tasks) else fail Overloaded { load: load(processor, tasks) }
   if Governor.new(speeds, processor.stall_ticks, tasks) is some(reclaiming)

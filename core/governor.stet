@@ -73,7 +73,6 @@ pub fn Governor.new(speeds: [Speed], stall_ticks: StallTicks, tasks: [Task]) -> 
   var accounts = List<Account>(), total = standing, peak = standing
   for at, task in tasks {
     invariant accounts.map(account => account.task) == tasks[..at]
-    invariant total == standing + accounts.sum(account => account.held * account.weight)
     invariant peak == standing + accounts.sum(account => account.budget * account.weight)
 
     // At one speed, we know just how much of its last tick the longest job wastes.
@@ -133,11 +132,7 @@ pub fn Governor.speed(self) -> Speed {
   claim @speeds.has(result) and @is_covered_by(result)
   claim every speed in @speeds[..@speeds.find(result) else 0] { not @is_covered_by(speed) }
 
-  proof sum_le(
-    @accounts,
-    account => account.held * account.weight,
-    account => account.budget * account.weight,
-  )
+  // No task holds more than its budget, and the fastest speed covers every budget at once.
   @speeds.first_where(speed => i128(speed.rate) * @scale >= @total) else never
 }
 

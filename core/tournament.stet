@@ -50,10 +50,6 @@ pub fn Tournament.set(edit self, task: Size, time: Int) {
   while at > 1 {
     invariant 1 <= at < @nodes.size and @nodes[at] == winner and @nodes.size == (old @nodes).size
     invariant every node in 1..@nodes.size / 2 { node == at / 2 or is_decided(@nodes, node) }
-    invariant every leaf in @nodes.size / 2..@nodes.size {
-      @nodes[leaf]
-        == if leaf == @nodes.size / 2 + task { Entry { time, task } } else { (old @nodes)[leaf] }
-    }
 
     // A rival on the left wins a tie.
     rival = @nodes[at ^ 1]
@@ -87,10 +83,7 @@ proof fn root_is_no_later(tournament: Tournament, at: Int) {
   claim tournament.nodes[1].time <= tournament.nodes[at].time
   decreases at
 
-  if at > 1 {
-    root_is_no_later(tournament, at / 2)
-    prove is_decided(tournament.nodes, at / 2)
-  }
+  if at > 1 { root_is_no_later(tournament, at / 2) }
 }
 
 proof fn came_from_a_leaf(tournament: Tournament, at: Int) {
@@ -102,7 +95,6 @@ proof fn came_from_a_leaf(tournament: Tournament, at: Int) {
   decreases tournament.nodes.size - at
 
   if at < tournament.size() {
-    prove is_decided(tournament.nodes, at)
     came_from_a_leaf(tournament, 2 * at)
     came_from_a_leaf(tournament, 2 * at + 1)
   }

@@ -40,7 +40,10 @@ pub type Scheduler {
       and @deadlines.time_of(task) == progress.deadline()
   }
 
-  claim every progress in @progress { progress.next_release() < no_time }
+  // No job is released early.
+  claim every progress in @progress {
+    progress.released == 0 or progress.next_release() - progress.period <= @now
+  }
 
   // An unfinished job has its whole budget reserved.
   claim every task, progress in @progress {
@@ -61,6 +64,8 @@ pub type Scheduler {
 
 // Returns a scheduler at tick 0. Set the processor to its `speed` before you start the clock.
 pub fn Scheduler.new(plan: Plan) -> Scheduler {
+  claim result.stall_ticks == plan.processor.stall_ticks and result.governor.speeds == plan.speeds()
+  claim result.governor.tasks() == plan.new_governor().tasks()
   claim result.progress.size == plan.tasks.size
   claim every index, task in plan.tasks {
     result.progress[index].period == task.period and result.progress[index].offset == task.offset
@@ -89,6 +94,7 @@ pub fn Scheduler.new(plan: Plan) -> Scheduler {
 pub fn Scheduler.next(edit self, now: Tick) -> Step {
   require now >= @now
   claim never allocates
+  claim @now == now and @stall_ticks == old @stall_ticks
   claim result.speed == @speed and @governor.is_covered_by(@speed)
   claim if @speed != old @speed {
     result.action is :stall and result.until == now + @stall_ticks

@@ -61,6 +61,24 @@ test "jobs that were due but never finished count as missed" {
   expect summary.finished_jobs == 0 and summary.missed_deadlines == 4
 }
 
+// Runs one task that fills the processor, and whose first job needs these cycles.
+fn summary_with_first(cycles: Cycles, duration: Tick) -> Summary {
+  processor = Processor { speeds: [fast], sleep_power: 2, stall_ticks: 10, stall_power: 30 }
+  plan = Plan.admit(processor, [Task { period: 10, cycles: 1000 }])
+  run(plan, duration, job => if job.number == 0 { cycles } else { 1 }).summary
+}
+
+test "one cycle too many is an overrun, and one tick late is a miss" {
+  expect summary_with_first(1000, 20) is Summary { overruns: 0, missed_deadlines: 0, .. }
+  expect summary_with_first(1001, 20) is Summary { overruns: 1, missed_deadlines: 1, .. }
+}
+
+test "an unfinished job is missed only once it's due" {
+  expect summary_with_first(1001, 9).missed_deadlines == 0
+  expect summary_with_first(1001, 10).missed_deadlines == 1
+  expect summary_with_first(1000, 10).missed_deadlines == 0
+}
+
 test "a job with nothing to do takes no time" {
   result = run(pair(), 1000, _ => 0)
   expect rows(result.timeline) == ["0-10 at 50: stall", "10-1000 at 50: sleep"]

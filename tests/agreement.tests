@@ -1,11 +1,9 @@
 // Compares the package with the plain model, tick by tick.
 
-import random
+import random { Rng }
 import slowdown { Cycles, Job, Plan, Processor, Span, Summary, Task }
-import ./model { Slot }
+import ./model { Outcome, Slot }
 import ./worlds
-
-const duration = 500
 
 test "admission agrees with the model" (seed: u32) {
   var rng = random.new(seed)
@@ -25,23 +23,67 @@ test "admission agrees with the model" (seed: u32) {
 test "a run agrees with the model" (seed: u32, may_overrun: Bool) {
   var rng = random.new(seed)
   processor = worlds.random_processor(edit rng)
+  tasks = admitted_tasks(edit rng, processor)
+  factor = if may_overrun { 3 } else { 1 }
+  expect_same_run(processor, tasks, 500, job => {
+    factor * worlds.cycles_within_budget(seed, tasks, job)
+  })
+}
+
+// A full set makes a job late by a tick or two, and the run may stop just as one is due.
+test "a run agrees with the model when jobs only just overrun" (seed: u32) {
+  var rng = random.new(seed)
+  processor = worlds.random_processor(edit rng)
+  var tasks = admitted_tasks(edit rng, processor)
+  worlds.fill(edit rng, edit tasks, fuller => model.admitted_speeds(processor, fuller) is not none)
+
+  deadline = rng.choice(model.jobs_due_by(tasks, 500))?.deadline else 1
+  expect_same_run(processor, tasks, deadline + each(-1, 0, 1), job => {
+    tasks[job.task].cycles + (job.task + job.number) % 3
+  })
+}
+
+fn admitted_tasks(edit rng: Rng, processor: Processor) -> List<Task> {
   var tasks = worlds.random_tasks(edit rng, rng.between(1, 5))
   for edit task in tasks { task.cycles = rng.between(1, task.period * 2) }
   while model.admitted_speeds(processor, tasks) is none and tasks.size > 0 { _ = tasks.pop() }
-
-  speeds = model.admitted_speeds(processor, tasks) else panic("an empty set fits")
-  factor = if may_overrun { 3 } else { 1 }
-  expected =
-    model.schedule(processor, speeds, tasks, duration, job => needs(seed, tasks, factor, job))
-  result =
-    slowdown.run(Plan.admit(processor, tasks), duration, job => needs(seed, tasks, factor, job))
-
-  expect_same_ticks(result.timeline, expected)
-  expect_same_energy(processor, result.summary, expected)
+  tasks
 }
 
-fn needs(seed: u32, tasks: [Task], factor: Int, job: Job) -> Cycles {
-  factor * worlds.cycles_within_budget(seed, tasks, job)
+fn expect_same_run(
+  processor: Processor,
+  tasks: [Task],
+  duration: Int,
+  cycles_of: fn(Job) -> Cycles,
+) {
+  speeds = model.admitted_speeds(processor, tasks) else panic("the set fits")
+  expected = model.schedule(processor, speeds, tasks, duration, cycles_of)
+  result = slowdown.run(Plan.admit(processor, tasks), duration, cycles_of)
+
+  expect_same_ticks(result.timeline, expected.slots)
+  expect_same_energy(processor, result.summary, expected.slots)
+  expect_same_counts(tasks, result.summary, expected, cycles_of)
+}
+
+fn expect_same_counts(
+  tasks: [Task],
+  summary: Summary,
+  expected: Outcome,
+  cycles_of: fn(Job) -> Cycles,
+) {
+  expect summary.finished_jobs == expected.ends.size
+  expect summary.speed_changes == expected.speed_changes
+
+  var overruns = Set<Job>()
+  for slot in expected.slots {
+    if slot.action is :run(job) and cycles_of(job) > tasks[job.task].cycles { overruns.add(job) }
+  }
+
+  expect summary.overruns == overruns.size
+
+  due = model.jobs_due_by(tasks, expected.slots.size)
+  on_time = due.count(job => expected.ends.get(job) is some(end) and end <= job.deadline)
+  expect summary.missed_deadlines == due.size - on_time
 }
 
 fn expect_same_ticks(timeline: [Span], slots: [Slot]) {
@@ -74,6 +116,7 @@ fn expect_same_energy(processor: Processor, summary: Summary, slots: [Slot]) {
 
   top = processor.speeds.sorted_by(speed => (-speed.rate, speed.power))[0]
   busy = executed.values().sum(cycles => (cycles + top.rate - 1) / top.rate)
+  duration = slots.size
   expect busy <= duration
   expect summary.full_speed_energy == busy * top.power + (duration - busy) * processor.sleep_power
 }

@@ -57,6 +57,12 @@ fn speed_for(processor: Processor, speeds: [Speed], tasks: [Task], reserved: [Cy
 
 type Pending { job: Job, required: Cycles, left: Int }
 
+pub data Outcome {
+  slots: List<Slot>,
+  ends: Map<Job, Int>,  // When each job that finished did so.
+  speed_changes: Int,
+}
+
 // Returns what the processor does in each tick.
 pub fn schedule(
   processor: Processor,
@@ -64,10 +70,11 @@ pub fn schedule(
   tasks: [Task],
   duration: Int,
   cycles_of: fn(Job) -> Cycles,
-) -> List<Slot> {
+) -> Outcome {
   var reserved = tasks.map(task => Cycles(if task.offset == 0 { task.cycles } else { 0 }))
   var speed = chosen_speed(processor, speeds, tasks, reserved)
   var pending = List<Pending>(), slots = List<Slot>(), stall_left = 0
+  var ends = Map<Job, Int>(), speed_changes = 0
 
   for now in 0..duration {
     for i, task in tasks {
@@ -89,12 +96,17 @@ pub fn schedule(
         slots.push(Slot { action: :sleep, speed, cycles: 0 })
       } else if wanted != speed {
         (speed, stall_left) = (wanted, processor.stall_ticks)
+        speed_changes += 1
       } else {
         Pending { job, required, left } = pending[0]
         cycles = min(left, speed.rate)
         if cycles > 0 { slots.push(Slot { action: :run(job), speed, cycles }) }
         pending[0].left -= cycles
-        if cycles == left { _ = pending.remove(0) }
+        if cycles == left {
+          _ = pending.remove(0)
+          ends[job] = slots.size
+        }
+
         if not pending.any(waiting => waiting.job.task == job.task) {
           reserved[job.task] = min(required, tasks[job.task].cycles)
         }
@@ -102,7 +114,22 @@ pub fn schedule(
     }
   }
 
-  slots
+  Outcome { slots, ends, speed_changes }
+}
+
+// Returns every job whose deadline is no later than this tick.
+pub fn jobs_due_by(tasks: [Task], tick: Int) -> List<Job> {
+  var jobs = List<Job>()
+  for index, task in tasks {
+    var job = Job { task: index, number: 0, deadline: task.offset + task.period }
+    while job.deadline <= tick {
+      jobs.push(job)
+      job.number += 1
+      job.deadline += task.period
+    }
+  }
+
+  jobs
 }
 
 fn chosen_speed(processor: Processor, speeds: [Speed], tasks: [Task], reserved: [Cycles]) -> Speed {

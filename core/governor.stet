@@ -21,7 +21,7 @@ const max_scale = 1 << 62
 type Scale = Int where 1 <= it <= max_scale
 type Reservation = Int where 0 <= it <= 1 << 58
 
-type Account {
+pub data Account {
   task: Task,
   weight: Scale,        // The demand of one cycle in each period.
   budget: Reservation,  // The declared cycles, and what a job can lose.
@@ -30,15 +30,16 @@ type Account {
 
 pub type Governor {
   pub readonly speeds: List<Speed>,
-  scale: Scale,
-  allowance: Reservation,  // The most cycles that one job can lose to stalls and its last tick.
-  standing: i128,          // The demand that's reserved at all times.
-  accounts: List<Account>,
+  pub readonly stall_ticks: StallTicks,  // This is 0 if there's only one speed.
+  pub readonly scale: Scale,
+  pub readonly allowance: Reservation,  // The most that a job can lose to stalls and its last tick.
+  pub readonly standing: i128,          // The demand that's reserved at all times.
+  pub readonly accounts: List<Account>,
   total: i128,
 }
   // The running total never drifts, and full speed covers it even when every task has a job.
   claim @total == @standing + @accounts.sum(account => account.held * account.weight)
-  claim @speeds.size > 0 and @standing >= 0
+  claim @speeds.size > 0 and is_slowest_first(@speeds) and @standing >= 0
   claim @standing + @accounts.sum(account => account.budget * account.weight)
     <= @speeds[@speeds.size - 1].rate * @scale
   claim every account in @accounts { account.held <= account.budget }
@@ -48,24 +49,51 @@ pub type Governor {
     account.weight * account.task.period >= @scale and account.budget >= account.task.cycles
   }
 
+  // Each job has room for two stalls and its last tick.
+  claim @allowance == (2 * @stall_ticks + 1) * top_rate(@speeds) - 1
+  claim every account in @accounts {
+    account.budget
+      == if @speeds.size == 1 {
+        account.task.cycles.round_up(@speeds[0].rate)
+      } else {
+        account.task.cycles + @allowance
+      }
+  }
+
+  // Each task's period has room for one more stall by each other task.
+  claim every account in @accounts {
+    @standing * account.task.period
+      >= (@accounts.size - 1) * @stall_ticks * top_rate(@speeds) * @scale
+  }
+
 // Returns a governor that chooses among these speeds, which are slowest first, or none if it
 // couldn't promise every deadline. No task has released a job yet.
 pub fn Governor.new(speeds: [Speed], stall_ticks: StallTicks, tasks: [Task]) -> Governor? {
   require speeds.size > 0
+  proved require is_slowest_first(speeds)
   claim if result is some(governor) { governor.speeds == speeds and governor.tasks() == tasks }
+  claim if result is some(governor) {
+    governor.stall_ticks == if speeds.size == 1 { 0 } else { stall_ticks }
+  }
 
   top = speeds[speeds.size - 1].rate
   is_steady = speeds.size == 1
   scale = scale_for(tasks)
 
   // A job's release and its end can each change the speed, and it can waste most of its last tick.
-  stall_cycles = if is_steady { 0 } else { stall_ticks * top }
+  stall: StallTicks = if is_steady { 0 } else { stall_ticks }
+  stall_cycles = stall * top
   allowance = 2 * stall_cycles + top - 1
 
   // A job can also be stalled once for each other task, by the release of a job that's due later.
   // That job pays too late to help, so there's room for these stalls in even the shortest period.
   shortest = tasks.min_by(task => task.period)?.period else 1
   standing = try (i128(stall_cycles) * scale.ceil_div(shortest)).checked_mul(max(tasks.size - 1, 0))
+  prove every task in tasks {
+    standing * task.period >= (tasks.size - 1) * stall * top * scale
+  } by {
+    longer_periods_have_room(scale, shortest, task.period, (tasks.size - 1) * stall * top)
+  }
 
   capacity = i128(top) * scale
   if standing > capacity { return none }
@@ -86,7 +114,7 @@ pub fn Governor.new(speeds: [Speed], stall_ticks: StallTicks, tasks: [Task]) -> 
     accounts.push(Account { task, weight, budget, held })
   }
 
-  Governor { speeds, scale, allowance, standing, accounts, total }
+  Governor { speeds, stall_ticks: stall, scale, allowance, standing, accounts, total }
 }
 
 // Returns the periods' least common multiple, which makes every weight exact. If that's too large,
@@ -131,6 +159,9 @@ pub fn Governor.speed(self) -> Speed {
   claim never panics
   claim @speeds.has(result) and @is_covered_by(result)
   claim every speed in @speeds[..@speeds.find(result) else 0] { not @is_covered_by(speed) }
+  claim every speed in @speeds {
+    if speed.rate < result.rate { not @is_covered_by(speed) }
+  }
 
   // No task holds more than its budget, and the fastest speed covers every budget at once.
   @speeds.first_where(speed => i128(speed.rate) * @scale >= @total) else never
@@ -145,6 +176,14 @@ pub fn Governor.slowest_after_release(self) -> Speed {
 }
 
 // These are the terms that claims use.
+
+pub spec fn is_slowest_first(speeds: [Speed]) -> Bool {
+  every i in 0..speeds.size {
+    every j in 0..i { speeds[j].rate <= speeds[i].rate }
+  }
+}
+
+pub spec fn top_rate(speeds: [Speed]) -> Int { speeds.last()?.rate else 0 }
 
 pub spec fn Governor.tasks(self) -> [Task] { @accounts.map(account => account.task) }
 
@@ -161,6 +200,7 @@ pub spec fn Governor.holds_budget(self, task: Int) -> Bool {
 
 spec fn Governor.differs_only_for(self, task: Int, before: Governor) -> Bool {
   @speeds == before.speeds
+    and @stall_ticks == before.stall_ticks
     and @scale == before.scale
     and @allowance == before.allowance
     and @standing == before.standing
@@ -170,4 +210,11 @@ spec fn Governor.differs_only_for(self, task: Int, before: Governor) -> Bool {
       @accounts[other]
         == if other == task { Account { ..account, held: @accounts[task].held } } else { account }
     }
+}
+
+proof fn longer_periods_have_room(scale: Scale, shortest: Period, period: Period, cycles: Int) {
+  require shortest <= period, cycles >= 0
+  claim cycles * scale.ceil_div(shortest) * period >= cycles * scale
+
+  prove scale.ceil_div(shortest) * period >= scale
 }

@@ -9,6 +9,9 @@ pub type Plan {
   pub readonly tasks: List<Task>,
   governor: Governor,
 }
+  // What's reserved is for these tasks, and for this processor's stalls.
+  claim @governor.tasks() == @tasks
+  claim @governor.speeds.size == 1 or @governor.stall_ticks == @processor.stall_ticks
 
 pub data Overloaded {
   load: F64,  // The share of the processor's time that the tasks would need at full speed.

@@ -198,18 +198,23 @@ pub spec fn Governor.holds_budget(self, task: Int) -> Bool {
   0 <= task < @accounts.size and @accounts[task].held == @accounts[task].budget
 }
 
-spec fn Governor.differs_only_for(self, task: Int, before: Governor) -> Bool {
+// Whether nothing has changed but what the tasks hold.
+pub spec fn Governor.has_terms_of(self, before: Governor) -> Bool {
   @speeds == before.speeds
     and @stall_ticks == before.stall_ticks
     and @scale == before.scale
     and @allowance == before.allowance
     and @standing == before.standing
-    and 0 <= task < before.accounts.size
     and @accounts.size == before.accounts.size
-    and every other, account in before.accounts {
-      @accounts[other]
-        == if other == task { Account { ..account, held: @accounts[task].held } } else { account }
+    and every task, account in before.accounts {
+      @accounts[task] == Account { ..account, held: @accounts[task].held }
     }
+}
+
+pub spec fn Governor.differs_only_for(self, task: Int, before: Governor) -> Bool {
+  @has_terms_of(before)
+    and 0 <= task < before.accounts.size
+    and every other, account in before.accounts { other == task or @accounts[other] == account }
 }
 
 proof fn longer_periods_have_room(scale: Scale, shortest: Period, period: Period, cycles: Int) {

@@ -34,6 +34,13 @@ pub type Scheduler {
   stall_end: Int = 0,
   running: Job? = none,
 }
+  // The governor's accounts are for the tasks that are being scheduled.
+  claim @governor.accounts.size == @progress.size and @governor.speeds.has(@speed)
+  claim every task, progress in @progress {
+    progress.period == @governor.accounts[task].task.period
+      and progress.offset == @governor.accounts[task].task.offset
+  }
+
   // Both tournaments hold the times that the tasks' periods call for.
   claim every task, progress in @progress {
     @releases.time_of(task) == progress.next_release()
@@ -54,6 +61,7 @@ pub type Scheduler {
     job.task < @progress.size
       and @progress[job.task].has_job()
       and job.deadline == @progress[job.task].deadline()
+      and @now >= @stall_end
   }
 
   // Demand can only be above the speed in the middle of a decision.
@@ -100,6 +108,26 @@ pub fn Scheduler.next(edit self, now: Tick) -> Step {
     result.action is :stall and result.until == now + @stall_ticks
   }
 
+  // A stall lasts to the end that was announced, however early you ask, and has no other cause.
+  claim (result.action is :stall) == (now < old @stall_end or @speed != old @speed)
+  claim if result.action is :stall { result.until == @stall_end }
+  claim if now < old @stall_end { @speed == old @speed }
+  claim if @speed == old @speed {
+    @stall_end == old @stall_end
+  } else {
+    @speed == @governor.speed()
+  }
+
+  // Only a release changes what's reserved, and none is seen during a stall.
+  claim @governor.has_terms_of(old @governor)
+  claim every task, progress in old @progress {
+    if old @stall_end <= now and progress.next_release() <= now {
+      @has_released(task, old self) and now < @progress[task].next_release()
+    } else {
+      @is_unchanged(task, old self)
+    }
+  }
+
   // Outside a stall no release is overdue, and none falls inside the step.
   claim if result.action is not :stall {
     every progress in @progress { now < result.until <= progress.next_release() }
@@ -114,8 +142,11 @@ pub fn Scheduler.next(edit self, now: Tick) -> Step {
       and now >= @stall_end
       and @progress[job.task].has_job()
       and job.deadline == @progress[job.task].deadline()
+      and job.number == @progress[job.task].finished
       and every progress in @progress { job.deadline <= progress.deadline() }
   }
+
+  claim if result.action is :run(job) { @running == job } else { @running is none }
 
   @now = now
   @running = none
@@ -147,6 +178,26 @@ pub fn Scheduler.next(edit self, now: Tick) -> Step {
 // Reports that the job of the last step has finished, and how many cycles it took in all.
 pub fn Scheduler.finish(edit self, used: Cycles) {
   claim never allocates
+  claim @now == old @now and @speed == old @speed and @running is none
+  claim @stall_end == old @stall_end and @stall_ticks == old @stall_ticks
+
+  // The task keeps what its job used and could have lost, or all its budget if another is waiting.
+  claim old @running is some(job) and {
+    account = @governor.accounts[job.task]
+    @progress[job.task].finished == (old @progress)[job.task].finished + 1
+      and @progress[job.task].released == (old @progress)[job.task].released
+      and account.held
+        == if @progress[job.task].has_job() {
+          account.budget
+        } else {
+          min(used + @governor.allowance, account.budget)
+        }
+  }
+
+  claim @governor.has_terms_of(old @governor)
+  claim every task in 0..@progress.size {
+    task == (old @running)?.task or @is_unchanged(task, old self)
+  }
 
   job = @running.take() else panic("finish was called, but the last step has no unfinished job")
   edit progress = @progress[job.task]
@@ -165,8 +216,22 @@ pub fn Scheduler.finish(edit self, used: Cycles) {
 fn Scheduler.release_jobs(edit self) {
   proved require @running is none and @now >= @stall_end
   claim @releases.earliest().time > @now
+  claim @governor.has_terms_of(old @governor)
+  claim every task, progress in old @progress {
+    if progress.next_release() <= @now {
+      @has_released(task, old self)
+    } else {
+      @is_unchanged(task, old self)
+    }
+  }
 
   loop {
+    invariant @governor.has_terms_of(old @governor) and @progress.size == (old @progress).size
+    invariant every task, progress in old @progress {
+      @is_unchanged(task, old self)
+        or (progress.next_release() <= @now and @has_released(task, old self))
+    }
+
     release = @releases.earliest()
     if release.time > @now { return }
 
@@ -187,4 +252,16 @@ spec fn Progress.next_release(self) -> Int { @offset + @released * @period }
 
 spec fn Progress.deadline(self) -> Int {
   if @has_job() { @offset + (@finished + 1) * @period } else { no_time }
+}
+
+spec fn Scheduler.is_unchanged(self, task: Int, before: Scheduler) -> Bool {
+  0 <= task < min(@progress.size, before.progress.size)
+    and @progress[task] == before.progress[task]
+    and @governor.accounts.get(task) == before.governor.accounts.get(task)
+}
+
+spec fn Scheduler.has_released(self, task: Int, before: Scheduler) -> Bool {
+  0 <= task < min(@progress.size, before.progress.size)
+    and @progress[task].released > before.progress[task].released
+    and @progress[task].finished == before.progress[task].finished
 }

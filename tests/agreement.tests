@@ -1,7 +1,7 @@
 // Compares the package with the plain model, tick by tick.
 
 import random { Rng }
-import slowdown { Cycles, Job, Plan, Processor, Span, Summary, Task }
+import slowdown { Cycles, Job, Plan, Processor, Scheduler, Span, Step, Summary, Task }
 import ./model { Outcome, Slot }
 import ./worlds
 
@@ -41,6 +41,34 @@ test "a run agrees with the model when jobs only just overrun" (seed: u32) {
   expect_same_run(processor, tasks, deadline + each(-1, 0, 1), job => {
     tasks[job.task].cycles + (job.task + job.number) % 3
   })
+}
+
+test "a device that asks on every tick does what the model does" (seed: u32, may_overrun: Bool) {
+  var rng = random.new(seed)
+  processor = worlds.random_processor(edit rng)
+  tasks = admitted_tasks(edit rng, processor)
+  factor = if may_overrun { 3 } else { 1 }
+  plan = Plan.admit(processor, tasks)
+  expected = model.schedule(processor, plan.speeds(), tasks, 500, job => {
+    factor * worlds.cycles_within_budget(seed, tasks, job)
+  })
+
+  var scheduler = Scheduler.new(plan), slots = List<Slot>(), executed = Map<Job, Int>()
+  while slots.size < 500 {
+    Step { action, speed, until } = scheduler.next(slots.size)
+    if action is :run(job) {
+      required = factor * worlds.cycles_within_budget(seed, tasks, job)
+      edit so_far = executed.get_or_insert(job, 0)
+      cycles = min(required - so_far, speed.rate)
+      so_far += cycles
+      if so_far == required { scheduler.finish(required) }
+      if cycles > 0 { slots.push(Slot { action, speed, cycles }) }
+    } else if until > slots.size {
+      slots.push(Slot { action, speed, cycles: 0 })
+    }
+  }
+
+  expect slots == expected.slots
 }
 
 fn admitted_tasks(edit rng: Rng, processor: Processor) -> List<Task> {

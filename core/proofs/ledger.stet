@@ -1,0 +1,195 @@
+// The steps of ledger.stet's proofs. Each lemma is about one horizon, or one task.
+
+part of ledger
+
+proof fn late_job_is_off_track(ledger: Ledger, task: Int) {
+  require ledger.is_admitted(), every share in ledger.shares { ledger.is_in_step(share) }
+  require 0 <= task < ledger.shares.size
+
+  spec late = ledger.shares[task]
+
+  require late.has_job, late.supplied + 2 * ledger.terms.stall_cycles() < late.budget
+  require late.deadline <= ledger.now
+
+  claim not ledger.is_on_track(ledger.now)
+
+  terms = ledger.terms
+  now = ledger.now
+  prove every share in ledger.shares { share.shortfall(terms, now, now) >= 0 } by {
+    due_share_falls_short(share, terms, now)
+  }
+
+  due_share_falls_short(late, terms, now)
+  sum_has_item(ledger.shares, task, share => share.shortfall(terms, now, now))
+}
+
+proof fn due_share_falls_short(share: Share, terms: Terms, now: Int) {
+  require terms.top_rate >= 1, terms.stall_ticks >= 0, terms.scale >= 1
+  require share.weight >= 1, share.weight * share.period >= terms.scale, share.budget >= 0
+
+  spec left = share.budget - share.supplied - 2 * terms.stall_cycles()
+
+  require if share.has_job { left >= 0 }
+
+  claim share.shortfall(terms, now, now) >= 0
+  claim if share.has_job and left > 0 and share.deadline <= now {
+    share.shortfall(terms, now, now) > 2 * terms.stall_cost()
+  }
+
+  if share.has_job {
+    needed = left + terms.stall_cycles()
+    prove needed * (share.weight * share.period) >= needed * terms.scale
+  }
+}
+
+proof fn sum_has_item(shares: [Share], at: Int, f: fn(Share) -> Int) {
+  require 0 <= at < shares.size, every share in shares { f(share) >= 0 }
+  claim shares.sum(f) >= f(shares[at])
+}
+
+proof fn same_budgets(ledger: Ledger, task: Int, share: Share) {
+  require 0 <= task < ledger.shares.size
+  require share.budget == ledger.shares[task].budget, share.weight == ledger.shares[task].weight
+  claim ledger.shares.with_item_at(task, share).sum(each => each.budget * each.weight)
+    == ledger.shares.sum(each => each.budget * each.weight)
+}
+
+// Full speed covers every budget, so a stall loses no more than was counted when it began.
+proof fn stall_stays_on_track(ledger: Ledger, ticks: Int, horizon: Int) {
+  require ledger.is_admitted(), ledger.is_on_track(horizon)
+  require ticks >= 0, ledger.now + ticks <= ledger.stall_end
+  claim Ledger { ..ledger, now: ledger.now + ticks }.is_on_track(horizon)
+
+  Ledger { terms, shares, now, .. } = ledger
+  prove every share in shares {
+    share.shortfall(terms, now + ticks, horizon)
+      <= share.shortfall(terms, now, horizon) + ticks * (share.budget * share.weight)
+  } by {
+    waiting_costs(share, terms, now, ticks, horizon)
+  }
+
+  sum_grows(
+    shares,
+    ticks,
+    share => share.shortfall(terms, now + ticks, horizon),
+    share => share.shortfall(terms, now, horizon),
+    share => share.budget * share.weight,
+  )
+  scaled(terms.standing + shares.sum(share => share.budget * share.weight), terms.capacity(), ticks)
+}
+
+proof fn waiting_costs(share: Share, terms: Terms, now: Int, ticks: Int, horizon: Int) {
+  require ticks >= 0, share.weight >= 1, 0 <= share.held <= share.budget
+
+  spec growth = share.shortfall(terms, now + ticks, horizon) - share.shortfall(terms, now, horizon)
+  claim growth <= ticks * (share.budget * share.weight)
+  claim if now + ticks <= share.deadline { growth <= ticks * (share.held * share.weight) }
+
+  prove 0 <= share.held * share.weight <= share.budget * share.weight
+  scaled(share.held * share.weight, share.budget * share.weight, ticks)
+  if now <= share.deadline {
+    scaled(share.held * share.weight, share.budget * share.weight, share.deadline - now)
+  }
+}
+
+// If any job is due by the horizon then the one that runs is, and it gets all that's reserved.
+proof fn run_stays_on_track(ledger: Ledger, task: Int, rate: Int, ticks: Int, horizon: Int) {
+  require ledger.is_admitted(), ledger.is_on_track(horizon), ledger.may_run(task, rate, ticks)
+  claim ledger.after_run(task, rate, ticks).is_on_track(horizon)
+
+  Ledger { terms, shares, now, .. } = ledger
+  after = ledger.after_run(task, rate, ticks)
+  if after.has_job_due_by(horizon) {
+    prove shares[task].deadline <= horizon
+    prove ledger.has_job_due_by(horizon)
+    prove every share in shares {
+      share.shortfall(terms, now + ticks, horizon)
+        <= share.shortfall(terms, now, horizon) + ticks * (share.held * share.weight)
+    } by {
+      waiting_costs(share, terms, now, ticks, horizon)
+    }
+
+    sum_grows(
+      shares,
+      ticks,
+      share => share.shortfall(terms, now + ticks, horizon),
+      share => share.shortfall(terms, now, horizon),
+      share => share.held * share.weight,
+    )
+    scaled(
+      terms.standing + shares.sum(share => share.held * share.weight),
+      rate * terms.scale,
+      ticks,
+    )
+    supply_pays(shares[task], terms, now + ticks, ticks * rate, horizon)
+    sum_with(
+      shares,
+      task,
+      after.shares[task],
+      share => share.shortfall(terms, now + ticks, horizon),
+    )
+    prove after.shortfall(horizon) <= ledger.shortfall(horizon)
+  }
+}
+
+proof fn supply_pays(share: Share, terms: Terms, now: Int, cycles: Int, horizon: Int) {
+  require share.has_job, share.deadline <= horizon, cycles >= 0
+  require share.weight * share.period >= terms.scale
+  claim Share { ..share, supplied: share.supplied + cycles }.shortfall(terms, now, horizon)
+    <= share.shortfall(terms, now, horizon) - cycles * terms.scale
+
+  scaled(terms.scale, share.weight * share.period, cycles)
+}
+
+proof fn finish_stays_on_track(ledger: Ledger, task: Int, held: Int, horizon: Int) {
+  require ledger.is_admitted(), ledger.is_on_track(horizon), ledger.may_finish(task, held)
+  require ledger.is_in_step(ledger.shares[task])
+  claim ledger.after_finish(task, held).is_on_track(horizon)
+
+  Ledger { terms, shares, now, .. } = ledger
+  after = ledger.after_finish(task, held)
+  if after.has_job_due_by(horizon) {
+    prove ledger.has_job_due_by(horizon)
+    prove shares[task].deadline <= horizon
+    finish_pays(shares[task], terms, now, held, horizon)
+    sum_with(shares, task, after.shares[task], share => share.shortfall(terms, now, horizon))
+  }
+}
+
+// The cycles that are given back won't be needed, and a stall's worth of those that are kept is
+// left.
+proof fn finish_pays(share: Share, terms: Terms, now: Int, held: Int, horizon: Int) {
+  require share.has_job, share.held == share.budget, share.deadline <= horizon
+  require share.deadline - share.period <= now <= share.deadline
+  require share.weight >= 1,
+    share.weight * share.period >= terms.scale,
+    terms.scale >= 1,
+    terms.stall_cycles() >= 0
+  require share.supplied + 2 * terms.stall_cycles() <= held <= share.budget
+  claim Share { ..share, has_job: false, held }.shortfall(terms, now, horizon)
+    <= share.shortfall(terms, now, horizon) - terms.stall_cost()
+
+  scaled(share.deadline - now, share.period, (share.budget - held) * share.weight)
+  scaled(
+    terms.stall_cycles(),
+    held - share.supplied - terms.stall_cycles(),
+    share.weight * share.period,
+  )
+  scaled(terms.scale, share.weight * share.period, terms.stall_cycles())
+}
+
+proof fn sum_grows(
+  shares: [Share],
+  ticks: Int,
+  after: fn(Share) -> Int,
+  before: fn(Share) -> Int,
+  growth: fn(Share) -> Int,
+) {
+  require every share in shares { after(share) <= before(share) + ticks * growth(share) }
+  claim shares.sum(after) <= shares.sum(before) + ticks * shares.sum(growth)
+}
+
+proof fn scaled(low: Int, high: Int, factor: Int) {
+  require low <= high, factor >= 0
+  claim factor * low <= factor * high
+}

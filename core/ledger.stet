@@ -129,6 +129,42 @@ pub proof fn is_on_time(ledger: Ledger, task: Int) {
 
 // Each of these is something that can happen. It says when it may, and keeps the ledger sound.
 
+// Releases every job whose time has come.
+pub spec fn Ledger.release(self) -> Ledger {
+  require @is_sound(), @stall_end <= @now
+  require every share in @shares {
+    if share.has_job { @now < share.deadline }
+  }
+
+  claim result.is_sound()
+  claim every share in result.shares { @now < share.deadline }
+
+  after = @after_release()
+  prove every share in @shares { @terms.stall_ticks < share.period } by {
+    stall_is_shorter(self, share)
+  }
+
+  prove after.is_admitted()
+  prove every horizon: Tick { after.is_on_track(horizon) } by {
+    release_stays_on_track(self, horizon)
+  }
+
+  after
+}
+
+spec fn Ledger.after_release(self) -> Ledger {
+  Ledger {
+    ..self,
+    shares: @shares.map(share => share.released_by(@now)),
+    may_stall: @may_stall or any share in @shares { share.deadline <= @now },
+  }
+}
+
+pub spec fn Share.released_by(self, now: Int) -> Share {
+  if now < @deadline { return self }
+  Share { ..self, held: @budget, deadline: @deadline + @period, has_job: true, supplied: 0 }
+}
+
 pub spec fn Ledger.begin_stall(self) -> Ledger {
   require @is_sound(), @may_stall, @stall_end <= @now
   require every share in @shares { @now < share.deadline }

@@ -178,6 +178,137 @@ proof fn finish_pays(share: Share, terms: Terms, now: Int, held: Int, horizon: I
   scaled(terms.scale, share.weight * share.period, terms.stall_cycles())
 }
 
+// So a task releases at most one job in a stall.
+proof fn stall_is_shorter(ledger: Ledger, share: Share) {
+  require ledger.is_admitted(), ledger.shares.has(share)
+  claim ledger.terms.stall_ticks < share.period
+
+  terms = ledger.terms
+  sum_has_item(ledger.shares, ledger.shares.find(share) else 0, each => each.budget * each.weight)
+  prove share.budget * share.weight <= terms.capacity()
+  scaled(terms.scale, share.weight * share.period, terms.top_rate)
+  prove share.budget * share.weight <= terms.top_rate * share.period * share.weight
+  prove share.budget <= terms.top_rate * share.period
+}
+
+proof fn release_stays_on_track(ledger: Ledger, horizon: Int) {
+  require ledger.is_admitted(), ledger.is_on_track(horizon), ledger.stall_end <= ledger.now
+  require every share in ledger.shares {
+    ledger.is_in_step(share)
+      and ledger.terms.stall_ticks < share.period
+      and (not share.has_job or ledger.now < share.deadline)
+  }
+
+  claim ledger.after_release().is_on_track(horizon)
+
+  Ledger { terms, shares, now, .. } = ledger
+  after = ledger.after_release()
+  if after.has_job_due_by(horizon) {
+    prove now < horizon
+    prove every share in shares {
+      share.released_by(now).shortfall(terms, now, horizon) <= share.shortfall(terms, now, horizon)
+    } by {
+      release_pays(share, terms, now, horizon)
+    }
+
+    prove after.shares.sum(share => share.shortfall(terms, now, horizon))
+      == shares.sum(share => share.released_by(now).shortfall(terms, now, horizon))
+    if shares.find_where(share => share.deadline <= now) is some(first) {
+      release_pays(shares[first], terms, now, horizon)
+      sum_falls(
+        shares,
+        first,
+        terms.stall_cost(),
+        share => share.released_by(now).shortfall(terms, now, horizon),
+        share => share.shortfall(terms, now, horizon),
+      )
+      if not ledger.has_job_due_by(horizon) {
+        woken = after.shares.find_where(share => share.has_job and share.deadline <= horizon) else 0
+        prove shares[woken].deadline <= now
+          and shares[woken].deadline + shares[woken].period <= horizon
+        idle_has_room(ledger, woken, horizon)
+      }
+    } else {
+      prove after.shares == shares
+    }
+  }
+}
+
+// A job that's due by the horizon pays for the stall at its release. One that's due later doesn't,
+// but its task is then no longer counted.
+proof fn release_pays(share: Share, terms: Terms, now: Int, horizon: Int) {
+  require now < horizon,
+    now < share.deadline + share.period,
+    not share.has_job or now < share.deadline
+  require share.weight >= 1, share.budget >= 0, share.weight * share.period >= terms.scale
+  require terms.scale >= 1, terms.stall_cycles() >= 0
+  claim share.released_by(now).shortfall(terms, now, horizon)
+    <= share.shortfall(terms, now, horizon)
+      - if share.deadline <= now { terms.stall_cost() } else { 0 }
+
+  scaled(terms.scale, share.weight * share.period, terms.stall_cycles())
+}
+
+// This is what the standing allowance is for. When work for the horizon begins, a whole period lies
+// ahead, which has room for a stall by each other task.
+proof fn idle_has_room(ledger: Ledger, woken: Int, horizon: Int) {
+  require ledger.is_admitted(), not ledger.has_job_due_by(horizon), 0 <= woken < ledger.shares.size
+  require every share in ledger.shares { ledger.now <= share.deadline + ledger.terms.stall_ticks }
+  require ledger.shares[woken].deadline + ledger.shares[woken].period <= horizon
+  claim ledger.shares.sum(share => share.shortfall(ledger.terms, ledger.now, horizon))
+      - ledger.terms.standing * (horizon - ledger.now)
+    <= 2 * ledger.terms.stall_cost()
+
+  Ledger { terms, shares, now, .. } = ledger
+  prove every share in shares {
+    share.shortfall(terms, now, horizon)
+      <= terms.stall_cost() + terms.stall_ticks * (share.budget * share.weight)
+  } by {
+    idle_share_is_small(share, terms, now, horizon)
+  }
+
+  sum_grows(
+    shares,
+    terms.stall_ticks,
+    share => share.shortfall(terms, now, horizon),
+    _ => terms.stall_cost(),
+    share => share.budget * share.weight,
+  )
+  sum_bounds(shares, _ => terms.stall_cost(), terms.stall_cost(), terms.stall_cost())
+  scaled(
+    terms.standing + shares.sum(share => share.budget * share.weight),
+    terms.capacity(),
+    terms.stall_ticks,
+  )
+  scaled(shares[woken].period - terms.stall_ticks, horizon - now, terms.standing)
+}
+
+proof fn idle_share_is_small(share: Share, terms: Terms, now: Int, horizon: Int) {
+  require not share.has_job or share.deadline > horizon, now <= share.deadline + terms.stall_ticks
+  require share.weight >= 1,
+    0 <= share.held <= share.budget,
+    terms.stall_ticks >= 0,
+    terms.stall_cost() >= 0
+  claim share.shortfall(terms, now, horizon)
+    <= terms.stall_cost() + terms.stall_ticks * (share.budget * share.weight)
+
+  scaled(now - share.deadline, terms.stall_ticks, share.budget * share.weight)
+}
+
+proof fn sum_falls(
+  shares: [Share],
+  at: Int,
+  gap: Int,
+  after: fn(Share) -> Int,
+  before: fn(Share) -> Int,
+) {
+  require 0 <= at < shares.size, after(shares[at]) <= before(shares[at]) - gap
+  require every share in shares { after(share) <= before(share) }
+  claim shares.sum(after) <= shares.sum(before) - gap
+
+  sum_has_item(shares, at, share => before(share) - after(share))
+}
+
 proof fn sum_grows(
   shares: [Share],
   ticks: Int,

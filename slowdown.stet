@@ -3,6 +3,7 @@
 
 pub module
 
+import ./core/device
 import ./core/governor
 import ./core/plan
 import ./core/processor
@@ -29,8 +30,8 @@ pub type Action = scheduler.Action
 pub type Job = scheduler.Job
 
 pub type Run = simulation.Run
-pub type Span = simulation.Span
-pub type Summary = simulation.Summary
+pub type Span = device.Span
+pub type Summary = device.Summary
 
 // Simulates the ticks from 0 up to `duration`, and keeps the timeline. `cycles_of` is asked once
 // for each job, as it first runs, how many cycles it really needs.

@@ -1,9 +1,12 @@
 // A simulated processor, which follows a scheduler's steps as a real one would.
 
-import ./governor { Cycles }
+import ./governor { Account, Cycles, Governor, top_rate }
+import ./ledger { Ledger, Share, Terms }
 import ./plan { Plan }
 import ./processor { Power, Processor, Rate, Speed, Tick }
-import ./scheduler { Action, Job, Scheduler, Step }
+import ./scheduler { Action, Job, Progress, Scheduler, Step }
+
+part proofs/device
 
 // What the processor did from `start` up to `end`. It's never empty.
 pub data Span {
@@ -31,13 +34,30 @@ pub type Device {
   pub readonly now: Tick = 0,
   totals: Summary = Summary {},
   full_speed_ticks: Int = 0,  // What the finished jobs would have taken.
+  ledger: ProofOnly<Ledger>,  // It's kept up until a job overruns.
 }
+  // Until a job overruns, none has been late, and no task's next job to finish is due yet.
+  claim if @totals.overruns == 0 {
+    @totals.missed_deadlines == 0 and every progress in @scheduler.progress {
+      @now < progress.offset + (progress.finished + 1) * progress.period
+    }
+  }
+
+  claim is_in_step(@scheduler, @work, @now) and @scheduler.governor.tasks() == @plan.tasks
+  claim @totals.overruns >= 0
+  claim if @totals.overruns == 0 {
+    mirrors(@ledger, @scheduler, @work, @now) and @ledger.is_sound() and is_on_time(@ledger)
+  }
 
 pub fn Device.new(plan: Plan) -> Device {
+  claim result.now == 0
+
+  scheduler = Scheduler.new(plan)
   Device {
     plan,
     full_speed: plan.processor.full_speed(),
-    scheduler: Scheduler.new(plan),
+    ledger: proof_only(first_ledger(scheduler)),
+    scheduler,
     work: List.filled(plan.tasks.size, Work {}),
   }
 }
@@ -52,7 +72,12 @@ pub fn Device.advance<E>(edit self, stop: Tick, cycles_of: fn(Job) -> Cycles fai
   start = @now
   limit = min(step.until, stop) - start
   var cycles: Cycles = 0
-  if step.action is :run(job) { cycles = @run(job, limit, cycles_of) } else { @wait(limit) }
+  if step.action is :run(job) {
+    if @work[job.task].started_jobs == job.number { @start(job, cycles_of(job)) }
+    cycles = @run(job, limit)
+  } else {
+    @wait(limit)
+  }
 
   if @now == start { return none }
   @totals.energy += i128(@now - start) * power_of(@plan.processor, step.action, step.speed)
@@ -60,37 +85,89 @@ pub fn Device.advance<E>(edit self, stop: Tick, cycles_of: fn(Job) -> Cycles fai
 }
 
 fn Device.decide(edit self) -> Step {
+  claim @may_follow(result) and @now == old @now
+
   speed_before = @scheduler.speed
   step = @scheduler.next(@now)
   if step.speed != speed_before { @totals.speed_changes += 1 }
+
+  @ledger = proof_only(
+    if @totals.overruns > 0 or @now < @ledger.stall_end {
+      @ledger
+    } else if step.speed == speed_before {
+      @ledger.release()
+    } else {
+      @ledger.release().begin_stall()
+    }
+  )
+
+  proof if @totals.overruns == 0 { ledger.is_released_in_time(@ledger) }
   step
 }
 
-fn Device.wait(edit self, ticks: Tick) { @now += ticks }
+fn Device.wait(edit self, ticks: Tick) {
+  proved require @may_wait(ticks)
+
+  @now += ticks
+  @ledger = proof_only(
+    if @totals.overruns > 0 {
+      @ledger
+    } else if @now <= @ledger.stall_end and ticks > 0 {
+      @ledger.stall(ticks)
+    } else if ticks > 0 {
+      @ledger.sleep(ticks)
+    } else {
+      @ledger
+    }
+  )
+
+  proof if @totals.overruns == 0 { nothing_is_due(@ledger, @scheduler, @work, @now) }
+}
+
+fn Device.start(edit self, job: Job, required: Cycles) {
+  proved require @scheduler.running == job and @work[job.task].started_jobs == job.number
+
+  @work[job.task] = Work { started_jobs: job.number + 1, required, left: required }
+  if required > @plan.tasks[job.task].cycles { @totals.overruns += 1 }
+}
 
 // Runs the job until it finishes or `limit` ticks have passed, and returns the cycles that it took.
-fn Device.run<E>(edit self, job: Job, limit: Tick, cycles_of: fn(Job) -> Cycles fails E) -> Cycles
-    fails E {
-  edit current = @work[job.task]
-  if current.left == 0 {
-    current.start(cycles_of(job))
-    if current.required > @plan.tasks[job.task].cycles { @totals.overruns += 1 }
-  }
+fn Device.run(edit self, job: Job, limit: Tick) -> Cycles {
+  proved require @may_run(job, limit) and @work[job.task].started_jobs > job.number
 
+  edit current = @work[job.task]
+  spec executed = current.required - current.left
   (ticks, cycles) = current.execute(@scheduler.speed.rate, limit)
   @now += ticks
+
+  proof if @totals.overruns == 0 {
+    prove executed == @ledger.shares[job.task].supplied
+    ticks_fit(@scheduler.governor, job.task, @scheduler.speed, current.required, executed, ticks)
+  }
+
+  @ledger = proof_only(
+    if @totals.overruns > 0 { @ledger } else { @ledger.run(job.task, @scheduler.speed.rate, ticks) }
+  )
+
   if current.left == 0 {
     @scheduler.finish(current.required)
     @full_speed_ticks += current.required.ceil_div(@full_speed.rate)
     @totals.finished_jobs += 1
     if @now > job.deadline { @totals.missed_deadlines += 1 }
+
+    spec held = @scheduler.governor.accounts[job.task].held
+    @ledger =
+      proof_only(if @totals.overruns > 0 { @ledger } else { @ledger.finish(job.task, held) })
   }
 
+  proof if @totals.overruns == 0 { nothing_is_due(@ledger, @scheduler, @work, @now) }
   cycles
 }
 
 // Sums up the run so far.
 pub fn Device.summary(self) -> Summary {
+  claim if result.overruns == 0 { result.missed_deadlines == 0 }
+
   var summary = @totals, full_speed_ticks = @full_speed_ticks
 
   // Some jobs may be partly done, and some that were due may not even have started.
@@ -101,7 +178,7 @@ pub fn Device.summary(self) -> Summary {
     }
 
     due = max(@now - task.offset, 0) / task.period
-    summary.missed_deadlines += max(due - last.finished_jobs(), 0)
+    summary.missed_deadlines += max(due - @scheduler.progress[index].finished, 0)
   }
 
   summary.full_speed_energy = i128(full_speed_ticks) * @full_speed.power
@@ -120,12 +197,6 @@ fn power_of(processor: Processor, action: Action, speed: Speed) -> Power {
 // The job that a task started most recently. Its work is kept in cycles and not in time, so a
 // change of speed rounds nothing.
 type Work { started_jobs: Int = 0, required: Cycles = 0, left: Cycles = 0 } where left <= required
-
-fn Work.start(edit self, required: Cycles) {
-  self = Work { started_jobs: @started_jobs + 1, required, left: required }
-}
-
-fn Work.finished_jobs(self) -> Int { @started_jobs - Int(@left > 0) }
 
 // Runs the job until it finishes or `limit` ticks have passed. Returns the ticks and the cycles
 // that it took.

@@ -50,6 +50,7 @@ pub type Governor {
   }
 
   // Each job has room for two stalls and its last tick.
+  claim @speeds.size > 1 or @stall_ticks == 0
   claim @allowance == (2 * @stall_ticks + 1) * top_rate(@speeds) - 1
   claim every account in @accounts {
     account.budget

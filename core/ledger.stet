@@ -127,6 +127,16 @@ pub proof fn is_on_time(ledger: Ledger, task: Int) {
   if share.deadline <= ledger.now { late_job_is_off_track(ledger, task) }
 }
 
+// A job that's yet to be released isn't due either.
+pub proof fn is_released_in_time(ledger: Ledger) {
+  require ledger.is_sound()
+  claim every share in ledger.shares { ledger.now < share.deadline + share.period }
+
+  prove every share in ledger.shares { ledger.terms.stall_ticks < share.period } by {
+    stall_is_shorter(ledger, share)
+  }
+}
+
 // Each of these is something that can happen. It says when it may, and keeps the ledger sound.
 
 // Releases every job whose time has come.
@@ -261,6 +271,6 @@ spec fn Ledger.may_finish(self, task: Int, held: Int) -> Bool {
 spec fn Ledger.after_finish(self, task: Int, held: Int) -> Ledger {
   require 0 <= task < @shares.size
 
-  share = Share { ..@shares[task], has_job: false, held }
+  share = Share { ..@shares[task], has_job: false, held, supplied: 0 }
   Ledger { ..self, shares: @shares.with_item_at(task, share), may_stall: true }
 }

@@ -20,22 +20,23 @@ pub data Step {
   until: Int,    // The tick at which to ask again, unless the job finishes first.
 }
 
-type Progress { period: Period, offset: Tick, released: Int = 0, finished: Int = 0 }
+internal data Progress { period: Period, offset: Tick, released: Int = 0, finished: Int = 0 }
   where 0 <= finished <= released
 
 pub type Scheduler {
-  governor: Governor,
-  stall_ticks: StallTicks,
-  progress: List<Progress>,
+  internal readonly governor: Governor,
+  internal readonly stall_ticks: StallTicks,
+  internal readonly progress: List<Progress>,
   releases: Tournament,   // When each task releases its next job.
   deadlines: Tournament,  // When each task's oldest unfinished job is due.
   pub readonly speed: Speed,
-  now: Tick = 0,
-  stall_end: Int = 0,
-  running: Job? = none,
+  internal readonly now: Tick = 0,
+  internal readonly stall_end: Int = 0,
+  internal readonly running: Job? = none,
 }
   // The governor's accounts are for the tasks that are being scheduled.
   claim @governor.accounts.size == @progress.size and @governor.speeds.has(@speed)
+  claim @governor.speeds.size == 1 or @governor.stall_ticks == @stall_ticks
   claim every task, progress in @progress {
     progress.period == @governor.accounts[task].task.period
       and progress.offset == @governor.accounts[task].task.offset
@@ -61,6 +62,7 @@ pub type Scheduler {
     job.task < @progress.size
       and @progress[job.task].has_job()
       and job.deadline == @progress[job.task].deadline()
+      and job.number == @progress[job.task].finished
       and @now >= @stall_end
   }
 
@@ -77,6 +79,12 @@ pub fn Scheduler.new(plan: Plan) -> Scheduler {
   claim result.progress.size == plan.tasks.size
   claim every index, task in plan.tasks {
     result.progress[index].period == task.period and result.progress[index].offset == task.offset
+  }
+
+  // It starts with just the jobs of tick 0, and at the speed that they call for.
+  claim result.now == 0 and result.stall_end == 0 and result.speed == result.governor.speed()
+  claim every progress in result.progress {
+    progress.finished == 0 and progress.released == Int(progress.offset == 0)
   }
 
   var releases = Tournament.new(plan.tasks.size)
@@ -126,6 +134,10 @@ pub fn Scheduler.next(edit self, now: Tick) -> Step {
     } else {
       @is_unchanged(task, old self)
     }
+  }
+
+  claim if now < old @stall_end or (old @progress).all(progress => now < progress.next_release()) {
+    @governor == old @governor
   }
 
   // Outside a stall no release is overdue, and none falls inside the step.
@@ -246,11 +258,11 @@ fn Scheduler.release_jobs(edit self) {
 
 // These are the terms that claims use.
 
-spec fn Progress.has_job(self) -> Bool { @finished < @released }
+internal spec fn Progress.has_job(self) -> Bool { @finished < @released }
 
-spec fn Progress.next_release(self) -> Int { @offset + @released * @period }
+internal spec fn Progress.next_release(self) -> Int { @offset + @released * @period }
 
-spec fn Progress.deadline(self) -> Int {
+internal spec fn Progress.deadline(self) -> Int {
   if @has_job() { @offset + (@finished + 1) * @period } else { no_time }
 }
 

@@ -166,7 +166,7 @@ proof fn finish_pays(share: Share, terms: Terms, now: Int, held: Int, horizon: I
     terms.scale >= 1,
     terms.stall_cycles() >= 0
   require share.supplied + 2 * terms.stall_cycles() <= held <= share.budget
-  claim Share { ..share, has_job: false, held }.shortfall(terms, now, horizon)
+  claim Share { ..share, has_job: false, held, supplied: 0 }.shortfall(terms, now, horizon)
     <= share.shortfall(terms, now, horizon) - terms.stall_cost()
 
   scaled(share.deadline - now, share.period, (share.budget - held) * share.weight)

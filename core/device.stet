@@ -27,12 +27,12 @@ pub data Summary {
 }
 
 pub type Device {
-  plan: read Plan,
+  pub readonly plan: read Plan,
   full_speed: Speed,
   scheduler: Scheduler,
   work: List<Work>,
   pub readonly now: Tick = 0,
-  totals: Summary = Summary {},
+  pub readonly totals: Summary = Summary {},
   full_speed_ticks: Int = 0,  // What the finished jobs would have taken.
   ledger: ProofOnly<Ledger>,  // It's kept up until a job overruns.
 }
@@ -50,7 +50,7 @@ pub type Device {
   }
 
 pub fn Device.new(plan: Plan) -> Device {
-  claim result.now == 0
+  claim result.now == 0 and result.plan == plan and result.totals == Summary {}
 
   scheduler = Scheduler.new(plan)
   Device {
@@ -67,13 +67,28 @@ pub fn Device.new(plan: Plan) -> Device {
 pub fn Device.advance<E>(edit self, stop: Tick, cycles_of: fn(Job) -> Cycles fails E) -> Span?
     fails E {
   require @now < stop
+  claim @plan == old @plan
+  claim if succeeds {
+    (@totals.overruns == 0) == (old @totals.overruns == 0 and is_within_budget(old @plan))
+  }
+
+  claim if succeeds {
+    if result is some(span) {
+      old @now == span.start < span.end == @now
+        and @now <= stop
+        and span.is_possible(@plan)
+        and (@totals.overruns > 0 or span.is_on_time())
+    } else {
+      @now == old @now
+    }
+  }
 
   step = @decide()
   start = @now
   limit = min(step.until, stop) - start
   var cycles: Cycles = 0
   if step.action is :run(job) {
-    if @work[job.task].started_jobs == job.number { @start(job, cycles_of(job)) }
+    if @work[job.task].started_jobs == job.number { @start(job, ask(job, cycles_of)) }
     cycles = @run(job, limit)
   } else {
     @wait(limit)
@@ -84,8 +99,15 @@ pub fn Device.advance<E>(edit self, stop: Tick, cycles_of: fn(Job) -> Cycles fai
   Span { start, end: @now, action: step.action, speed: step.speed, cycles }
 }
 
+// Claims can't name a closure's calls, so they name this function's.
+pub fn ask<E>(job: Job, cycles_of: fn(Job) -> Cycles fails E) -> Cycles fails E { cycles_of(job) }
+
 fn Device.decide(edit self) -> Step {
   claim @may_follow(result) and @now == old @now
+  claim @plan == old @plan and @totals.overruns == old @totals.overruns
+  claim if result.action is :run(job) {
+    is_released_by(@plan, job, @now) and (@totals.overruns > 0 or result.until <= job.deadline)
+  }
 
   speed_before = @scheduler.speed
   step = @scheduler.next(@now)
@@ -107,6 +129,7 @@ fn Device.decide(edit self) -> Step {
 
 fn Device.wait(edit self, ticks: Tick) {
   proved require @may_wait(ticks)
+  claim @now == old @now + ticks and @plan == old @plan and @totals == old @totals
 
   @now += ticks
   @ledger = proof_only(
@@ -134,6 +157,9 @@ fn Device.start(edit self, job: Job, required: Cycles) {
 // Runs the job until it finishes or `limit` ticks have passed, and returns the cycles that it took.
 fn Device.run(edit self, job: Job, limit: Tick) -> Cycles {
   proved require @may_run(job, limit) and @work[job.task].started_jobs > job.number
+  claim old @now <= @now <= old @now + limit
+  claim result <= (@now - old @now) * (old @scheduler.speed).rate
+  claim @plan == old @plan and @totals.overruns == old @totals.overruns
 
   edit current = @work[job.task]
   spec executed = current.required - current.left
@@ -166,6 +192,7 @@ fn Device.run(edit self, job: Job, limit: Tick) -> Cycles {
 
 // Sums up the run so far.
 pub fn Device.summary(self) -> Summary {
+  claim result.overruns == @totals.overruns
   claim if result.overruns == 0 { result.missed_deadlines == 0 }
 
   var summary = @totals, full_speed_ticks = @full_speed_ticks
@@ -210,4 +237,35 @@ fn Work.execute(edit self, rate: Rate, limit: Tick) -> (Tick, Cycles) {
   (ticks, cycles) = if needed <= limit { (needed, @left) } else { (limit, limit * rate) }
   @left -= cycles
   (ticks, cycles)
+}
+
+// These are the terms that claims use.
+
+// Whether no answer of `cycles_of` has been more than the job's task declared.
+pub spec fn is_within_budget(plan: Plan) -> Bool {
+  every ask(job) returned cycles { cycles <= (plan.tasks.get(job.task)?.cycles else 0) }
+}
+
+// Whether one of the plan's tasks releases this job, with this deadline.
+pub spec fn is_job_of(plan: Plan, job: Job) -> Bool {
+  plan.tasks.get(job.task) is some(task)
+    and job.number >= 0
+    and job.deadline == task.offset + (job.number + 1) * task.period
+}
+
+spec fn is_released_by(plan: Plan, job: Job, tick: Int) -> Bool {
+  is_job_of(plan, job) and job.deadline - plan.tasks[job.task].period <= tick
+}
+
+// Only a job that has been released executes cycles, and no more than the speed supplies.
+pub spec fn Span.is_possible(self, plan: Plan) -> Bool {
+  if @action is :run(job) {
+    is_released_by(plan, job, @start) and @cycles <= (@end - @start) * @speed.rate
+  } else {
+    @cycles == 0
+  }
+}
+
+pub spec fn Span.is_on_time(self) -> Bool {
+  if @action is :run(job) { @end <= job.deadline } else { true }
 }

@@ -1,6 +1,6 @@
 // Runs a plan on a simulated processor, and reports its speeds and its energy.
 
-import ./device { Device, Span, Summary }
+import ./device { Device, Span, Summary, is_within_budget }
 import ./governor { Cycles }
 import ./plan { Plan }
 import ./processor { Tick }
@@ -10,8 +10,26 @@ pub data Run { timeline: List<Span>, summary: Summary }
 
 // Collects a device's spans into a timeline.
 pub fn run<E>(plan: Plan, duration: Tick, cycles_of: fn(Job) -> Cycles fails E) -> Run fails E {
+  // The spans cover the run with no gap or overlap, and the processor could have done each of them.
+  claim if succeeds { covers(result.timeline, duration) }
+  claim if succeeds {
+    every span in result.timeline { span.is_possible(plan) }
+  }
+
+  // If no job needs more than its task declared, none runs past its deadline.
+  claim if succeeds { (result.summary.overruns == 0) == is_within_budget(plan) }
+  claim if succeeds and result.summary.overruns == 0 {
+    result.summary.missed_deadlines == 0 and every span in result.timeline { span.is_on_time() }
+  }
+
   var device = Device.new(plan), timeline = List<Span>()
   while device.now < duration {
+    invariant device.plan == plan and device.now <= duration and covers(timeline, device.now)
+    invariant (device.totals.overruns == 0) == is_within_budget(plan)
+    invariant every span in timeline {
+      span.is_possible(plan) and (device.totals.overruns > 0 or span.is_on_time())
+    }
+
     if device.advance(duration, cycles_of) is some(span) { add_span(edit timeline, span) }
   }
 
@@ -20,6 +38,19 @@ pub fn run<E>(plan: Plan, duration: Tick, cycles_of: fn(Job) -> Cycles fails E) 
 
 // Joins the span to the last one, if only a decision came between them.
 fn add_span(edit timeline: List<Span>, span: Span) {
+  claim if covers(old timeline, span.start) and span.start < span.end { covers(timeline, span.end) }
+  claim if span.is_on_time() and (old timeline).all(each => each.is_on_time()) {
+    every each in timeline { each.is_on_time() }
+  }
+
+  claim every plan: Plan {
+    if covers(old timeline, span.start)
+        and span.is_possible(plan)
+        and (old timeline).all(each => each.is_possible(plan)) {
+      every each in timeline { each.is_possible(plan) }
+    }
+  }
+
   if edit timeline.last() is some(last)
       and last.action == span.action
       and last.speed == span.speed {
@@ -37,10 +68,23 @@ pub fn simulate<E>(
   cycles_of: fn(Job) -> Cycles fails E,
   visit: fn(Span) fails E,
 ) -> Summary fails E {
+  claim if succeeds { (result.overruns == 0) == is_within_budget(plan) }
+  claim if succeeds and result.overruns == 0 { result.missed_deadlines == 0 }
+
   var device = Device.new(plan)
   while device.now < duration {
+    invariant device.plan == plan and (device.totals.overruns == 0) == is_within_budget(plan)
+
     if device.advance(duration, cycles_of) is some(span) { visit(span) }
   }
 
   device.summary()
+}
+
+// These are the terms that claims use.
+
+spec fn covers(timeline: [Span], duration: Int) -> Bool {
+  (timeline.last()?.end else 0) == duration and every at, span in timeline {
+    span.start < span.end and span.start == if at == 0 { 0 } else { timeline[at - 1].end }
+  }
 }

@@ -51,6 +51,7 @@ pub type Device {
 
 pub fn Device.new(plan: Plan) -> Device {
   claim result.now == 0 and result.plan == plan and result.totals == Summary {}
+  claim every job: Job { not result.has_started(job) }
 
   scheduler = Scheduler.new(plan)
   Device {
@@ -83,6 +84,28 @@ pub fn Device.advance<E>(edit self, stop: Tick, cycles_of: fn(Job) -> Cycles fai
     }
   }
 
+  // A job is asked about as it starts, and from then on only its own spans take from what it has
+  // left.
+  claim if succeeds {
+    every ask(job) returned required {
+      not (old self).has_started(job)
+        and @has_started(job)
+        and cycles_for(job, result) + @left_of(job) == required
+    }
+  }
+
+  claim if succeeds {
+    every job: Job {
+      if (old self).has_started(job) {
+        @has_started(job) and cycles_for(job, result) + @left_of(job) == (old self).left_of(job)
+      } else {
+        not @has_started(job) or ask(job) returned _
+      }
+    }
+  }
+
+  claim if succeeds and result is some(span) and span.action is :run(job) { @has_started(job) }
+
   step = @decide()
   start = @now
   limit = min(step.until, stop) - start
@@ -103,7 +126,7 @@ pub fn Device.advance<E>(edit self, stop: Tick, cycles_of: fn(Job) -> Cycles fai
 pub fn ask<E>(job: Job, cycles_of: fn(Job) -> Cycles fails E) -> Cycles fails E { cycles_of(job) }
 
 fn Device.decide(edit self) -> Step {
-  claim @may_follow(result) and @now == old @now
+  claim @may_follow(result) and @now == old @now and @work == old @work
   claim @plan == old @plan and @totals.overruns == old @totals.overruns
   claim if result.action is :run(job) {
     is_released_by(@plan, job, @now) and (@totals.overruns > 0 or result.until <= job.deadline)
@@ -130,6 +153,7 @@ fn Device.decide(edit self) -> Step {
 fn Device.wait(edit self, ticks: Tick) {
   proved require @may_wait(ticks)
   claim @now == old @now + ticks and @plan == old @plan and @totals == old @totals
+  claim @work == old @work
 
   @now += ticks
   @ledger = proof_only(
@@ -159,6 +183,12 @@ fn Device.run(edit self, job: Job, limit: Tick) -> Cycles {
   proved require @may_run(job, limit) and @work[job.task].started_jobs > job.number
   claim old @now <= @now <= old @now + limit
   claim result <= (@now - old @now) * (old @scheduler.speed).rate
+  claim job.task < (old @work).size and {
+    before = (old @work)[job.task]
+    result <= before.left
+      and @work == (old @work).with_item_at(job.task, Work { ..before, left: before.left - result })
+  }
+
   claim @plan == old @plan and @totals.overruns == old @totals.overruns
 
   edit current = @work[job.task]
@@ -239,6 +269,14 @@ fn Work.execute(edit self, rate: Rate, limit: Tick) -> (Tick, Cycles) {
   (ticks, cycles)
 }
 
+// Until a job overruns, every job that's due has started, and has nothing left.
+pub proof fn due_jobs_are_done(device: Device, job: Job) {
+  require device.totals.overruns == 0, is_job_of(device.plan, job), job.deadline <= device.now
+  claim device.has_started(job) and device.left_of(job) == 0
+
+  prove job.number < device.scheduler.progress[job.task].finished
+}
+
 // These are the terms that claims use.
 
 // Whether no answer of `cycles_of` has been more than the job's task declared.
@@ -255,6 +293,24 @@ pub spec fn is_job_of(plan: Plan, job: Job) -> Bool {
 
 spec fn is_released_by(plan: Plan, job: Job, tick: Int) -> Bool {
   is_job_of(plan, job) and job.deadline - plan.tasks[job.task].period <= tick
+}
+
+pub spec fn Device.has_started(self, job: Job) -> Bool {
+  is_job_of(@plan, job) and job.number < (@work.get(job.task)?.started_jobs else 0)
+}
+
+// Whether it's the job that its task started most recently.
+pub spec fn Device.is_current(self, job: Job) -> Bool {
+  is_job_of(@plan, job) and job.number + 1 == (@work.get(job.task)?.started_jobs else 0)
+}
+
+// The cycles that a job which has started is yet to execute.
+pub spec fn Device.left_of(self, job: Job) -> Int {
+  if @is_current(job) { @work.get(job.task)?.left else 0 } else { 0 }
+}
+
+pub spec fn cycles_for(job: Job, span: Span?) -> Int {
+  if span is some(each) and each.action == :run(job) { each.cycles } else { 0 }
 }
 
 // Only a job that has been released executes cycles, and no more than the speed supplies.

@@ -1,6 +1,8 @@
 // Runs a plan on a simulated processor, and reports its speeds and its energy.
 
-import ./device { Device, Span, Summary, is_within_budget }
+import ./device {
+  Device, Span, Summary, ask, cycles_for, due_jobs_are_done, is_job_of, is_within_budget,
+}
 import ./governor { Cycles }
 import ./plan { Plan }
 import ./processor { Tick }
@@ -22,6 +24,28 @@ pub fn run<E>(plan: Plan, duration: Tick, cycles_of: fn(Job) -> Cycles fails E) 
     result.summary.missed_deadlines == 0 and every span in result.timeline { span.is_on_time() }
   }
 
+  // Each job's spans add up to exactly the cycles that it needed. The only one that may have fewer
+  // is its task's last, and without an overrun, only if the run ended before it was due.
+  claim if succeeds {
+    every ask(job) returned required {
+      executed(result.timeline, job) == required
+        or (executed(result.timeline, job) < required
+          and is_last_of_its_task(result.timeline, job)
+          and (result.summary.overruns > 0 or duration < job.deadline))
+    }
+  }
+
+  // No job is left out, and none is made up.
+  claim if succeeds and result.summary.overruns == 0 {
+    every job: Job {
+      if is_job_of(plan, job) and job.deadline <= duration { ask(job) returned _ }
+    }
+  }
+
+  claim if succeeds {
+    every job: Job { executed(result.timeline, job) == 0 or ask(job) returned _ }
+  }
+
   var device = Device.new(plan), timeline = List<Span>()
   while device.now < duration {
     invariant device.plan == plan and device.now <= duration and covers(timeline, device.now)
@@ -30,7 +54,27 @@ pub fn run<E>(plan: Plan, duration: Tick, cycles_of: fn(Job) -> Cycles fails E) 
       span.is_possible(plan) and (device.totals.overruns > 0 or span.is_on_time())
     }
 
+    invariant every span in timeline {
+      if span.action is :run(job) { device.has_started(job) }
+    }
+
+    invariant every ask(job) returned required {
+      device.has_started(job) and executed(timeline, job) + device.left_of(job) == required
+    }
+
+    invariant every job: Job {
+      if device.has_started(job) { ask(job) returned _ } else { executed(timeline, job) == 0 }
+    }
+
     if device.advance(duration, cycles_of) is some(span) { add_span(edit timeline, span) }
+  }
+
+  prove every job: Job {
+    if device.totals.overruns == 0 and is_job_of(plan, job) and job.deadline <= duration {
+      device.has_started(job) and device.left_of(job) == 0
+    }
+  } by {
+    due_jobs_are_done(device, job)
   }
 
   Run { timeline, summary: device.summary() }
@@ -41,6 +85,10 @@ fn add_span(edit timeline: List<Span>, span: Span) {
   claim if covers(old timeline, span.start) and span.start < span.end { covers(timeline, span.end) }
   claim if span.is_on_time() and (old timeline).all(each => each.is_on_time()) {
     every each in timeline { each.is_on_time() }
+  }
+
+  claim every job: Job {
+    executed(timeline, job) == executed(old timeline, job) + cycles_for(job, span)
   }
 
   claim every plan: Plan {
@@ -86,5 +134,13 @@ pub fn simulate<E>(
 spec fn covers(timeline: [Span], duration: Int) -> Bool {
   (timeline.last()?.end else 0) == duration and every at, span in timeline {
     span.start < span.end and span.start == if at == 0 { 0 } else { timeline[at - 1].end }
+  }
+}
+
+spec fn executed(timeline: [Span], job: Job) -> Int { timeline.sum(span => cycles_for(job, span)) }
+
+spec fn is_last_of_its_task(timeline: [Span], job: Job) -> Bool {
+  every span in timeline {
+    if span.action is :run(other) and other.task == job.task { other.number <= job.number }
   }
 }

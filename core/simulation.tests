@@ -86,6 +86,16 @@ test "a job with nothing to do takes no time" {
   expect result.summary.finished_jobs == 2
 }
 
+test "each job is asked about once, however often it's interrupted" {
+  var asked = List<(Size, Int)>()
+  _ = run(pair(), 3000, job => {
+    asked.push((job.task, job.number))
+    if job.task == 1 { 60_000 } else if job.number == 1 { 0 } else { 10_000 }
+  })
+
+  expect asked == [(0, 0), (1, 0), (0, 1), (0, 2)]
+}
+
 test "a run of no ticks is empty" {
   expect run(pair(), 0, _ => 1) == Run { timeline: [], summary: Summary {} }
 }

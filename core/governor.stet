@@ -4,7 +4,9 @@
 // only what the job used once it has finished. Demand is counted in units of 1/scale cycles per
 // tick, so a decision takes no division, and what's added is later subtracted exactly.
 
-import ./processor { Speed, StallTicks, Tick }
+import ./processor { Rate, Speed, StallTicks, Tick }
+
+part proofs/governor
 
 pub type Period = Int where 1 <= it <= 1 << 48
 pub type Cycles = Int where 0 <= it <= 1 << 56
@@ -55,7 +57,7 @@ pub type Governor {
   claim every account in @accounts {
     account.budget
       == if @speeds.size == 1 {
-        account.task.cycles.round_up(@speeds[0].rate)
+        account.task.cycles.ceil_div(@speeds[0].rate) * @speeds[0].rate
       } else {
         account.task.cycles + @allowance
       }
@@ -76,6 +78,8 @@ pub fn Governor.new(speeds: [Speed], stall_ticks: StallTicks, tasks: [Task]) -> 
   claim if result is some(governor) {
     governor.stall_ticks == if speeds.size == 1 { 0 } else { stall_ticks }
   }
+
+  claim if speeds.size == 1 and fits_at(tasks, speeds[0].rate) { result is not none }
 
   top = speeds[speeds.size - 1].rate
   is_steady = speeds.size == 1
@@ -103,6 +107,9 @@ pub fn Governor.new(speeds: [Speed], stall_ticks: StallTicks, tasks: [Task]) -> 
   for at, task in tasks {
     invariant accounts.map(account => account.task) == tasks[..at]
     invariant peak == standing + accounts.sum(account => account.budget * account.weight)
+    invariant if is_steady and repeats_in(tasks, scale) {
+      peak == top * busy_ticks(tasks[..at], top, scale)
+    }
 
     // At one speed, we know just how much of its last tick the longest job wastes.
     budget = if is_steady { task.cycles.round_up(top) } else { task.cycles + allowance }
@@ -110,7 +117,16 @@ pub fn Governor.new(speeds: [Speed], stall_ticks: StallTicks, tasks: [Task]) -> 
     held = min(allowance, budget)
 
     peak += i128(budget) * weight
-    if peak > capacity { return none }
+    if peak > capacity {
+      proof if is_steady and fits_at(tasks, top) {
+        first_tasks_fit(tasks, top, scale, at + 1)
+        steady_task_demand(tasks, top, scale, at)
+        mul_monotonic(busy_ticks(tasks[..at + 1], top, scale), scale, top)
+      }
+
+      return none
+    }
+
     total += i128(held) * weight
     accounts.push(Account { task, weight, budget, held })
   }
@@ -121,9 +137,23 @@ pub fn Governor.new(speeds: [Speed], stall_ticks: StallTicks, tasks: [Task]) -> 
 // Returns the periods' least common multiple, which makes every weight exact. If that's too large,
 // each weight is rounded up, by less than period / max_scale of itself.
 fn scale_for(tasks: [Task]) -> Scale {
+  claim every span: Scale {
+    if repeats_in(tasks, span) { repeats_in(tasks, result) }
+  }
+
   var scale: Scale = 1
-  for task in tasks {
+  for at, task in tasks {
+    invariant repeats_in(tasks[..at], scale)
+    invariant every span: Scale {
+      if repeats_in(tasks, span) { span % scale == 0 }
+    }
+
     multiple = i128(scale) * (task.period / task.period.gcd(scale))
+    proof is_least_common_multiple(scale, task.period, multiple)
+    prove every earlier in tasks[..at] { multiple % earlier.period == 0 } by {
+      divides_in_turn(earlier.period, scale, multiple)
+    }
+
     if multiple > max_scale { return max_scale }
     scale = Int(multiple)
   }
@@ -178,6 +208,22 @@ pub fn Governor.slowest_after_release(self) -> Speed {
 
 // These are the terms that claims use.
 
+// Whether the tasks' jobs take no more ticks than there are at this rate, over some span of time
+// that all their periods divide.
+pub spec fn fits_at(tasks: [Task], rate: Rate) -> Bool {
+  any span: Scale {
+    repeats_in(tasks, span) and busy_ticks(tasks, rate, span) <= span
+  }
+}
+
+spec fn repeats_in(tasks: [Task], span: Int) -> Bool {
+  every task in tasks { span % task.period == 0 }
+}
+
+spec fn busy_ticks(tasks: [Task], rate: Rate, span: Scale) -> Int {
+  tasks.sum(task => task.cycles.ceil_div(rate) * (span / task.period))
+}
+
 pub spec fn is_slowest_first(speeds: [Speed]) -> Bool {
   every i in 0..speeds.size {
     every j in 0..i { speeds[j].rate <= speeds[i].rate }
@@ -216,11 +262,4 @@ pub spec fn Governor.differs_only_for(self, task: Int, before: Governor) -> Bool
   @has_terms_of(before)
     and 0 <= task < before.accounts.size
     and every other, account in before.accounts { other == task or @accounts[other] == account }
-}
-
-proof fn longer_periods_have_room(scale: Scale, shortest: Period, period: Period, cycles: Int) {
-  require shortest <= period, cycles >= 0
-  claim cycles * scale.ceil_div(shortest) * period >= cycles * scale
-
-  prove scale.ceil_div(shortest) * period >= scale
 }

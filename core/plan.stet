@@ -1,6 +1,6 @@
 // Decides whether a set of tasks can meet every deadline, and which speeds it may use.
 
-import ./governor { Governor, Task }
+import ./governor { Governor, Task, fits_at }
 import ./processor { Processor, Speed }
 
 // A set of tasks that has been admitted to a processor.
@@ -26,10 +26,18 @@ Overloaded is Shown {
 // Admits the tasks if they fit at full speed. They're held at one steady speed if there's no room
 // for stalls, or if making room would keep every job at least that fast.
 pub fn Plan.admit(processor: Processor, tasks: [Task]) -> Plan fails Overloaded {
+  claim if fits_at(tasks, processor.full_speed().rate) { succeeds }
   claim if succeeds { result.processor == processor and result.tasks == tasks }
   claim if succeeds { result.governor.tasks() == tasks }
   claim if succeeds {
     every speed in result.governor.speeds { processor.is_useful(speed) }
+  }
+
+  // A plan that changes speed may use every useful one.
+  claim if succeeds {
+    result.governor.speeds.size == 1 or every speed in processor.speeds {
+      result.governor.speeds.has(speed) == processor.is_useful(speed)
+    }
   }
 
   // Whatever an allowed speed does in some time, a faster one can't do for less by then sleeping.

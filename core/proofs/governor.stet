@@ -1,0 +1,103 @@
+// The arithmetic behind governor.stet's claims.
+
+part of governor
+
+proof fn longer_periods_have_room(scale: Scale, shortest: Period, period: Period, cycles: Int) {
+  require shortest <= period, cycles >= 0
+  claim cycles * scale.ceil_div(shortest) * period >= cycles * scale
+
+  prove scale.ceil_div(shortest) * period >= scale
+}
+
+// Tasks that fit over one span fit over any other, and so do the first few of them.
+proof fn first_tasks_fit(tasks: [Task], rate: Rate, scale: Scale, count: Int) {
+  require fits_at(tasks, rate), repeats_in(tasks, scale), 0 <= count <= tasks.size
+  claim busy_ticks(tasks[..count], rate, scale) <= scale
+
+  prove every span: Scale {
+    if repeats_in(tasks, span) and busy_ticks(tasks, rate, span) <= span {
+      busy_ticks(tasks, rate, scale) <= scale
+    }
+  } by {
+    load_is_the_same(tasks, rate, span, scale)
+  }
+
+  prove busy_ticks(tasks[count..], rate, scale) >= 0
+  prove busy_ticks(tasks, rate, scale)
+    == busy_ticks(tasks[..count], rate, scale) + busy_ticks(tasks[count..], rate, scale)
+}
+
+proof fn steady_task_demand(tasks: [Task], rate: Rate, scale: Scale, at: Int) {
+  require 0 <= at < tasks.size, repeats_in(tasks, scale)
+
+  spec task = tasks[at]
+  claim rate * busy_ticks(tasks[..at + 1], rate, scale)
+    == rate * busy_ticks(tasks[..at], rate, scale)
+      + task.cycles.round_up(rate) * scale.ceil_div(task.period)
+
+  prove task.cycles.round_up(rate) == task.cycles.ceil_div(rate) * rate
+  prove scale.ceil_div(task.period) == scale / task.period
+}
+
+proof fn load_is_the_same(tasks: [Task], rate: Rate, span: Scale, scale: Scale) {
+  require repeats_in(tasks, span), repeats_in(tasks, scale)
+  claim busy_ticks(tasks, rate, span) * scale == busy_ticks(tasks, rate, scale) * span
+  decreases tasks.size
+
+  if tasks.last() is some(task) {
+    load_is_the_same(tasks[..tasks.size - 1], rate, span, scale)
+    prove span == span / task.period * task.period and scale == scale / task.period * task.period
+    prove span / task.period * scale == scale / task.period * span
+  }
+}
+
+proof fn divides_in_turn(a: Int, b: Int, c: Int) {
+  require a > 0, b > 0, c >= 0, b % a == 0, c % b == 0
+  claim c % a == 0
+
+  division_is_unique(c, a, c / b * (b / a), 0)
+}
+
+proof fn is_least_common_multiple(a: Scale, b: Period, multiple: Int) {
+  require multiple == a * (b / b.gcd(a))
+  claim multiple > 0 and multiple % a == 0 and multiple % b == 0
+  claim every span: Scale {
+    if span % a == 0 and span % b == 0 { span % multiple == 0 and multiple <= span }
+  }
+
+  divisor = b.gcd(a)
+  division_is_unique(multiple, a, b / divisor, 0)
+  division_is_unique(multiple, b, a / divisor, 0)
+  prove every span: Scale {
+    if span % a == 0 and span % b == 0 { span % multiple == 0 }
+  } by {
+    divides_common_multiples(a, b, divisor, span)
+  }
+}
+
+proof fn divides_common_multiples(a: Scale, b: Period, divisor: Int, span: Scale) {
+  require divisor == b.gcd(a), span % a == 0, span % b == 0
+  claim span % (a * (b / divisor)) == 0
+
+  (common, x, y) = euclid(a, b)
+  prove divisor % common == 0
+  times = span / b * x + span / a * y
+  prove span * common == a * b * times
+  prove span * divisor == a * b * times * (divisor / common)
+  prove b == b / divisor * divisor
+  prove span == times * (divisor / common) * (a * (b / divisor))
+  division_is_unique(span, a * (b / divisor), times * (divisor / common), 0)
+}
+
+// Returns a divisor of both numbers, and how many of each add up to it.
+spec fn euclid(a: Int, b: Int) -> (Int, Int, Int) {
+  require a > 0, b >= 0
+  claim 0 < result.0 <= max(a, b) and a % result.0 == 0 and b % result.0 == 0
+  claim result.0 == a * result.1 + b * result.2
+  decreases b
+
+  if b == 0 { return (a, 1, 0) }
+  (common, x, y) = euclid(b, a % b)
+  division_is_unique(a, common, a / b * (b / common) + a % b / common, 0)
+  (common, y, x - a / b * y)
+}

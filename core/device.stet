@@ -44,7 +44,7 @@ pub type Device {
   }
 
   claim is_in_step(@scheduler, @work, @now) and @scheduler.governor.tasks() == @plan.tasks
-  claim @totals.overruns >= 0
+  claim @scheduler.governor.speeds == @plan.speeds() and @totals.overruns >= 0
   claim if @totals.overruns == 0 {
     mirrors(@ledger, @scheduler, @work, @now) and @ledger.is_sound() and is_on_time(@ledger)
   }
@@ -79,8 +79,9 @@ pub fn Device.advance<E>(edit self, stop: Tick, cycles_of: fn(Job) -> Cycles fai
         and @now <= stop
         and span.is_possible(@plan)
         and (@totals.overruns > 0 or span.is_on_time())
+        and @totals.energy == old @totals.energy + span.energy(@plan.processor)
     } else {
-      @now == old @now
+      @now == old @now and @totals.energy == old @totals.energy
     }
   }
 
@@ -127,7 +128,9 @@ pub fn ask<E>(job: Job, cycles_of: fn(Job) -> Cycles fails E) -> Cycles fails E 
 
 fn Device.decide(edit self) -> Step {
   claim @may_follow(result) and @now == old @now and @work == old @work
-  claim @plan == old @plan and @totals.overruns == old @totals.overruns
+  claim @plan.speeds().has(result.speed)
+  claim @plan == old @plan
+  claim @totals.overruns == old @totals.overruns and @totals.energy == old @totals.energy
   claim if result.action is :run(job) {
     is_released_by(@plan, job, @now) and (@totals.overruns > 0 or result.until <= job.deadline)
   }
@@ -189,7 +192,8 @@ fn Device.run(edit self, job: Job, limit: Tick) -> Cycles {
       and @work == (old @work).with_item_at(job.task, Work { ..before, left: before.left - result })
   }
 
-  claim @plan == old @plan and @totals.overruns == old @totals.overruns
+  claim @plan == old @plan
+  claim @totals.overruns == old @totals.overruns and @totals.energy == old @totals.energy
 
   edit current = @work[job.task]
   spec executed = current.required - current.left
@@ -222,7 +226,7 @@ fn Device.run(edit self, job: Job, limit: Tick) -> Cycles {
 
 // Sums up the run so far.
 pub fn Device.summary(self) -> Summary {
-  claim result.overruns == @totals.overruns
+  claim result.overruns == @totals.overruns and result.energy == @totals.energy
   claim if result.overruns == 0 { result.missed_deadlines == 0 }
 
   var summary = @totals, full_speed_ticks = @full_speed_ticks
@@ -296,6 +300,8 @@ spec fn is_released_by(plan: Plan, job: Job, tick: Int) -> Bool {
 }
 
 pub spec fn Device.has_started(self, job: Job) -> Bool {
+  opaque
+
   is_job_of(@plan, job) and job.number < (@work.get(job.task)?.started_jobs else 0)
 }
 
@@ -306,6 +312,8 @@ pub spec fn Device.is_current(self, job: Job) -> Bool {
 
 // The cycles that a job which has started is yet to execute.
 pub spec fn Device.left_of(self, job: Job) -> Int {
+  opaque
+
   if @is_current(job) { @work.get(job.task)?.left else 0 } else { 0 }
 }
 
@@ -313,15 +321,31 @@ pub spec fn cycles_for(job: Job, span: Span?) -> Int {
   if span is some(each) and each.action == :run(job) { each.cycles } else { 0 }
 }
 
-// Only a job that has been released executes cycles, and no more than the speed supplies.
+// The speed is one of the plan's. Only a job that has been released executes cycles, and no more
+// than the speed supplies.
 pub spec fn Span.is_possible(self, plan: Plan) -> Bool {
-  if @action is :run(job) {
-    is_released_by(plan, job, @start) and @cycles <= (@end - @start) * @speed.rate
-  } else {
-    @cycles == 0
-  }
+  opaque
+
+  plan.speeds().has(@speed)
+    and if @action is :run(job) {
+      is_released_by(plan, job, @start) and @cycles <= (@end - @start) * @speed.rate
+    } else {
+      @cycles == 0
+    }
 }
 
 pub spec fn Span.is_on_time(self) -> Bool {
+  opaque
+
   if @action is :run(job) { @end <= job.deadline } else { true }
+}
+
+pub spec fn Span.energy(self, processor: Processor) -> Int {
+  opaque
+
+  match @action {
+    :run(_) => (@end - @start) * @speed.power
+    :stall => (@end - @start) * processor.stall_power
+    :sleep => (@end - @start) * processor.sleep_power
+  }
 }

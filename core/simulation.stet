@@ -5,7 +5,7 @@ import ./device {
 }
 import ./governor { Cycles }
 import ./plan { Plan }
-import ./processor { Tick }
+import ./processor { Processor, Tick }
 import ./scheduler { Job }
 
 pub data Run { timeline: List<Span>, summary: Summary }
@@ -46,17 +46,20 @@ pub fn run<E>(plan: Plan, duration: Tick, cycles_of: fn(Job) -> Cycles fails E) 
     every job: Job { executed(result.timeline, job) == 0 or ask(job) returned _ }
   }
 
+  claim if succeeds {
+    result.summary.energy == energy_of(result.timeline, plan.processor)
+  }
+
   var device = Device.new(plan), timeline = List<Span>()
   while device.now < duration {
     invariant device.plan == plan and device.now <= duration and covers(timeline, device.now)
+    invariant device.totals.energy == energy_of(timeline, plan.processor)
     invariant (device.totals.overruns == 0) == is_within_budget(plan)
     invariant every span in timeline {
       span.is_possible(plan) and (device.totals.overruns > 0 or span.is_on_time())
     }
 
-    invariant every span in timeline {
-      if span.action is :run(job) { device.has_started(job) }
-    }
+    invariant every job: Job { device.has_started(job) or not has_run(timeline, job) }
 
     invariant every ask(job) returned required {
       device.has_started(job) and executed(timeline, job) + device.left_of(job) == required
@@ -77,6 +80,10 @@ pub fn run<E>(plan: Plan, duration: Tick, cycles_of: fn(Job) -> Cycles fails E) 
     due_jobs_are_done(device, job)
   }
 
+  prove every job: Job {
+    device.left_of(job) == 0 or (device.left_of(job) > 0 and is_last_of_its_task(timeline, job))
+  }
+
   Run { timeline, summary: device.summary() }
 }
 
@@ -89,6 +96,16 @@ fn add_span(edit timeline: List<Span>, span: Span) {
 
   claim every job: Job {
     executed(timeline, job) == executed(old timeline, job) + cycles_for(job, span)
+  }
+
+  claim every job: Job {
+    has_run(timeline, job) == (has_run(old timeline, job) or span.action == :run(job))
+  }
+
+  claim every processor: Processor {
+    if covers(old timeline, span.start) {
+      energy_of(timeline, processor) == energy_of(old timeline, processor) + span.energy(processor)
+    }
   }
 
   claim every plan: Plan {
@@ -132,15 +149,33 @@ pub fn simulate<E>(
 // These are the terms that claims use.
 
 spec fn covers(timeline: [Span], duration: Int) -> Bool {
+  opaque
+
   (timeline.last()?.end else 0) == duration and every at, span in timeline {
     span.start < span.end and span.start == if at == 0 { 0 } else { timeline[at - 1].end }
   }
 }
 
-spec fn executed(timeline: [Span], job: Job) -> Int { timeline.sum(span => cycles_for(job, span)) }
+spec fn executed(timeline: [Span], job: Job) -> Int {
+  opaque
+
+  timeline.sum(span => cycles_for(job, span))
+}
 
 spec fn is_last_of_its_task(timeline: [Span], job: Job) -> Bool {
-  every span in timeline {
-    if span.action is :run(other) and other.task == job.task { other.number <= job.number }
+  every other: Job {
+    if has_run(timeline, other) and other.task == job.task { other.number <= job.number }
   }
+}
+
+spec fn has_run(timeline: [Span], job: Job) -> Bool {
+  opaque
+
+  timeline.any(span => span.action == :run(job))
+}
+
+spec fn energy_of(timeline: [Span], processor: Processor) -> Int {
+  opaque
+
+  timeline.sum(span => span.energy(processor))
 }

@@ -135,16 +135,22 @@ pub fn simulate<E>(
 ) -> Summary fails E {
   claim if succeeds { (result.overruns == 0) == is_within_budget(plan) }
   claim if succeeds and result.overruns == 0 { result.missed_deadlines == 0 }
+  claim before tell(span) {
+    span.is_possible(plan) and (span.is_on_time() or not is_within_budget(plan))
+  }
 
   var device = Device.new(plan)
   while device.now < duration {
     invariant device.plan == plan and (device.totals.overruns == 0) == is_within_budget(plan)
 
-    if device.advance(duration, cycles_of) is some(span) { visit(span) }
+    if device.advance(duration, cycles_of) is some(span) { tell(span, visit) }
   }
 
   device.summary()
 }
+
+// Like `ask`, this gives a closure's calls a name.
+fn tell<E>(span: Span, visit: fn(Span) fails E) fails E { visit(span) }
 
 // These are the terms that claims use.
 

@@ -86,11 +86,16 @@ fn expect_same_run(
 ) {
   speeds = model.admitted_speeds(processor, tasks) else panic("the set fits")
   expected = model.schedule(processor, speeds, tasks, duration, cycles_of)
-  result = slowdown.run(Plan.admit(processor, tasks), duration, cycles_of)
+  plan = Plan.admit(processor, tasks)
+  result = slowdown.run(plan, duration, cycles_of)
 
   expect_same_ticks(result.timeline, expected.slots)
   expect_same_energy(processor, result.summary, expected.slots)
   expect_same_counts(tasks, result.summary, expected, cycles_of)
+
+  var spans = List<Span>()
+  expect slowdown.simulate(plan, duration, cycles_of, span => spans.push(span)) == result.summary
+  expect_same_ticks(spans, expected.slots)
 }
 
 fn expect_same_counts(

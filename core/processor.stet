@@ -60,6 +60,14 @@ pub fn Processor.useful_speeds(self) -> List<Speed> {
 
 // A tie goes to the faster speed, since changing to the slower one would stall for no gain.
 internal fn Processor.is_useful(self, speed: Speed) -> Bool {
+  // A speed is skipped only if another does its work for no more energy, sleep included.
+  claim result or any other in @speeds {
+    other != speed
+      and other.rate >= speed.rate
+      and other.power * speed.rate + @sleep_power * (other.rate - speed.rate)
+        <= speed.power * other.rate
+  }
+
   @speeds.all(other => if other.rate > speed.rate {
     saves_energy(speed, other, @sleep_power)
   } else {

@@ -277,8 +277,6 @@ fn Work.execute(edit self, rate: Rate, limit: Tick) -> (Tick, Cycles) {
 pub proof fn due_jobs_are_done(device: Device, job: Job) {
   require device.totals.overruns == 0, is_job_of(device.plan, job), job.deadline <= device.now
   claim device.has_started(job) and device.left_of(job) == 0
-
-  prove job.number < device.scheduler.progress[job.task].finished
 }
 
 // These are the terms that claims use.

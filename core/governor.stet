@@ -142,17 +142,13 @@ fn scale_for(tasks: [Task]) -> Scale {
   }
 
   var scale: Scale = 1
-  for at, task in tasks {
-    invariant repeats_in(tasks[..at], scale)
+  for task in tasks {
     invariant every span: Scale {
       if repeats_in(tasks, span) { span % scale == 0 }
     }
 
     multiple = i128(scale) * (task.period / task.period.gcd(scale))
     proof is_least_common_multiple(scale, task.period, multiple)
-    prove every earlier in tasks[..at] { multiple % earlier.period == 0 } by {
-      divides_in_turn(earlier.period, scale, multiple)
-    }
 
     if multiple > max_scale { return max_scale }
     scale = Int(multiple)

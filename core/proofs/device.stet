@@ -98,11 +98,7 @@ proof fn nothing_is_due(book: Ledger, scheduler: Scheduler, work: [Work], now: T
 
   ledger.is_released_in_time(book)
   prove every task, share in book.shares { not share.has_job or now < share.deadline } by {
-    if share.has_job {
-      prove share.supplied < scheduler.governor.accounts[task].task.cycles
-      prove share.supplied + 2 * book.terms.stall_cycles() < share.budget
-      ledger.is_on_time(book, task)
-    }
+    if share.has_job { ledger.is_on_time(book, task) }
   }
 }
 

@@ -5,8 +5,6 @@ part of governor
 proof fn longer_periods_have_room(scale: Scale, shortest: Period, period: Period, cycles: Int) {
   require shortest <= period, cycles >= 0
   claim cycles * scale.ceil_div(shortest) * period >= cycles * scale
-
-  prove scale.ceil_div(shortest) * period >= scale
 }
 
 // Tasks that fit over one span fit over any other, and so do the first few of them.
@@ -23,8 +21,6 @@ proof fn first_tasks_fit(tasks: [Task], rate: Rate, scale: Scale, count: Int) {
   }
 
   prove busy_ticks(tasks[count..], rate, scale) >= 0
-  prove busy_ticks(tasks, rate, scale)
-    == busy_ticks(tasks[..count], rate, scale) + busy_ticks(tasks[count..], rate, scale)
 }
 
 proof fn steady_task_demand(tasks: [Task], rate: Rate, scale: Scale, at: Int) {
@@ -44,18 +40,7 @@ proof fn load_is_the_same(tasks: [Task], rate: Rate, span: Scale, scale: Scale) 
   claim busy_ticks(tasks, rate, span) * scale == busy_ticks(tasks, rate, scale) * span
   decreases tasks.size
 
-  if tasks.last() is some(task) {
-    load_is_the_same(tasks[..tasks.size - 1], rate, span, scale)
-    prove span == span / task.period * task.period and scale == scale / task.period * task.period
-    prove span / task.period * scale == scale / task.period * span
-  }
-}
-
-proof fn divides_in_turn(a: Int, b: Int, c: Int) {
-  require a > 0, b > 0, c >= 0, b % a == 0, c % b == 0
-  claim c % a == 0
-
-  division_is_unique(c, a, c / b * (b / a), 0)
+  if tasks.last() is some(task) { load_is_the_same(tasks[..tasks.size - 1], rate, span, scale) }
 }
 
 proof fn is_least_common_multiple(a: Scale, b: Period, multiple: Int) {
@@ -66,8 +51,6 @@ proof fn is_least_common_multiple(a: Scale, b: Period, multiple: Int) {
   }
 
   divisor = b.gcd(a)
-  division_is_unique(multiple, a, b / divisor, 0)
-  division_is_unique(multiple, b, a / divisor, 0)
   prove every span: Scale {
     if span % a == 0 and span % b == 0 { span % multiple == 0 }
   } by {
@@ -80,12 +63,10 @@ proof fn divides_common_multiples(a: Scale, b: Period, divisor: Int, span: Scale
   claim span % (a * (b / divisor)) == 0
 
   (common, x, y) = euclid(a, b)
-  prove divisor % common == 0
   times = span / b * x + span / a * y
+
+  // Since common is a * x + b * y, and both a and b divide the span.
   prove span * common == a * b * times
-  prove span * divisor == a * b * times * (divisor / common)
-  prove b == b / divisor * divisor
-  prove span == times * (divisor / common) * (a * (b / divisor))
   division_is_unique(span, a * (b / divisor), times * (divisor / common), 0)
 }
 

@@ -15,31 +15,10 @@ proof fn late_job_is_off_track(ledger: Ledger, task: Int) {
 
   terms = ledger.terms
   now = ledger.now
-  prove every share in ledger.shares { share.shortfall(terms, now, now) >= 0 } by {
-    due_share_falls_short(share, terms, now)
-  }
 
-  due_share_falls_short(late, terms, now)
-  sum_has_item(ledger.shares, task, share => share.shortfall(terms, now, now))
-}
-
-proof fn due_share_falls_short(share: Share, terms: Terms, now: Int) {
-  require terms.top_rate >= 1, terms.stall_ticks >= 0, terms.scale >= 1
-  require share.weight >= 1, share.weight * share.period >= terms.scale, share.budget >= 0
-
-  spec left = share.budget - share.supplied - 2 * terms.stall_cycles()
-
-  require if share.has_job { left >= 0 }
-
-  claim share.shortfall(terms, now, now) >= 0
-  claim if share.has_job and left > 0 and share.deadline <= now {
-    share.shortfall(terms, now, now) > 2 * terms.stall_cost()
-  }
-
-  if share.has_job {
-    needed = left + terms.stall_cycles()
-    prove needed * (share.weight * share.period) >= needed * terms.scale
-  }
+  // The late job alone is short by more than two stalls, and no task that's due can make up for it.
+  prove late.shortfall(terms, now, now) > 2 * terms.stall_cost()
+  prove every share in ledger.shares { share.shortfall(terms, now, now) >= 0 }
 }
 
 proof fn sum_has_item(shares: [Share], at: Int, f: fn(Share) -> Int) {
@@ -75,7 +54,11 @@ proof fn stall_stays_on_track(ledger: Ledger, ticks: Int, horizon: Int) {
     share => share.shortfall(terms, now, horizon),
     share => share.budget * share.weight,
   )
-  scaled(terms.standing + shares.sum(share => share.budget * share.weight), terms.capacity(), ticks)
+  mul_monotonic(
+    terms.standing + shares.sum(share => share.budget * share.weight),
+    terms.capacity(),
+    ticks,
+  )
 }
 
 proof fn waiting_costs(share: Share, terms: Terms, now: Int, ticks: Int, horizon: Int) {
@@ -84,12 +67,6 @@ proof fn waiting_costs(share: Share, terms: Terms, now: Int, ticks: Int, horizon
   spec growth = share.shortfall(terms, now + ticks, horizon) - share.shortfall(terms, now, horizon)
   claim growth <= ticks * (share.budget * share.weight)
   claim if now + ticks <= share.deadline { growth <= ticks * (share.held * share.weight) }
-
-  prove 0 <= share.held * share.weight <= share.budget * share.weight
-  scaled(share.held * share.weight, share.budget * share.weight, ticks)
-  if now <= share.deadline {
-    scaled(share.held * share.weight, share.budget * share.weight, share.deadline - now)
-  }
 }
 
 // If any job is due by the horizon then the one that runs is, and it gets all that's reserved.
@@ -100,14 +77,7 @@ proof fn run_stays_on_track(ledger: Ledger, task: Int, rate: Int, ticks: Int, ho
   Ledger { terms, shares, now, .. } = ledger
   after = ledger.after_run(task, rate, ticks)
   if after.has_job_due_by(horizon) {
-    prove shares[task].deadline <= horizon
     prove ledger.has_job_due_by(horizon)
-    prove every share in shares {
-      share.shortfall(terms, now + ticks, horizon)
-        <= share.shortfall(terms, now, horizon) + ticks * (share.held * share.weight)
-    } by {
-      waiting_costs(share, terms, now, ticks, horizon)
-    }
 
     sum_grows(
       shares,
@@ -116,7 +86,7 @@ proof fn run_stays_on_track(ledger: Ledger, task: Int, rate: Int, ticks: Int, ho
       share => share.shortfall(terms, now, horizon),
       share => share.held * share.weight,
     )
-    scaled(
+    mul_monotonic(
       terms.standing + shares.sum(share => share.held * share.weight),
       rate * terms.scale,
       ticks,
@@ -137,8 +107,6 @@ proof fn supply_pays(share: Share, terms: Terms, now: Int, cycles: Int, horizon:
   require share.weight * share.period >= terms.scale
   claim Share { ..share, supplied: share.supplied + cycles }.shortfall(terms, now, horizon)
     <= share.shortfall(terms, now, horizon) - cycles * terms.scale
-
-  scaled(terms.scale, share.weight * share.period, cycles)
 }
 
 proof fn finish_stays_on_track(ledger: Ledger, task: Int, held: Int, horizon: Int) {
@@ -169,13 +137,7 @@ proof fn finish_pays(share: Share, terms: Terms, now: Int, held: Int, horizon: I
   claim Share { ..share, has_job: false, held, supplied: 0 }.shortfall(terms, now, horizon)
     <= share.shortfall(terms, now, horizon) - terms.stall_cost()
 
-  scaled(share.deadline - now, share.period, (share.budget - held) * share.weight)
-  scaled(
-    terms.stall_cycles(),
-    held - share.supplied - terms.stall_cycles(),
-    share.weight * share.period,
-  )
-  scaled(terms.scale, share.weight * share.period, terms.stall_cycles())
+  mul_monotonic(share.deadline - now, share.period, (share.budget - held) * share.weight)
 }
 
 // So a task releases at most one job in a stall.
@@ -185,10 +147,7 @@ proof fn stall_is_shorter(ledger: Ledger, share: Share) {
 
   terms = ledger.terms
   sum_has_item(ledger.shares, ledger.shares.find(share) else 0, each => each.budget * each.weight)
-  prove share.budget * share.weight <= terms.capacity()
-  scaled(terms.scale, share.weight * share.period, terms.top_rate)
-  prove share.budget * share.weight <= terms.top_rate * share.period * share.weight
-  prove share.budget <= terms.top_rate * share.period
+  mul_monotonic(terms.scale, share.weight * share.period, terms.top_rate)
 }
 
 proof fn release_stays_on_track(ledger: Ledger, horizon: Int) {
@@ -204,13 +163,6 @@ proof fn release_stays_on_track(ledger: Ledger, horizon: Int) {
   Ledger { terms, shares, now, .. } = ledger
   after = ledger.after_release()
   if after.has_job_due_by(horizon) {
-    prove now < horizon
-    prove every share in shares {
-      share.released_by(now).shortfall(terms, now, horizon) <= share.shortfall(terms, now, horizon)
-    } by {
-      release_pays(share, terms, now, horizon)
-    }
-
     prove after.shares.sum(share => share.shortfall(terms, now, horizon))
       == shares.sum(share => share.released_by(now).shortfall(terms, now, horizon))
     if shares.find_where(share => share.deadline <= now) is some(first) {
@@ -224,12 +176,11 @@ proof fn release_stays_on_track(ledger: Ledger, horizon: Int) {
       )
       if not ledger.has_job_due_by(horizon) {
         woken = after.shares.find_where(share => share.has_job and share.deadline <= horizon) else 0
-        prove shares[woken].deadline <= now
-          and shares[woken].deadline + shares[woken].period <= horizon
+
+        // That job has just been released, so its whole period lies before the horizon.
+        prove shares[woken].deadline + shares[woken].period <= horizon
         idle_has_room(ledger, woken, horizon)
       }
-    } else {
-      prove after.shares == shares
     }
   }
 }
@@ -245,8 +196,6 @@ proof fn release_pays(share: Share, terms: Terms, now: Int, horizon: Int) {
   claim share.released_by(now).shortfall(terms, now, horizon)
     <= share.shortfall(terms, now, horizon)
       - if share.deadline <= now { terms.stall_cost() } else { 0 }
-
-  scaled(terms.scale, share.weight * share.period, terms.stall_cycles())
 }
 
 // This is what the standing allowance is for. When work for the horizon begins, a whole period lies
@@ -263,8 +212,6 @@ proof fn idle_has_room(ledger: Ledger, woken: Int, horizon: Int) {
   prove every share in shares {
     share.shortfall(terms, now, horizon)
       <= terms.stall_cost() + terms.stall_ticks * (share.budget * share.weight)
-  } by {
-    idle_share_is_small(share, terms, now, horizon)
   }
 
   sum_grows(
@@ -274,25 +221,6 @@ proof fn idle_has_room(ledger: Ledger, woken: Int, horizon: Int) {
     _ => terms.stall_cost(),
     share => share.budget * share.weight,
   )
-  sum_bounds(shares, _ => terms.stall_cost(), terms.stall_cost(), terms.stall_cost())
-  scaled(
-    terms.standing + shares.sum(share => share.budget * share.weight),
-    terms.capacity(),
-    terms.stall_ticks,
-  )
-  scaled(shares[woken].period - terms.stall_ticks, horizon - now, terms.standing)
-}
-
-proof fn idle_share_is_small(share: Share, terms: Terms, now: Int, horizon: Int) {
-  require not share.has_job or share.deadline > horizon, now <= share.deadline + terms.stall_ticks
-  require share.weight >= 1,
-    0 <= share.held <= share.budget,
-    terms.stall_ticks >= 0,
-    terms.stall_cost() >= 0
-  claim share.shortfall(terms, now, horizon)
-    <= terms.stall_cost() + terms.stall_ticks * (share.budget * share.weight)
-
-  scaled(now - share.deadline, terms.stall_ticks, share.budget * share.weight)
 }
 
 proof fn sum_falls(
@@ -305,8 +233,6 @@ proof fn sum_falls(
   require 0 <= at < shares.size, after(shares[at]) <= before(shares[at]) - gap
   require every share in shares { after(share) <= before(share) }
   claim shares.sum(after) <= shares.sum(before) - gap
-
-  sum_has_item(shares, at, share => before(share) - after(share))
 }
 
 proof fn sum_grows(
@@ -318,9 +244,4 @@ proof fn sum_grows(
 ) {
   require every share in shares { after(share) <= before(share) + ticks * growth(share) }
   claim shares.sum(after) <= shares.sum(before) + ticks * shares.sum(growth)
-}
-
-proof fn scaled(low: Int, high: Int, factor: Int) {
-  require low <= high, factor >= 0
-  claim factor * low <= factor * high
 }

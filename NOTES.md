@@ -21,6 +21,7 @@
 - A speed that only breaks even with a faster one is skipped. Of two speeds with the same rate, the cheaper is used.
 - The speed isn't changed just to sleep.
 - A stall can't be interrupted. A job that's released during one reserves its cycles when it ends, which may start another.
+- A change of speed is counted in a run's summary even if its stall takes no ticks.
 - A job that overruns reserves no more than its task declared.
 - A run stops at its duration, even inside a job. The comparison with full speed counts just the cycles that were executed, and an unfinished job counts as missed only if it was due by then.
 - Admission is exact if the periods' least common multiple is at most 2^62. Otherwise each task's demand is rounded up, by less than period / 2^62 of itself.

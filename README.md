@@ -69,20 +69,40 @@ Two allowances are always reserved too, counted in cycles at full speed:
 
 If the allowances don't fit, or would keep every job at least as fast as one constant speed that fits, the plan is *steady*. It stays at the slowest useful speed that fits, and never stalls or reclaims.
 
-**Why no deadline is missed.** Suppose that a job is the first to miss. Take the longest interval that ends at its deadline, and throughout which some job that's due by then is waiting or running. The processor spends it on stalls and on m jobs, whose periods all lie inside it. Each stall after the first follows a release or the end of a job. There are m releases and at most m - 1 ends for those jobs, and for n tasks, at most n - 1 releases of jobs that are due later. That makes at most 2m + n - 1 stalls, which the allowances cover, since the interval is no shorter than the shortest period. Each job also had its own cycles and its last tick reserved over its period, and the speed never fell below the total. So every job was supplied with all its cycles, and none missed.
+**Why no deadline is missed.** Suppose that a job is the first to miss. Take the longest interval that ends at its deadline, and throughout which some job that's due by then is waiting or running. The processor spends it on stalls and on m jobs, whose periods all lie inside it. Each stall after the first follows a release or the end of a job. There are m releases and at most m - 1 ends for those jobs, and for n tasks, at most n - 1 releases of jobs that are due later. That makes at most 2m + n - 1 stalls, which the allowances cover, since the interval is no shorter than the shortest period. Each job also had its own cycles and its last tick reserved over its period, and the speed never fell below the total. So every job was supplied with all its cycles, and none missed. core/ledger.stet has the form of this argument that the prover checks.
 
 ## What's proved, and what's tested
-Proved, for calls that return:
-- The speed of every step covers the demand that's reserved then. The running total always equals the sum of the reservations, and an unfinished job has all its declared cycles reserved.
+Each proof is for calls that return.
+
+Proved of a run (core/simulation.stet):
+- **An admitted set misses no deadline,** stalls included. If `cycles_of` never answers with more than a task declared, every job that's due by the end has had all its cycles, none runs past its deadline, and the summary counts no miss and no overrun. If it does, the summary counts at least one overrun.
+- **Each job's spans add up to exactly the cycles that it needed,** even after an overrun. Only the last job that a task started can have fewer, and none has more.
+- The timeline has no gap or overlap, and uses only the plan's speeds. No job runs before its release, or executes more cycles than its speed supplies.
+- The summary's `energy` is that of the timeline.
+- For `simulate`, less is proved: within the declared cycles it counts no miss, and no span that it passes on is late. It takes the same steps as `run`, but that its spans and energy add up is only tested.
+
+Proved of the scheduler, however it's driven (core/scheduler.stet and core/governor.stet):
+- **The speed of every step covers the demand that's reserved then,** and a job runs at the slowest of the plan's speeds that does. The running total always equals the sum of the reservations.
+- An unfinished job has all its declared cycles reserved. After `finish(used)`, its task keeps `used` and the job's allowance, up to what it had, or all of that if its next job is already waiting. Only a release or a `finish` changes a reservation, and only that task's.
 - The job that runs has the earliest deadline of those that are released and unfinished, and the processor never sleeps while there's one.
-- Every change of speed is a stall of the declared length.
-- A plan has no speed at which finishing faster and sleeping would cost less.
-- Each slice of a simulated job takes just the cycles that it executed off what's left, and no more than its ticks supply. Adding the slices up over a run is only tested.
+- Every change of speed is a stall of the declared length. Until it ends, `next` answers with that same stall, however early you ask.
 - `next` and `finish` never allocate.
 
-Only tested:
-- **An admitted set misses no deadline** while jobs stay within their declared cycles. The argument above isn't checked by machine. The tests try the fullest sets that are admitted, patterns that cause the most stalls, and a set of 100,000 tasks.
-- Which sets are admitted, the sizes of the allowances, that no faster speed is chosen than is needed, the timelines and the energy. These are compared with a plain model that takes one tick at a time.
+Proved of admission (core/plan.stet):
+- A set is admitted if its jobs' ticks fit at full speed, and its periods' least common multiple is at most 2^62.
+- A plan has no speed at which finishing faster and sleeping would cost less. Unless it's steady, it leaves out a speed only if another does the same work for no more energy.
+
+Where the proofs stop:
+- The deadline proof is of the real scheduler on a simulated processor (core/device.stet), which may ask for its next step at any tick up to `until`. Your device has the promise only as far as it behaves the same way: it asks by `until`, reports each job's end and its true cycles at once, and loses no time but the declared stalls.
+- Claims about a run are proved for the closures that this project passes. To rely on one with a closure of your own, claim it of your own call, and the prover checks it again.
+
+Only tested, mostly against a plain model that takes one tick at a time:
+- Which sets are steady and at what speed, admission with larger common multiples, and that no more is reserved than the rules above call for.
+- Which of two jobs with the same deadline runs, and that `cycles_of` is asked only once for each job.
+- `full_speed_energy`, the counts of finished jobs and changes of speed, and just how many overruns and misses there are once a job has overrun.
+- That calls finish, that valid input never makes one panic, and that the wrappers in slowdown.stet pass their arguments on. Indexes and sums that aren't proved safe are checked at run time.
+
+Tests also try the three promises on the fullest sets that are admitted, on patterns that cause the most stalls, and for deadlines and cycles, on a set of 100,000 tasks.
 
 ## Speed
 A release or the end of a job takes O(log tasks) steps, and choosing a speed takes no division. bench/main.stet simulates ten million jobs. On one core, a job took about 55 ns with 4 tasks, 75 ns with 1,000, and 700 ns with a million, which need 260 MB.

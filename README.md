@@ -75,7 +75,7 @@ If the allowances don't fit, or would keep every job at least as fast as one con
 Each proof is for calls that return.
 
 Proved of a run (core/simulation.stet):
-- **An admitted set misses no deadline,** stalls included. If `cycles_of` never answers with more than a task declared, every job that's due by the end has had all its cycles, none runs past its deadline, and the summary counts no miss and no overrun. If it does, the summary counts at least one overrun.
+- **An admitted set misses no deadline,** stalls included. If `cycles_of` never answers with more than a task declared, every job that's due by the end has had all its cycles, none runs past its deadline, and the summary counts no miss and no overrun. If any answer is larger, the count of overruns is above 0.
 - **Each job's spans add up to exactly the cycles that it needed,** even after an overrun. Only the last job that a task started can have fewer, and none has more.
 - The timeline has no gap or overlap, and uses only the plan's speeds. No job runs before its release, or executes more cycles than its speed supplies.
 - The summary's `energy` is that of the timeline.

@@ -26,7 +26,7 @@ fn main() {
 }
 ```
 
-It ends by printing `149480 against 173160`. demo/main.stet is a podcast player, which `stet run demo/main.stet` runs.
+It ends by printing `149480 against 173160`. demo/main.stet is a podcast player, which `stet run demo/main.stet` runs. If your program calls `run` or `simulate`, its first release spends about half a minute proving their claims.
 
 | Call | What it does |
 |-|-|

@@ -97,7 +97,12 @@ pub fn Governor.new(speeds: [Speed], stall_ticks: StallTicks, tasks: [Task]) -> 
   prove every task in tasks {
     standing * task.period >= (tasks.size - 1) * stall * top * scale
   } by {
-    longer_periods_have_room(scale, shortest, task.period, (tasks.size - 1) * stall * top)
+    spec cycles = (tasks.size - 1) * stall * top
+
+    // Without these steps the search is long, and each importer has to repeat it.
+    prove standing == cycles * scale.ceil_div(shortest)
+    multiply_both_sides(standing, cycles * scale.ceil_div(shortest), task.period)
+    longer_periods_have_room(scale, shortest, task.period, cycles)
   }
 
   capacity = i128(top) * scale
@@ -117,10 +122,13 @@ pub fn Governor.new(speeds: [Speed], stall_ticks: StallTicks, tasks: [Task]) -> 
     held = min(allowance, budget)
 
     peak += i128(budget) * weight
+
+    // Stating this spares each importer a long search.
+    proof if is_steady and repeats_in(tasks, scale) { steady_task_demand(tasks, top, scale, at) }
+
     if peak > capacity {
       proof if is_steady and fits_at(tasks, top) {
         first_tasks_fit(tasks, top, scale, at + 1)
-        steady_task_demand(tasks, top, scale, at)
         mul_monotonic(busy_ticks(tasks[..at + 1], top, scale), scale, top)
       }
 

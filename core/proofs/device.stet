@@ -124,6 +124,25 @@ proof fn ticks_fit(
   claim governor.speeds.size > 1 or supplied % top_rate(governor.speeds) == 0
 
   prove speed.rate <= top_rate(governor.speeds)
+
+  // Without this the search only just succeeds here, and fails in an importer's release.
+  if governor.speeds.size == 1 {
+    whole_ticks_fit(speed.rate, executed, ticks, account.task.cycles)
+  }
+}
+
+// A job that's only ever run at one rate takes no more ticks than its task's longest.
+proof fn whole_ticks_fit(rate: Rate, executed: Int, ticks: Int, declared: Cycles) {
+  spec supplied = executed + ticks * rate
+
+  require executed % rate == 0, supplied - rate < declared
+
+  claim supplied % rate == 0 and supplied <= declared.ceil_div(rate) * rate
+
+  spec whole = executed / rate + ticks
+  prove supplied == whole * rate
+  prove whole <= declared.ceil_div(rate)
+  mul_monotonic(whole, declared.ceil_div(rate), rate)
 }
 
 // These say when a device is following the scheduler's last step.

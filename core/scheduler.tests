@@ -73,3 +73,10 @@ test "with no tasks it sleeps for good" {
   var scheduler = start([])
   expect scheduler.next(0) == Step { action: :sleep, speed: slow, until: Int.max_value() }
 }
+
+test "it answers at once when the clock has jumped far ahead" {
+  var scheduler = start(pair)
+  microseconds_since_1970 = 1_800_000_000_000_000
+  expect scheduler.next(microseconds_since_1970)
+    == runs(1, 0, 1000, fast, microseconds_since_1970 + 1000)
+}

@@ -110,6 +110,7 @@ pub fn Scheduler.new(plan: Plan) -> Scheduler {
 pub fn Scheduler.next(edit self, now: Tick) -> Step {
   require now >= @now
   claim never allocates
+  claim terminates
   claim @now == now and @stall_ticks == old @stall_ticks
   claim result.speed == @speed and @governor.is_covered_by(@speed)
   claim if @speed != old @speed {
@@ -243,6 +244,9 @@ fn Scheduler.release_jobs(edit self) {
       @is_unchanged(task, old self)
         or (progress.next_release() <= @now and @has_released(task, old self))
     }
+
+    // However late it is, there's no more than one pass for each task.
+    decreases @progress.count(progress => progress.next_release() <= @now)
 
     release = @releases.earliest()
     if release.time > @now { return }

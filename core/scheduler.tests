@@ -80,3 +80,19 @@ test "it answers at once when the clock has jumped far ahead" {
   expect scheduler.next(microseconds_since_1970)
     == runs(1, 0, 1000, fast, microseconds_since_1970 + 1000)
 }
+
+test "however late it's asked, it releases just the jobs whose time has come" (
+  periods: [Period; 3],
+  offset: Tick,
+  times: List<Tick>,
+) {
+  tasks = periods.map(period => Task { period: max(period, 3), cycles: 1, offset })
+  var scheduler = start(tasks)
+  for now in times.sorted() {
+    if scheduler.next(now).action is :stall { continue }
+    for index, task in tasks {
+      released = if now < offset { 0 } else { (now - offset) / task.period + 1 }
+      expect scheduler.progress[index].released == released
+    }
+  }
+}

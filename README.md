@@ -86,7 +86,7 @@ Proved of the scheduler, however it's driven (core/scheduler.stet and core/gover
 - An unfinished job has all its declared cycles reserved. After `finish(used)`, its task keeps `used` and the job's allowance, up to what it had, or all of that if its next job is already waiting. Only a release or a `finish` changes a reservation, and only that task's.
 - The job that runs has the earliest deadline of those that are released and unfinished, and the processor never sleeps while there's one.
 - Every change of speed is a stall of the declared length. Until it ends, `next` answers with that same stall, however early you ask.
-- `next` and `finish` never allocate.
+- `next` and `finish` never allocate, and `next` always ends.
 
 Proved of admission (core/plan.stet):
 - A set is admitted if its jobs' ticks fit at full speed, and its periods' least common multiple is at most 2^62.
@@ -100,9 +100,9 @@ Only tested, mostly against a plain model that takes one tick at a time:
 - Which sets are steady and at what speed, admission with larger common multiples, and that no more is reserved than the rules above call for.
 - Which of two jobs with the same deadline runs, and that `cycles_of` is asked only once for each job.
 - `full_speed_energy`, the counts of finished jobs and changes of speed, and just how many overruns and misses there are once a job has overrun.
-- That calls finish, that valid input never makes one panic, and that the wrappers in slowdown.stet pass their arguments on. Indexes and sums that aren't proved safe are checked at run time.
+- That the other calls finish, that valid input never makes one panic, and that the wrappers in slowdown.stet pass their arguments on. Indexes and sums that aren't proved safe are checked at run time.
 
 Tests also try the three promises on the fullest sets that are admitted, on patterns that cause the most stalls, and for deadlines and cycles, on a set of 100,000 tasks.
 
 ## Speed
-A release or the end of a job takes O(log tasks) steps, and choosing a speed takes no division. bench/main.stet simulates ten million jobs. On one core, a job took about 55 ns with 4 tasks, 75 ns with 1,000, and 700 ns with a million, which need 260 MB.
+A release or the end of a job takes O(log tasks) steps, and choosing a speed takes no division. However late `next` is called, all of a task's overdue jobs are released in one go. bench/main.stet simulates ten million jobs. On one core, a job took about 55 ns with 4 tasks, 75 ns with 1,000, and 700 ns with a million, which need 260 MB.

@@ -254,8 +254,11 @@ fn Scheduler.release_jobs(edit self) {
     edit progress = @progress[release.task]
     deadline = release.time + progress.period
     if progress.finished == progress.released { @deadlines.set(release.task, deadline) }
-    progress.released += 1
-    @releases.set(release.task, deadline)
+
+    // Only a caller that's a whole period late pays for a division.
+    extra_jobs = if @now < deadline { 0 } else { (@now - release.time) / progress.period }
+    progress.released += 1 + extra_jobs
+    @releases.set(release.task, deadline + extra_jobs * progress.period)
     @governor.release(release.task)
   }
 }

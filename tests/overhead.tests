@@ -1,0 +1,79 @@
+// Follows README.md's advice for a device whose decisions take time.
+
+import slowdown { Cycles, Job, Plan, Processor, Scheduler, Speed, Task }
+
+// What README.md says to add to each task's declared cycles. A job is charged for the decisions at
+// its release and its end, and after the stall that each may cause.
+fn overhead(processor: Processor, _task_count: Size, decision_ticks: Int) -> Cycles {
+  4 * decision_ticks * processor.full_speed().rate
+}
+
+fn with_overhead(processor: Processor, tasks: [Task], decision_ticks: Int) -> List<Task> {
+  extra = overhead(processor, tasks.size, decision_ticks)
+  tasks.map(task => Task { ..task, cycles: task.cycles + extra })
+}
+
+// Runs README.md's loop on a device that does nothing else for `decision_ticks` after it reads its
+// clock. The tasks and `cycles_of` give the jobs' own cycles.
+fn expect_no_miss(
+  processor: Processor,
+  tasks: [Task],
+  decision_ticks: Int,
+  duration: Int,
+  cycles_of: fn(Job) -> Cycles,
+) {
+  var scheduler =
+    Scheduler.new(Plan.admit(processor, with_overhead(processor, tasks, decision_ticks)))
+  var now = 0, speed = scheduler.speed
+  var executed = List.filled(tasks.size, 0), finished = List.filled(tasks.size, 0)
+  while now < duration {
+    step = scheduler.next(now)
+    now += decision_ticks
+    match step.action {
+      :run(job) => {
+        required = cycles_of(job)
+        while now < step.until and executed[job.task] < required {
+          executed[job.task] += speed.rate
+          now += 1
+        }
+
+        if executed[job.task] >= required {
+          expect now <= job.deadline
+          executed[job.task] = 0
+          finished[job.task] += 1
+          scheduler.finish(required)
+        }
+      }
+      :stall => {
+        speed = step.speed
+        now += processor.stall_ticks
+      }
+      :sleep => now = max(now, step.until)
+    }
+  }
+
+  for index, task in tasks {
+    expect finished[index] >= max(duration - task.offset, 0) / task.period
+  }
+}
+
+const chip = Processor {
+  speeds: [Speed { rate: 50, power: 100 }, Speed { rate: 100, power: 400 }],
+  sleep_power: 2,
+  stall_ticks: 1,
+  stall_power: 30,
+}
+
+test "the time that a short job's decisions take isn't reclaimed" {
+  tasks = [Task { period: 1000, cycles: 10_000 }, Task { period: 100_000, cycles: 4_500_000 }]
+  expect_no_miss(chip, tasks, 50, 100_000, job => if job.task == 0 { 1 } else { tasks[1].cycles })
+}
+
+test "a job survives the decisions for a burst of releases that are due later" {
+  var tasks: List<Task> = [Task { period: 1000, cycles: 79_000 }]
+  for i in 0..6 {
+    tasks.push(Task { period: 1_000_000, cycles: 1, offset: 100 * (i + 1) })
+  }
+
+  expect_no_miss(chip, tasks, 50, 1000, job => tasks[job.task].cycles)
+}

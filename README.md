@@ -58,7 +58,9 @@ while device.is_on() {
 }
 ```
 
-A job that ends inside a tick keeps the rest of that tick. Decisions, preemptions and waking up are taken to cost nothing, so count them in each task's cycles. Going back in time, or calling `finish` with no job running, panics.
+A job that ends inside a tick keeps the rest of that tick. Going back in time, or calling `finish` with no job running, panics. With no tasks, the step's `until` is `Int.max_value()`, which is past the last tick.
+
+**Decisions, preemptions and waking up are taken to cost nothing,** so you have to pay for them. If they take up to d ticks each time round that loop, and there are n tasks, add (2n + 2) × d ticks' worth of cycles at full speed to each task's `cycles`. Add the same to each `used`, or `finish` gives them back. That covers a decision at the job's release and at its end, one at a release by each other task, and one after the stall that each of those may cause. It doesn't cover asking before `until`.
 
 ## How it chooses a speed
 Each task reserves its declared cycles per period from a job's release, and only the cycles that the job used once it has ended. Jobs run at the slowest useful speed that covers the total. So the saving comes from the jobs that run after a short one, and a task that's alone gains nothing from finishing early.
@@ -93,7 +95,7 @@ Proved of admission (core/plan.stet):
 - A plan has no speed at which finishing faster and sleeping would cost less. Unless it's steady, it leaves out a speed only if another does the same work for no more energy.
 
 Where the proofs stop:
-- The deadline proof is of the real scheduler on a simulated processor (core/device.stet), which may ask for its next step at any tick up to `until`. Your device has the promise only as far as it behaves the same way: it asks by `until`, reports each job's end and its true cycles at once, and loses no time but the declared stalls.
+- The deadline proof is of the real scheduler on a simulated processor (core/device.stet), which may ask for its next step at any tick up to `until`. Your device has the promise only as far as it behaves the same way: it asks by `until`, reports each job's end and its true cycles at once, and loses no time but the declared stalls. That the advice above makes up for the time that decisions take is only tested.
 - Claims about a run are proved for the closures that this project passes. To rely on one with a closure of your own, claim it of your own call, and the prover checks it again.
 
 Only tested, mostly against a plain model that takes one tick at a time:

@@ -106,7 +106,7 @@ pub fn Scheduler.new(plan: Plan) -> Scheduler {
 }
 
 // Returns what to do from this tick on. Call it at tick 0, after each `finish`, and at each step's
-// `until`. Calling it more often does no harm.
+// `until`. Calling it more often changes nothing, but the time that it takes isn't reserved.
 pub fn Scheduler.next(edit self, now: Tick) -> Step {
   require now >= @now
   claim never allocates
@@ -188,7 +188,8 @@ pub fn Scheduler.next(edit self, now: Tick) -> Step {
   Step { action: :run(job), speed, until }
 }
 
-// Reports that the job of the last step has finished, and how many cycles it took in all.
+// Reports that the job of the last step has finished, and how many cycles it took in all. Include
+// any that its task declared to pay for decisions, since the rest are given back.
 pub fn Scheduler.finish(edit self, used: Cycles) {
   claim never allocates
   claim @now == old @now and @speed == old @speed and @running is none

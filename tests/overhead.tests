@@ -4,10 +4,9 @@ import random
 import slowdown { Cycles, Job, Plan, Processor, Scheduler, Speed, Task }
 import ./worlds
 
-// What README.md says to add to each task's declared cycles. A job is charged for the decisions at
-// its release and its end, and after the stall that each may cause.
-fn overhead(processor: Processor, _task_count: Size, decision_ticks: Int) -> Cycles {
-  4 * decision_ticks * processor.full_speed().rate
+// What README.md says to add to each task's declared cycles, and to what each job used.
+fn overhead(processor: Processor, task_count: Size, decision_ticks: Int) -> Cycles {
+  (2 * task_count + 2) * decision_ticks * processor.full_speed().rate
 }
 
 fn with_overhead(processor: Processor, tasks: [Task], decision_ticks: Int) -> List<Task> {
@@ -52,7 +51,7 @@ fn expect_no_miss(
           expect now <= job.deadline
           executed[job.task] = 0
           finished[job.task] += 1
-          scheduler.finish(required)
+          scheduler.finish(required + overhead(processor, tasks.size, decision_ticks))
         }
       }
       :stall => {

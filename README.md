@@ -81,6 +81,7 @@ Proved of a run (core/simulation.stet):
 - **Each job's spans add up to exactly the cycles that it needed,** even after an overrun. Only the last job that a task started can have fewer, and none has more.
 - The timeline has no gap or overlap, and uses only the plan's speeds. No job runs before its release, or executes more cycles than its speed supplies.
 - The summary's `energy` is that of the timeline.
+- Each step of the simulated processor is reported at the scheduler's speed, and each change of speed as a stall of the declared length. That they still are once the timeline has joined them is only tested.
 - For `simulate`, less is proved: within the declared cycles it counts no miss, and no span that it passes on is late. It takes the same steps as `run`, but that its spans and energy add up is only tested.
 
 Proved of the scheduler, however it's driven (core/scheduler.stet and core/governor.stet):

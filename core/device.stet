@@ -45,6 +45,7 @@ pub type Device {
 
   claim is_in_step(@scheduler, @work, @now) and @scheduler.governor.tasks() == @plan.tasks
   claim @scheduler.governor.speeds == @plan.speeds() and @totals.overruns >= 0
+  claim @scheduler.stall_ticks == @plan.processor.stall_ticks
   claim if @totals.overruns == 0 {
     mirrors(@ledger, @scheduler, @work, @now) and @ledger.is_sound() and is_on_time(@ledger)
   }
@@ -84,6 +85,18 @@ pub fn Device.advance<E>(edit self, stop: Tick, cycles_of: fn(Job) -> Cycles fai
       @now == old @now and @totals.energy == old @totals.energy
     }
   }
+
+  // A span shows the scheduler's speed, and each change of speed costs the processor's stall.
+  claim if succeeds and result is some(span) {
+    span.speed == @scheduler.speed
+      and if span.start < @scheduler.stall_end {
+        span.action is :stall and span.end <= @scheduler.stall_end
+      } else {
+        span.action is not :stall
+      }
+  }
+
+  claim if succeeds { @stalls_for_change_from(old self) }
 
   // A job is asked about as it starts, and from then on only its own spans take from what it has
   // left.
@@ -128,7 +141,13 @@ pub fn ask<E>(job: Job, cycles_of: fn(Job) -> Cycles fails E) -> Cycles fails E 
 
 fn Device.decide(edit self) -> Step {
   claim @may_follow(result) and @now == old @now and @work == old @work
-  claim @plan.speeds().has(result.speed)
+  claim @plan.speeds().has(result.speed) and @stalls_for_change_from(old self)
+  claim if result.action is :stall {
+    result.until == @scheduler.stall_end
+  } else {
+    @now >= @scheduler.stall_end
+  }
+
   claim @plan == old @plan
   claim @totals.overruns == old @totals.overruns and @totals.energy == old @totals.energy
   claim if result.action is :run(job) {
@@ -156,7 +175,7 @@ fn Device.decide(edit self) -> Step {
 fn Device.wait(edit self, ticks: Tick) {
   proved require @may_wait(ticks)
   claim @now == old @now + ticks and @plan == old @plan and @totals == old @totals
-  claim @work == old @work
+  claim @work == old @work and @scheduler == old @scheduler
 
   @now += ticks
   @ledger = proof_only(
@@ -193,6 +212,8 @@ fn Device.run(edit self, job: Job, limit: Tick) -> Cycles {
   }
 
   claim @plan == old @plan
+  claim @scheduler.speed == old @scheduler.speed
+    and @scheduler.stall_end == old @scheduler.stall_end
   claim @totals.overruns == old @totals.overruns and @totals.energy == old @totals.energy
 
   edit current = @work[job.task]
@@ -291,6 +312,16 @@ pub spec fn is_job_of(plan: Plan, job: Job) -> Bool {
   plan.tasks.get(job.task) is some(task)
     and job.number >= 0
     and job.deadline == task.offset + (job.number + 1) * task.period
+}
+
+// Whether a stall was begun just if the speed has changed, and for as long as the processor needs.
+spec fn Device.stalls_for_change_from(self, before: Device) -> Bool {
+  @scheduler.stall_end
+    == if @scheduler.speed == before.scheduler.speed {
+      before.scheduler.stall_end
+    } else {
+      before.now + @plan.processor.stall_ticks
+    }
 }
 
 spec fn is_released_by(plan: Plan, job: Job, tick: Int) -> Bool {

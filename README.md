@@ -92,7 +92,7 @@ Proved of the scheduler, however it's driven (core/scheduler.stet and core/gover
 - `next` and `finish` never allocate, and `next` always ends.
 
 Proved of admission (core/plan.stet):
-- A set is admitted if its jobs' ticks fit at full speed, and its periods' least common multiple is at most 2^62.
+- A set is admitted if its jobs' ticks fit at full speed, and its periods' least common multiple is at most 2^62. With such periods, a steady plan is never held above a useful speed that the set fits in.
 - A plan has no speed at which finishing faster and sleeping would cost less. Unless it's steady, it leaves out a speed only if another does the same work for no more energy.
 
 Where the proofs stop:
@@ -100,7 +100,7 @@ Where the proofs stop:
 - Claims about a run are proved for the closures that this project passes. To rely on one with a closure of your own, claim it of your own call, and the prover checks it again.
 
 Only tested, mostly against a plain model that takes one tick at a time:
-- Which sets are steady and at what speed, admission with larger common multiples, and that no more is reserved than the rules above call for.
+- Which sets are steady, and so that any set reclaims at all. Also admission with larger common multiples, and that no more is reserved than the rules above call for.
 - Which of two jobs with the same deadline runs, and that `cycles_of` is asked only once for each job.
 - `full_speed_energy`, the counts of finished jobs and changes of speed, and just how many overruns and misses there are once a job has overrun.
 - That the other calls finish, that valid input never makes one panic, and that the wrappers in slowdown.stet pass their arguments on. Indexes and sums that aren't proved safe are checked at run time.

@@ -40,6 +40,15 @@ pub fn Plan.admit(processor: Processor, tasks: [Task]) -> Plan fails Overloaded 
     }
   }
 
+  // A plan is never held at one speed if the tasks fit at a slower one that's useful.
+  claim if succeeds {
+    every speed in processor.speeds {
+      if processor.is_useful(speed) and speed.rate < result.governor.speeds[0].rate {
+        not fits_at(tasks, speed.rate)
+      }
+    }
+  }
+
   // Whatever an allowed speed does in some time, a faster one can't do for less by then sleeping.
   claim if succeeds {
     every speed in result.governor.speeds {

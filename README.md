@@ -71,6 +71,8 @@ Two allowances are always reserved too, counted in cycles at full speed:
 
 If the allowances don't fit, or would keep every job at least as fast as one constant speed that fits, the plan is *steady*. It stays at the slowest useful speed that fits, and never stalls or reclaims.
 
+**Saving energy isn't promised.** Speeds are compared by their energy per cycle, which leaves out a stall's energy and the rest of a job's last tick. If jobs are about as short as those, a run can use more than full speed would, so simulate your own tasks first.
+
 **Why no deadline is missed.** Suppose that a job is the first to miss. Take the longest interval that ends at its deadline, and throughout which some job that's due by then is waiting or running. The processor spends it on stalls and on m jobs, whose periods all lie inside it. Each stall after the first follows a release or the end of a job. There are m releases and at most m - 1 ends for those jobs, and for n tasks, at most n - 1 releases of jobs that are due later. That makes at most 2m + n - 1 stalls, which the allowances cover, since the interval is no shorter than the shortest period. Each job also had its own cycles and its last tick reserved over its period, and the speed never fell below the total. So every job was supplied with all its cycles, and none missed. core/ledger.stet has the form of this argument that the prover checks.
 
 ## What's proved, and what's tested

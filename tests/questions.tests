@@ -1,0 +1,65 @@
+// What the package does today in each case that NOTES.md puts to the owner. The spec doesn't settle
+// these, so a test here changes if its question gets another answer.
+
+import slowdown { Plan, Processor, Speed, Summary, Task }
+
+const chip = Processor {
+  speeds: [Speed { rate: 50, power: 100 }, Speed { rate: 100, power: 400 }],
+  sleep_power: 2,
+  stall_ticks: 10,
+  stall_power: 30,
+}
+
+// Runs 300,000 ticks, in which each job needs this share of what its task declared.
+fn summary_at(percent: Int, processor: Processor, tasks: [Task]) -> Summary {
+  plan = Plan.admit(processor, tasks)
+  slowdown.run(plan, 300_000, job => tasks[job.task].cycles * percent / 100).summary
+}
+
+// This rounds down.
+fn percent_of_full_speed(summary: Summary) -> i128 {
+  summary.energy * 100 / summary.full_speed_energy
+}
+
+test "stalls can cost more energy than slowing down saves" {
+  tasks = [Task { period: 1000, cycles: 50_000 }, Task { period: 3000, cycles: 60_000 }]
+  costly = Processor { ..chip, stall_power: 400 }
+  expect percent_of_full_speed(summary_at(20, costly, tasks)) == 90
+  expect percent_of_full_speed(summary_at(5, costly, tasks)) == 103
+  expect percent_of_full_speed(summary_at(1, costly, tasks)) == 146
+}
+
+test "a short job's last tick can make a slower speed cost more" {
+  close = Processor {
+    ..chip,
+    speeds: [Speed { rate: 99, power: 392 }, Speed { rate: 100, power: 400 }],
+  }
+
+  expect percent_of_full_speed(summary_at(100, close, [Task { period: 10, cycles: 100 }])) == 191
+}
+
+test "a plan that reclaims can cost more than a steady one" {
+  tasks = [Task { period: 1000, cycles: 29_000 }, Task { period: 3000, cycles: 58_000 }]
+  wider = Processor { ..chip, speeds: chip.speeds + [Speed { rate: 25, power: 25 }] }
+  expect Plan.admit(chip, tasks).is_steady() and not Plan.admit(wider, tasks).is_steady()
+  expect percent_of_full_speed(summary_at(100, chip, tasks)) == 49
+  expect percent_of_full_speed(summary_at(100, wider, tasks)) == 100
+}
+
+test "a set with no room for stalls saves nothing, however short its jobs" {
+  roomy = [Task { period: 1000, cycles: 66_000 }, Task { period: 3000, cycles: 90_000 }]
+  full = [Task { period: 1000, cycles: 67_000 }, Task { period: 3000, cycles: 90_000 }]
+  expect percent_of_full_speed(summary_at(20, chip, roomy)) == 84
+  expect percent_of_full_speed(summary_at(20, chip, full)) == 100
+}
+
+test "jobs that overrun are late, even if full speed has room for them" {
+  tasks = [Task { period: 1000, cycles: 40_000 }]
+  expect summary_at(125, chip, tasks).missed_deadlines == 0
+  expect summary_at(126, chip, tasks).missed_deadlines == 300
+}
+
+test "a set that just fits is refused if its periods' common multiple is too large" {
+  thirds = [1_000_003, 2_000_003, 3_000_017].map(n => Task { period: 3 * n, cycles: 100 * n })
+  expect Plan.admit(chip, thirds) fails slowdown.Overloaded { .. }
+}

@@ -80,34 +80,36 @@ Each proof is for calls that return.
 
 Proved of a run (core/simulation.stet):
 - **An admitted set misses no deadline,** stalls included. If `cycles_of` never answers with more than a task declared, every job that's due by the end has had all its cycles, none runs past its deadline, and the summary counts no miss and no overrun. If any answer is larger, the count of overruns is above 0.
-- **Each job's spans add up to exactly the cycles that it needed,** even after an overrun. Only the last job that a task started can have fewer, and none has more.
+- **Once a job has started, its spans add up to exactly the cycles that it needed,** even after an overrun. Only the last job that a task ran can have fewer, and none has more.
 - The timeline has no gap or overlap, and uses only the plan's speeds. No job runs before its release, or executes more cycles than its speed supplies.
 - The summary's `energy` is that of the timeline.
 - Each step of the simulated processor is reported at the scheduler's speed, and each change of speed as a stall of the declared length. That they still are once the timeline has joined them is only tested.
-- For `simulate`, less is proved: within the declared cycles it counts no miss, and no span that it passes on is late. It takes the same steps as `run`, but that its spans and energy add up is only tested.
+- For `simulate`, less is proved: within the declared cycles it counts no miss, and no span that it passes on is late. It takes the same steps as `run`, but that it passes on every span, and that its energy adds up, is only tested.
 
 Proved of the scheduler, however it's driven (core/scheduler.stet and core/governor.stet):
 - **The speed of every step covers the demand that's reserved then,** and a job runs at the slowest of the plan's speeds that does. The running total always equals the sum of the reservations.
 - An unfinished job has all its declared cycles reserved. After `finish(used)`, its task keeps `used` and the job's allowance, up to what it had, or all of that if its next job is already waiting. Only a release or a `finish` changes a reservation, and only that task's.
 - The job that runs has the earliest deadline of those that are released and unfinished, and the processor never sleeps while there's one.
 - Every change of speed is a stall of the declared length. Until it ends, `next` answers with that same stall, however early you ask.
-- `next` and `finish` never allocate, and `next` always ends.
+- `next` always ends. It and `finish` never allocate, which is checked of this project's native build.
 
 Proved of admission (core/plan.stet):
 - A set is admitted if its jobs' ticks fit at full speed, and its periods' least common multiple is at most 2^62. With such periods, a steady plan is never held above a useful speed that the set fits in.
-- A plan has no speed at which finishing faster and sleeping would cost less. Unless it's steady, it leaves out a speed only if another does the same work for no more energy.
+- A plan has no speed at which finishing faster and sleeping would cost less per cycle. Unless it's steady, it leaves out a speed only if another costs no more.
 
 Where the proofs stop:
 - The deadline proof is of the real scheduler on a simulated processor (core/device.stet), which may ask for its next step at any tick up to `until`. Your device has the promise only as far as it behaves the same way: it asks by `until`, reports each job's end and its true cycles at once, and loses no time but the declared stalls. That the advice above makes up for the time that decisions take is only tested.
-- Claims about a run are proved for the closures that this project passes. To rely on one with a closure of your own, claim it of your own call, and the prover checks it again.
+- Claims about a run are proved for the closures that this project passes. Of a call with your own closure you can claim that nothing is late if `summary.overruns` is 0, as slow/importers.sh does. The prover can't see from your closure that it will be 0.
 
 Only tested, mostly against a plain model that takes one tick at a time:
 - Which sets are steady, and so that any set reclaims at all. Also admission with larger common multiples, and that no more is reserved than the rules above call for.
-- Which of two jobs with the same deadline runs, and that `cycles_of` is asked only once for each job.
+- Which of two jobs with the same deadline runs, that `cycles_of` is asked only once for each job, and that the helper `ask` passes its answer on unchanged.
 - `full_speed_energy`, the counts of finished jobs and changes of speed, and just how many overruns and misses there are once a job has overrun.
 - That the other calls finish, that valid input never makes one panic, and that the wrappers in slowdown.stet pass their arguments on. Indexes and sums that aren't proved safe are checked at run time.
 
 Tests also try the three promises on the fullest sets that are admitted, on patterns that cause the most stalls, and for deadlines and cycles, on a set of 100,000 tasks.
+
+An importer proves the claims again, without proofs/found/. test/importer.sh checks that the first example can be released that way. After a change to core/, also run slow/importers.sh, which tries other importers.
 
 ## Speed
 A release or the end of a job takes O(log tasks) steps, and choosing a speed takes no division. However late `next` is called, all of a task's overdue jobs are released in one go. bench/main.stet simulates ten million jobs. On one core, a job took about 55 ns with 4 tasks, 75 ns with 1,000, and 700 ns with a million, which need 260 MB.

@@ -87,15 +87,7 @@ pub fn Device.advance<E>(edit self, stop: Tick, cycles_of: fn(Job) -> Cycles fai
   }
 
   // A span shows the scheduler's speed, and each change of speed costs the processor's stall.
-  claim if succeeds and result is some(span) {
-    span.speed == @scheduler.speed
-      and if span.start < @scheduler.stall_end {
-        span.action is :stall and span.end <= @scheduler.stall_end
-      } else {
-        span.action is not :stall
-      }
-  }
-
+  claim if succeeds and result is some(span) { span.is_true_to(@scheduler) }
   claim if succeeds { @stalls_for_change_from(old self) }
 
   // A job is asked about as it starts, and from then on only its own spans take from what it has
@@ -316,6 +308,8 @@ pub spec fn is_job_of(plan: Plan, job: Job) -> Bool {
 
 // Whether a stall was begun just if the speed has changed, and for as long as the processor needs.
 spec fn Device.stalls_for_change_from(self, before: Device) -> Bool {
+  opaque
+
   @scheduler.stall_end
     == if @scheduler.speed == before.scheduler.speed {
       before.scheduler.stall_end
@@ -360,6 +354,18 @@ pub spec fn Span.is_possible(self, plan: Plan) -> Bool {
       is_released_by(plan, job, @start) and @cycles <= (@end - @start) * @speed.rate
     } else {
       @cycles == 0
+    }
+}
+
+// It has the scheduler's speed, and is a stall for just as long as the scheduler is stalled.
+spec fn Span.is_true_to(self, scheduler: Scheduler) -> Bool {
+  opaque
+
+  @speed == scheduler.speed
+    and if @start < scheduler.stall_end {
+      @action is :stall and @end <= scheduler.stall_end
+    } else {
+      @action is not :stall
     }
 }
 

@@ -101,7 +101,6 @@ pub fn Governor.new(speeds: [Speed], stall_ticks: StallTicks, tasks: [Task]) -> 
 
     // Without these steps the search is long, and each importer has to repeat it.
     prove standing == cycles * scale.ceil_div(shortest)
-    multiply_both_sides(standing, cycles * scale.ceil_div(shortest), task.period)
     longer_periods_have_room(scale, shortest, task.period, cycles)
   }
 

@@ -123,8 +123,6 @@ proof fn ticks_fit(
     <= min(required + governor.allowance, account.budget)
   claim governor.speeds.size > 1 or supplied % top_rate(governor.speeds) == 0
 
-  prove speed.rate <= top_rate(governor.speeds)
-
   // Without this the search only just succeeds here, and fails in an importer's release.
   if governor.speeds.size == 1 {
     whole_ticks_fit(speed.rate, executed, ticks, account.task.cycles)
@@ -140,9 +138,9 @@ proof fn whole_ticks_fit(rate: Rate, executed: Int, ticks: Int, declared: Cycles
   claim supplied % rate == 0 and supplied <= declared.ceil_div(rate) * rate
 
   spec whole = executed / rate + ticks
-  prove supplied == whole * rate
-  prove whole <= declared.ceil_div(rate)
-  mul_monotonic(whole, declared.ceil_div(rate), rate)
+
+  // The job has had a whole number of ticks, and all but the last supply less than was declared.
+  prove supplied == whole * rate and whole <= declared.ceil_div(rate)
 }
 
 // These say when a device is following the scheduler's last step.

@@ -40,11 +40,11 @@ pub fn Plan.admit(processor: Processor, tasks: [Task]) -> Plan fails Overloaded 
     }
   }
 
-  // A plan is never held at one speed if the tasks fit at a slower one that's useful.
+  // A plan has nothing faster than a useful speed that the tasks fit in.
   claim if succeeds {
     every speed in processor.speeds {
-      if processor.is_useful(speed) and speed.rate < result.governor.speeds[0].rate {
-        not fits_at(tasks, speed.rate)
+      if processor.is_useful(speed) and fits_at(tasks, speed.rate) {
+        every allowed in result.governor.speeds { allowed.rate <= speed.rate }
       }
     }
   }

@@ -63,13 +63,15 @@ A job that ends inside a tick keeps the rest of that tick. Going back in time, o
 **Decisions, preemptions and waking up are taken to cost nothing,** so you have to pay for them. If they take up to d ticks each time round that loop, and there are n tasks, add (2n + 2) × d ticks' worth of cycles at full speed to each task's `cycles`. Add the same to each `used`, or `finish` gives them back. That covers a decision at the job's release and at its end, one at a release by each other task, and one after the stall that each of those may cause. It doesn't cover asking before `until`.
 
 ## How it chooses a speed
-Each task reserves its declared cycles per period from a job's release, and only the cycles that the job used once it has ended. Jobs run at the slowest useful speed that covers the total. So the saving comes from the jobs that run after a short one, and a task that's alone gains nothing from finishing early.
+A plan's *steady speed* is the slowest speed that isn't skipped and that the set fits in. It's the last of `plan.speeds()`, so nothing runs faster.
 
-Two allowances are always reserved too, counted in cycles at full speed:
+Each task reserves its declared cycles per period from a job's release, and only the cycles that the job used once it has ended. Jobs run at the slowest of the plan's speeds that covers the total. So the saving comes from the jobs that run after a short one, and a task that's alone gains nothing from finishing early.
+
+Two allowances are always reserved too, counted in cycles at the steady speed:
 - In each of a task's periods, two stalls, and one cycle less than a tick.
 - In each length of the shortest period, one stall for every task but one.
 
-If the allowances don't fit, or would keep every job at least as fast as one constant speed that fits, the plan is *steady*. It stays at the slowest useful speed that fits, and never stalls or reclaims.
+If the allowances don't fit at the steady speed, or would keep every job that fast, the plan is *steady*. It stays at that speed, and never stalls or reclaims. Otherwise it has every speed up to that one that isn't skipped.
 
 **Saving energy isn't promised.** Speeds are compared by their energy per cycle, which leaves out a stall's energy and the rest of a job's last tick. If jobs are about as short as those, a run can use more than full speed would, so simulate your own tasks first.
 

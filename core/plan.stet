@@ -1,6 +1,6 @@
 // Decides whether a set of tasks can meet every deadline, and which speeds it may use.
 
-import ./governor { Governor, Task, fits_at }
+import ./governor { Governor, Task, fits_at, top_rate }
 import ./processor { Processor, Speed }
 
 // A set of tasks that has been admitted to a processor.
@@ -23,8 +23,9 @@ Overloaded is Shown {
   }
 }
 
-// Admits the tasks if they fit at full speed. They're held at one steady speed if there's no room
-// for stalls, or if making room would keep every job at least that fast.
+// Admits the tasks if they fit at full speed. They never run faster than their steady speed, which
+// is the slowest that they fit in. They're held there if it has no room for stalls, or if making
+// room would keep every job that fast.
 pub fn Plan.admit(processor: Processor, tasks: [Task]) -> Plan fails Overloaded {
   claim if fits_at(tasks, processor.full_speed().rate) { succeeds }
   claim if succeeds { result.processor == processor and result.tasks == tasks }
@@ -33,10 +34,11 @@ pub fn Plan.admit(processor: Processor, tasks: [Task]) -> Plan fails Overloaded 
     every speed in result.governor.speeds { processor.is_useful(speed) }
   }
 
-  // A plan that changes speed may use every useful one.
+  // A plan that changes speed may use every useful one up to its fastest.
   claim if succeeds {
     result.governor.speeds.size == 1 or every speed in processor.speeds {
-      result.governor.speeds.has(speed) == processor.is_useful(speed)
+      result.governor.speeds.has(speed)
+        == (processor.is_useful(speed) and speed.rate <= top_rate(result.governor.speeds))
     }
   }
 
@@ -63,7 +65,8 @@ pub fn Plan.admit(processor: Processor, tasks: [Task]) -> Plan fails Overloaded 
 
   speeds = processor.useful_speeds()
   steady = slowest_steady(speeds, tasks) else fail Overloaded { load: load(processor, tasks) }
-  if Governor.new(speeds, processor.stall_ticks, tasks) is some(reclaiming)
+  allowed = speeds.filter(speed => speed.rate <= steady.speed().rate)
+  if Governor.new(allowed, processor.stall_ticks, tasks) is some(reclaiming)
       and reclaiming.slowest_after_release().rate < steady.speed().rate {
     return Plan { processor, tasks, governor: reclaiming }
   }
@@ -88,7 +91,7 @@ fn load(processor: Processor, tasks: [Task]) -> F64 {
   total
 }
 
-// Returns the speeds that the plan chooses among, slowest first.
+// Returns the speeds that the plan chooses among, slowest first. The last is its steady speed.
 pub fn Plan.speeds(self) -> [Speed] { @governor.speeds }
 
 // Whether the plan never changes speed, and so never reclaims a cycle.

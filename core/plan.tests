@@ -19,8 +19,9 @@ fn rates_for(stall_ticks: StallTicks, tasks: [(Period, Cycles)]) -> List<Int> {
   plan.speeds().map(speed => speed.rate)
 }
 
-test "a set with room for stalls may use every useful speed" {
+test "a set with room for stalls may use every useful speed up to its steady one" {
   expect rates_for(10, [(1000, 30_000), (2000, 60_000)]) == [25, 50, 100]
+  expect rates_for(10, [(1000, 15_000), (2000, 30_000)]) == [25, 50]
 }
 
 test "a set with no room for stalls is held at the slowest speed that it fits in" {
@@ -29,7 +30,7 @@ test "a set with no room for stalls is held at the slowest speed that it fits in
 }
 
 test "a set that could never run below its steady speed is held there" {
-  // With room for stalls, this one would always run at 100.
+  // With room for stalls, this one would have to run at 100.
   expect rates_for(10, [(1000, 50_000)]) == [50]
   expect rates_for(10, [(1000, 1), (2000, 1)]) == [25]
   expect rates_for(10, []) == [25]

@@ -15,14 +15,15 @@ pub fn admitted_speeds(processor: Processor, tasks: [Task]) -> List<Speed>? {
     tasks.sum(task => task.cycles.ceil_div(speed.rate) * (hyperperiod / task.period)) <= hyperperiod
   })
 
-  can_reclaim = speed_for(processor, useful, tasks, tasks.map(task => task.cycles)) is not none
+  allowed = useful.filter(speed => speed.rate <= steady.rate)
+  can_reclaim = speed_for(processor, allowed, tasks, tasks.map(task => task.cycles)) is not none
   can_go_slower = List.filled_by(tasks.size, i => i).any(running => {
     reserved =
       List.filled_by(tasks.size, i => Cycles(if i == running { tasks[i].cycles } else { 0 }))
-    speed_for(processor, useful, tasks, reserved) is some(speed) and speed.rate < steady.rate
+    speed_for(processor, allowed, tasks, reserved) is some(speed) and speed.rate < steady.rate
   })
 
-  if can_reclaim and can_go_slower { useful } else { List.filled(1, steady) }
+  if can_reclaim and can_go_slower { allowed } else { List.filled(1, steady) }
 }
 
 fn useful_speeds(processor: Processor) -> List<Speed> {

@@ -3,7 +3,7 @@
 
 import random
 import slowdown { Cycles, Job, Plan, Processor, Span, Speed, Task }
-import ../core/governor { Governor }
+import ../core/plan { plan_with_every_speed }
 import ./model { hyperperiod }
 import ./worlds
 
@@ -88,16 +88,15 @@ fn fine_processor(stall_ticks: Int) -> Processor {
   Processor { speeds, sleep_power: 0, stall_ticks, stall_power: 0 }
 }
 
-// Gives the first task as many cycles as it can have in a plan that reclaims.
+// Gives the first task as many cycles as it can have in a plan that reclaims. Admission would hold
+// these sets steady, since speeds so close leave the steady one no room for stalls.
 fn fullest_plan(processor: Processor, take tasks: List<Task>) -> Plan {
   for bit in reverse 0..18 {
     tasks[0].cycles += 1 << bit
-    has_room = Governor.new(processor.speeds, processor.stall_ticks, tasks) is not none
-    if not has_room { tasks[0].cycles -= 1 << bit }
+    if plan_with_every_speed(processor, tasks) is none { tasks[0].cycles -= 1 << bit }
   }
 
-  expect reclaims(processor, tasks)
-  Plan.admit(processor, tasks)
+  plan_with_every_speed(processor, tasks) else panic("the other tasks leave room for stalls")
 }
 
 // Charging each job for its own two stalls isn't enough here.

@@ -38,14 +38,6 @@ test "a short job's last tick can make a slower speed cost more" {
   expect percent_of_full_speed(summary_at(100, close, [Task { period: 10, cycles: 100 }])) == 191
 }
 
-test "a plan that reclaims can cost more than a steady one" {
-  tasks = [Task { period: 1000, cycles: 29_000 }, Task { period: 3000, cycles: 58_000 }]
-  wider = Processor { ..chip, speeds: chip.speeds + [Speed { rate: 25, power: 25 }] }
-  expect Plan.admit(chip, tasks).is_steady() and not Plan.admit(wider, tasks).is_steady()
-  expect percent_of_full_speed(summary_at(100, chip, tasks)) == 49
-  expect percent_of_full_speed(summary_at(100, wider, tasks)) == 100
-}
-
 test "a set with no room for stalls saves nothing, however short its jobs" {
   roomy = [Task { period: 1000, cycles: 66_000 }, Task { period: 3000, cycles: 90_000 }]
   full = [Task { period: 1000, cycles: 67_000 }, Task { period: 3000, cycles: 90_000 }]

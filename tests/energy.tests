@@ -59,3 +59,30 @@ test "a set reclaims below its steady speed, and is compared with full speed" {
     "2000-2040: task 0 at 50",
   ]
 }
+
+const two_speeds = [(50, 100), (100, 400)]
+
+test "it doesn't slow down for a job that's too small to pay for the stalls" {
+  plan = admit(chip(two_speeds, stall_power: 400), [(1000, 70_000), (1000, 1000)])
+  expect rates(plan) == [50, 100]
+
+  result = run_with(plan, [1000, 1000])
+  expect result.summary.speed_changes == 0
+  expect result.timeline.all(span => span.speed.rate == 100)
+  expect energies(result) == (29_880, 29_880)
+}
+
+test "it doesn't slow down if the saving only equals two stalls" {
+  plan = admit(chip(two_speeds, stall_power: 406), [(1000, 70_000), (1000, 4000)])
+  result = run_with(plan, [10_000, 4000], 1000)
+  expect rows(result) == ["0-100: task 0 at 100", "100-140: task 1 at 100"]
+  expect result.summary.energy == 57_720
+}
+
+test "it slows down if the waiting jobs, as declared, save more between them" {
+  plan = admit(chip(two_speeds, stall_power: 406), [(1000, 70_000), (1000, 2001), (1000, 2000)])
+  result = run_with(plan, [10_000, 2000, 2000], 1000)
+  expect result.summary.energy == 53_680
+  expect rows(result)
+    == ["0-100: task 0 at 100", "100-110: stall", "110-150: task 1 at 50", "150-190: task 2 at 50"]
+}

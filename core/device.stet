@@ -45,7 +45,7 @@ pub type Device {
 
   claim is_in_step(@scheduler, @work, @now) and @scheduler.governor.tasks() == @plan.tasks
   claim @scheduler.governor.speeds == @plan.speeds() and @totals.overruns >= 0
-  claim @scheduler.stall_ticks == @plan.processor.stall_ticks
+  claim @scheduler.processor.stall_ticks == @plan.processor.stall_ticks
   claim if @totals.overruns == 0 {
     mirrors(@ledger, @scheduler, @work, @now) and @ledger.is_sound() and is_on_time(@ledger)
   }

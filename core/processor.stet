@@ -74,3 +74,15 @@ internal fn Processor.is_useful(self, speed: Speed) -> Bool {
     other.rate < speed.rate or speed.power <= other.power
   })
 }
+
+// Whether two stalls and these cycles at the slow speed take less energy than running them at the
+// fast one and sleeping for the rest of that time. Times are multiplied by both rates, to be whole.
+pub spec fn Processor.is_cheaper_slowed(self, cycles: Int, fast: Speed, slow: Speed) -> Bool {
+  opaque
+
+  stalled = 2 * @stall_ticks * fast.rate * slow.rate
+  slow_time = cycles * fast.rate
+  fast_time = cycles * slow.rate
+  stalled * @stall_power + slow_time * slow.power
+    < fast_time * fast.power + (stalled + slow_time - fast_time) * @sleep_power
+}

@@ -3,7 +3,7 @@
 
 import ./governor { Cycles, Governor, Period }
 import ./plan { Plan }
-import ./processor { Speed, StallTicks, Tick }
+import ./processor { Processor, Speed, Tick }
 import ./tournament { Tournament, no_time }
 
 pub data Job {
@@ -20,12 +20,17 @@ pub data Step {
   until: Int,    // The tick at which to ask again, unless the job finishes first.
 }
 
-internal data Progress { period: Period, offset: Tick, released: Int = 0, finished: Int = 0 }
-  where 0 <= finished <= released
+internal data Progress {
+  period: Period,
+  cycles: Cycles,
+  offset: Tick,
+  released: Int = 0,
+  finished: Int = 0,
+} where 0 <= finished <= released
 
 pub type Scheduler {
   internal readonly governor: Governor,
-  internal readonly stall_ticks: StallTicks,
+  internal readonly processor: Processor,
   internal readonly progress: List<Progress>,
   releases: Tournament,   // When each task releases its next job.
   deadlines: Tournament,  // When each task's oldest unfinished job is due.
@@ -36,9 +41,10 @@ pub type Scheduler {
 }
   // The governor's accounts are for the tasks that are being scheduled.
   claim @governor.accounts.size == @progress.size and @governor.speeds.has(@speed)
-  claim @governor.speeds.size == 1 or @governor.stall_ticks == @stall_ticks
+  claim @governor.speeds.size == 1 or @governor.stall_ticks == @processor.stall_ticks
   claim every task, progress in @progress {
     progress.period == @governor.accounts[task].task.period
+      and progress.cycles == @governor.accounts[task].task.cycles
       and progress.offset == @governor.accounts[task].task.offset
   }
 
@@ -74,7 +80,7 @@ pub type Scheduler {
 
 // Returns a scheduler at tick 0. Set the processor to its `speed` before you start the clock.
 pub fn Scheduler.new(plan: Plan) -> Scheduler {
-  claim result.stall_ticks == plan.processor.stall_ticks and result.governor.speeds == plan.speeds()
+  claim result.processor == plan.processor and result.governor.speeds == plan.speeds()
   claim result.governor.tasks() == plan.new_governor().tasks()
   claim result.progress.size == plan.tasks.size
   claim every index, task in plan.tasks {
@@ -94,8 +100,12 @@ pub fn Scheduler.new(plan: Plan) -> Scheduler {
   var scheduler = Scheduler {
     speed: governor.speed(),
     governor,
-    stall_ticks: plan.processor.stall_ticks,
-    progress: plan.tasks.map(task => Progress { period: task.period, offset: task.offset }),
+    processor: plan.processor,
+    progress: plan.tasks.map(task => Progress {
+      period: task.period,
+      cycles: task.cycles,
+      offset: task.offset,
+    }),
     releases,
     deadlines: Tournament.new(plan.tasks.size),
   }
@@ -111,10 +121,15 @@ pub fn Scheduler.next(edit self, now: Tick) -> Step {
   require now >= @now
   claim never allocates
   claim terminates
-  claim @now == now and @stall_ticks == old @stall_ticks
+  claim @now == now and @processor == old @processor
   claim result.speed == @speed and @governor.is_covered_by(@speed)
   claim if @speed != old @speed {
-    result.action is :stall and result.until == now + @stall_ticks
+    result.action is :stall and result.until == now + @processor.stall_ticks
+  }
+
+  // It never slows down at a loss, if the waiting jobs need what they declared.
+  claim if @speed.rate < (old @speed).rate {
+    @processor.is_cheaper_slowed(declared_by_waiting(@progress), old @speed, @speed)
   }
 
   // A stall lasts to the end that was announced, however early you ask, and has no other cause.
@@ -179,7 +194,7 @@ pub fn Scheduler.next(edit self, now: Tick) -> Step {
   speed = @governor.speed()
   if speed != @speed {
     @speed = speed
-    @stall_end = now + @stall_ticks
+    @stall_end = now + @processor.stall_ticks
     return Step { action: :stall, speed, until: @stall_end }
   }
 
@@ -193,7 +208,7 @@ pub fn Scheduler.next(edit self, now: Tick) -> Step {
 pub fn Scheduler.finish(edit self, used: Cycles) {
   claim never allocates
   claim @now == old @now and @speed == old @speed and @running is none
-  claim @stall_end == old @stall_end and @stall_ticks == old @stall_ticks
+  claim @stall_end == old @stall_end and @processor == old @processor
 
   // The task keeps what its job used and could have lost, or all its budget if another is waiting.
   claim old @running is some(job) and {
@@ -272,6 +287,11 @@ internal spec fn Progress.next_release(self) -> Int { @offset + @released * @per
 
 internal spec fn Progress.deadline(self) -> Int {
   if @has_job() { @offset + (@finished + 1) * @period } else { no_time }
+}
+
+// A task counts once, however many jobs it has and however much they've executed.
+spec fn declared_by_waiting(tasks: [Progress]) -> Int {
+  tasks.sum(progress => if progress.has_job() { progress.cycles } else { 0 })
 }
 
 spec fn Scheduler.is_unchanged(self, task: Int, before: Scheduler) -> Bool {

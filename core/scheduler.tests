@@ -1,5 +1,5 @@
 import ./governor { Task }
-import ./processor { Processor }
+import ./processor { Processor, StallTicks }
 
 const slow = Speed { rate: 50, power: 100 }
 const fast = Speed { rate: 100, power: 400 }

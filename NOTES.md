@@ -2,7 +2,6 @@
 
 ## Open questions
 tests/questions.tests has the example for each.
-- **Should a slowdown be skipped if its stall costs more energy than it saves?** It isn't, since the spec lowers the speed "whenever" jobs finish under budget. But the spec also allows "for the cost of changing speed", and today that means only its time. If the README's chip stalled at its full power, and jobs needed 1% of their budgets, a run would use 146% of the energy of full speed. The alternative is to slow down only once the energy saved so far would pay for the stalls, which reclaims less.
 - **Should a set be refused if it fits at full speed, but has no room left for stalls?** It's admitted, and held at one speed, so it never stalls and never reclaims. One set uses 84% of the energy of full speed at a load of 96%, and all of it at 97%. The alternative is to refuse it, unless the caller asks for a steady plan.
 - **What should happen when a job overruns its declared cycles?** It runs to its end, with no extra speed, and later jobs of its task wait behind it. Any task may then be late, and a run counts the misses. One task that overran by 26% missed every deadline, though it needed barely half of full speed. The alternatives are to go to full speed, or to stop the job at its budget.
 - **Should a job's last tick count when speeds are compared?** It doesn't, since they're compared by energy per cycle. So a job of one tick at full speed may take two at a speed just below it, and use 191% of the energy. The alternative is to compare them on the declared jobs.
@@ -13,10 +12,11 @@ tests/questions.tests has the example for each.
 2. The chosen speed is never below the demand that's reserved at that moment.
 3. Each job gets exactly the cycles that it needs, however often the speed changes.
 4. The job that runs is the one with the earliest deadline.
-5. Unless the plan is steady, cycles that a job didn't use are given back as it ends, and jobs run no faster than what's still reserved calls for.
+5. Unless the plan is steady, cycles that a job didn't use are given back as it ends, and jobs run no faster than what's still reserved calls for, unless rule 9 forbids slowing down.
 6. No speed is used if, cycle for cycle, finishing faster and sleeping would cost less.
 7. The energy that's reported is that of the timeline, and is compared with the same work over the same time at full speed.
 8. Nothing ever runs faster than the plan's steady speed.
+9. The speed is never lowered unless the waiting jobs, as declared, would save more than two stalls cost.
 
 ## Other rules
 - Of two jobs with the same deadline, the one whose task is listed first runs, even if that preempts the other.

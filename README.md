@@ -1,5 +1,5 @@
 # slowdown
-A Stet package that schedules periodic tasks by earliest deadline, and lowers the processor's speed when jobs finish under budget. It allows for the stall at each change of speed, and skips speeds where finishing quickly and sleeping would cost less.
+A Stet package that schedules periodic tasks by earliest deadline, and lowers the processor's speed when jobs finish under budget. It allows for the time and the energy of the stall at each change of speed, and skips speeds where finishing quickly and sleeping would cost less.
 
 Add it with `stet add DIR power/slowdown`. Then:
 
@@ -65,7 +65,7 @@ A job that ends inside a tick keeps the rest of that tick. Going back in time, o
 ## How it chooses a speed
 A plan's *steady speed* is the slowest speed that isn't skipped and that the set fits in. It's the last of `plan.speeds()`, so nothing runs faster.
 
-Each task reserves its declared cycles per period from a job's release, and only the cycles that the job used once it has ended. Jobs run at the slowest of the plan's speeds that covers the total. So the saving comes from the jobs that run after a short one, and a task that's alone gains nothing from finishing early.
+Each task reserves its declared cycles per period from a job's release, and only the cycles that the job used once it has ended. The demand calls for the slowest of the plan's speeds that covers the total. So the saving comes from the jobs that run after a short one, and a task that's alone gains nothing from finishing early.
 
 Two allowances are always reserved too, counted in cycles at the steady speed:
 - In each of a task's periods, two stalls, and one cycle less than a tick.
@@ -73,7 +73,19 @@ Two allowances are always reserved too, counted in cycles at the steady speed:
 
 If the allowances don't fit at the steady speed, or would keep every job that fast, the plan is *steady*. It stays at that speed, and never stalls or reclaims. Otherwise it has every speed up to that one that isn't skipped.
 
-**Saving energy isn't promised.** Speeds are compared by their energy per cycle, which leaves out a stall's energy and the rest of a job's last tick. If jobs are about as short as those, a run can use more than full speed would, so simulate your own tasks first.
+**Slowing down has to pay for itself.** A speed's cost per cycle is (its power − sleep power) / its rate. Add up the declared cycles of every task that has a released, unfinished job, counting each task once, however much has been executed. When the demand calls for a slower speed, the scheduler changes to it only if
+
+    that sum × the fall in cost per cycle > 2 × stall ticks × (stall power − sleep power)
+
+Otherwise it stays where it is, and judges afresh after the next release or end of a job. It always speeds up when the demand calls for that.
+
+**Jobs far below their budgets can still lose energy to stalls,** since the saving is judged by what they declared. If the first example's chip stalled at its full power, and jobs needed 1% of their budgets, a run would use 146% of the energy of full speed. So simulate your own tasks first. To hold a set at its steady speed, admit it again without the slower speeds. Its runs are still compared with full speed.
+
+```stet
+steady = plan.speeds()[plan.speeds().size - 1]
+speeds = chip.speeds.filter(speed => speed.rate >= steady.rate)
+held = Plan.admit(Processor { ..chip, speeds }, tasks)
+```
 
 **Why no deadline is missed.** Suppose that a job is the first to miss. Take the longest interval that ends at its deadline, and throughout which some job that's due by then is waiting or running. The processor spends it on stalls and on m jobs, whose periods all lie inside it. Each stall after the first follows a release or the end of a job. There are m releases and at most m - 1 ends for those jobs, and for n tasks, at most n - 1 releases of jobs that are due later. That makes at most 2m + n - 1 stalls, which the allowances cover, since the interval is no shorter than the shortest period. Each job also had its own cycles and its last tick reserved over its period, and the speed never fell below the total. So every job was supplied with all its cycles, and none missed. core/ledger.stet has the form of this argument that the prover checks.
 

@@ -75,6 +75,19 @@ internal fn Processor.is_useful(self, speed: Speed) -> Bool {
   })
 }
 
+// Whether running these cycles at the slow speed saves more than the stalls there and back cost.
+pub fn Processor.pays_to_slow_down(self, cycles: i128, fast: Speed, slow: Speed) -> Bool {
+  require cycles >= 0
+  claim result == @is_cheaper_slowed(cycles, fast, slow)
+
+  // The fall in cost per cycle and the stalls' cost are multiplied by both rates, to be whole.
+  fall = (fast.power - @sleep_power) * slow.rate - (slow.power - @sleep_power) * fast.rate
+  stalls = i128(2 * @stall_ticks) * (@stall_power - @sleep_power) * (fast.rate * slow.rate)
+
+  // The stalls' side is within 2^113 of 0, so a product that doesn't fit is judged by its sign.
+  if cycles.checked_mul(fall) is some(saving) { saving > stalls } else { fall > 0 }
+}
+
 // Whether two stalls and these cycles at the slow speed take less energy than running them at the
 // fast one and sleeping for the rest of that time. Times are multiplied by both rates, to be whole.
 pub spec fn Processor.is_cheaper_slowed(self, cycles: Int, fast: Speed, slow: Speed) -> Bool {

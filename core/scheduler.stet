@@ -32,8 +32,9 @@ pub type Scheduler {
   internal readonly governor: Governor,
   internal readonly processor: Processor,
   internal readonly progress: List<Progress>,
-  releases: Tournament,   // When each task releases its next job.
-  deadlines: Tournament,  // When each task's oldest unfinished job is due.
+  releases: Tournament,      // When each task releases its next job.
+  deadlines: Tournament,     // When each task's oldest unfinished job is due.
+  waiting_cycles: i128 = 0,  // What the tasks that have an unfinished job declared.
   pub readonly speed: Speed,
   internal readonly now: Tick = 0,
   internal readonly stall_end: Int = 0,
@@ -63,6 +64,9 @@ pub type Scheduler {
   claim every task, progress in @progress {
     if progress.has_job() { @governor.holds_budget(task) }
   }
+
+  // The running sum never drifts.
+  claim @waiting_cycles == declared_by_waiting(@progress)
 
   claim if @running is some(job) {
     job.task < @progress.size
@@ -166,7 +170,7 @@ pub fn Scheduler.next(edit self, now: Tick) -> Step {
   }
 
   claim if result.action is :run(job) {
-    result.speed == @governor.speed()
+    @is_settled()
       and now >= @stall_end
       and @progress[job.task].has_job()
       and job.deadline == @progress[job.task].deadline()
@@ -192,7 +196,7 @@ pub fn Scheduler.next(edit self, now: Tick) -> Step {
   if due.time == no_time { return Step { action: :sleep, speed: @speed, until } }
 
   speed = @governor.speed()
-  if speed != @speed {
+  if @should_change_to(speed) {
     @speed = speed
     @stall_end = now + @processor.stall_ticks
     return Step { action: :stall, speed, until: @stall_end }
@@ -200,7 +204,17 @@ pub fn Scheduler.next(edit self, now: Tick) -> Step {
 
   job = Job { task: due.task, number: @progress[due.task].finished, deadline: due.time }
   @running = job
-  Step { action: :run(job), speed, until }
+  Step { action: :run(job), speed: @speed, until }
+}
+
+// It always speeds up for the demand, but slows down only if the waiting jobs would repay the
+// stalls. The answer can only change at a release or the end of a job.
+fn Scheduler.should_change_to(self, needed: Speed) -> Bool {
+  if needed.rate < @speed.rate {
+    @processor.pays_to_slow_down(@waiting_cycles, @speed, needed)
+  } else {
+    needed != @speed
+  }
 }
 
 // Reports that the job of the last step has finished, and how many cycles it took in all. Include
@@ -237,6 +251,7 @@ pub fn Scheduler.finish(edit self, used: Cycles) {
     @deadlines.set(job.task, job.deadline + progress.period)
   } else {
     @deadlines.set(job.task, no_time)
+    @waiting_cycles -= progress.cycles
     @governor.reclaim(job.task, used)
   }
 }
@@ -269,7 +284,10 @@ fn Scheduler.release_jobs(edit self) {
 
     edit progress = @progress[release.task]
     deadline = release.time + progress.period
-    if progress.finished == progress.released { @deadlines.set(release.task, deadline) }
+    if progress.finished == progress.released {
+      @deadlines.set(release.task, deadline)
+      @waiting_cycles += progress.cycles
+    }
 
     // Only a caller that's a whole period late pays for a division.
     extra_jobs = if @now < deadline { 0 } else { (@now - release.time) / progress.period }
@@ -287,6 +305,14 @@ internal spec fn Progress.next_release(self) -> Int { @offset + @released * @per
 
 internal spec fn Progress.deadline(self) -> Int {
   if @has_job() { @offset + (@finished + 1) * @period } else { no_time }
+}
+
+// Whether it's at the speed that the demand calls for, or slowing down to that wouldn't pay.
+internal spec fn Scheduler.is_settled(self) -> Bool {
+  needed = @governor.speed()
+  @speed == needed
+    or (needed.rate < @speed.rate
+      and not @processor.is_cheaper_slowed(declared_by_waiting(@progress), @speed, needed))
 }
 
 // A task counts once, however many jobs it has and however much they've executed.

@@ -62,6 +62,53 @@ test "a new speed is announced even if it takes no time" {
   expect scheduler.next(100) == runs(0, 0, 3000, slow, 1000)
 }
 
+// Slowing down repays its stalls once the waiting tasks have declared more than 4,000 cycles.
+fn start_with_costly_stalls(tasks: [Task]) -> Scheduler {
+  processor = Processor { speeds: [slow, fast], sleep_power: 0, stall_ticks: 10, stall_power: 400 }
+  Scheduler.new(Plan.admit(processor, tasks))
+}
+
+test "a slowdown that didn't pay is judged afresh at a release, and not by asking again" {
+  var scheduler = start_with_costly_stalls([
+    Task { period: 1000, cycles: 70_000 },
+    Task { period: 1000, cycles: 4000 },
+    Task { period: 1000, cycles: 1, offset: 139 },
+  ])
+
+  _ = scheduler.next(0)
+  scheduler.finish(10_000)
+  for now in 100..139 { expect scheduler.next(now) == runs(1, 0, 1000, fast, 139) }
+
+  // The job that has almost finished still counts in full.
+  expect scheduler.next(139) == Step { action: :stall, speed: slow, until: 149 }
+}
+
+test "a task with several jobs waiting counts once towards a slowdown" {
+  var scheduler = start_with_costly_stalls([
+    Task { period: 10_000, cycles: 700_000 },
+    Task { period: 1000, cycles: 4000, offset: 9000 },
+  ])
+
+  expect scheduler.next(11_000) == runs(0, 0, 10_000, fast, 12_000)
+  scheduler.finish(0)
+  for _ in 0..2 {
+    _ = scheduler.next(11_000)
+    scheduler.finish(0)
+  }
+
+  expect scheduler.next(11_000) == runs(1, 2, 12_000, fast, 12_000)
+}
+
+test "it slows down for a saving that's too large for 128 bits" {
+  free = Speed { rate: 3 << 22, power: 0 }
+  speeds = [free, Speed { rate: 1 << 24, power: 1 << 32 }]
+  processor = Processor { speeds, sleep_power: 0, stall_ticks: 1, stall_power: 1 << 32 }
+  tasks = List.filled(50_000, Task { period: 1 << 48, cycles: 1 << 56 })
+  var scheduler = Scheduler.new(Plan.admit(processor, tasks))
+  while scheduler.next(0).action is :run(_) { scheduler.finish(0) }
+  expect scheduler.speed == free and scheduler.waiting_cycles == (3 << 70) - (1 << 56)
+}
+
 test "a late job doesn't give away the budget of the one behind it" {
   var scheduler = start(pair)
   expect scheduler.next(1200) == runs(1, 0, 1000, fast, 2000)

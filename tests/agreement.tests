@@ -1,6 +1,6 @@
 // Compares the package with the plain model, tick by tick.
 
-import random { Rng }
+import random
 import slowdown { Cycles, Job, Plan, Processor, Scheduler, Span, Step, Summary, Task }
 import ./model { Outcome, Slot }
 import ./worlds
@@ -23,7 +23,7 @@ test "admission agrees with the model" (seed: u32) {
 test "a run agrees with the model" (seed: u32, may_overrun: Bool) {
   var rng = random.new(seed)
   processor = worlds.random_processor(edit rng)
-  tasks = admitted_tasks(edit rng, processor)
+  tasks = worlds.admitted_tasks(edit rng, processor)
   factor = if may_overrun { 3 } else { 1 }
   expect_same_run(processor, tasks, 500, job => {
     factor * worlds.cycles_within_budget(seed, tasks, job)
@@ -34,7 +34,7 @@ test "a run agrees with the model" (seed: u32, may_overrun: Bool) {
 test "a run agrees with the model when jobs only just overrun" (seed: u32) {
   var rng = random.new(seed)
   processor = worlds.random_processor(edit rng)
-  var tasks = admitted_tasks(edit rng, processor)
+  var tasks = worlds.admitted_tasks(edit rng, processor)
   worlds.fill(edit rng, edit tasks, fuller => model.admitted_speeds(processor, fuller) is not none)
 
   deadline = rng.choice(model.jobs_due_by(tasks, 500))?.deadline else 1
@@ -46,7 +46,7 @@ test "a run agrees with the model when jobs only just overrun" (seed: u32) {
 test "a device that asks on every tick does what the model does" (seed: u32, may_overrun: Bool) {
   var rng = random.new(seed)
   processor = worlds.random_processor(edit rng)
-  tasks = admitted_tasks(edit rng, processor)
+  tasks = worlds.admitted_tasks(edit rng, processor)
   factor = if may_overrun { 3 } else { 1 }
   plan = Plan.admit(processor, tasks)
   expected = model.schedule(processor, plan.speeds(), tasks, 500, job => {
@@ -69,13 +69,6 @@ test "a device that asks on every tick does what the model does" (seed: u32, may
   }
 
   expect slots == expected.slots
-}
-
-fn admitted_tasks(edit rng: Rng, processor: Processor) -> List<Task> {
-  var tasks = worlds.random_tasks(edit rng, rng.between(1, 5))
-  for edit task in tasks { task.cycles = rng.between(1, task.period * 2) }
-  while model.admitted_speeds(processor, tasks) is none and tasks.size > 0 { _ = tasks.pop() }
-  tasks
 }
 
 fn expect_same_run(

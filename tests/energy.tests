@@ -1,6 +1,8 @@
 // Worked examples of what slowing down has to save, and of when it isn't done.
 
+import random
 import slowdown { Cycles, Plan, Processor, Run, Speed, Task }
+import ./worlds
 
 fn chip(speeds: [(Int, Int)], stall_power: Int = 30) -> Processor {
   Processor {
@@ -85,4 +87,23 @@ test "it slows down if the waiting jobs, as declared, save more between them" {
   expect result.summary.energy == 53_680
   expect rows(result)
     == ["0-100: task 0 at 100", "100-110: stall", "110-150: task 1 at 50", "150-190: task 2 at 50"]
+}
+
+// These are README.md's limit, and its advice.
+
+test "jobs far below their budgets can still lose energy to stalls" {
+  plan = admit(chip(two_speeds, stall_power: 400), [(1000, 50_000), (3000, 60_000)])
+  (energy, at_full_speed) = energies(run_with(plan, [500, 600], 300_000))
+  expect energy * 100 / at_full_speed == 146
+}
+
+test "a set is held at its steady speed by leaving out the slower ones" (seed: u32) {
+  var rng = random.new(seed)
+  processor = worlds.random_processor(edit rng)
+  tasks = worlds.admitted_tasks(edit rng, processor)
+
+  steady = Plan.admit(processor, tasks).speeds().last() else panic("a plan has a speed")
+  speeds = processor.speeds.filter(speed => speed.rate >= steady.rate)
+  plan = Plan.admit(Processor { ..processor, speeds }, tasks)
+  expect plan.speeds() == [steady] and plan.processor.full_speed() == processor.full_speed()
 }

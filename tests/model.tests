@@ -1,6 +1,7 @@
 // A slow, plain scheduler that's written from the rules in README.md, and calls none of the
 // package's code. It takes one tick at a time, and adds up the demand afresh for each decision.
 
+import arrays
 import slowdown { Action, Cycles, Job, Processor, Speed, Task }
 
 // Every period in these tests divides this, so the model's fractions are exact.
@@ -56,6 +57,17 @@ fn speed_for(processor: Processor, speeds: [Speed], tasks: [Task], reserved: [Cy
   speeds.first_where(speed => demand <= speed.rate * hyperperiod)
 }
 
+fn is_worth_slowing(processor: Processor, cycles: Int, fast: Speed, slow: Speed) -> Bool {
+  // Every rate in these tests divides this, so costs per cycle are exact.
+  parts = 27_720
+  [before, after] = arrays.map([fast, slow], speed => {
+    (speed.power - processor.sleep_power) * (parts / speed.rate)
+  })
+
+  cycles * (before - after)
+    > 2 * processor.stall_ticks * (processor.stall_power - processor.sleep_power) * parts
+}
+
 type Pending { job: Job, required: Cycles, left: Int }
 
 pub data Outcome {
@@ -89,7 +101,12 @@ pub fn schedule(
 
     // Empty jobs and instant changes of speed don't use up the tick.
     while slots.size == now {
-      wanted = chosen_speed(processor, speeds, tasks, reserved)
+      var wanted = chosen_speed(processor, speeds, tasks, reserved)
+      declared = Set.of(pending.map(waiting => waiting.job.task)).keys().sum(i => tasks[i].cycles)
+      if wanted.rate < speed.rate and not is_worth_slowing(processor, declared, speed, wanted) {
+        wanted = speed
+      }
+
       if stall_left > 0 {
         stall_left -= 1
         slots.push(Slot { action: :stall, speed, cycles: 0 })

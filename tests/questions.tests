@@ -21,14 +21,6 @@ fn percent_of_full_speed(summary: Summary) -> i128 {
   summary.energy * 100 / summary.full_speed_energy
 }
 
-test "stalls can cost more energy than slowing down saves" {
-  tasks = [Task { period: 1000, cycles: 50_000 }, Task { period: 3000, cycles: 60_000 }]
-  costly = Processor { ..chip, stall_power: 400 }
-  expect percent_of_full_speed(summary_at(20, costly, tasks)) == 90
-  expect percent_of_full_speed(summary_at(5, costly, tasks)) == 103
-  expect percent_of_full_speed(summary_at(1, costly, tasks)) == 146
-}
-
 test "a short job's last tick can make a slower speed cost more" {
   close = Processor {
     ..chip,

@@ -2,6 +2,7 @@
 
 import random { Rng }
 import slowdown { Cycles, Job, Processor, Speed, Task }
+import ./model
 
 pub fn random_processor(edit rng: Rng) -> Processor {
   var speeds = List<Speed>()
@@ -31,6 +32,13 @@ pub fn random_tasks(edit rng: Rng, count: Int) -> List<Task> {
     })
   }
 
+  tasks
+}
+
+pub fn admitted_tasks(edit rng: Rng, processor: Processor) -> List<Task> {
+  var tasks = random_tasks(edit rng, rng.between(1, 5))
+  for edit task in tasks { task.cycles = rng.between(1, task.period * 2) }
+  while model.admitted_speeds(processor, tasks) is none and tasks.size > 0 { _ = tasks.pop() }
   tasks
 }
 

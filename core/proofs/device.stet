@@ -17,7 +17,7 @@ spec fn mirrors(ledger: Ledger, scheduler: Scheduler, work: [Work], now: Int) ->
   ledger.terms == terms_of(scheduler.governor)
     and ledger.now == now
     and ledger.stall_end == scheduler.stall_end
-    and (ledger.may_stall or scheduler.speed == scheduler.governor.speed())
+    and (ledger.may_stall or scheduler.is_settled())
     and ledger.shares.size
       == scheduler.progress.size
       == scheduler.governor.accounts.size

@@ -89,6 +89,20 @@ test "it slows down if the waiting jobs, as declared, save more between them" {
     == ["0-100: task 0 at 100", "100-110: stall", "110-150: task 1 at 50", "150-190: task 2 at 50"]
 }
 
+test "a speed is skipped if a job's last tick makes it cost more" {
+  close = chip([(99, 392), (100, 400)])
+  plan = admit(close, [(10, 100)])
+  expect rates(plan) == [100] and energies(run_with(plan, [100])) == (125_400, 125_400)
+
+  lighter = admit(close, [(10, 99)])
+  expect rates(lighter) == [99] and energies(run_with(lighter, [99])) == (123_000, 125_400)
+}
+
+test "a speed is skipped if the declared jobs only break even at it" {
+  expect rates(admit(chip([(40, 135), (100, 401)]), [(10, 100)])) == [100]
+  expect rates(admit(chip([(40, 134), (100, 401)]), [(10, 100)])) == [40]
+}
+
 // These are README.md's limit, and its advice.
 
 test "jobs far below their budgets can still lose energy to stalls" {

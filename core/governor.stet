@@ -20,7 +20,7 @@ pub data Task {
 
 const max_scale = 1 << 62
 
-type Scale = Int where 1 <= it <= max_scale
+pub type Scale = Int where 1 <= it <= max_scale
 type Reservation = Int where 0 <= it <= 1 << 58
 
 pub data Account {
@@ -219,11 +219,11 @@ pub spec fn fits_at(tasks: [Task], rate: Rate) -> Bool {
   }
 }
 
-spec fn repeats_in(tasks: [Task], span: Int) -> Bool {
+pub spec fn repeats_in(tasks: [Task], span: Int) -> Bool {
   every task in tasks { span % task.period == 0 }
 }
 
-spec fn busy_ticks(tasks: [Task], rate: Rate, span: Scale) -> Int {
+pub spec fn busy_ticks(tasks: [Task], rate: Rate, span: Scale) -> Int {
   tasks.sum(task => task.cycles.ceil_div(rate) * (span / task.period))
 }
 

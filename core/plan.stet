@@ -1,6 +1,6 @@
 // Decides whether a set of tasks can meet every deadline, and which speeds it may use.
 
-import ./governor { Governor, Task, fits_at, top_rate }
+import ./governor { Governor, Scale, Task, busy_ticks, fits_at, repeats_in, top_rate }
 import ./processor { Processor, Speed }
 
 // A set of tasks that has been admitted to a processor.
@@ -63,6 +63,20 @@ pub fn Plan.admit(processor: Processor, tasks: [Task]) -> Plan fails Overloaded 
     }
   }
 
+  // Nor can the declared jobs be done for as little at a faster useful speed, last ticks included.
+  claim if succeeds and tasks.size > 0 {
+    every span: Scale {
+      every speed in result.governor.speeds {
+        every fast in processor.speeds {
+          if repeats_in(tasks, span) and processor.is_useful(fast) and fast.rate > speed.rate {
+            declared_energy(processor, tasks, speed, span)
+              < declared_energy(processor, tasks, fast, span)
+          }
+        }
+      }
+    }
+  }
+
   speeds = processor.useful_speeds()
   steady = slowest_steady(speeds, tasks) else fail Overloaded { load: load(processor, tasks) }
   allowed = speeds.filter(speed => speed.rate <= steady.speed().rate)
@@ -99,3 +113,12 @@ pub fn Plan.is_steady(self) -> Bool { @speeds().size == 1 }
 
 // Returns a governor for a schedule that's about to start.
 internal fn Plan.new_governor(self) -> Governor { @governor }
+
+// These are the terms that claims use.
+
+// The energy of running every job in full at this speed, and sleeping for the rest of a span that
+// all the periods divide.
+spec fn declared_energy(processor: Processor, tasks: [Task], speed: Speed, span: Scale) -> Int {
+  busy = busy_ticks(tasks, speed.rate, span)
+  busy * speed.power + (span - busy) * processor.sleep_power
+}

@@ -82,6 +82,22 @@ test "the promises hold for the fullest sets" (seed: u32, must_reclaim: Bool) {
   expect_promises(plan, hyperperiod, job => worlds.cycles_within_budget(seed, tasks, job))
 }
 
+test "jobs that need all their cycles never cost more than at full speed" (seed: u32) {
+  var rng = random.new(seed)
+  processor = worlds.close_processor(edit rng)
+  var tasks = worlds.random_tasks(edit rng, rng.between(1, 5))
+  for edit task in tasks {
+    // A short job loses the most to its last tick.
+    task.cycles = rng.between(1, if rng.chance(0.5) { 24 } else { task.period * 4 })
+    task.offset = 0
+  }
+
+  while not is_admitted(processor, tasks) { _ = tasks.pop() }
+  plan = Plan.admit(processor, tasks)
+  summary = slowdown.run(plan, hyperperiod * each(1, 2), job => tasks[job.task].cycles).summary
+  expect summary.energy <= summary.full_speed_energy
+}
+
 // Speeds that are close together, so that even a small change in demand causes a stall.
 fn fine_processor(stall_ticks: Int) -> Processor {
   speeds = List.filled_by(100, i => Speed { rate: i + 1, power: (i + 1) * (i + 1) })

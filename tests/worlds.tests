@@ -19,6 +19,19 @@ pub fn random_processor(edit rng: Rng) -> Processor {
   }
 }
 
+// Its speeds cost nearly the same per cycle, so a job's last tick decides which is cheaper. Sleep
+// may cost more than running.
+pub fn close_processor(edit rng: Rng) -> Processor {
+  var processor = random_processor(edit rng)
+  for edit speed in processor.speeds {
+    speed.rate = rng.between(7, 12)
+    speed.power = speed.rate * (speed.rate + 40) + rng.below(12)
+  }
+
+  if rng.chance(0.2) { processor.sleep_power = rng.below(700) }
+  processor
+}
+
 // The tasks declare one cycle each, for the caller to raise.
 pub fn random_tasks(edit rng: Rng, count: Int) -> List<Task> {
   periods = [16, 24, 36, 45, 60, 80, 90, 120, 144, 180, 240, 360]

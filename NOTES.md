@@ -4,7 +4,6 @@
 tests/questions.tests has the example for each.
 - **Should a set be refused if it fits at full speed, but has no room left for stalls?** It's admitted, and held at one speed, so it never stalls and never reclaims. One set uses 84% of the energy of full speed at a load of 96%, and all of it at 97%. The alternative is to refuse it, unless the caller asks for a steady plan.
 - **What should happen when a job overruns its declared cycles?** It runs to its end, with no extra speed, and later jobs of its task wait behind it. Any task may then be late, and a run counts the misses. One task that overran by 26% missed every deadline, though it needed barely half of full speed. The alternatives are to go to full speed, or to stop the job at its budget.
-- **Should a job's last tick count when speeds are compared?** It doesn't, since they're compared by energy per cycle. So a job of one tick at full speed may take two at a speed just below it, and use 191% of the energy. The alternative is to compare them on the declared jobs.
 - **Does admission have to be exact for any periods?** If their least common multiple is above 2^62, each task's demand is rounded up, by less than period / 2^62 of itself. A set that only just fits is then refused as overloaded, and the message may give its load as 100.00% or even 99.99%. The alternative is to admit with big numbers.
 
 ## Rules that must always hold
@@ -13,16 +12,17 @@ tests/questions.tests has the example for each.
 3. Each job gets exactly the cycles that it needs, however often the speed changes.
 4. The job that runs is the one with the earliest deadline.
 5. Unless the plan is steady, cycles that a job didn't use are given back as it ends, and jobs run no faster than what's still reserved calls for, unless rule 9 forbids slowing down.
-6. No speed is used if, cycle for cycle, finishing faster and sleeping would cost less.
+6. No speed is used if finishing faster and sleeping would cost less: cycle for cycle, or for the declared jobs at a faster speed that isn't skipped.
 7. The energy that's reported is that of the timeline, and is compared with the same work over the same time at full speed.
 8. Nothing ever runs faster than the plan's steady speed.
 9. The speed is never lowered unless the waiting jobs, as declared, would save more than two stalls cost.
+10. If every task starts at tick 0 and every job needs all its declared cycles, a run over a common multiple of the periods costs no more than full speed.
 
 ## Other rules
 - Of two jobs with the same deadline, the one whose task is listed first runs, even if that preempts the other.
 - A job that ends exactly at its deadline is on time.
 - A job may need no cycles, but a task has to declare at least one. An empty set of tasks is admitted, and sleeps.
-- A speed that only breaks even with a faster one is skipped. Of two speeds with the same rate, the cheaper is used.
+- Of two speeds with the same rate, the cheaper is used.
 - The speed isn't changed just to sleep.
 - A stall can't be interrupted. A job that's released during one reserves its cycles when it ends, which may start another.
 - A change of speed is counted in a run's summary even if its stall takes no ticks.

@@ -63,6 +63,10 @@ A job that ends inside a tick keeps the rest of that tick. Going back in time, o
 **Decisions, preemptions and waking up are taken to cost nothing,** so you have to pay for them. If they take up to d ticks each time round that loop, and there are n tasks, add (2n + 2) × d ticks' worth of cycles at full speed to each task's `cycles`. Add the same to each `used`, or `finish` gives them back. That covers a decision at the job's release and at its end, one at a release by each other task, and one after the stall that each of those may cause. It doesn't cover asking before `until`.
 
 ## How it chooses a speed
+A speed is *skipped* if finishing faster and sleeping would cost no more. There are two tests:
+- Its cost per cycle, which is (its power − sleep power) / its rate, is no less than that of a faster speed.
+- The declared jobs cost no less there than at a faster speed that isn't skipped. That cost is (its power − sleep power) × the sum, over the tasks, of a job's whole ticks / its period. This test is left out if there are no tasks, and rounds as admission does if the periods' least common multiple is above 2^62.
+
 A plan's *steady speed* is the slowest speed that isn't skipped and that the set fits in. It's the last of `plan.speeds()`, so nothing runs faster.
 
 Each task reserves its declared cycles per period from a job's release, and only the cycles that the job used once it has ended. The demand calls for the slowest of the plan's speeds that covers the total. So the saving comes from the jobs that run after a short one, and a task that's alone gains nothing from finishing early.
@@ -73,7 +77,7 @@ Two allowances are always reserved too, counted in cycles at the steady speed:
 
 If the allowances don't fit at the steady speed, or would keep every job that fast, the plan is *steady*. It stays at that speed, and never stalls or reclaims. Otherwise it has every speed up to that one that isn't skipped.
 
-**Slowing down has to pay for itself.** A speed's cost per cycle is (its power − sleep power) / its rate. Add up the declared cycles of every task that has a released, unfinished job, counting each task once, however much has been executed. When the demand calls for a slower speed, the scheduler changes to it only if
+**Slowing down has to pay for itself.** Add up the declared cycles of every task that has a released, unfinished job, counting each task once, however much has been executed. When the demand calls for a slower speed, the scheduler changes to it only if
 
     that sum × the fall in cost per cycle > 2 × stall ticks × (stall power − sleep power)
 

@@ -143,7 +143,7 @@ pub fn Governor.new(speeds: [Speed], stall_ticks: StallTicks, tasks: [Task]) -> 
 
 // Returns the periods' least common multiple, which makes every weight exact. If that's too large,
 // each weight is rounded up, by less than period / max_scale of itself.
-fn scale_for(tasks: [Task]) -> Scale {
+pub fn scale_for(tasks: [Task]) -> Scale {
   claim every span: Scale {
     if repeats_in(tasks, span) { repeats_in(tasks, result) }
   }
@@ -162,6 +162,14 @@ fn scale_for(tasks: [Task]) -> Scale {
   }
 
   scale
+}
+
+// Returns how many of every `scale` ticks the declared jobs take at this rate, with the same
+// rounding as their weights. It's at most 2^86 for tasks that fit at any rate.
+pub fn declared_ticks(tasks: [Task], rate: Rate, scale: Scale) -> i128 {
+  claim result == busy_ticks(tasks, rate, scale)
+
+  tasks.sum(task => i128(task.cycles.ceil_div(rate)) * scale.ceil_div(task.period))
 }
 
 // Reserves a task's whole budget, for a job that it has just released.
@@ -224,7 +232,7 @@ pub spec fn repeats_in(tasks: [Task], span: Int) -> Bool {
 }
 
 pub spec fn busy_ticks(tasks: [Task], rate: Rate, span: Scale) -> Int {
-  tasks.sum(task => task.cycles.ceil_div(rate) * (span / task.period))
+  tasks.sum(task => task.cycles.ceil_div(rate) * span.ceil_div(task.period))
 }
 
 pub spec fn is_slowest_first(speeds: [Speed]) -> Bool {

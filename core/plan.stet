@@ -1,6 +1,8 @@
 // Decides whether a set of tasks can meet every deadline, and which speeds it may use.
 
-import ./governor { Governor, Scale, Task, busy_ticks, fits_at, repeats_in, top_rate }
+import ./governor {
+  Governor, Scale, Task, busy_ticks, declared_ticks, fits_at, repeats_in, scale_for, top_rate,
+}
 import ./processor { Processor, Speed }
 
 // A set of tasks that has been admitted to a processor.
@@ -27,25 +29,28 @@ Overloaded is Shown {
 // is the slowest that they fit in. They're held there if it has no room for stalls, or if making
 // room would keep every job that fast.
 pub fn Plan.admit(processor: Processor, tasks: [Task]) -> Plan fails Overloaded {
+  spec scale = scale_for(tasks)
+
   claim if fits_at(tasks, processor.full_speed().rate) { succeeds }
   claim if succeeds { result.processor == processor and result.tasks == tasks }
   claim if succeeds { result.governor.tasks() == tasks }
   claim if succeeds {
-    every speed in result.governor.speeds { processor.is_useful(speed) }
+    every speed in result.governor.speeds { is_kept(processor, tasks, speed, scale) }
   }
 
-  // A plan that changes speed may use every useful one up to its fastest.
+  // A plan that changes speed may use every one up to its fastest that isn't skipped.
   claim if succeeds {
     result.governor.speeds.size == 1 or every speed in processor.speeds {
       result.governor.speeds.has(speed)
-        == (processor.is_useful(speed) and speed.rate <= top_rate(result.governor.speeds))
+        == (is_kept(processor, tasks, speed, scale)
+          and speed.rate <= top_rate(result.governor.speeds))
     }
   }
 
-  // A plan has nothing faster than a useful speed that the tasks fit in.
+  // A plan has nothing faster than a speed that isn't skipped and that the tasks fit in.
   claim if succeeds {
     every speed in processor.speeds {
-      if processor.is_useful(speed) and fits_at(tasks, speed.rate) {
+      if is_kept(processor, tasks, speed, scale) and fits_at(tasks, speed.rate) {
         every allowed in result.governor.speeds { allowed.rate <= speed.rate }
       }
     }
@@ -77,8 +82,10 @@ pub fn Plan.admit(processor: Processor, tasks: [Task]) -> Plan fails Overloaded 
     }
   }
 
-  speeds = processor.useful_speeds()
-  steady = slowest_steady(speeds, tasks) else fail Overloaded { load: load(processor, tasks) }
+  at_full_speed = Governor.new([processor.full_speed()], 0, tasks)
+    else fail Overloaded { load: load(processor, tasks) }
+  speeds = kept_speeds(processor, tasks)
+  steady = slowest_steady(speeds[..speeds.size - 1], tasks) else at_full_speed
   allowed = speeds.filter(speed => speed.rate <= steady.speed().rate)
   if Governor.new(allowed, processor.stall_ticks, tasks) is some(reclaiming)
       and reclaiming.slowest_after_release().rate < steady.speed().rate {
@@ -86,6 +93,24 @@ pub fn Plan.admit(processor: Processor, tasks: [Task]) -> Plan fails Overloaded 
   }
 
   Plan { processor, tasks, governor: steady }
+}
+
+// Returns the useful speeds at which the declared jobs cost less than at every faster one, slowest
+// first. The tasks have to fit at full speed, or their cost could overflow.
+fn kept_speeds(processor: Processor, tasks: [Task]) -> List<Speed> {
+  useful = processor.useful_speeds()
+  if tasks.is_empty() { return useful }
+
+  scale = scale_for(tasks)
+  var kept = List<Speed>(), cheapest: i128? = none
+  for speed in reverse useful {
+    cost = declared_ticks(tasks, speed.rate, scale) * (speed.power - processor.sleep_power)
+    if cheapest is some(faster) and cost >= faster { continue }
+    kept.insert(0, speed)
+    cheapest = cost
+  }
+
+  kept
 }
 
 // Returns a governor whose only speed is the slowest one that the tasks fit in.
@@ -115,6 +140,16 @@ pub fn Plan.is_steady(self) -> Bool { @speeds().size == 1 }
 internal fn Plan.new_governor(self) -> Governor { @governor }
 
 // These are the terms that claims use.
+
+// Whether a speed isn't skipped. To lose to a faster one that's skipped for its jobs' cost is also
+// to lose to one that isn't, so this can compare it with every useful one.
+spec fn is_kept(processor: Processor, tasks: [Task], speed: Speed, span: Scale) -> Bool {
+  processor.is_useful(speed) and every fast in processor.speeds {
+    if tasks.size > 0 and processor.is_useful(fast) and fast.rate > speed.rate {
+      declared_energy(processor, tasks, speed, span) < declared_energy(processor, tasks, fast, span)
+    }
+  }
+}
 
 // The energy of running every job in full at this speed, and sleeping for the rest of a span that
 // all the periods divide.

@@ -7,7 +7,12 @@ import ./worlds
 
 test "admission agrees with the model" (seed: u32) {
   var rng = random.new(seed)
-  processor = worlds.random_processor(edit rng)
+  processor = if each(false, true) {
+    worlds.close_processor(edit rng)
+  } else {
+    worlds.random_processor(edit rng)
+  }
+
   var tasks = worlds.random_tasks(edit rng, rng.between(1, 5))
 
   // This walks up through sets that are light, that reclaim, that are too full to, and overloaded.

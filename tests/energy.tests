@@ -103,6 +103,25 @@ test "a speed is skipped if the declared jobs only break even at it" {
   expect rates(admit(chip([(40, 134), (100, 401)]), [(10, 100)])) == [40]
 }
 
+test "a speed isn't skipped for a faster one that is" {
+  // The job costs 380 at 50, 378 at 90 and 398 at 100, but cycle for cycle 90 costs the most.
+  expect rates(admit(chip([(50, 192), (90, 380), (100, 400)]), [(10, 90)])) == [50]
+}
+
+test "the declared jobs' cost doesn't overflow at the largest numbers" {
+  processor = Processor {
+    ..chip([(1, 0), (1 << 24, 1 << 32)]),
+    sleep_power: 1 << 32,
+    stall_ticks: 0,
+  }
+
+  heavy = List.filled_by(65_000, i => ((1 << 48) - i, 1 << 56))
+
+  // The light task's jobs can run at the slow speed, so the plan has it unless it's skipped.
+  expect rates(admit(processor, heavy + [(1 << 48, 1)])) == [1, 1 << 24]
+  expect admit(processor, heavy + List.filled(5000, (1, 1 << 56))) fails slowdown.Overloaded { .. }
+}
+
 // These are README.md's limit, and its advice.
 
 test "jobs far below their budgets can still lose energy to stalls" {

@@ -11,10 +11,8 @@ pub data Slot { action: Action, speed: Speed, cycles: Int }
 
 // Returns the speeds that an admitted set may use, or none if the set has to be refused.
 pub fn admitted_speeds(processor: Processor, tasks: [Task]) -> List<Speed>? {
-  useful = useful_speeds(processor)
-  steady = try useful.first_where(speed => {
-    tasks.sum(task => task.cycles.ceil_div(speed.rate) * (hyperperiod / task.period)) <= hyperperiod
-  })
+  useful = cheap_for_jobs(processor, useful_speeds(processor), tasks)
+  steady = try useful.first_where(speed => busy_ticks(tasks, speed) <= hyperperiod)
 
   allowed = useful.filter(speed => speed.rate <= steady.rate)
   can_reclaim = speed_for(processor, allowed, tasks, tasks.map(task => task.cycles)) is not none
@@ -41,6 +39,22 @@ fn useful_speeds(processor: Processor) -> List<Speed> {
   }
 
   useful
+}
+
+fn busy_ticks(tasks: [Task], speed: Speed) -> Int {
+  tasks.sum(task => task.cycles.ceil_div(speed.rate) * (hyperperiod / task.period))
+}
+
+// Skips a speed if the declared jobs cost no less there than at a faster one that isn't skipped.
+fn cheap_for_jobs(processor: Processor, speeds: [Speed], tasks: [Task]) -> List<Speed> {
+  if speeds.is_empty() or tasks.is_empty() { return speeds }
+  faster = cheap_for_jobs(processor, speeds[1..], tasks)
+  is_skipped = faster.any(other => {
+    (speeds[0].power - processor.sleep_power) * busy_ticks(tasks, speeds[0])
+      >= (other.power - processor.sleep_power) * busy_ticks(tasks, other)
+  })
+
+  if is_skipped { faster } else { speeds[..1] + faster }
 }
 
 // Returns the slowest speed that covers these cycles in each period, with all that can be lost.

@@ -21,15 +21,6 @@ fn percent_of_full_speed(summary: Summary) -> i128 {
   summary.energy * 100 / summary.full_speed_energy
 }
 
-test "a short job's last tick can make a slower speed cost more" {
-  close = Processor {
-    ..chip,
-    speeds: [Speed { rate: 99, power: 392 }, Speed { rate: 100, power: 400 }],
-  }
-
-  expect percent_of_full_speed(summary_at(100, close, [Task { period: 10, cycles: 100 }])) == 191
-}
-
 test "a set with no room for stalls saves nothing, however short its jobs" {
   roomy = [Task { period: 1000, cycles: 66_000 }, Task { period: 3000, cycles: 90_000 }]
   full = [Task { period: 1000, cycles: 67_000 }, Task { period: 3000, cycles: 90_000 }]

@@ -1,5 +1,5 @@
 import ./governor { Cycles, Period }
-import ./processor { StallTicks }
+import ./processor { Rate, StallTicks }
 
 fn rates_for(stall_ticks: StallTicks, tasks: [(Period, Cycles)]) -> List<Int> {
   processor = Processor {
@@ -40,6 +40,26 @@ test "a set that doesn't fit at full speed is refused" {
   expect rates_for(0, [(1000, 50_000), (2000, 100_001)]) fails Overloaded { .. }
   message = "{rates_for(0, [(1000, 50_000), (2000, 150_000)])}" catch e { "{e}" }
   expect message == "the tasks need more time than there is at full speed: 125.00% of it"
+}
+
+// Returns the message for tasks that are refused at this rate.
+fn refusal(rate: Rate, tasks: [(Period, Cycles)]) -> Text? {
+  speeds = [Speed { rate, power: 1 }]
+  processor = Processor { speeds, sleep_power: 2, stall_ticks: 10, stall_power: 30 }
+  _ = Plan.admit(processor, tasks.map(((period, cycles)) => Task { period, cycles })) catch e {
+    return "{e}"
+  }
+
+  none
+}
+
+const just_over = "the tasks are just over the limit at full speed, or too close to it to be sure"
+
+test "a refusal doesn't call 100% or less too much" {
+  expect refusal(100, [(1_000_000, 100_000_001)]) == just_over
+  expect refusal(1, [((1 << 48) - 3, 281_458_088_212_050), ((1 << 48) - 5, 1)]) == just_over
+  expect refusal(100, [(1000, 100_001)])
+    == "the tasks need more time than there is at full speed: 100.10% of it"
 }
 
 type Small = Int where 1 <= it <= 12

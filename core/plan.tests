@@ -62,6 +62,19 @@ test "a refusal doesn't call 100% or less too much" {
     == "the tasks need more time than there is at full speed: 100.10% of it"
 }
 
+test "a refusal gives the load just when it prints as more than 100%" {
+  for millionths in 999_700..=1_000_300 {
+    load = F64(millionths) / 1e6
+    percent = (load * 100.0).to_fixed(2)
+    expect "{Overloaded { load }}"
+      == if percent.starts_with("99.") or percent == "100.00" {
+        just_over
+      } else {
+        "the tasks need more time than there is at full speed: {percent}% of it"
+      }
+  }
+}
+
 type Small = Int where 1 <= it <= 12
 
 test "a set is admitted just when its jobs' ticks fit at full speed" (tasks: List<(Small, u8)>) {

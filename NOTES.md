@@ -4,7 +4,7 @@
 tests/questions.tests has the example for each.
 - **Should a set be refused if it fits at full speed, but has no room left for stalls?** It's admitted, and held at one speed, so it never stalls and never reclaims. One set uses 84% of the energy of full speed at a load of 96%, and all of it at 97%. The alternative is to refuse it, unless the caller asks for a steady plan.
 - **What should happen when a job overruns its declared cycles?** It runs to its end, with no extra speed, and later jobs of its task wait behind it. Any task may then be late, and a run counts the misses. One task that overran by 26% missed every deadline, though it needed barely half of full speed. The alternatives are to go to full speed, or to stop the job at its budget.
-- **Does admission have to be exact for any periods?** If their least common multiple is above 2^62, each task's demand is rounded up, by less than period / 2^62 of itself. A set that only just fits is then refused as overloaded, and the message may give its load as 100.00% or even 99.99%. The alternative is to admit with big numbers.
+- **Does admission have to be exact for any periods?** If their least common multiple is above 2^62, each task's demand is rounded up, by less than period / 2^62 of itself. A set that only just fits is then refused as overloaded. The alternative is to admit with big numbers.
 
 ## Rules that must always hold
 1. If my tasks were admitted and their jobs stay within their declared cycles, no deadline is missed, stalls included.
@@ -22,6 +22,7 @@ tests/questions.tests has the example for each.
 - Of two jobs with the same deadline, the one whose task is listed first runs, even if that preempts the other.
 - A job that ends exactly at its deadline is on time.
 - A job may need no cycles, but a task has to declare at least one. An empty set of tasks is admitted, and sleeps.
+- A refusal gives the load at full speed only if that prints as more than 100.00%. Otherwise it says that the tasks are just over the limit, or too close to it to be sure.
 - Of two speeds with the same rate, the cheaper is used.
 - The speed isn't changed just to sleep.
 - A stall can't be interrupted. A job that's released during one reserves its cycles when it ends, which may start another.

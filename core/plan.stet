@@ -21,7 +21,13 @@ pub data Overloaded {
 
 Overloaded is Shown {
   fn text(self) -> Text {
-    "the tasks need more time than there is at full speed: {(@load * 100.0).to_fixed(2)}% of it"
+    // This goes by the figure that would be shown, since that's rounded.
+    percent = (@load * 100.0).to_fixed(2)
+    if percent.to_float() is some(shown) and shown <= 100.0 {
+      return "the tasks are just over the limit at full speed, or too close to it to be sure"
+    }
+
+    "the tasks need more time than there is at full speed: {percent}% of it"
   }
 }
 

@@ -1,10 +1,7 @@
 # Notes
 
 ## Open questions
-tests/questions.tests has the example for each.
-- **Should a set be refused if it fits at full speed, but has no room left for stalls?** It's admitted, and held at one speed, so it never stalls and never reclaims. One set uses 84% of the energy of full speed at a load of 96%, and all of it at 97%. The alternative is to refuse it, unless the caller asks for a steady plan.
-- **What should happen when a job overruns its declared cycles?** It runs to its end, with no extra speed, and later jobs of its task wait behind it. Any task may then be late, and a run counts the misses. One task that overran by 26% missed every deadline, though it needed barely half of full speed. The alternatives are to go to full speed, or to stop the job at its budget.
-- **Does admission have to be exact for any periods?** If their least common multiple is above 2^62, each task's demand is rounded up, by less than period / 2^62 of itself. A set that only just fits is then refused as overloaded. The alternative is to admit with big numbers.
+None.
 
 ## Rules that must always hold
 1. If my tasks were admitted and their jobs stay within their declared cycles, no deadline is missed, stalls included.
@@ -22,12 +19,14 @@ tests/questions.tests has the example for each.
 - Of two jobs with the same deadline, the one whose task is listed first runs, even if that preempts the other.
 - A job that ends exactly at its deadline is on time.
 - A job may need no cycles, but a task has to declare at least one. An empty set of tasks is admitted, and sleeps.
+- A set that fits at full speed but has no room for stalls is admitted, and steady.
+- If the periods' least common multiple is above 2^62, a set that only just fits may be refused. Each task's demand is rounded up, by less than period / 2^62 of itself.
 - A refusal gives the load at full speed only if that prints as more than 100.00%. Otherwise it says that the tasks are just over the limit, or too close to it to be sure.
 - Of two speeds with the same rate, the cheaper is used.
 - The speed isn't changed just to sleep.
 - A stall can't be interrupted. A job that's released during one reserves its cycles when it ends, which may start another.
 - A change of speed is counted in a run's summary even if its stall takes no ticks.
-- A job that overruns reserves no more than its task declared.
+- A job that overruns runs to its end with no extra speed, and any task may then be late. It reserves no more than its task declared, and its task's later jobs wait behind it.
 - A run stops at its duration, even inside a job. The comparison with full speed counts just the cycles that were executed, and an unfinished job counts as missed only if it was due by then.
 - If `next` is called late, every job whose time has passed is released, and none is dropped.
 - So that nothing overflows, time goes up to 2^60 ticks, a period to 2^48, a stall to 2^32, a job to 2^56 cycles, a rate to 2^24 and a power to 2^32. The types enforce these.

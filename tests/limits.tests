@@ -1,5 +1,4 @@
-// What the package does today in each case that NOTES.md puts to the owner. The spec doesn't settle
-// these, so a test here changes if its question gets another answer.
+// Where the package stops short, by the owner's choice. NOTES.md has the rule for each.
 
 import slowdown { Plan, Processor, Speed, Summary, Task }
 

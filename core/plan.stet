@@ -1,9 +1,12 @@
 // Decides whether a set of tasks can meet every deadline, and which speeds it may use.
 
 import ./governor {
-  Governor, Scale, Task, busy_ticks, declared_ticks, fits_at, repeats_in, scale_for, top_rate,
+  Governor, Scale, Task, busy_ticks, declared_ticks, fits_at, is_slowest_first, repeats_in,
+  scale_for, top_rate,
 }
 import ./processor { Processor, Speed }
+
+part proofs/plan
 
 // A set of tasks that has been admitted to a processor.
 pub type Plan {
@@ -90,9 +93,17 @@ pub fn Plan.admit(processor: Processor, tasks: [Task]) -> Plan fails Overloaded 
 
   at_full_speed = Governor.new([processor.full_speed()], 0, tasks)
     else fail Overloaded { load: load(processor, tasks) }
-  speeds = kept_speeds(processor, tasks)
+  speeds = kept_speeds(processor, tasks, scale_for(tasks))
+  prove every span: Scale {
+    every speed in speeds {
+      if repeats_in(tasks, span) { is_kept(processor, tasks, speed, span) }
+    }
+  } by {
+    is_kept_over_any_span(processor, tasks, speed, scale, span)
+  }
+
   steady = slowest_steady(speeds[..speeds.size - 1], tasks) else at_full_speed
-  allowed = speeds.filter(speed => speed.rate <= steady.speed().rate)
+  allowed = up_to(speeds, steady.speed())
   if Governor.new(allowed, processor.stall_ticks, tasks) is some(reclaiming)
       and reclaiming.slowest_after_release().rate < steady.speed().rate {
     return Plan { processor, tasks, governor: reclaiming }
@@ -103,29 +114,76 @@ pub fn Plan.admit(processor: Processor, tasks: [Task]) -> Plan fails Overloaded 
 
 // Returns the useful speeds at which the declared jobs cost less than at every faster one, slowest
 // first. The tasks have to fit at full speed, or their cost could overflow.
-fn kept_speeds(processor: Processor, tasks: [Task]) -> List<Speed> {
+fn kept_speeds(processor: Processor, tasks: [Task], scale: Scale) -> List<Speed> {
+  claim result.size > 0 and result[result.size - 1] == processor.full_speed()
+  claim is_slowest_first(result) and every speed in result { processor.speeds.has(speed) }
+  claim every speed in processor.speeds {
+    result.has(speed) == is_kept(processor, tasks, speed, scale)
+  }
+
   useful = processor.useful_speeds()
   if tasks.is_empty() { return useful }
 
-  scale = scale_for(tasks)
   var kept = List<Speed>(), cheapest: i128? = none
-  for speed in reverse useful {
-    cost = declared_ticks(tasks, speed.rate, scale) * (speed.power - processor.sleep_power)
-    if cheapest is some(faster) and cost >= faster { continue }
+  for at, speed in reverse useful {
+    invariant is_slowest_first(kept) and every each in kept { useful[at..].has(each) }
+    invariant every each in useful[at..] {
+      kept.has(each) == is_kept(processor, tasks, each, scale)
+    }
+
+    invariant (cheapest is none) == (at == useful.size)
+    invariant if cheapest is some(least) {
+      kept.last() == useful.last()
+        and least == declared_energy(processor, tasks, kept[0], scale)
+        and every each in useful[at..] { least <= declared_energy(processor, tasks, each, scale) }
+    }
+
+    energy = energy_at(processor, tasks, speed, scale)
+    if cheapest is some(least) and energy >= least { continue }
     kept.insert(0, speed)
-    cheapest = cost
+    cheapest = energy
   }
 
   kept
 }
 
+// Returns the energy of `scale` ticks in which every job runs in full at this speed.
+fn energy_at(processor: Processor, tasks: [Task], speed: Speed, scale: Scale) -> i128 {
+  claim result == declared_energy(processor, tasks, speed, scale)
+
+  declared_ticks(tasks, speed.rate, scale) * (speed.power - processor.sleep_power)
+    + i128(scale) * processor.sleep_power
+}
+
 // Returns a governor whose only speed is the slowest one that the tasks fit in.
 fn slowest_steady(speeds: [Speed], tasks: [Task]) -> Governor? {
+  proved require is_slowest_first(speeds)
+  claim if result is some(governor) {
+    governor.speeds.size == 1 and speeds.has(governor.speeds[0]) and governor.tasks() == tasks
+  }
+
+  claim every speed in speeds {
+    if fits_at(tasks, speed.rate) {
+      result is some(governor) and governor.speeds[0].rate <= speed.rate
+    }
+  }
+
   for speed in speeds {
     if Governor.new([speed], 0, tasks) is some(governor) { return governor }
   }
 
   none
+}
+
+// Returns the speeds that are no faster than one of them.
+fn up_to(speeds: [Speed], top: Speed) -> List<Speed> {
+  proved require is_slowest_first(speeds) and speeds.has(top)
+  claim is_slowest_first(result) and top_rate(result) == top.rate
+  claim every speed: Speed {
+    result.has(speed) == (speeds.has(speed) and speed.rate <= top.rate)
+  }
+
+  speeds.filter(speed => speed.rate <= top.rate)
 }
 
 // This is only for the message. The decision is made in integers.
@@ -160,6 +218,8 @@ spec fn is_kept(processor: Processor, tasks: [Task], speed: Speed, span: Scale) 
 // The energy of running every job in full at this speed, and sleeping for the rest of a span that
 // all the periods divide.
 spec fn declared_energy(processor: Processor, tasks: [Task], speed: Speed, span: Scale) -> Int {
+  opaque
+
   busy = busy_ticks(tasks, speed.rate, span)
   busy * speed.power + (span - busy) * processor.sleep_power
 }

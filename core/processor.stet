@@ -46,7 +46,7 @@ pub fn Processor.useful_speeds(self) -> List<Speed> {
   claim result.size > 0 and result[result.size - 1] == @full_speed()
   claim every speed in result { @speeds.has(speed) }
   claim every i in 0..result.size {
-    every j in 0..i { result[j].rate <= result[i].rate }
+    every j in 0..i { result[j].rate < result[i].rate }
   }
 
   claim every speed in @speeds { result.has(speed) == @is_useful(speed) }

@@ -35,12 +35,22 @@ proof fn steady_task_demand(tasks: [Task], rate: Rate, scale: Scale, at: Int) {
   prove scale.ceil_div(task.period) == scale / task.period
 }
 
-proof fn load_is_the_same(tasks: [Task], rate: Rate, span: Scale, scale: Scale) {
+pub proof fn load_is_the_same(tasks: [Task], rate: Rate, span: Scale, scale: Scale) {
   require repeats_in(tasks, span), repeats_in(tasks, scale)
   claim busy_ticks(tasks, rate, span) * scale == busy_ticks(tasks, rate, scale) * span
   decreases tasks.size
 
-  if tasks.last() is some(task) { load_is_the_same(tasks[..tasks.size - 1], rate, span, scale) }
+  if tasks.last() is some(task) {
+    load_is_the_same(tasks[..tasks.size - 1], rate, span, scale)
+    jobs_are_in_proportion(task.period, span, scale, task.cycles.ceil_div(rate))
+  }
+}
+
+proof fn jobs_are_in_proportion(period: Period, span: Scale, scale: Scale, ticks: Int) {
+  require span % period == 0, scale % period == 0
+  claim ticks * span.ceil_div(period) * scale == ticks * scale.ceil_div(period) * span
+
+  prove span.ceil_div(period) * period == span and scale.ceil_div(period) * period == scale
 }
 
 proof fn is_least_common_multiple(a: Scale, b: Period, multiple: Int) {

@@ -1,18 +1,13 @@
 // Compares the package with the plain model, tick by tick.
 
 import random
-import slowdown { Cycles, Job, Plan, Processor, Scheduler, Span, Step, Summary, Task }
+import slowdown { Cycles, Job, Plan, Processor, Scheduler, Span, Speed, Step, Summary, Task }
 import ./model { Outcome, Slot }
 import ./worlds
 
 test "admission agrees with the model" (seed: u32) {
   var rng = random.new(seed)
-  processor = if each(false, true) {
-    worlds.close_processor(edit rng)
-  } else {
-    worlds.random_processor(edit rng)
-  }
-
+  processor = worlds.either_processor(edit rng)
   var tasks = worlds.random_tasks(edit rng, rng.between(1, 5))
 
   // This walks up through sets that are light, that reclaim, that are too full to, and overloaded.
@@ -29,6 +24,24 @@ test "a run agrees with the model" (seed: u32, may_overrun: Bool) {
   var rng = random.new(seed)
   processor = worlds.random_processor(edit rng)
   tasks = worlds.admitted_tasks(edit rng, processor)
+  factor = if may_overrun { 3 } else { 1 }
+  expect_same_run(processor, tasks, 500, job => {
+    factor * worlds.cycles_within_budget(seed, tasks, job)
+  })
+}
+
+// The other tests' stalls are so cheap that almost every slowdown pays.
+test "a run agrees with the model when stalls are costly" (seed: u32, may_overrun: Bool) {
+  var rng = random.new(seed)
+  processor = Processor {
+    speeds: [3, 6, 9, 12].map(rate => Speed { rate, power: rate * rate + rng.below(4) }),
+    sleep_power: rng.below(8),
+    stall_ticks: 1,
+    stall_power: rng.below(1000),
+  }
+
+  var tasks = worlds.random_tasks(edit rng, rng.between(2, 4))
+  for edit task in tasks { task.cycles = rng.between(1, task.period * 2) }
   factor = if may_overrun { 3 } else { 1 }
   expect_same_run(processor, tasks, 500, job => {
     factor * worlds.cycles_within_budget(seed, tasks, job)

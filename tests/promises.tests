@@ -84,7 +84,7 @@ test "the promises hold for the fullest sets" (seed: u32, must_reclaim: Bool) {
 
 test "jobs that need all their cycles never cost more than at full speed" (seed: u32) {
   var rng = random.new(seed)
-  processor = worlds.close_processor(edit rng)
+  processor = worlds.either_processor(edit rng)
   var tasks = worlds.random_tasks(edit rng, rng.between(1, 5))
   for edit task in tasks {
     // A short job loses the most to its last tick.
@@ -94,8 +94,9 @@ test "jobs that need all their cycles never cost more than at full speed" (seed:
 
   while not is_admitted(processor, tasks) { _ = tasks.pop() }
   plan = Plan.admit(processor, tasks)
-  summary = slowdown.run(plan, hyperperiod * each(1, 2), job => tasks[job.task].cycles).summary
-  expect summary.energy <= summary.full_speed_energy
+  result = slowdown.run(plan, hyperperiod * each(1, 2), job => tasks[job.task].cycles)
+  expect result.summary.energy <= result.summary.full_speed_energy
+  expect result.timeline.all(span => span.speed == plan.speeds().last())
 }
 
 // Speeds that are close together, so that even a small change in demand causes a stall.

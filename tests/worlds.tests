@@ -21,7 +21,7 @@ pub fn random_processor(edit rng: Rng) -> Processor {
 
 // Its speeds cost nearly the same per cycle, so a job's last tick decides which is cheaper. Sleep
 // may cost more than running.
-pub fn close_processor(edit rng: Rng) -> Processor {
+fn close_processor(edit rng: Rng) -> Processor {
   var processor = random_processor(edit rng)
   for edit speed in processor.speeds {
     speed.rate = rng.between(7, 12)
@@ -30,6 +30,11 @@ pub fn close_processor(edit rng: Rng) -> Processor {
 
   if rng.chance(0.2) { processor.sleep_power = rng.below(700) }
   processor
+}
+
+// A test that calls this is run with both kinds.
+pub fn either_processor(edit rng: Rng) -> Processor {
+  if each(false, true) { close_processor(edit rng) } else { random_processor(edit rng) }
 }
 
 // The tasks declare one cycle each, for the caller to raise.

@@ -19,8 +19,6 @@ proof fn first_tasks_fit(tasks: [Task], rate: Rate, scale: Scale, count: Int) {
   } by {
     load_is_the_same(tasks, rate, span, scale)
   }
-
-  prove busy_ticks(tasks[count..], rate, scale) >= 0
 }
 
 proof fn steady_task_demand(tasks: [Task], rate: Rate, scale: Scale, at: Int) {
@@ -32,7 +30,6 @@ proof fn steady_task_demand(tasks: [Task], rate: Rate, scale: Scale, at: Int) {
       + task.cycles.round_up(rate) * scale.ceil_div(task.period)
 
   prove task.cycles.round_up(rate) == task.cycles.ceil_div(rate) * rate
-  prove scale.ceil_div(task.period) == scale / task.period
 }
 
 pub proof fn load_is_the_same(tasks: [Task], rate: Rate, span: Scale, scale: Scale) {

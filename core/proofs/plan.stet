@@ -19,6 +19,7 @@ proof fn is_kept_over_any_span(
       == (declared_energy(processor, tasks, speed, span)
         < declared_energy(processor, tasks, fast, span))
   } by {
+    // Both sides grow in the same proportion, so their order is kept.
     energy_is_in_proportion(processor, tasks, speed, scale, span)
     energy_is_in_proportion(processor, tasks, fast, scale, span)
   }

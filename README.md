@@ -105,15 +105,21 @@ Proved of a run (core/simulation.stet):
 - For `simulate`, less is proved: within the declared cycles it counts no miss, and no span that it passes on is late. It takes the same steps as `run`, but that it passes on every span, and that its energy adds up, is only tested.
 
 Proved of the scheduler, however it's driven (core/scheduler.stet and core/governor.stet):
-- **The speed of every step covers the demand that's reserved then,** and a job runs at the slowest of the plan's speeds that does. The running total always equals the sum of the reservations.
+- **The speed of every step covers the demand that's reserved then,** and a job runs at the slowest of the plan's speeds that does, unless slowing down to that wouldn't pay. The running total always equals the sum of the reservations.
+- **The speed is never lowered unless the waiting jobs, as declared, would save more than two stalls cost.** The comparison is exact for all values, and the running sum of their cycles never drifts.
+- Every step is at one of the plan's speeds.
 - An unfinished job has all its declared cycles reserved. After `finish(used)`, its task keeps `used` and the job's allowance, up to what it had, or all of that if its next job is already waiting. Only a release or a `finish` changes a reservation, and only that task's.
 - The job that runs has the earliest deadline of those that are released and unfinished, and the processor never sleeps while there's one.
 - Every change of speed is a stall of the declared length. Until it ends, `next` answers with that same stall, however early you ask.
 - `next` always ends. It and `finish` never allocate, which is checked of this project's native build.
 
 Proved of admission (core/plan.stet):
-- A set is admitted if its jobs' ticks fit at full speed, and its periods' least common multiple is at most 2^62. With such periods, a steady plan is never held above a useful speed that the set fits in.
-- A plan has no speed at which finishing faster and sleeping would cost less per cycle. Unless it's steady, it leaves out a speed only if another costs no more.
+- A plan has no speed at which finishing faster and sleeping would cost less per cycle.
+
+Also proved of admission, if the periods' least common multiple is at most 2^62:
+- A set is admitted if its jobs' ticks fit at full speed.
+- **A plan has no speed above its steady speed,** and none that's skipped. Unless it's steady, it has every other speed up to its fastest.
+- If there are tasks, their declared jobs and the sleep between them cost less at each of a plan's speeds than at any faster speed that isn't skipped, such as full speed.
 
 Where the proofs stop:
 - The deadline proof is of the real scheduler on a simulated processor (core/device.stet), which may ask for its next step at any tick up to `until`. Your device has the promise only as far as it behaves the same way: it asks by `until`, reports each job's end and its true cycles at once, and loses no time but the declared stalls. That the advice above makes up for the time that decisions take is only tested.
@@ -121,6 +127,8 @@ Where the proofs stop:
 
 Only tested, mostly against a plain model that takes one tick at a time:
 - Which sets are steady, and so that any set reclaims at all. Also admission with larger common multiples, and that no more is reserved than the rules above call for.
+- That if every task starts at tick 0 and every job needs all its declared cycles, a run stays at the steady speed, and over a common multiple of the periods costs no more than full speed.
+- The way to hold a set at its steady speed, and the words of a refusal.
 - Which of two jobs with the same deadline runs, that `cycles_of` is asked only once for each job, and that the helper `ask` passes its answer on unchanged.
 - `full_speed_energy`, the counts of finished jobs and changes of speed, and just how many overruns and misses there are once a job has overrun.
 - That the other calls finish, that valid input never makes one panic, and that the wrappers in slowdown.stet pass their arguments on. Indexes and sums that aren't proved safe are checked at run time.
@@ -130,4 +138,4 @@ Tests also try the three promises on the fullest sets that are admitted, on patt
 An importer proves the claims again, without proofs/found/. test/importer.sh checks that the first example can be released that way. After a change to core/, also run slow/importers.sh, which tries other importers.
 
 ## Speed
-A release or the end of a job takes O(log tasks) steps, and choosing a speed takes no division. However late `next` is called, all of a task's overdue jobs are released in one go. bench/main.stet simulates ten million jobs. On one core, a job took about 55 ns with 4 tasks, 75 ns with 1,000, and 700 ns with a million, which need 260 MB.
+A release or the end of a job takes O(log tasks) steps, and choosing a speed takes no division. However late `next` is called, all of a task's overdue jobs are released in one go. bench/main.stet simulates ten million jobs. On one core, a job took about 55 ns with 4 tasks, 75 ns with 1,000, and 700 ns with a million, which need 270 MB.

@@ -16,6 +16,16 @@ test "a run reports its energy against full speed" {
     == summary
 }
 
+test "a set can be held at its steady speed" {
+  plan = Plan.admit(chip, tasks)
+
+  steady = plan.speeds()[plan.speeds().size - 1]
+  speeds = chip.speeds.filter(speed => speed.rate >= steady.rate)
+  held = Plan.admit(Processor { ..chip, speeds }, tasks)
+
+  expect not plan.is_steady() and held.speeds() == [steady]
+}
+
 // Each of its jobs needs 40,000 cycles, and it's switched off at tick 3000.
 type Device { clock: Tick = 0, rate: Rate = 1, executed: [Int; 2] = [0, 0], ends: List<Int> = [] }
 

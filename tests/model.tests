@@ -1,7 +1,6 @@
 // A slow, plain scheduler that's written from the rules in README.md, and calls none of the
 // package's code. It takes one tick at a time, and adds up the demand afresh for each decision.
 
-import arrays
 import slowdown { Action, Cycles, Job, Processor, Speed, Task }
 
 // Every period in these tests divides this, so the model's fractions are exact.
@@ -74,10 +73,8 @@ fn speed_for(processor: Processor, speeds: [Speed], tasks: [Task], reserved: [Cy
 fn is_worth_slowing(processor: Processor, cycles: Int, fast: Speed, slow: Speed) -> Bool {
   // Every rate in these tests divides this, so costs per cycle are exact.
   parts = 27_720
-  [before, after] = arrays.map([fast, slow], speed => {
-    (speed.power - processor.sleep_power) * (parts / speed.rate)
-  })
-
+  before = (fast.power - processor.sleep_power) * (parts / fast.rate)
+  after = (slow.power - processor.sleep_power) * (parts / slow.rate)
   cycles * (before - after)
     > 2 * processor.stall_ticks * (processor.stall_power - processor.sleep_power) * parts
 }

@@ -4,16 +4,19 @@
 None.
 
 ## Rules that must always hold
-1. If my tasks were admitted and their jobs stay within their declared cycles, no deadline is missed, stalls included.
+1. If my tasks were admitted and their jobs stay within their declared cycles, no deadline is missed, stalls included, whatever is requested and whenever.
 2. The chosen speed is never below the demand that's reserved at that moment.
-3. Each job gets exactly the cycles that it needs, however often the speed changes.
+3. Each released job gets exactly the cycles that it needs, however often the speed changes, and even if its task leaves.
 4. The job that runs is the one with the earliest deadline.
 5. Unless the plan is steady, cycles that a job didn't use are given back as it ends, and jobs run no faster than what's still reserved calls for, unless rule 9 forbids slowing down.
 6. No speed is used if finishing faster and sleeping would cost less: cycle for cycle, or for the declared jobs at a faster speed that isn't skipped.
 7. The energy that's reported is that of the timeline, and is compared with the same work over the same time at full speed.
-8. Nothing ever runs faster than the plan's steady speed.
-9. The speed is never lowered unless the waiting jobs, as declared, would save more than two stalls cost.
-10. If every task starts at tick 0 and every job needs all its declared cycles, a run over a common multiple of the periods costs no more than full speed.
+8. Nothing ever runs faster than the steady speed of the plan in force.
+9. The speed is never lowered unless the waiting jobs, as declared, would save more than two stalls cost. The one exception is a switch of plans, which goes to the new steady speed.
+10. If every task starts at tick 0 and every job needs all its declared cycles, a run with no requests, over a common multiple of the periods, costs no more than full speed.
+11. A continuing task never loses its beat: each job is released at the deadline of the one before.
+12. A task that has been told to leave releases no job after that request's tick.
+13. A decision never allocates, and only the one that switches plans may pass over the tasks.
 
 ## Other rules
 - Of two jobs with the same deadline, the one whose task is listed first runs, even if that preempts the other.
@@ -23,10 +26,16 @@ None.
 - If the periods' least common multiple is above 2^62, a set that only just fits may be refused. Each task's demand is rounded up, by less than period / 2^62 of itself.
 - A refusal gives the load at full speed only if that prints as more than 100.00%. Otherwise it says that the tasks are just over the limit, or too close to it to be sure.
 - Of two speeds with the same rate, the cheaper is used.
-- The speed isn't changed just to sleep.
+- The speed isn't changed just to sleep, except by a switch of plans.
 - A stall can't be interrupted. A job that's released during one reserves its cycles when it ends, which may start another.
 - A change of speed is counted in a run's summary even if its stall takes no ticks.
 - A job that overruns runs to its end with no extra speed, and any task may then be late. It reserves no more than its task declared, and its task's later jobs wait behind it.
 - A run stops at its duration, even inside a job. The comparison with full speed counts just the cycles that were executed, and an unfinished job counts as missed only if it was due by then.
 - If `next` is called late, every job whose time has passed is released, and none is dropped.
+- An id may be any Int. Ids are checked before the load, and a refusal names the first one that's repeated.
+- Two speeds are the same only if both their rates and their powers are. That goes for a request's full speed, and for whether a switch stalls.
+- A request moves the scheduler's clock to its tick, as `next` does, unless it's refused. It doesn't end a stall or a job.
+- If `next` is called late, a switch happens no earlier than that call, and a leaving task still releases just the jobs up to its request's tick.
+- A switch that changes the speed counts as a change of speed in the summary.
+- A simulated request at or after the run's duration is checked like the others, but never made. Nor does a switch happen at that last tick.
 - So that nothing overflows, time goes up to 2^60 ticks, a period to 2^48, a stall to 2^32, a job to 2^56 cycles, a rate to 2^24 and a power to 2^32. The types enforce these.

@@ -23,6 +23,7 @@ pub type Task = governor.Task
 
 pub type Plan = plan.Plan
 pub type Overloaded = plan.Overloaded
+pub type DuplicateId = plan.DuplicateId
 
 pub type Scheduler = scheduler.Scheduler
 pub type Step = scheduler.Step

@@ -16,6 +16,7 @@ pub data Task {
   period: Period,
   cycles: Cycles,  // The most that one job may need.
   offset: Tick = 0,
+  id: Int? = none,  // What makes it the same task in another plan.
 } where cycles > 0
 
 const max_scale = 1 << 62

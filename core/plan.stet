@@ -34,13 +34,20 @@ Overloaded is Shown {
   }
 }
 
-// Admits the tasks if they fit at full speed. They never run faster than their steady speed, which
-// is the slowest that they fit in. They're held there if it has no room for stalls, or if making
-// room would keep every job that fast.
-pub fn Plan.admit(processor: Processor, tasks: [Task]) -> Plan fails Overloaded {
+pub data DuplicateId { id: Int }
+
+DuplicateId is Shown {
+  fn text(self) -> Text { "two tasks have the id {@id}" }
+}
+
+// Admits the tasks if no two share an id, and they fit at full speed. They never run faster than
+// their steady speed, which is the slowest that they fit in. They're held there if it has no room
+// for stalls, or if making room would keep every job that fast.
+pub fn Plan.admit(processor: Processor, tasks: [Task]) -> Plan fails Overloaded | DuplicateId {
   spec scale = scale_for(tasks)
 
-  claim if fits_at(tasks, processor.full_speed().rate) { succeeds }
+  claim if has_distinct_ids(tasks) and fits_at(tasks, processor.full_speed().rate) { succeeds }
+  claim (fails DuplicateId) == not has_distinct_ids(tasks)
   claim if succeeds { result.processor == processor and result.tasks == tasks }
   claim if succeeds { result.governor.tasks() == tasks }
   claim if succeeds {
@@ -91,6 +98,7 @@ pub fn Plan.admit(processor: Processor, tasks: [Task]) -> Plan fails Overloaded 
     }
   }
 
+  if repeated_id(tasks) is some(id) { fail DuplicateId { id } }
   at_full_speed = Governor.new([processor.full_speed()], 0, tasks)
     else fail Overloaded { load: load(processor, tasks) }
   speeds = kept_speeds(processor, tasks, scale_for(tasks))
@@ -110,6 +118,25 @@ pub fn Plan.admit(processor: Processor, tasks: [Task]) -> Plan fails Overloaded 
   }
 
   Plan { processor, tasks, governor: steady }
+}
+
+// Returns the first id that an earlier task has too.
+fn repeated_id(tasks: [Task]) -> Int? {
+  claim (result is none) == has_distinct_ids(tasks)
+  claim if result is some(id) {
+    any later in 0..tasks.size {
+      tasks[later].id == id and any earlier in 0..later { tasks[earlier].id == id }
+    }
+  }
+
+  var seen = Set<Int>()
+  for task in tasks {
+    id = task.id else continue
+    if seen.has(id) { return id }
+    seen.add(id)
+  }
+
+  none
 }
 
 // Returns the useful speeds at which the declared jobs cost less than at every faster one, slowest
@@ -204,6 +231,16 @@ pub fn Plan.is_steady(self) -> Bool { @speeds().size == 1 }
 internal fn Plan.new_governor(self) -> Governor { @governor }
 
 // These are the terms that claims use.
+
+pub spec fn has_distinct_ids(tasks: [Task]) -> Bool {
+  opaque
+
+  every later in 0..tasks.size {
+    every earlier in 0..later {
+      tasks[later].id is none or tasks[earlier].id != tasks[later].id
+    }
+  }
+}
 
 // Whether a speed isn't skipped. To lose to a faster one that's skipped for its jobs' cost is also
 // to lose to one that isn't, so this can compare it with every useful one.

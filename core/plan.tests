@@ -87,3 +87,15 @@ test "a set is admitted just when its jobs' ticks fit at full speed" (tasks: Lis
     expect rates_for(each(0, 1), declared) fails Overloaded { .. }
   }
 }
+
+fn admit_with_ids(ids: [Int?], cycles: Cycles = 1) -> Plan {
+  speeds = [Speed { rate: 100, power: 400 }]
+  processor = Processor { speeds, sleep_power: 2, stall_ticks: 10, stall_power: 30 }
+  Plan.admit(processor, ids.map(id => Task { period: 1000, cycles, id }))
+}
+
+test "a set in which two tasks share an id is refused, and the id is named" {
+  expect admit_with_ids([7, none, 0, none, -7]) succeeds
+  expect admit_with_ids([3, 7, none, 7, 3], each(1, 1 << 56)) fails DuplicateId { id: 7 }
+  expect "{DuplicateId { id: 7 }}" == "two tasks have the id 7"
+}

@@ -10,6 +10,7 @@ pub data Job {
   task: Size,   // Its task's position in the list that was admitted.
   number: Int,  // A task's first job is number 0.
   deadline: Int,
+  id: Int? = none,  // Its task's id.
 }
 
 pub type Action = run(Job) | stall | sleep
@@ -202,7 +203,13 @@ pub fn Scheduler.next(edit self, now: Tick) -> Step {
     return Step { action: :stall, speed, until: @stall_end }
   }
 
-  job = Job { task: due.task, number: @progress[due.task].finished, deadline: due.time }
+  job = Job {
+    task: due.task,
+    number: @progress[due.task].finished,
+    deadline: due.time,
+    id: @governor.accounts[due.task].task.id,
+  }
+
   @running = job
   Step { action: :run(job), speed: @speed, until }
 }

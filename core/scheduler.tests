@@ -143,3 +143,9 @@ test "however late it's asked, it releases just the jobs whose time has come" (
     }
   }
 }
+
+test "a job gives its task's id" {
+  id = each<Int?>(none, 0, 7)
+  var scheduler = start([pair[0], Task { ..pair[1], id }])
+  expect scheduler.next(0).action == :run(Job { task: 1, number: 0, deadline: 1000, id })
+}

@@ -29,6 +29,7 @@ pub type Scheduler = scheduler.Scheduler
 pub type Step = scheduler.Step
 pub type Action = scheduler.Action
 pub type Job = scheduler.Job
+pub type DifferentProcessor = scheduler.DifferentProcessor
 
 pub type Run = simulation.Run
 pub type Span = device.Span

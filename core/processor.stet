@@ -31,6 +31,14 @@ pub fn Processor.full_speed(self) -> Speed {
   @speeds.min_by(speed => (-speed.rate, speed.power)) else panic("a processor has a speed")
 }
 
+// Whether plans for the two can follow each other. Their slower speeds may differ.
+pub fn Processor.is_compatible_with(self, other: Processor) -> Bool {
+  @full_speed() == other.full_speed()
+    and @sleep_power == other.sleep_power
+    and @stall_ticks == other.stall_ticks
+    and @stall_power == other.stall_power
+}
+
 // Whether some work costs less at the slow speed than it does to finish it at the fast one and
 // sleep for the rest of that time.
 fn saves_energy(slow: Speed, fast: Speed, sleep_power: Power) -> Bool {

@@ -21,12 +21,21 @@ pub data Step {
   until: Int,    // The tick at which to ask again, unless the job finishes first.
 }
 
+pub data DifferentProcessor {}
+
+DifferentProcessor is Shown {
+  fn text(self) -> Text {
+    "the plan's processor has a different full speed, sleep power, stall ticks or stall power"
+  }
+}
+
 internal data Progress {
   period: Period,
   cycles: Cycles,
   offset: Tick,
   released: Int = 0,
   finished: Int = 0,
+  leaves_at: Tick? = none,  // It releases no job after this tick.
 } where 0 <= finished <= released
 
 pub type Scheduler {
@@ -40,6 +49,7 @@ pub type Scheduler {
   internal readonly now: Tick = 0,
   internal readonly stall_end: Int = 0,
   internal readonly running: Job? = none,
+  internal readonly last_request: Size = 0,  // Its number, or 0 if none has been accepted.
 }
   // The governor's accounts are for the tasks that are being scheduled.
   claim @governor.accounts.size == @progress.size and @governor.speeds.has(@speed)
@@ -58,7 +68,14 @@ pub type Scheduler {
 
   // No job is released early.
   claim every progress in @progress {
-    progress.released == 0 or progress.next_release() - progress.period <= @now
+    progress.released == 0 or progress.beat() - progress.period <= @now
+  }
+
+  // A task that has been told to leave has released no job since.
+  claim every progress in @progress {
+    if progress.leaves_at is some(tick) {
+      tick <= @now and (progress.released == 0 or progress.beat() - progress.period <= tick)
+    }
   }
 
   // An unfinished job has its whole budget reserved.
@@ -263,6 +280,30 @@ pub fn Scheduler.finish(edit self, used: Cycles) {
   }
 }
 
+// Asks to switch to another plan, in place of any request that's pending, and returns that plan's
+// number. The tasks whose ids it lacks release no job after this tick. Call `next` at once, since
+// the switch may be due.
+pub fn Scheduler.request(edit self, now: Tick, plan: Plan) -> Size fails DifferentProcessor {
+  require now >= @now
+
+  if not @processor.is_compatible_with(plan.processor) { fail DifferentProcessor {} }
+  @now = now
+
+  ids = Set.of(plan.tasks.filter_map(task => task.id))
+  for task, account in @governor.accounts {
+    edit progress = @progress[task]
+    if progress.leaves_at is not none { continue }
+    if account.task.id is some(id) and ids.has(id) { continue }
+
+    // A job whose time has come is still released, though `next` hasn't seen it yet.
+    progress.leaves_at = now
+    if progress.beat() > now { @releases.set(task, no_time) }
+  }
+
+  @last_request += 1
+  @last_request
+}
+
 // Releases every job whose time has come.
 fn Scheduler.release_jobs(edit self) {
   proved require @running is none and @now >= @stall_end
@@ -297,18 +338,27 @@ fn Scheduler.release_jobs(edit self) {
     }
 
     // Only a caller that's a whole period late pays for a division.
-    extra_jobs = if @now < deadline { 0 } else { (@now - release.time) / progress.period }
+    last = progress.leaves_at else @now
+    extra_jobs = if last < deadline { 0 } else { (last - release.time) / progress.period }
     progress.released += 1 + extra_jobs
-    @releases.set(release.task, deadline + extra_jobs * progress.period)
+    following = deadline + extra_jobs * progress.period
+    @releases.set(release.task, if progress.leaves_at is none { following } else { no_time })
     @governor.release(release.task)
   }
 }
+
+// Returns when the task's latest job is due, and the next is released unless the task has left.
+internal fn Progress.beat(self) -> Int { @offset + @released * @period }
 
 // These are the terms that claims use.
 
 internal spec fn Progress.has_job(self) -> Bool { @finished < @released }
 
-internal spec fn Progress.next_release(self) -> Int { @offset + @released * @period }
+internal spec fn Progress.has_left(self) -> Bool { @leaves_at is some(tick) and tick < @beat() }
+
+internal spec fn Progress.next_release(self) -> Int {
+  if @has_left() { no_time } else { @beat() }
+}
 
 internal spec fn Progress.deadline(self) -> Int {
   if @has_job() { @offset + (@finished + 1) * @period } else { no_time }

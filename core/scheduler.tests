@@ -149,3 +149,73 @@ test "a job gives its task's id" {
   var scheduler = start([pair[0], Task { ..pair[1], id }])
   expect scheduler.next(0).action == :run(Job { task: 1, number: 0, deadline: 1000, id })
 }
+
+const chip = Processor { speeds: [slow, fast], sleep_power: 0, stall_ticks: 10, stall_power: 0 }
+const audio = Task { period: 1000, cycles: 10_000, id: 1 }
+const display = Task { period: 300, cycles: 500, id: 2 }
+
+// Ends every job that's waiting, and returns each one's id and number.
+fn Scheduler.drain(edit self, now: Tick) -> List<(Int?, Int)> {
+  var jobs = List<(Int?, Int)>()
+  while @next(now).action is :run(job) {
+    jobs.push((job.id, job.number))
+    @finish(0)
+  }
+
+  jobs
+}
+
+test "a request for a different processor is refused, and changes nothing" {
+  var scheduler = start([audio, display])
+  expect scheduler.request(0, Plan.admit(chip, [audio, display])) == 1
+
+  other = each(
+    Processor { ..chip, stall_ticks: 11 },
+    Processor { ..chip, stall_power: 1 },
+    Processor { ..chip, sleep_power: 1 },
+    Processor { ..chip, speeds: [slow] },
+    Processor { ..chip, speeds: [slow, Speed { ..fast, power: 401 }] },
+  )
+
+  before = copy scheduler
+  expect scheduler.request(5, Plan.admit(other, [])) fails DifferentProcessor {}
+  expect scheduler == before
+  expect scheduler.request(0, Plan.admit(Processor { ..chip, speeds: [fast] }, [])) == 2
+}
+
+test "a leaving task releases its jobs up to the request's tick, however late they're seen" {
+  var scheduler = start([audio, display])
+  _ = scheduler.request(each(600, 899), Plan.admit(chip, [audio]))
+  expect scheduler.drain(1500) == [(2, 0), (2, 1), (2, 2), (1, 0), (1, 1)]
+}
+
+test "a task with no id always leaves" {
+  unnamed = Task { ..display, id: none }
+  var scheduler = start([audio, unnamed])
+  _ = scheduler.request(0, Plan.admit(chip, [audio, Task { ..unnamed, offset: 5000 }]))
+  expect scheduler.drain(900) == [(none, 0), (1, 0)]
+}
+
+test "a later request doesn't bring a task back, or put off its leaving" {
+  var scheduler = start([audio, display])
+  _ = scheduler.request(100, Plan.admit(chip, [audio]))
+  _ = scheduler.request(700, Plan.admit(chip, [
+    audio,
+    Task { ..display, id: each(2, 3), offset: 5000 },
+  ]))
+  expect scheduler.drain(900) == [(2, 0), (1, 0)]
+}
+
+test "a request doesn't end a job or a stall, or change what's reserved" {
+  var scheduler = start(pair)
+  _ = scheduler.next(0)
+  reserved = copy scheduler.governor
+  _ = scheduler.request(50, Plan.admit(chip, []))
+  expect scheduler.governor == reserved
+
+  scheduler.finish(10_000)
+  expect scheduler.next(100) == Step { action: :stall, speed: slow, until: 110 }
+  _ = scheduler.request(105, Plan.admit(chip, []))
+  expect scheduler.next(105) == Step { action: :stall, speed: slow, until: 110 }
+  expect scheduler.next(110) == runs(0, 0, 3000, slow, Int.max_value())
+}

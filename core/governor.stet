@@ -210,6 +210,9 @@ pub fn Governor.speed(self) -> Speed {
   @speeds.first_where(speed => i128(speed.rate) * @scale >= @total) else never
 }
 
+// Returns the fastest speed, which covers every task's budget at once.
+pub fn Governor.steady_speed(self) -> Speed { @speeds[@speeds.size - 1] }
+
 // Returns the slowest speed that the next job to be released could be given.
 pub fn Governor.slowest_after_release(self) -> Speed {
   lightest = @accounts.find_min_by(account => i128(account.budget - account.held) * account.weight)

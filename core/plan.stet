@@ -230,6 +230,16 @@ pub fn Plan.is_steady(self) -> Bool { @speeds().size == 1 }
 // Returns a governor for a schedule that's about to start.
 internal fn Plan.new_governor(self) -> Governor { @governor }
 
+// Returns where in `tasks` each id is.
+internal fn Plan.positions_by_id(self) -> Map<Int, Size> {
+  var positions = Map<Int, Size>()
+  for position, task in @tasks {
+    if task.id is some(id) { positions[id] = position }
+  }
+
+  positions
+}
+
 // These are the terms that claims use.
 
 pub spec fn has_distinct_ids(tasks: [Task]) -> Bool {

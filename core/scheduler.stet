@@ -1,16 +1,17 @@
 // Decides what the processor does next. It never reads a clock or runs a job, so the same code can
 // drive a device or a simulation.
 
-import ./governor { Cycles, Governor, Period }
+import ./governor { Cycles, Governor, Period, Task }
 import ./plan { Plan }
 import ./processor { Processor, Speed, Tick }
 import ./tournament { Tournament, no_time }
 
 pub data Job {
-  task: Size,   // Its task's position in the list that was admitted.
-  number: Int,  // A task's first job is number 0.
+  task: Size,   // Its task's position in the list that was admitted for its plan.
+  number: Int,  // A task's first job is number 0, and the numbers go on if the task continues.
   deadline: Int,
   id: Int? = none,  // Its task's id.
+  plan: Size = 0,   // The number of the plan that released it.
 }
 
 pub type Action = run(Job) | stall | sleep
@@ -29,14 +30,25 @@ DifferentProcessor is Shown {
   }
 }
 
+// A task's jobs under the plan in force.
 internal data Progress {
   period: Period,
   cycles: Cycles,
-  offset: Tick,
+  offset: Int,         // When the first of them is released.
+  first_job: Int = 0,  // That job's number.
   released: Int = 0,
   finished: Int = 0,
   leaves_at: Tick? = none,  // It releases no job after this tick.
-} where 0 <= finished <= released
+} where offset >= 0 and 0 <= finished <= released
+
+// All that a requested plan will need, since the decision that switches to it mustn't allocate.
+internal data Pending {
+  governor: Governor,
+  progress: List<Progress>,
+  releases: Tournament,
+  deadlines: Tournament,
+  origins: List<Size?>,  // For each task that continues, its position in the plan in force.
+}
 
 pub type Scheduler {
   internal readonly governor: Governor,
@@ -49,7 +61,9 @@ pub type Scheduler {
   internal readonly now: Tick = 0,
   internal readonly stall_end: Int = 0,
   internal readonly running: Job? = none,
+  pub readonly plan_number: Size = 0,        // The plan in force.
   internal readonly last_request: Size = 0,  // Its number, or 0 if none has been accepted.
+  internal readonly pending: Pending? = none,
 }
   // The governor's accounts are for the tasks that are being scheduled.
   claim @governor.accounts.size == @progress.size and @governor.speeds.has(@speed)
@@ -90,7 +104,7 @@ pub type Scheduler {
     job.task < @progress.size
       and @progress[job.task].has_job()
       and job.deadline == @progress[job.task].deadline()
-      and job.number == @progress[job.task].finished
+      and job.number == @progress[job.task].job_number()
       and @now >= @stall_end
   }
 
@@ -123,11 +137,7 @@ pub fn Scheduler.new(plan: Plan) -> Scheduler {
     speed: governor.speed(),
     governor,
     processor: plan.processor,
-    progress: plan.tasks.map(task => Progress {
-      period: task.period,
-      cycles: task.cycles,
-      offset: task.offset,
-    }),
+    progress: plan.tasks.map(Progress.of),
     releases,
     deadlines: Tournament.new(plan.tasks.size),
   }
@@ -137,8 +147,9 @@ pub fn Scheduler.new(plan: Plan) -> Scheduler {
   scheduler
 }
 
-// Returns what to do from this tick on. Call it at tick 0, after each `finish`, and at each step's
-// `until`. Calling it more often changes nothing, but the time that it takes isn't reserved.
+// Returns what to do from this tick on. Call it at tick 0, after each `finish` or `request`, and at
+// each step's `until`. Calling it more often changes nothing, but the time that it takes isn't
+// reserved.
 pub fn Scheduler.next(edit self, now: Tick) -> Step {
   require now >= @now
   claim never allocates
@@ -192,7 +203,7 @@ pub fn Scheduler.next(edit self, now: Tick) -> Step {
       and now >= @stall_end
       and @progress[job.task].has_job()
       and job.deadline == @progress[job.task].deadline()
-      and job.number == @progress[job.task].finished
+      and job.number == @progress[job.task].job_number()
       and every progress in @progress { job.deadline <= progress.deadline() }
   }
 
@@ -204,6 +215,14 @@ pub fn Scheduler.next(edit self, now: Tick) -> Step {
   // A stall can't be interrupted, so a release that falls inside one is seen at its end.
   if now < @stall_end {
     return Step { action: :stall, speed: @speed, until: @stall_end }
+  }
+
+  if @should_switch() {
+    speed_before = @speed
+    @switch_plans()
+    if @speed != speed_before {
+      return Step { action: :stall, speed: @speed, until: @stall_end }
+    }
   }
 
   @release_jobs()
@@ -222,9 +241,10 @@ pub fn Scheduler.next(edit self, now: Tick) -> Step {
 
   job = Job {
     task: due.task,
-    number: @progress[due.task].finished,
+    number: @progress[due.task].job_number(),
     deadline: due.time,
     id: @governor.accounts[due.task].task.id,
+    plan: @plan_number,
   }
 
   @running = job
@@ -289,19 +309,65 @@ pub fn Scheduler.request(edit self, now: Tick, plan: Plan) -> Size fails Differe
   if not @processor.is_compatible_with(plan.processor) { fail DifferentProcessor {} }
   @now = now
 
-  ids = Set.of(plan.tasks.filter_map(task => task.id))
+  var pending = Pending.new(plan)
+  positions = plan.positions_by_id()
   for task, account in @governor.accounts {
     edit progress = @progress[task]
     if progress.leaves_at is not none { continue }
-    if account.task.id is some(id) and ids.has(id) { continue }
+    if account.task.id is some(id) and positions.get(id) is some(position) {
+      pending.origins[position] = task
+      continue
+    }
 
     // A job whose time has come is still released, though `next` hasn't seen it yet.
     progress.leaves_at = now
     if progress.beat() > now { @releases.set(task, no_time) }
   }
 
+  @pending = pending
   @last_request += 1
   @last_request
+}
+
+// Whether a request has been accepted, and its plan isn't yet in force.
+pub fn Scheduler.is_pending(self) -> Bool { @pending is not none }
+
+// Whether there's nothing to run, and room for the switch's stall before the next release. A task
+// that has left has no next release, so this needn't look at each task.
+fn Scheduler.should_switch(self) -> Bool {
+  if @pending is some(pending) and @deadlines.earliest().time == no_time {
+    stall = if pending.governor.steady_speed() == @speed { 0 } else { @processor.stall_ticks }
+    release = @releases.earliest().time
+    @now < release and @now + stall <= release
+  } else {
+    false
+  }
+}
+
+// Puts the pending plan in force, at its steady speed.
+fn Scheduler.switch_plans(edit self) {
+  var pending = @pending.take() else panic("a request is pending")
+  steady = pending.governor.steady_speed()
+  if steady != @speed {
+    @speed = steady
+    @stall_end = @now + @processor.stall_ticks
+  }
+
+  for task, origin in pending.origins {
+    edit progress = pending.progress[task]
+    if origin is some(earlier) {
+      progress.offset = @progress[earlier].beat()
+      progress.first_job = @progress[earlier].job_number()
+    } else {
+      progress.offset += max(@now, @stall_end)
+    }
+
+    pending.releases.set(task, progress.offset)
+  }
+
+  Pending { governor, progress, releases, deadlines, .. } = take pending
+  (@governor, @progress, @releases, @deadlines) = (governor, progress, releases, deadlines)
+  @plan_number = @last_request
 }
 
 // Releases every job whose time has come.
@@ -346,6 +412,23 @@ fn Scheduler.release_jobs(edit self) {
     @governor.release(release.task)
   }
 }
+
+fn Pending.new(plan: Plan) -> Pending {
+  Pending {
+    governor: plan.new_governor(),
+    progress: plan.tasks.map(Progress.of),
+    releases: Tournament.new(plan.tasks.size),
+    deadlines: Tournament.new(plan.tasks.size),
+    origins: List<Size?>.filled(plan.tasks.size, none),
+  }
+}
+
+fn Progress.of(task: Task) -> Progress {
+  Progress { period: task.period, cycles: task.cycles, offset: task.offset }
+}
+
+// Returns the number of the task's next job to finish.
+internal fn Progress.job_number(self) -> Int { @first_job + @finished }
 
 // Returns when the task's latest job is due, and the next is released unless the task has left.
 internal fn Progress.beat(self) -> Int { @offset + @released * @period }

@@ -1,4 +1,3 @@
-import ./governor { Task }
 import ./processor { Processor, StallTicks }
 
 const slow = Speed { rate: 50, power: 100 }
@@ -218,4 +217,73 @@ test "a request doesn't end a job or a stall, or change what's reserved" {
   _ = scheduler.request(105, Plan.admit(chip, []))
   expect scheduler.next(105) == Step { action: :stall, speed: slow, until: 110 }
   expect scheduler.next(110) == runs(0, 0, 3000, slow, Int.max_value())
+}
+
+const heavy = Task { period: 1000, cycles: 70_000, id: 3 }
+
+test "a plan takes over when there's nothing to run, with a stall to its steady speed" {
+  var scheduler = start([audio])
+  expect not scheduler.is_pending()
+  _ = scheduler.request(0, Plan.admit(chip, [heavy, audio]))
+  expect scheduler.next(0).action is :run(Job { plan: 0, .. })
+  expect scheduler.is_pending() and scheduler.plan_number == 0
+
+  scheduler.finish(10_000)
+  for now in 200..210 {
+    expect scheduler.next(now) == Step { action: :stall, speed: fast, until: 210 }
+    expect not scheduler.is_pending() and scheduler.plan_number == 1
+  }
+
+  job = Job { task: 0, number: 0, deadline: 1210, id: 3, plan: 1 }
+  expect scheduler.next(210) == Step { action: :run(job), speed: fast, until: 1000 }
+}
+
+test "a switch waits for a gap that has room for its stall" {
+  var scheduler = start([audio])
+  _ = scheduler.drain(0)
+  now = each(990, 991, 999, 1000)
+  _ = scheduler.request(now, Plan.admit(chip, [heavy, audio]))
+  _ = scheduler.next(now)
+  expect scheduler.is_pending() == (now > 990)
+}
+
+test "a switch that needs no stall fits in any gap, and a job at its tick comes first" {
+  var scheduler = start([audio])
+  _ = scheduler.drain(0)
+  now = each(999, 1000)
+  _ = scheduler.request(now, Plan.admit(chip, [display, audio]))
+  expect scheduler.next(now).action is :run(job) and job.id == if now == 999 { 2 } else { 1 }
+  expect scheduler.is_pending() == (now == 1000)
+}
+
+test "a leaving task's beat doesn't hold up a switch" {
+  var scheduler = start([audio, display])
+  _ = scheduler.drain(0)
+  _ = scheduler.request(295, Plan.admit(chip, [heavy, audio]))
+  expect scheduler.next(295) == Step { action: :stall, speed: fast, until: 305 }
+}
+
+test "a switch announces its speed even if the stall takes no time" {
+  var scheduler = start([], stall_ticks: 0)
+  _ = scheduler.request(5, Plan.admit(Processor { ..chip, stall_ticks: 0 }, [heavy]))
+  expect scheduler.next(5) == Step { action: :stall, speed: fast, until: 5 }
+  expect scheduler.next(5).action is :run(Job { deadline: 1005, .. })
+}
+
+test "a task keeps its beat and its numbers through plans in which it releases nothing" {
+  var scheduler = start([audio])
+  _ = scheduler.drain(1000)
+  for now in 1001..1004 {
+    _ = scheduler.request(now, Plan.admit(chip, [Task { ..audio, period: now, offset: 77 }]))
+    expect scheduler.next(now) == Step { action: :sleep, speed: slow, until: 2000 }
+  }
+
+  expect scheduler.next(2000).action
+    == :run(Job { task: 0, number: 2, deadline: 3003, id: 1, plan: 3 })
+}
+
+test "a task can join at the last tick, with the largest offset" {
+  var scheduler = start([])
+  _ = scheduler.request(1 << 60, Plan.admit(chip, [Task { ..audio, offset: 1 << 60 }]))
+  expect scheduler.next(1 << 60) == Step { action: :sleep, speed: slow, until: 1 << 61 }
 }

@@ -4,6 +4,7 @@ import ./governor { Account, Cycles, Governor, top_rate }
 import ./ledger { Ledger, Share, Terms }
 import ./plan { Plan }
 import ./processor { Power, Processor, Rate, Speed, Tick }
+import ./request { Request }
 import ./scheduler { Action, Job, Progress, Scheduler, Step }
 
 part proofs/device
@@ -24,15 +25,17 @@ pub data Summary {
   speed_changes: Int = 0,
   energy: i128 = 0,
   full_speed_energy: i128 = 0,  // For the same cycles at full speed, and sleep for the other ticks.
+  switch_ticks: List<Tick?> = [],  // When each request took effect, or none if it didn't.
 }
 
 pub type Device {
-  pub readonly plan: read Plan,
+  pub readonly plan: read Plan,  // The first.
+  pub readonly requests: [Request],
   full_speed: Speed,
   scheduler: Scheduler,
   work: List<Work>,
   pub readonly now: Tick = 0,
-  pub readonly totals: Summary = Summary {},
+  pub readonly totals: Summary,
   full_speed_ticks: Int = 0,  // What the finished jobs would have taken.
   ledger: ProofOnly<Ledger>,  // It's kept up until a job overruns.
 }
@@ -50,22 +53,25 @@ pub type Device {
     mirrors(@ledger, @scheduler, @work, @now) and @ledger.is_sound() and is_on_time(@ledger)
   }
 
-pub fn Device.new(plan: Plan) -> Device {
+// The requests have to have passed `check_requests`.
+pub fn Device.new(plan: Plan, requests: [Request]) -> Device {
   claim result.now == 0 and result.plan == plan and result.totals == Summary {}
   claim every job: Job { not result.has_started(job) }
 
   scheduler = Scheduler.new(plan)
   Device {
     plan,
+    requests,
     full_speed: plan.processor.full_speed(),
     ledger: proof_only(first_ledger(scheduler)),
     scheduler,
     work: List.filled(plan.tasks.size, Work {}),
+    totals: Summary { switch_ticks: List<Tick?>.filled(requests.size, none) },
   }
 }
 
-// Asks for a step, and follows it until it's over or the clock reaches `stop`. Returns none if that
-// took no time.
+// Makes the request that's due. Otherwise asks for a step, and follows it until it's over or the
+// clock reaches `stop` or the next request. Returns none if that took no time.
 pub fn Device.advance<E>(edit self, stop: Tick, cycles_of: fn(Job) -> Cycles fails E) -> Span?
     fails E {
   require @now < stop
@@ -112,9 +118,15 @@ pub fn Device.advance<E>(edit self, stop: Tick, cycles_of: fn(Job) -> Cycles fai
 
   claim if succeeds and result is some(span) and span.action is :run(job) { @has_started(job) }
 
+  request_tick = @requests.get(@scheduler.last_request)?.tick else stop
+  if request_tick <= @now {
+    @make_request()
+    return none
+  }
+
   step = @decide()
   start = @now
-  limit = min(step.until, stop) - start
+  limit = min(step.until, min(stop, request_tick)) - start
   var cycles: Cycles = 0
   if step.action is :run(job) {
     if @work[job.task].started_jobs == job.number { @start(job, ask(job, cycles_of)) }
@@ -130,6 +142,12 @@ pub fn Device.advance<E>(edit self, stop: Tick, cycles_of: fn(Job) -> Cycles fai
 
 // Claims can't name a closure's calls, so they name this function's.
 pub fn ask<E>(job: Job, cycles_of: fn(Job) -> Cycles fails E) -> Cycles fails E { cycles_of(job) }
+
+fn Device.make_request(edit self) {
+  _ = @scheduler.request(@now, @requests[@scheduler.last_request].plan) catch _ {
+    panic("the requests were checked before the run")
+  }
+}
 
 fn Device.decide(edit self) -> Step {
   claim @may_follow(result) and @now == old @now and @work == old @work
@@ -147,8 +165,13 @@ fn Device.decide(edit self) -> Step {
   }
 
   speed_before = @scheduler.speed
+  plan_before = @scheduler.plan_number
   step = @scheduler.next(@now)
   if step.speed != speed_before { @totals.speed_changes += 1 }
+  if @scheduler.plan_number != plan_before {
+    @totals.switch_ticks[@scheduler.plan_number - 1] = @now
+    @work = @scheduler.progress.map(progress => Work { started_jobs: progress.first_job })
+  }
 
   @ledger = proof_only(
     if @totals.overruns > 0 or @now < @ledger.stall_end {
@@ -189,7 +212,7 @@ fn Device.start(edit self, job: Job, required: Cycles) {
   proved require @scheduler.running == job and @work[job.task].started_jobs == job.number
 
   @work[job.task] = Work { started_jobs: job.number + 1, required, left: required }
-  if required > @plan.tasks[job.task].cycles { @totals.overruns += 1 }
+  if required > @scheduler.progress[job.task].cycles { @totals.overruns += 1 }
 }
 
 // Runs the job until it finishes or `limit` ticks have passed, and returns the cycles that it took.
@@ -245,14 +268,13 @@ pub fn Device.summary(self) -> Summary {
   var summary = @totals, full_speed_ticks = @full_speed_ticks
 
   // Some jobs may be partly done, and some that were due may not even have started.
-  for index, task in @plan.tasks {
+  for index, progress in @scheduler.progress {
     last = @work[index]
     if last.left > 0 {
       full_speed_ticks += (last.required - last.left).ceil_div(@full_speed.rate)
     }
 
-    due = max(@now - task.offset, 0) / task.period
-    summary.missed_deadlines += max(due - @scheduler.progress[index].finished, 0)
+    summary.missed_deadlines += max(progress.jobs_due_by(@now) - progress.finished, 0)
   }
 
   summary.full_speed_energy = i128(full_speed_ticks) * @full_speed.power

@@ -433,6 +433,13 @@ internal fn Progress.job_number(self) -> Int { @first_job + @finished }
 // Returns when the task's latest job is due, and the next is released unless the task has left.
 internal fn Progress.beat(self) -> Int { @offset + @released * @period }
 
+// Returns how many of the task's jobs are due by this tick, even if `next` is yet to release some.
+internal fn Progress.jobs_due_by(self, now: Tick) -> Int {
+  // The last job of a task that leaves is due within a period of the request.
+  last = if @leaves_at is some(tick) { min(now, tick + @period) } else { now }
+  max(last - @offset, 0) / @period
+}
+
 // These are the terms that claims use.
 
 internal spec fn Progress.has_job(self) -> Bool { @finished < @released }

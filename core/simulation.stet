@@ -6,12 +6,18 @@ import ./device {
 import ./governor { Cycles }
 import ./plan { Plan }
 import ./processor { Processor, Tick }
+import ./request { Request }
 import ./scheduler { Job }
 
 pub data Run { timeline: List<Span>, summary: Summary }
 
 // Collects a device's spans into a timeline.
-pub fn run<E>(plan: Plan, duration: Tick, cycles_of: fn(Job) -> Cycles fails E) -> Run fails E {
+pub fn run<E>(
+  plan: Plan,
+  requests: [Request],
+  duration: Tick,
+  cycles_of: fn(Job) -> Cycles fails E,
+) -> Run fails E {
   // The spans cover the run with no gap or overlap, and the processor could have done each of them.
   claim if succeeds { covers(result.timeline, duration) }
   claim if succeeds {
@@ -50,7 +56,7 @@ pub fn run<E>(plan: Plan, duration: Tick, cycles_of: fn(Job) -> Cycles fails E) 
     result.summary.energy == energy_of(result.timeline, plan.processor)
   }
 
-  var device = Device.new(plan), timeline = List<Span>()
+  var device = Device.new(plan, requests), timeline = List<Span>()
   while device.now < duration {
     invariant device.plan == plan and device.now <= duration and covers(timeline, device.now)
     invariant device.totals.energy == energy_of(timeline, plan.processor)
@@ -129,6 +135,7 @@ fn add_span(edit timeline: List<Span>, span: Span) {
 // Passes on a span for each step that takes time.
 pub fn simulate<E>(
   plan: Plan,
+  requests: [Request],
   duration: Tick,
   cycles_of: fn(Job) -> Cycles fails E,
   visit: fn(Span) fails E,
@@ -139,7 +146,7 @@ pub fn simulate<E>(
     span.is_possible(plan) and (span.is_on_time() or not is_within_budget(plan))
   }
 
-  var device = Device.new(plan)
+  var device = Device.new(plan, requests)
   while device.now < duration {
     invariant device.plan == plan and (device.totals.overruns == 0) == is_within_budget(plan)
 

@@ -25,7 +25,7 @@ fn rows(timeline: [Span]) -> List<Text> {
 }
 
 test "a job's cycles carry across a preemption and two speeds" {
-  result = run(pair(), 2000, job => if job.task == 0 { 10_000 } else { 59_999 })
+  result = run(pair(), [], 2000, job => if job.task == 0 { 10_000 } else { 59_999 })
   expect rows(result.timeline) == [
     "0-100 at 100: job 0.0 ran 10000",
     "100-110 at 50: stall",
@@ -46,19 +46,20 @@ test "a job's cycles carry across a preemption and two speeds" {
 }
 
 test "a job that's cut off is compared for just the cycles that it ran" {
-  summary = run(pair(), 310, job => if job.task == 0 { 10_000 } else { 60_000 }).summary
+  summary = run(pair(), [], 310, job => if job.task == 0 { 10_000 } else { 60_000 }).summary
   expect summary.finished_jobs == 1 and summary.missed_deadlines == 0
   expect summary.full_speed_energy == 200 * 400 + 110 * 2
 }
 
 test "an overrun runs to its end, and the deadlines that it costs are counted" {
-  result = run(pair(), 3000, job => if job.task == 0 and job.number == 0 { 250_000 } else { 100 })
+  result =
+    run(pair(), [], 3000, job => if job.task == 0 and job.number == 0 { 250_000 } else { 100 })
   expect rows(result.timeline)[0] == "0-2500 at 100: job 0.0 ran 250000"
   expect result.summary.overruns == 1 and result.summary.missed_deadlines == 2
 }
 
 test "jobs that were due but never finished count as missed" {
-  summary = run(pair(), 3000, _ => 1 << 56).summary
+  summary = run(pair(), [], 3000, _ => 1 << 56).summary
   expect summary.finished_jobs == 0 and summary.missed_deadlines == 4
 }
 
@@ -66,7 +67,7 @@ test "jobs that were due but never finished count as missed" {
 fn summary_with_first(cycles: Cycles, duration: Tick) -> Summary {
   processor = Processor { speeds: [fast], sleep_power: 2, stall_ticks: 10, stall_power: 30 }
   plan = Plan.admit(processor, [Task { period: 10, cycles: 1000 }])
-  run(plan, duration, job => if job.number == 0 { cycles } else { 1 }).summary
+  run(plan, [], duration, job => if job.number == 0 { cycles } else { 1 }).summary
 }
 
 test "one cycle too many is an overrun, and one tick late is a miss" {
@@ -81,14 +82,14 @@ test "an unfinished job is missed only once it's due" {
 }
 
 test "a job with nothing to do takes no time" {
-  result = run(pair(), 1000, _ => 0)
+  result = run(pair(), [], 1000, _ => 0)
   expect rows(result.timeline) == ["0-10 at 50: stall", "10-1000 at 50: sleep"]
   expect result.summary.finished_jobs == 2
 }
 
 test "each job is asked about once, however often it's interrupted" {
   var asked = List<(Size, Int)>()
-  _ = run(pair(), 3000, job => {
+  _ = run(pair(), [], 3000, job => {
     asked.push((job.task, job.number))
     if job.task == 1 { 60_000 } else if job.number == 1 { 0 } else { 10_000 }
   })
@@ -97,13 +98,13 @@ test "each job is asked about once, however often it's interrupted" {
 }
 
 test "a run of no ticks is empty" {
-  expect run(pair(), 0, _ => 1) == Run { timeline: [], summary: Summary {} }
+  expect run(pair(), [], 0, _ => 1) == Run { timeline: [], summary: Summary {} }
 }
 
 data NoSuchFrame {}
 
 test "a failure in the caller's closure ends the run" {
-  expect run(pair(), 5000, job => if job.number < 2 {
+  expect run(pair(), [], 5000, job => if job.number < 2 {
     1
   } else {
     fail NoSuchFrame {}
@@ -117,6 +118,6 @@ test "the longest run at the highest power doesn't overflow" {
     Task { period: 1 << 48, cycles: 1 << 56 },
     Task { period: 1 << 48, cycles: 1, offset: 1 << 60 },
   ]
-  summary = simulate(Plan.admit(processor, tasks), 1 << 60, _ => 1 << 56, _ => {})
+  summary = simulate(Plan.admit(processor, tasks), [], 1 << 60, _ => 1 << 56, _ => {})
   expect summary == Summary { finished_jobs: 4096, energy: 1 << 92, full_speed_energy: 1 << 92 }
 }

@@ -1,8 +1,8 @@
 // Compares the package with the plain model, tick by tick.
 
 import random
-import slowdown { Cycles, Job, Plan, Processor, Scheduler, Span, Speed, Step, Summary, Task }
-import ./model { Outcome, Slot }
+import slowdown { Cycles, Job, Plan, Processor, Run, Scheduler, Span, Speed, Step, Summary, Task }
+import ./model { Mode, Outcome, Slot }
 import ./worlds
 
 test "admission agrees with the model" (seed: u32) {
@@ -61,21 +61,42 @@ test "a run agrees with the model when jobs only just overrun" (seed: u32) {
   })
 }
 
+test "a run with requests agrees with the model" (seed: u32, may_overrun: Bool) {
+  var rng = random.new(seed)
+  modes = worlds.random_modes(edit rng, worlds.random_processor(edit rng), 500)
+
+  // Only some jobs overrun, or there would seldom be a gap to switch in.
+  expect_same_switching(modes, rng.between(400, 500), job => {
+    factor = if may_overrun and job.number % 4 == 1 { 3 } else { 1 }
+    factor * worlds.cycles_within_budget(seed, modes[job.plan].tasks, job)
+  })
+}
+
 test "a device that asks on every tick does what the model does" (seed: u32, may_overrun: Bool) {
   var rng = random.new(seed)
   processor = worlds.random_processor(edit rng)
-  tasks = worlds.admitted_tasks(edit rng, processor)
+  modes = if each(false, true) {
+    worlds.random_modes(edit rng, processor, 500)
+  } else {
+    List.filled(1, only_mode(processor, worlds.admitted_tasks(edit rng, processor)))
+  }
+
   factor = if may_overrun { 3 } else { 1 }
-  plan = Plan.admit(processor, tasks)
-  expected = model.schedule(processor, plan.speeds(), tasks, 500, job => {
-    factor * worlds.cycles_within_budget(seed, tasks, job)
+  (plan, requests) = worlds.admit_modes(modes)
+  expected = model.schedule(modes, 500, job => {
+    factor * worlds.cycles_within_budget(seed, modes[job.plan].tasks, job)
   })
 
-  var scheduler = Scheduler.new(plan), slots = List<Slot>(), executed = Map<Job, Int>()
+  var scheduler = Scheduler.new(plan), slots = List<Slot>(), executed = Map<Job, Int>(), made = 0
   while slots.size < 500 {
+    if requests.get(made) is some(request) and request.tick == slots.size {
+      made = scheduler.request(request.tick, request.plan)
+    }
+
     Step { action, speed, until } = scheduler.next(slots.size)
+    expect scheduler.is_pending() == (scheduler.plan_number < made)
     if action is :run(job) {
-      required = factor * worlds.cycles_within_budget(seed, tasks, job)
+      required = factor * worlds.cycles_within_budget(seed, modes[job.plan].tasks, job)
       edit so_far = executed.get_or_insert(job, 0)
       cycles = min(required - so_far, speed.rate)
       so_far += cycles
@@ -89,43 +110,72 @@ test "a device that asks on every tick does what the model does" (seed: u32, may
   expect slots == expected.slots
 }
 
+fn only_mode(processor: Processor, tasks: [Task]) -> Mode {
+  speeds = model.admitted_speeds(processor, tasks) else panic("the set fits")
+  Mode { processor, speeds, tasks }
+}
+
 fn expect_same_run(
   processor: Processor,
   tasks: [Task],
   duration: Int,
   cycles_of: fn(Job) -> Cycles,
 ) {
-  speeds = model.admitted_speeds(processor, tasks) else panic("the set fits")
-  expected = model.schedule(processor, speeds, tasks, duration, cycles_of)
   plan = Plan.admit(processor, tasks)
   result = slowdown.run(plan, duration, cycles_of)
-
-  expect_same_ticks(result.timeline, expected.slots)
-  expect_same_energy(processor, result.summary, expected.slots)
-  expect_same_counts(tasks, result.summary, expected, cycles_of)
-
   var spans = List<Span>()
   expect slowdown.simulate(plan, duration, cycles_of, span => spans.push(span)) == result.summary
-  expect_same_ticks(spans, expected.slots)
+  expect_as_modeled([only_mode(processor, tasks)], duration, cycles_of, result, spans)
+}
+
+fn expect_same_switching(modes: [Mode], duration: Int, cycles_of: fn(Job) -> Cycles) {
+  (plan, requests) = worlds.admit_modes(modes)
+  result = slowdown.run_with_requests(plan, requests, duration, cycles_of)
+  var spans = List<Span>()
+  expect slowdown.simulate_with_requests(
+    plan,
+    requests,
+    duration,
+    cycles_of,
+    span => spans.push(span),
+  ) == result.summary
+  expect_as_modeled(modes, duration, cycles_of, result, spans)
+}
+
+fn expect_as_modeled(
+  modes: [Mode],
+  duration: Int,
+  cycles_of: fn(Job) -> Cycles,
+  result: Run,
+  visited: [Span],
+) {
+  expected = model.schedule(modes, duration, cycles_of)
+  expect_same_ticks(result.timeline, expected.slots)
+  expect_same_ticks(visited, expected.slots)
+  expect_same_energy(modes[0].processor, result.summary, expected.slots)
+  expect_same_counts(modes, result.summary, expected, cycles_of)
 }
 
 fn expect_same_counts(
-  tasks: [Task],
+  modes: [Mode],
   summary: Summary,
   expected: Outcome,
   cycles_of: fn(Job) -> Cycles,
 ) {
+  expect summary.switch_ticks == expected.switch_ticks
   expect summary.finished_jobs == expected.ends.size
   expect summary.speed_changes == expected.speed_changes
 
   var overruns = Set<Job>()
   for slot in expected.slots {
-    if slot.action is :run(job) and cycles_of(job) > tasks[job.task].cycles { overruns.add(job) }
+    if slot.action is :run(job) and cycles_of(job) > modes[job.plan].tasks[job.task].cycles {
+      overruns.add(job)
+    }
   }
 
   expect summary.overruns == overruns.size
 
-  due = model.jobs_due_by(tasks, expected.slots.size)
+  due = expected.released.filter(job => job.deadline <= expected.slots.size)
   on_time = due.count(job => expected.ends.get(job) is some(end) and end <= job.deadline)
   expect summary.missed_deadlines == due.size - on_time
 }

@@ -1,7 +1,7 @@
 // A slow, plain scheduler that's written from the rules in README.md, and calls none of the
 // package's code. It takes one tick at a time, and adds up the demand afresh for each decision.
 
-import slowdown { Action, Cycles, Job, Processor, Speed, Task }
+import slowdown { Action, Cycles, Job, Processor, Speed, Task, Tick }
 
 // Every period in these tests divides this, so the model's fractions are exact.
 pub const hyperperiod = 720
@@ -83,36 +83,53 @@ type Pending { job: Job, required: Cycles, left: Int }
 
 pub data Outcome {
   slots: List<Slot>,
+  released: List<Job>,
   ends: Map<Job, Int>,  // When each job that finished did so.
   speed_changes: Int,
+  switch_ticks: List<Tick?>,
 }
 
+// A plan, and the tick at which it's requested. The first plan's tick is ignored.
+pub data Mode { tick: Int = 0, processor: Processor, speeds: List<Speed>, tasks: List<Task> }
+
+// When a task releases its next job, and that job's number.
+type Beat { release: Int, number: Int = 0, told_to_leave: Int? = none }
+
 // Returns what the processor does in each tick.
-pub fn schedule(
-  processor: Processor,
-  speeds: [Speed],
-  tasks: [Task],
-  duration: Int,
-  cycles_of: fn(Job) -> Cycles,
-) -> Outcome {
+pub fn schedule(modes: [Mode], duration: Int, cycles_of: fn(Job) -> Cycles) -> Outcome {
+  processor = modes[0].processor
+  var plan = 0, requested = 0, tasks = copy modes[0].tasks
+  var beats = tasks.map(task => Beat { release: task.offset })
   var reserved = tasks.map(task => Cycles(if task.offset == 0 { task.cycles } else { 0 }))
-  var speed = chosen_speed(processor, speeds, tasks, reserved)
+  var speed = chosen_speed(processor, modes[0].speeds, tasks, reserved)
   var pending = List<Pending>(), slots = List<Slot>(), stall_left = 0
-  var ends = Map<Job, Int>(), speed_changes = 0
+  var released = List<Job>(), ends = Map<Job, Int>(), speed_changes = 0
+  var switch_ticks = List<Tick?>.filled(modes.size - 1, none)
 
   for now in 0..duration {
-    for i, task in tasks {
-      if now < task.offset or (now - task.offset) % task.period != 0 { continue }
-      job = Job { task: i, number: (now - task.offset) / task.period, deadline: now + task.period }
-      pending.push(Pending { job, required: cycles_of(job), left: cycles_of(job) })
-      reserved[i] = task.cycles
+    if modes.get(requested + 1)?.tick == now {
+      requested += 1
+      for i, task in tasks {
+        continues = task.id is not none and modes[requested].tasks.any(other => other.id == task.id)
+        if not continues and beats[i].told_to_leave is none { beats[i].told_to_leave = now }
+      }
     }
 
-    pending.sort_by(waiting => (waiting.job.deadline, waiting.job.task))
-
-    // Empty jobs and instant changes of speed don't use up the tick.
+    // Empty jobs, switches and instant changes of speed don't use up the tick.
     while slots.size == now {
-      var wanted = chosen_speed(processor, speeds, tasks, reserved)
+      for i, task in tasks {
+        Beat { release, number, told_to_leave } = beats[i]
+        if release != now or (told_to_leave is some(tick) and tick < now) { continue }
+        job = Job { task: i, number, deadline: now + task.period, id: task.id, plan }
+        released.push(job)
+        pending.push(Pending { job, required: cycles_of(job), left: cycles_of(job) })
+        reserved[i] = task.cycles
+        beats[i] = Beat { release: job.deadline, number: number + 1, told_to_leave }
+      }
+
+      pending.sort_by(waiting => (waiting.job.deadline, waiting.job.task))
+
+      var wanted = chosen_speed(processor, modes[plan].speeds, tasks, reserved)
       declared = Set.of(pending.map(waiting => waiting.job.task)).keys().sum(i => tasks[i].cycles)
       if wanted.rate < speed.rate and not is_worth_slowing(processor, declared, speed, wanted) {
         wanted = speed
@@ -122,7 +139,20 @@ pub fn schedule(
         stall_left -= 1
         slots.push(Slot { action: :stall, speed, cycles: 0 })
       } else if pending.is_empty() {
-        slots.push(Slot { action: :sleep, speed, cycles: 0 })
+        steady = modes[requested].speeds.last() else panic("a plan has a speed")
+        start = if steady == speed { now } else { now + processor.stall_ticks }
+        if requested == plan
+            or beats.any(beat => beat.told_to_leave is none and beat.release < start) {
+          slots.push(Slot { action: :sleep, speed, cycles: 0 })
+          continue
+        }
+
+        beats = modes[requested].tasks.map(task => beat_after_switch(task, tasks, beats, start))
+        (plan, tasks) = (requested, modes[requested].tasks)
+        reserved = tasks.map(_ => Cycles(0))
+        switch_ticks[plan - 1] = now
+        if steady != speed { speed_changes += 1 }
+        (speed, stall_left) = (steady, start - now)
       } else if wanted != speed {
         (speed, stall_left) = (wanted, processor.stall_ticks)
         speed_changes += 1
@@ -143,10 +173,18 @@ pub fn schedule(
     }
   }
 
-  Outcome { slots, ends, speed_changes }
+  Outcome { slots, released, ends, speed_changes, switch_ticks }
 }
 
-// Returns every job whose deadline is no later than this tick.
+fn beat_after_switch(task: Task, old_tasks: [Task], old_beats: [Beat], start: Int) -> Beat {
+  for i, beat in old_beats {
+    if beat.told_to_leave is none and old_tasks[i].id == task.id { return beat }
+  }
+
+  Beat { release: start + task.offset }
+}
+
+// Returns every job whose deadline is no later than this tick, if nothing is requested.
 pub fn jobs_due_by(tasks: [Task], tick: Int) -> List<Job> {
   var jobs = List<Job>()
   for index, task in tasks {

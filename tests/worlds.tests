@@ -1,8 +1,8 @@
 // Makes small processors and task sets, most of them near the limit of what's admitted.
 
 import random { Rng }
-import slowdown { Cycles, Job, Processor, Speed, Task }
-import ./model
+import slowdown { Cycles, Job, Plan, Processor, Request, Speed, Task }
+import ./model { Mode }
 
 pub fn random_processor(edit rng: Rng) -> Processor {
   var speeds = List<Speed>()
@@ -60,6 +60,46 @@ pub fn admitted_tasks(edit rng: Rng, processor: Processor) -> List<Task> {
   tasks
 }
 
+// Gives most tasks one of a few ids, so that plans often have some in common.
+pub fn give_ids(edit rng: Rng, edit tasks: List<Task>) {
+  var ids = List.filled_by(tasks.size + 1, i => i)
+  rng.shuffle(edit ids)
+  for edit task in tasks {
+    task.id = if rng.chance(0.15) { none } else { ids.pop() }
+  }
+}
+
+// Returns a first plan and the ones that are requested. Some requests come in bursts, some come on
+// a release, and some are for a processor that lacks its slower speeds.
+pub fn random_modes(edit rng: Rng, processor: Processor, duration: Int) -> List<Mode> {
+  var modes = List<Mode>(), tick = 0
+  while tick <= duration {
+    var tasks = if rng.chance(0.1) { List<Task>() } else { admitted_tasks(edit rng, processor) }
+    give_ids(edit rng, edit tasks)
+
+    var offered = copy processor
+    if rng.chance(0.2) { offered.speeds = [processor.full_speed()] }
+    if rng.chance(0.3) {
+      fill(edit rng, edit tasks, fuller => model.admitted_speeds(offered, fuller) is not none)
+    }
+
+    speeds = model.admitted_speeds(offered, tasks) else panic("the set fits")
+    modes.push(Mode { tick, processor: offered, speeds, tasks })
+    tick += if modes.size == 1 and rng.chance(0.1) { 0 } else { rng.between(1, 8) }
+    if rng.chance(0.6) {
+      tick = (tick + rng.below(150)).round_up(if rng.chance(0.5) { 12 } else { 1 })
+    }
+  }
+
+  modes
+}
+
+// Returns the first plan, and the requests for the others.
+pub fn admit_modes(modes: [Mode]) -> (Plan, List<Request>) {
+  all = modes.map(mode => Request { tick: mode.tick, plan: Plan.admit(mode.processor, mode.tasks) })
+  (all[0].plan, all[1..])
+}
+
 // Raises the declared cycles at random, until no task can have one more and still be allowed.
 pub fn fill(edit rng: Rng, edit tasks: List<Task>, is_allowed: fn([Task]) -> Bool) {
   for step in [256, 64, 16, 4, 1] {
@@ -79,7 +119,7 @@ pub fn fill(edit rng: Rng, edit tasks: List<Task>, is_allowed: fn([Task]) -> Boo
 // Returns the same cycles whenever it's asked about the same job. They lean toward the extremes,
 // which make the speed swing furthest.
 pub fn cycles_within_budget(seed: u32, tasks: [Task], job: Job) -> Cycles {
-  var rng = random.new((u64(seed) << 24) + u64(job.number * 64 + job.task))
+  var rng = random.new((u64(seed) << 24) + u64(job.plan * 100_003 + job.number * 64 + job.task))
   declared = tasks[job.task].cycles
   match rng.below(5) {
     0 => rng.below(2)

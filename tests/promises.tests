@@ -1,8 +1,8 @@
 // Checks the spec's three promises on the fullest sets that are admitted. These tests read only the
 // timeline and know nothing of the allowances, so they'd catch a mistake that the model shares.
 
-import random
-import slowdown { Cycles, Job, Plan, Processor, Span, Speed, Task }
+import random { Rng }
+import slowdown { Cycles, Job, Plan, Processor, Request, Span, Speed, Task }
 import ../core/plan { plan_with_every_speed }
 import ./model { hyperperiod }
 import ./worlds
@@ -64,9 +64,7 @@ fn expect_covered(
   expect demand <= span.speed.rate * common
 }
 
-test "the promises hold for the fullest sets" (seed: u32, must_reclaim: Bool) {
-  var rng = random.new(seed)
-  processor = worlds.random_processor(edit rng)
+fn fullest_tasks(edit rng: Rng, processor: Processor, must_reclaim: Bool) -> List<Task> {
   var tasks = worlds.random_tasks(edit rng, rng.between(1, 6))
   if must_reclaim {
     // The lightest sets are steady too, so this starts from a middling one.
@@ -78,6 +76,13 @@ test "the promises hold for the fullest sets" (seed: u32, must_reclaim: Bool) {
     worlds.fill(edit rng, edit tasks, fuller => is_admitted(processor, fuller))
   }
 
+  tasks
+}
+
+test "the promises hold for the fullest sets" (seed: u32, must_reclaim: Bool) {
+  var rng = random.new(seed)
+  processor = worlds.random_processor(edit rng)
+  tasks = fullest_tasks(edit rng, processor, must_reclaim)
   plan = Plan.admit(processor, tasks)
   expect_promises(plan, hyperperiod, job => worlds.cycles_within_budget(seed, tasks, job))
 }
@@ -157,6 +162,93 @@ test "the promises hold for every mix of short and full jobs in a small world" {
     expect_promises(plan, 120, job => {
       bit = [0, 2, 6][job.task] + job.number
       if ((short_jobs >> bit) & 1) == 1 { 1 } else { plan.tasks[job.task].cycles }
+    })
+  }
+}
+
+// No period may be above 360. Jobs are told apart by their ids, so every task needs one.
+fn expect_promises_across(
+  first: Plan,
+  requests: [Request],
+  duration: Int,
+  cycles_of: fn(Job, [Task]) -> Cycles,
+) {
+  plans = [first] + requests.map(request => request.plan)
+  var needs = Map<Job, Int>(), executed = Map<Job, Int>()
+  result = slowdown.run_with_requests(first, requests, duration, job => {
+    cycles = cycles_of(job, plans[job.plan].tasks)
+    expect needs.put(job, cycles) is none
+    cycles
+  })
+
+  expect result.summary.missed_deadlines == 0 and result.summary.overruns == 0
+  for span in result.timeline {
+    :run(job) = span.action else continue
+    expect release_of(job, plans) <= span.start and span.end <= job.deadline
+    expect plans[job.plan].speeds().has(span.speed)
+    executed.get_or_insert(job, 0) += span.cycles
+  }
+
+  beats = Set.of(needs.keys().map(job => (job.id, job.number, release_of(job, plans))))
+  for job, required in needs {
+    if job.deadline <= duration { expect (executed.get(job) else 0) == required }
+    if job.deadline + 360 > duration { continue }
+
+    // The next job comes at this one's deadline, unless the task was told to leave before then.
+    has_left = requests[job.plan..].any(request => {
+      request.tick < job.deadline and not request.plan.tasks.any(task => task.id == job.id)
+    })
+
+    expect beats.has((job.id, job.number + 1, job.deadline)) == not has_left
+  }
+}
+
+fn release_of(job: Job, plans: [Plan]) -> Int {
+  job.deadline - plans[job.plan].tasks[job.task].period
+}
+
+fn numbered(tasks: [Task], first_id: Int) -> List<Task> {
+  List.filled_by(tasks.size, at => Task { ..tasks[at], id: first_id + at })
+}
+
+test "the promises hold across switches between the fullest sets" (seed: u32, must_reclaim: Bool) {
+  var rng = random.new(seed)
+  processor = worlds.random_processor(edit rng)
+  plans = List.filled_by(3, _ => {
+    var tasks = numbered(fullest_tasks(edit rng, processor, must_reclaim), rng.below(3))
+    rng.shuffle(edit tasks)
+    Plan.admit(processor, tasks)
+  })
+
+  var requests = List<Request>(), tick = rng.below(100)
+  while tick < 1200 {
+    requests.push(Request { tick, plan: plans[rng.below(3)] })
+    tick += rng.between(1, if rng.chance(0.3) { 4 } else { 300 })
+  }
+
+  expect_promises_across(plans[0], requests, 1200, (job, tasks) => {
+    worlds.cycles_within_budget(seed, tasks, job)
+  })
+}
+
+test "the promises hold whenever a task leaves a set that stalls at every chance" {
+  tasks = numbered(
+    [
+      Task { period: 90, cycles: 1 },
+      Task { period: 30, cycles: 300 },
+      Task { period: 45, cycles: 500, offset: 2 },
+    ],
+    0,
+  )
+
+  full = fullest_plan(fine_processor(1), tasks)
+  leaving = each(0..3)
+  rest = fullest_plan(fine_processor(1), tasks.filter(task => task.id != leaving))
+  short = each(0..4)
+  for tick in 0..180 {
+    requests = [Request { tick, plan: rest }, Request { tick: tick + 100, plan: full }]
+    expect_promises_across(full, requests, 720, (job, declared) => {
+      if job.id == short { 1 } else { declared[job.task].cycles }
     })
   }
 }

@@ -1,5 +1,6 @@
 // A simulated processor, which follows a scheduler's steps as a real one would.
 
+import hint
 import ./governor { Account, Cycles, Governor, top_rate }
 import ./ledger { Ledger, Share, Terms }
 import ./plan { Plan }
@@ -120,6 +121,7 @@ pub fn Device.advance<E>(edit self, stop: Tick, cycles_of: fn(Job) -> Cycles fai
 
   request_tick = @requests.get(@scheduler.last_request)?.tick else stop
   if request_tick <= @now {
+    hint.cold_path()
     @make_request()
     return none
   }
@@ -169,6 +171,7 @@ fn Device.decide(edit self) -> Step {
   step = @scheduler.next(@now)
   if step.speed != speed_before { @totals.speed_changes += 1 }
   if @scheduler.plan_number != plan_before {
+    hint.cold_path()
     @totals.switch_ticks[@scheduler.plan_number - 1] = @now
     @work = @scheduler.progress.map(progress => Work { started_jobs: progress.first_job })
   }

@@ -1,6 +1,7 @@
 // Decides what the processor does next. It never reads a clock or runs a job, so the same code can
 // drive a device or a simulation.
 
+import hint
 import ./governor { Cycles, Governor, Period, Task }
 import ./plan { Plan }
 import ./processor { Processor, Speed, Tick }
@@ -218,6 +219,7 @@ pub fn Scheduler.next(edit self, now: Tick) -> Step {
   }
 
   if @should_switch() {
+    hint.cold_path()
     speed_before = @speed
     @switch_plans()
     if @speed != speed_before {
@@ -225,7 +227,8 @@ pub fn Scheduler.next(edit self, now: Tick) -> Step {
     }
   }
 
-  @release_jobs()
+  // Most decisions release nothing, and this spares them the call.
+  if @releases.earliest().time <= now { @release_jobs() }
   until = @releases.earliest().time
   due = @deadlines.earliest()
 

@@ -5,7 +5,7 @@ import ./governor { Account, Cycles, Governor, top_rate }
 import ./ledger { Ledger, Share, Terms }
 import ./plan { Plan }
 import ./processor { Power, Processor, Rate, Speed, Tick }
-import ./request { Request }
+import ./request { Request, plan_numbered }
 import ./scheduler { Action, Job, Progress, Scheduler, Step }
 
 part proofs/device
@@ -42,13 +42,17 @@ pub type Device {
 }
   // Until a job overruns, none has been late, and no task's next job to finish is due yet.
   claim if @totals.overruns == 0 {
-    @totals.missed_deadlines == 0 and every progress in @scheduler.progress {
-      @now < progress.offset + (progress.finished + 1) * progress.period
-    }
+    @totals.missed_deadlines == 0
+      and every progress in @scheduler.progress { is_ahead(progress, @now) }
   }
 
-  claim is_in_step(@scheduler, @work, @now) and @scheduler.governor.tasks() == @plan.tasks
-  claim @scheduler.governor.speeds == @plan.speeds() and @totals.overruns >= 0
+  claim is_in_step(@scheduler, @work, @now) and @totals.overruns >= 0
+  claim @scheduler.last_request <= @requests.size
+  claim is_for(@scheduler.governor, plan_numbered(@plan, @requests, @scheduler.plan_number))
+  claim if @scheduler.pending is some(pending) {
+    is_for(pending.governor, plan_numbered(@plan, @requests, @scheduler.last_request))
+  }
+
   claim @scheduler.processor.stall_ticks == @plan.processor.stall_ticks
   claim if @totals.overruns == 0 {
     mirrors(@ledger, @scheduler, @work, @now) and @ledger.is_sound() and is_on_time(@ledger)
@@ -56,7 +60,8 @@ pub type Device {
 
 // The requests have to have passed `check_requests`.
 pub fn Device.new(plan: Plan, requests: [Request]) -> Device {
-  claim result.now == 0 and result.plan == plan and result.totals == Summary {}
+  claim result.now == 0 and result.plan == plan and result.requests == requests
+  claim result.totals == Summary { switch_ticks: result.totals.switch_ticks }
   claim every job: Job { not result.has_started(job) }
 
   scheduler = Scheduler.new(plan)
@@ -64,9 +69,9 @@ pub fn Device.new(plan: Plan, requests: [Request]) -> Device {
     plan,
     requests,
     full_speed: plan.processor.full_speed(),
-    ledger: proof_only(first_ledger(scheduler)),
+    ledger: proof_only(first_ledger(scheduler, 0, false)),
+    work: first_work(scheduler.progress),
     scheduler,
-    work: List.filled(plan.tasks.size, Work {}),
     totals: Summary { switch_ticks: List<Tick?>.filled(requests.size, none) },
   }
 }
@@ -76,16 +81,17 @@ pub fn Device.new(plan: Plan, requests: [Request]) -> Device {
 pub fn Device.advance<E>(edit self, stop: Tick, cycles_of: fn(Job) -> Cycles fails E) -> Span?
     fails E {
   require @now < stop
-  claim @plan == old @plan
+  claim @has_inputs_of(old self)
   claim if succeeds {
-    (@totals.overruns == 0) == (old @totals.overruns == 0 and is_within_budget(old @plan))
+    (@totals.overruns == 0)
+      == (old @totals.overruns == 0 and is_within_budget(old @plan, old @requests))
   }
 
   claim if succeeds {
     if result is some(span) {
       old @now == span.start < span.end == @now
         and @now <= stop
-        and span.is_possible(@plan)
+        and span.is_possible(@plan, @requests)
         and (@totals.overruns > 0 or span.is_on_time())
         and @totals.energy == old @totals.energy + span.energy(@plan.processor)
     } else {
@@ -112,12 +118,18 @@ pub fn Device.advance<E>(edit self, stop: Tick, cycles_of: fn(Job) -> Cycles fai
       if (old self).has_started(job) {
         @has_started(job) and cycles_for(job, result) + @left_of(job) == (old self).left_of(job)
       } else {
-        not @has_started(job) or ask(job) returned _
+        not @has_started(job) or @is_past(job) or ask(job) returned _
       }
     }
   }
 
-  claim if succeeds and result is some(span) and span.action is :run(job) { @has_started(job) }
+  claim if succeeds and result is some(span) and span.action is :run(job) {
+    @has_started(job) and not @is_past(job)
+  }
+
+  claim every job: Job {
+    if (old self).is_past(job) { @is_past(job) }
+  }
 
   request_tick = @requests.get(@scheduler.last_request)?.tick else stop
   if request_tick <= @now {
@@ -146,24 +158,41 @@ pub fn Device.advance<E>(edit self, stop: Tick, cycles_of: fn(Job) -> Cycles fai
 pub fn ask<E>(job: Job, cycles_of: fn(Job) -> Cycles fails E) -> Cycles fails E { cycles_of(job) }
 
 fn Device.make_request(edit self) {
+  claim @now == old @now and @totals == old @totals and @has_inputs_of(old self)
+  claim @keeps_work_of(old self) and @stalls_for_change_from(old self)
+
+  spec before = @scheduler
   _ = @scheduler.request(@now, @requests[@scheduler.last_request].plan) catch _ {
     panic("the requests were checked before the run")
   }
+
+  proof has_same_jobs(@scheduler, before)
+  @ledger = proof_only(
+    if @totals.overruns > 0 { @ledger } else { @ledger.dismiss(shares_of(@scheduler, @work)) }
+  )
 }
 
 fn Device.decide(edit self) -> Step {
-  claim @may_follow(result) and @now == old @now and @work == old @work
-  claim @plan.speeds().has(result.speed) and @stalls_for_change_from(old self)
+  claim @may_follow(result) and @now == old @now and @keeps_work_of(old self)
+  claim some_plan_has(result.speed, @plan, @requests) and @stalls_for_change_from(old self)
   claim if result.action is :stall {
     result.until == @scheduler.stall_end
   } else {
     @now >= @scheduler.stall_end
   }
 
-  claim @plan == old @plan
+  claim @has_inputs_of(old self)
   claim @totals.overruns == old @totals.overruns and @totals.energy == old @totals.energy
   claim if result.action is :run(job) {
-    is_released_by(@plan, job, @now) and (@totals.overruns > 0 or result.until <= job.deadline)
+    is_released_by(@plan, @requests, job, @now)
+      and plan_numbered(@plan, @requests, job.plan).speeds().has(result.speed)
+      and not @is_past(job)
+      and @has_started(job) == (@work[job.task].started_jobs != job.number)
+  }
+
+  spec before = @scheduler
+  proof if @totals.overruns == 0 and @now >= @ledger.stall_end {
+    has_no_cause_to_stall(@ledger, @scheduler, @work, @now)
   }
 
   speed_before = @scheduler.speed
@@ -173,12 +202,14 @@ fn Device.decide(edit self) -> Step {
   if @scheduler.plan_number != plan_before {
     hint.cold_path()
     @totals.switch_ticks[@scheduler.plan_number - 1] = @now
-    @work = @scheduler.progress.map(progress => Work { started_jobs: progress.first_job })
+    @work = first_work(@scheduler.progress)
   }
 
   @ledger = proof_only(
     if @totals.overruns > 0 or @now < @ledger.stall_end {
       @ledger
+    } else if @scheduler.has_switched_from(before) {
+      first_ledger(@scheduler, before.stall_end, @scheduler.stalls_to_switch_from(before))
     } else if step.speed == speed_before {
       @ledger.release()
     } else {
@@ -187,13 +218,15 @@ fn Device.decide(edit self) -> Step {
   )
 
   proof if @totals.overruns == 0 { ledger.is_released_in_time(@ledger) }
+  proof if not @scheduler.has_switched_from(before) { has_same_jobs(@scheduler, before) }
+  proof if step.action is :run(job) { running_job_is_unique(@scheduler, job) }
   step
 }
 
 fn Device.wait(edit self, ticks: Tick) {
   proved require @may_wait(ticks)
-  claim @now == old @now + ticks and @plan == old @plan and @totals == old @totals
-  claim @work == old @work and @scheduler == old @scheduler
+  claim @now == old @now + ticks and @has_inputs_of(old self) and @totals == old @totals
+  claim @keeps_work_of(old self) and @scheduler == old @scheduler
 
   @now += ticks
   @ledger = proof_only(
@@ -213,7 +246,16 @@ fn Device.wait(edit self, ticks: Tick) {
 
 fn Device.start(edit self, job: Job, required: Cycles) {
   proved require @scheduler.running == job and @work[job.task].started_jobs == job.number
+  claim @now == old @now and @has_inputs_of(old self) and @scheduler == old @scheduler
+  claim @totals.energy == old @totals.energy and @work[job.task].started_jobs > job.number
+  claim @totals.overruns
+    == old @totals.overruns + Int(required > declared_for(job, @plan, @requests))
+  claim every other: Job {
+    @has_started(other) == (other == job or (old self).has_started(other))
+      and @left_of(other) == if other == job { required } else { (old self).left_of(other) }
+  }
 
+  proof running_job_is_unique(@scheduler, job)
   @work[job.task] = Work { started_jobs: job.number + 1, required, left: required }
   if required > @scheduler.progress[job.task].cycles { @totals.overruns += 1 }
 }
@@ -223,17 +265,19 @@ fn Device.run(edit self, job: Job, limit: Tick) -> Cycles {
   proved require @may_run(job, limit) and @work[job.task].started_jobs > job.number
   claim old @now <= @now <= old @now + limit
   claim result <= (@now - old @now) * (old @scheduler.speed).rate
-  claim job.task < (old @work).size and {
-    before = (old @work)[job.task]
-    result <= before.left
-      and @work == (old @work).with_item_at(job.task, Work { ..before, left: before.left - result })
+  claim @totals.overruns > 0 or @now <= job.deadline
+  claim every other: Job {
+    @has_started(other) == (old self).has_started(other)
+      and @left_of(other) == (old self).left_of(other) - if other == job { result } else { 0 }
   }
 
-  claim @plan == old @plan
+  claim @has_inputs_of(old self) and @scheduler.plan_number == old @scheduler.plan_number
   claim @scheduler.speed == old @scheduler.speed
     and @scheduler.stall_end == old @scheduler.stall_end
   claim @totals.overruns == old @totals.overruns and @totals.energy == old @totals.energy
 
+  spec before = @scheduler
+  proof running_job_is_unique(@scheduler, job)
   edit current = @work[job.task]
   spec executed = current.required - current.left
   (ticks, cycles) = current.execute(@scheduler.speed.rate, limit)
@@ -242,6 +286,9 @@ fn Device.run(edit self, job: Job, limit: Tick) -> Cycles {
   proof if @totals.overruns == 0 {
     prove executed == @ledger.shares[job.task].supplied
     ticks_fit(@scheduler.governor, job.task, @scheduler.speed, current.required, executed, ticks)
+    if ticks > 0 {
+      ledger.runs_in_time(@ledger, job.task, @scheduler.speed.rate, ticks)
+    }
   }
 
   @ledger = proof_only(
@@ -250,6 +297,7 @@ fn Device.run(edit self, job: Job, limit: Tick) -> Cycles {
 
   if current.left == 0 {
     @scheduler.finish(current.required)
+    proof has_same_jobs(@scheduler, before)
     @full_speed_ticks += current.required.ceil_div(@full_speed.rate)
     @totals.finished_jobs += 1
     if @now > job.deadline { @totals.missed_deadlines += 1 }
@@ -297,6 +345,10 @@ fn power_of(processor: Processor, action: Action, speed: Speed) -> Power {
 // change of speed rounds nothing.
 type Work { started_jobs: Int = 0, required: Cycles = 0, left: Cycles = 0 } where left <= required
 
+fn first_work(tasks: [Progress]) -> List<Work> {
+  tasks.map(progress => Work { started_jobs: progress.first_job })
+}
+
 // Runs the job until it finishes or `limit` ticks have passed. Returns the ticks and the cycles
 // that it took.
 fn Work.execute(edit self, rate: Rate, limit: Tick) -> (Tick, Cycles) {
@@ -311,22 +363,53 @@ fn Work.execute(edit self, rate: Rate, limit: Tick) -> (Tick, Cycles) {
   (ticks, cycles)
 }
 
-// Until a job overruns, every job that's due has started, and has nothing left.
-pub proof fn due_jobs_are_done(device: Device, job: Job) {
-  require device.totals.overruns == 0, is_job_of(device.plan, job), job.deadline <= device.now
-  claim device.has_started(job) and device.left_of(job) == 0
+// With no requests and until a job overruns, every job that's due has started.
+pub proof fn due_jobs_have_started(device: Device, job: Job) {
+  require device.requests.is_empty(), device.totals.overruns == 0
+  require is_job_of(device.plan, job), job.deadline <= device.now
+  claim device.has_started(job) and not device.is_past(job)
+}
+
+// A job that has cycles left is the last that its task has started, and until a job overruns, it
+// isn't due.
+pub proof fn unfinished_job_is_last(device: Device, job: Job) {
+  require device.left_of(job) != 0
+  claim device.left_of(job) > 0 and (device.totals.overruns > 0 or device.now < job.deadline)
+  claim every other: Job {
+    if device.has_started(other) { not is_later(other, job) }
+  }
 }
 
 // These are the terms that claims use.
 
-// Whether no answer of `cycles_of` has been more than the job's task declared.
-pub spec fn is_within_budget(plan: Plan) -> Bool {
-  every ask(job) returned cycles { cycles <= (plan.tasks.get(job.task)?.cycles else 0) }
+// Whether the task's next job to finish isn't due yet, or it has left and finished its last.
+spec fn is_ahead(progress: Progress, now: Int) -> Bool {
+  now < progress.offset + (progress.finished + 1) * progress.period
+    or (progress.has_left() and not progress.has_job())
 }
 
-// Whether one of the plan's tasks releases this job, with this deadline.
+// Whether no answer of `cycles_of` has been more than the job's task declared.
+pub spec fn is_within_budget(plan: Plan, requests: [Request]) -> Bool {
+  every ask(job) returned cycles { cycles <= declared_for(job, plan, requests) }
+}
+
+spec fn declared_for(job: Job, plan: Plan, requests: [Request]) -> Int {
+  opaque
+
+  plan_numbered(plan, requests, job.plan).tasks.get(job.task)?.cycles else 0
+}
+
+// Whether it's a later job of the same task, or any job of a later plan.
+pub spec fn is_later(other: Job, job: Job) -> Bool {
+  other.plan > job.plan
+    or (other.plan == job.plan and other.task == job.task and other.number > job.number)
+}
+
+// Whether one of the first plan's tasks releases this job, with this deadline, unless it has left.
 pub spec fn is_job_of(plan: Plan, job: Job) -> Bool {
   plan.tasks.get(job.task) is some(task)
+    and job.plan == 0
+    and job.id == task.id
     and job.number >= 0
     and job.deadline == task.offset + (job.number + 1) * task.period
 }
@@ -343,19 +426,42 @@ spec fn Device.stalls_for_change_from(self, before: Device) -> Bool {
     }
 }
 
-spec fn is_released_by(plan: Plan, job: Job, tick: Int) -> Bool {
-  is_job_of(plan, job) and job.deadline - plan.tasks[job.task].period <= tick
+spec fn is_released_by(plan: Plan, requests: [Request], job: Job, tick: Int) -> Bool {
+  opaque
+
+  job.plan <= requests.size
+    and (job.plan > 0 or is_job_of(plan, job))
+    and plan_numbered(plan, requests, job.plan).tasks.get(job.task) is some(task)
+    and job.id == task.id
+    and job.deadline - task.period <= tick
 }
 
+pub spec fn Device.has_inputs_of(self, before: Device) -> Bool {
+  @plan == before.plan and @requests == before.requests
+}
+
+// Whether the job's plan has been switched from.
+pub spec fn Device.is_past(self, job: Job) -> Bool { job.plan < @scheduler.plan_number }
+
+// A past plan's jobs all count, since none of them can start any more.
 pub spec fn Device.has_started(self, job: Job) -> Bool {
   opaque
 
-  is_job_of(@plan, job) and job.number < (@work.get(job.task)?.started_jobs else 0)
+  @is_past(job)
+    or (is_job_in(@scheduler, job) and job.number < (@work.get(job.task)?.started_jobs else 0))
+}
+
+// Whether no job has started or executed a cycle since then.
+spec fn Device.keeps_work_of(self, before: Device) -> Bool {
+  @scheduler.plan_number >= before.scheduler.plan_number and every job: Job {
+    @has_started(job) == (before.has_started(job) or @is_past(job))
+      and @left_of(job) == before.left_of(job)
+  }
 }
 
 // Whether it's the job that its task started most recently.
 pub spec fn Device.is_current(self, job: Job) -> Bool {
-  is_job_of(@plan, job) and job.number + 1 == (@work.get(job.task)?.started_jobs else 0)
+  is_job_in(@scheduler, job) and job.number + 1 == (@work.get(job.task)?.started_jobs else 0)
 }
 
 // The cycles that a job which has started is yet to execute.
@@ -369,17 +475,24 @@ pub spec fn cycles_for(job: Job, span: Span?) -> Int {
   if span is some(each) and each.action == :run(job) { each.cycles } else { 0 }
 }
 
-// The speed is one of the plan's. Only a job that has been released executes cycles, and no more
-// than the speed supplies.
-pub spec fn Span.is_possible(self, plan: Plan) -> Bool {
+// The speed is one of some plan's, and a job's is one of its own plan's. Only a job that has been
+// released executes cycles, and no more than the speed supplies.
+pub spec fn Span.is_possible(self, plan: Plan, requests: [Request]) -> Bool {
   opaque
 
-  plan.speeds().has(@speed)
-    and if @action is :run(job) {
-      is_released_by(plan, job, @start) and @cycles <= (@end - @start) * @speed.rate
-    } else {
-      @cycles == 0
-    }
+  if @action is :run(job) {
+    plan_numbered(plan, requests, job.plan).speeds().has(@speed)
+      and is_released_by(plan, requests, job, @start)
+      and @cycles <= (@end - @start) * @speed.rate
+  } else {
+    @cycles == 0 and some_plan_has(@speed, plan, requests)
+  }
+}
+
+spec fn some_plan_has(speed: Speed, plan: Plan, requests: [Request]) -> Bool {
+  opaque
+
+  plan.speeds().has(speed) or requests.any(request => request.plan.speeds().has(speed))
 }
 
 // It has the scheduler's speed, and is a stall for just as long as the scheduler is stalled.

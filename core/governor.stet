@@ -80,6 +80,7 @@ pub fn Governor.new(speeds: [Speed], stall_ticks: StallTicks, tasks: [Task]) -> 
     governor.stall_ticks == if speeds.size == 1 { 0 } else { stall_ticks }
   }
 
+  claim if result is some(governor) { governor.holds_only_allowances() }
   claim if speeds.size == 1 and fits_at(tasks, speeds[0].rate) { result is not none }
 
   top = speeds[speeds.size - 1].rate
@@ -211,7 +212,12 @@ pub fn Governor.speed(self) -> Speed {
 }
 
 // Returns the fastest speed, which covers every task's budget at once.
-pub fn Governor.steady_speed(self) -> Speed { @speeds[@speeds.size - 1] }
+pub fn Governor.steady_speed(self) -> Speed {
+  claim never panics
+  claim result == @speeds.last() and @is_covered_by(result)
+
+  @speeds[@speeds.size - 1]
+}
 
 // Returns the slowest speed that the next job to be released could be given.
 pub fn Governor.slowest_after_release(self) -> Speed {
@@ -260,6 +266,16 @@ pub spec fn Governor.holds_budget(self, task: Int) -> Bool {
   0 <= task < @accounts.size and @accounts[task].held == @accounts[task].budget
 }
 
+pub spec fn Governor.holds_allowance(self, task: Int) -> Bool {
+  0 <= task < @accounts.size and @accounts[task].held == min(@allowance, @accounts[task].budget)
+}
+
+pub spec fn Governor.holds_only_allowances(self) -> Bool {
+  opaque
+
+  every task in 0..@accounts.size { @holds_allowance(task) }
+}
+
 // Whether nothing has changed but what the tasks hold.
 pub spec fn Governor.has_terms_of(self, before: Governor) -> Bool {
   @speeds == before.speeds
@@ -267,6 +283,7 @@ pub spec fn Governor.has_terms_of(self, before: Governor) -> Bool {
     and @scale == before.scale
     and @allowance == before.allowance
     and @standing == before.standing
+    and @tasks() == before.tasks()
     and @accounts.size == before.accounts.size
     and every task, account in before.accounts {
       @accounts[task] == Account { ..account, held: @accounts[task].held }

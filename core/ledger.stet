@@ -29,7 +29,14 @@ pub spec data Share {
   deadline: Int,  // When its latest job is due, and the next is released.
   has_job: Bool,
   supplied: Int,  // The cycles in the ticks that its job has had, whether or not it used them all.
+  leaves_at: Int?,  // It releases no job after this tick.
 }
+
+// Whether its latest job is its last.
+pub spec fn Share.has_left(self) -> Bool { @leaves_at is some(tick) and tick < @deadline }
+
+// Whether the task releases no job before this tick.
+pub spec fn Share.is_quiet_before(self, tick: Int) -> Bool { @has_left() or tick <= @deadline }
 
 pub spec data Ledger {
   terms: Terms,
@@ -41,6 +48,8 @@ pub spec data Ledger {
 
 // What's true at every point in a schedule.
 pub spec fn Ledger.is_sound(self) -> Bool {
+  opaque
+
   @is_admitted()
     and (every share in @shares { @is_in_step(share) })
     and every horizon: Tick { @is_on_track(horizon) }
@@ -65,7 +74,7 @@ pub spec fn Ledger.is_admitted(self) -> Bool {
 
 // No release waits for longer than one stall, and each job has room left for its two stalls.
 spec fn Ledger.is_in_step(self, share: Share) -> Bool {
-  max(@now, @stall_end) <= share.deadline + @terms.stall_ticks
+  share.is_quiet_before(max(@now, @stall_end) - @terms.stall_ticks)
     and if share.has_job {
       share.held == share.budget
         and share.deadline - share.period <= @now
@@ -104,13 +113,18 @@ spec fn Share.shortfall(self, terms: Terms, now: Int, horizon: Int) -> Int {
   needed = if @has_job { @budget - @supplied - terms.stall_cycles() } else { 0 }
 
   // A release that's waiting for a stall to end has missed some of its supply, so this is negative.
-  reserved = (if now <= @deadline { @held } else { @budget }) * @weight * (@deadline - now)
+  missed = if @has_left() { 0 } else { @budget }
+  reserved = (if now <= @deadline { @held } else { missed }) * @weight * (@deadline - now)
   terms.stall_cost() + needed * (@weight * @period) - reserved
 }
 
+// Each plan has a ledger of its own, since no job is left over from the plan before.
 pub proof fn starts_sound(ledger: Ledger) {
-  require ledger.is_admitted(), ledger.now == 0, ledger.stall_end == 0
-  require every share in ledger.shares { not share.has_job and share.deadline >= 0 }
+  require ledger.is_admitted()
+  require every share in ledger.shares {
+    not share.has_job and share.deadline >= max(ledger.now, ledger.stall_end)
+  }
+
   claim ledger.is_sound()
 }
 
@@ -127,10 +141,21 @@ pub proof fn is_on_time(ledger: Ledger, task: Int) {
   if share.deadline <= ledger.now { late_job_is_off_track(ledger, task) }
 }
 
+// So a job that needs each of these ticks has them by its deadline.
+pub proof fn runs_in_time(ledger: Ledger, task: Int, rate: Int, ticks: Int) {
+  require ledger.is_sound(), ledger.may_run(task, rate, ticks), rate > 0, ticks > 0
+  require 0 <= ledger.now <= (1 << 60) - ticks
+  claim ledger.now + ticks <= ledger.shares[task].deadline
+
+  is_on_time(ledger.run(task, rate, ticks - 1), task)
+}
+
 // A job that's yet to be released isn't due either.
 pub proof fn is_released_in_time(ledger: Ledger) {
   require ledger.is_sound()
-  claim every share in ledger.shares { ledger.now < share.deadline + share.period }
+  claim every share in ledger.shares {
+    share.has_left() or ledger.now < share.deadline + share.period
+  }
 
   prove every share in ledger.shares { ledger.terms.stall_ticks < share.period } by {
     stall_is_shorter(ledger, share)
@@ -147,7 +172,7 @@ pub spec fn Ledger.release(self) -> Ledger {
   }
 
   claim result.is_sound()
-  claim every share in result.shares { @now < share.deadline }
+  claim every share in result.shares { share.is_quiet_before(@now + 1) }
 
   after = @after_release()
   prove every share in @shares { @terms.stall_ticks < share.period } by {
@@ -166,18 +191,38 @@ spec fn Ledger.after_release(self) -> Ledger {
   Ledger {
     ..self,
     shares: @shares.map(share => share.released_by(@now)),
-    may_stall: @may_stall or any share in @shares { share.deadline <= @now },
+    may_stall: @may_stall or any share in @shares { not share.is_quiet_before(@now + 1) },
   }
 }
 
 pub spec fn Share.released_by(self, now: Int) -> Share {
-  if now < @deadline { return self }
+  if @is_quiet_before(now + 1) { return self }
   Share { ..self, held: @budget, deadline: @deadline + @period, has_job: true, supplied: 0 }
+}
+
+// Tells some tasks to leave. Each goes on holding what it had, so nothing is short that wasn't.
+pub spec fn Ledger.dismiss(self, shares: [Share]) -> Ledger {
+  require @is_sound(), shares.size == @shares.size
+  require every task, share in @shares {
+    shares[task] == share
+      or (share.leaves_at is none and shares[task] == Share { ..share, leaves_at: @now })
+  }
+
+  claim result.is_sound()
+
+  after = Ledger { ..self, shares }
+  proof same_sums(shares, @shares, share => share.budget * share.weight)
+  prove every horizon: Tick { after.is_on_track(horizon) } by {
+    prove @is_on_track(horizon)
+    same_sums(shares, @shares, share => share.shortfall(@terms, @now, horizon))
+  }
+
+  after
 }
 
 pub spec fn Ledger.begin_stall(self) -> Ledger {
   require @is_sound(), @may_stall, @stall_end <= @now
-  require every share in @shares { @now < share.deadline }
+  require every share in @shares { share.is_quiet_before(@now + 1) }
   claim result.is_sound()
 
   after = Ledger { ..self, stall_end: @now + @terms.stall_ticks, may_stall: false }
@@ -203,7 +248,7 @@ pub spec fn Ledger.stall(self, ticks: Int) -> Ledger {
 
 pub spec fn Ledger.sleep(self, ticks: Int) -> Ledger {
   require @is_sound(), ticks >= 0
-  require every share in @shares { not share.has_job and @now + ticks <= share.deadline }
+  require every share in @shares { not share.has_job and share.is_quiet_before(@now + ticks) }
   claim result.is_sound()
 
   Ledger { ..self, now: @now + ticks }
@@ -224,14 +269,14 @@ pub spec fn Ledger.run(self, task: Int, rate: Int, ticks: Int) -> Ledger {
   after
 }
 
-spec fn Ledger.may_run(self, task: Int, rate: Int, ticks: Int) -> Bool {
+pub spec fn Ledger.may_run(self, task: Int, rate: Int, ticks: Int) -> Bool {
   @is_earliest(task)
     and @stall_end <= @now
     and ticks >= 0
     and rate >= 0
     and @terms.standing + @shares.sum(share => share.held * share.weight) <= rate * @terms.scale
     and @shares[task].supplied + ticks * rate + 2 * @terms.stall_cycles() <= @shares[task].budget
-    and every share in @shares { @now + ticks <= share.deadline }
+    and every share in @shares { share.is_quiet_before(@now + ticks) }
 }
 
 spec fn Ledger.is_earliest(self, task: Int) -> Bool {

@@ -15,8 +15,9 @@ pub type Plan {
   governor: Governor,
 }
   // What's reserved is for these tasks, and for this processor's stalls.
-  claim @governor.tasks() == @tasks
+  claim @governor.tasks() == @tasks and @governor.holds_only_allowances()
   claim @governor.speeds.size == 1 or @governor.stall_ticks == @processor.stall_ticks
+  claim has_distinct_ids(@tasks)
 
 pub data Overloaded {
   load: F64,  // The share of the processor's time that the tasks would need at full speed.
@@ -123,14 +124,14 @@ pub fn Plan.admit(processor: Processor, tasks: [Task]) -> Plan fails Overloaded 
 // Returns the first id that an earlier task has too.
 fn repeated_id(tasks: [Task]) -> Int? {
   claim (result is none) == has_distinct_ids(tasks)
-  claim if result is some(id) {
-    any later in 0..tasks.size {
-      tasks[later].id == id and any earlier in 0..later { tasks[earlier].id == id }
-    }
-  }
 
   var seen = Set<Int>()
-  for task in tasks {
+  for at, task in tasks {
+    invariant has_distinct_ids(tasks[..at])
+    invariant every id: Int {
+      seen.has(id) == any earlier in 0..at { tasks[earlier].id == id }
+    }
+
     id = task.id else continue
     if seen.has(id) { return id }
     seen.add(id)
@@ -189,6 +190,8 @@ fn slowest_steady(speeds: [Speed], tasks: [Task]) -> Governor? {
     governor.speeds.size == 1 and speeds.has(governor.speeds[0]) and governor.tasks() == tasks
   }
 
+  claim if result is some(governor) { governor.holds_only_allowances() }
+
   claim every speed in speeds {
     if fits_at(tasks, speed.rate) {
       result is some(governor) and governor.speeds[0].rate <= speed.rate
@@ -232,6 +235,11 @@ internal fn Plan.new_governor(self) -> Governor { @governor }
 
 // Returns where in `tasks` each id is.
 internal fn Plan.positions_by_id(self) -> Map<Int, Size> {
+  claim every id, position in result { position < @tasks.size and @tasks[position].id == id }
+  claim every position, task in @tasks {
+    if task.id is some(id) { result.get(id) == position }
+  }
+
   var positions = Map<Int, Size>()
   for position, task in @tasks {
     if task.id is some(id) { positions[id] = position }

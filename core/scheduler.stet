@@ -3,7 +3,7 @@
 
 import hint
 import ./governor { Cycles, Governor, Period, Task }
-import ./plan { Plan }
+import ./plan { Plan, has_distinct_ids }
 import ./processor { Processor, Speed, Tick }
 import ./tournament { Tournament, no_time }
 
@@ -43,13 +43,17 @@ internal data Progress {
 } where offset >= 0 and 0 <= finished <= released
 
 // All that a requested plan will need, since the decision that switches to it mustn't allocate.
-internal data Pending {
-  governor: Governor,
+internal type Pending {
+  internal readonly governor: Governor,
   progress: List<Progress>,
   releases: Tournament,
   deadlines: Tournament,
   origins: List<Size?>,  // For each task that continues, its position in the plan in force.
 }
+  claim @progress.size == @origins.size == @governor.accounts.size
+  claim has_distinct_ids(@governor.tasks()) and @governor.holds_only_allowances()
+  claim has_only(@releases, 0) and has_only(@deadlines, 0)
+  claim every task, progress in @progress { progress == Progress.of(@governor.accounts[task].task) }
 
 pub type Scheduler {
   internal readonly governor: Governor,
@@ -72,14 +76,36 @@ pub type Scheduler {
   claim every task, progress in @progress {
     progress.period == @governor.accounts[task].task.period
       and progress.cycles == @governor.accounts[task].task.cycles
-      and progress.offset == @governor.accounts[task].task.offset
+      and (@plan_number > 0
+        or (progress.offset == @governor.accounts[task].task.offset and progress.first_job == 0))
   }
+
+  // Only the latest request can be pending, and tasks only leave while it is.
+  claim @plan_number <= @last_request and (@pending is none) == (@plan_number == @last_request)
+  claim @pending is not none or every progress in @progress { progress.leaves_at is none }
+  claim if @pending is some(pending) {
+    pending.governor.speeds.size == 1 or pending.governor.stall_ticks == @processor.stall_ticks
+  }
+
+  // Each of the pending plan's tasks has an origin just if a task that's staying has its id.
+  claim if @pending is some(pending) {
+    every task, origin in pending.origins {
+      id = pending.governor.accounts[task].task.id
+      (if origin is some(at) { @continues_as(at, id) }) and every at in 0..@progress.size {
+        if @continues_as(at, id) { origin == at }
+      }
+    }
+  }
+
+  claim has_distinct_ids(@governor.tasks())
 
   // Both tournaments hold the times that the tasks' periods call for.
   claim every task, progress in @progress {
     @releases.time_of(task) == progress.next_release()
       and @deadlines.time_of(task) == progress.deadline()
   }
+
+  claim has_only(@releases, @progress.size) and has_only(@deadlines, @progress.size)
 
   // No job is released early.
   claim every progress in @progress {
@@ -106,6 +132,8 @@ pub type Scheduler {
       and @progress[job.task].has_job()
       and job.deadline == @progress[job.task].deadline()
       and job.number == @progress[job.task].job_number()
+      and job.id == @governor.accounts[job.task].task.id
+      and job.plan == @plan_number
       and @now >= @stall_end
   }
 
@@ -119,7 +147,7 @@ pub type Scheduler {
 pub fn Scheduler.new(plan: Plan) -> Scheduler {
   claim result.processor == plan.processor and result.governor.speeds == plan.speeds()
   claim result.governor.tasks() == plan.new_governor().tasks()
-  claim result.progress.size == plan.tasks.size
+  claim result.progress.size == plan.tasks.size and result.last_request == 0
   claim every index, task in plan.tasks {
     result.progress[index].period == task.period and result.progress[index].offset == task.offset
   }
@@ -155,14 +183,14 @@ pub fn Scheduler.next(edit self, now: Tick) -> Step {
   require now >= @now
   claim never allocates
   claim terminates
-  claim @now == now and @processor == old @processor
+  claim @now == now and @processor == old @processor and @last_request == old @last_request
   claim result.speed == @speed and @governor.is_covered_by(@speed)
   claim if @speed != old @speed {
     result.action is :stall and result.until == now + @processor.stall_ticks
   }
 
-  // It never slows down at a loss, if the waiting jobs need what they declared.
-  claim if @speed.rate < (old @speed).rate {
+  // But for a switch, it never slows down at a loss, if the waiting jobs need what they declared.
+  claim if @speed.rate < (old @speed).rate and not @stalls_to_switch_from(old self) {
     @processor.is_cheaper_slowed(declared_by_waiting(@progress), old @speed, @speed)
   }
 
@@ -173,12 +201,13 @@ pub fn Scheduler.next(edit self, now: Tick) -> Step {
   claim if @speed == old @speed {
     @stall_end == old @stall_end
   } else {
-    @speed == @governor.speed()
+    @speed == @governor.speed() or @stalls_to_switch_from(old self)
   }
 
-  // Only a release changes what's reserved, and none is seen during a stall.
-  claim @governor.has_terms_of(old @governor)
-  claim every task, progress in old @progress {
+  // But for a switch, only a release changes what's reserved, and none is seen during a stall.
+  claim @has_switched_from(old self)
+    or (@governor.has_terms_of(old @governor) and @pending == old @pending)
+  claim @has_switched_from(old self) or every task, progress in old @progress {
     if old @stall_end <= now and progress.next_release() <= now {
       @has_released(task, old self) and now < @progress[task].next_release()
     } else {
@@ -187,7 +216,33 @@ pub fn Scheduler.next(edit self, now: Tick) -> Step {
   }
 
   claim if now < old @stall_end or (old @progress).all(progress => now < progress.next_release()) {
-    @governor == old @governor
+    @has_switched_from(old self)
+      or (@governor == old @governor
+        and (not (old self).is_settled() or (@speed == old @speed and @is_settled())))
+  }
+
+  // A switch waits for every job that has been released, and then goes to the plan that was
+  // requested last. A task that continues keeps its beat, and its job numbers go on.
+  claim if @has_switched_from(old self) {
+    (old self).is_idle_at(now) and @plan_number == @last_request and @has_taken_over_from(old self)
+  }
+
+  // It only sleeps with a request pending if the stall would delay a continuing task's release.
+  claim if result.action is :sleep and @pending is some(pending) {
+    pending.governor.steady_speed() != @speed and any progress in @progress {
+      progress.leaves_at is none and progress.beat() < now + @processor.stall_ticks
+    }
+  }
+
+  // The switch's stall delays no release. Until its first one, each task has just its allowance.
+  claim if @has_switched_from(old self) {
+    every task, progress in @progress {
+      progress.offset >= (if @stalls_to_switch_from(old self) { @stall_end } else { now })
+        and progress.finished == 0
+        and progress.released
+          == Int(progress.offset == now and not @stalls_to_switch_from(old self))
+        and (progress.has_job() or @governor.holds_allowance(task))
+    }
   }
 
   // Outside a stall no release is overdue, and none falls inside the step.
@@ -227,10 +282,22 @@ pub fn Scheduler.next(edit self, now: Tick) -> Step {
     }
   }
 
+  prove if not @has_switched_from(old self)
+      and (old @progress).all(progress => now < progress.next_release()) {
+    @releases.earliest().time > now
+  }
+
   // Most decisions release nothing, and this spares them the call.
   if @releases.earliest().time <= now { @release_jobs() }
   until = @releases.earliest().time
   due = @deadlines.earliest()
+
+  // This step spares each importer a long search.
+  prove every progress in @progress { not progress.has_job() or progress.deadline() < no_time } by {
+    if progress.has_job() {
+      mul_monotonic(progress.finished + 1, progress.released, progress.period)
+    }
+  }
 
   // Slowing down just to sleep would gain nothing, and the next release might undo it.
   if due.time == no_time { return Step { action: :sleep, speed: @speed, until } }
@@ -244,7 +311,7 @@ pub fn Scheduler.next(edit self, now: Tick) -> Step {
 
   job = Job {
     task: due.task,
-    number: @progress[due.task].job_number(),
+    number: @progress[due.task].first_job + @progress[due.task].finished,
     deadline: due.time,
     id: @governor.accounts[due.task].task.id,
     plan: @plan_number,
@@ -270,12 +337,14 @@ pub fn Scheduler.finish(edit self, used: Cycles) {
   claim never allocates
   claim @now == old @now and @speed == old @speed and @running is none
   claim @stall_end == old @stall_end and @processor == old @processor
+  claim @has_plans_of(old self)
 
   // The task keeps what its job used and could have lost, or all its budget if another is waiting.
   claim old @running is some(job) and {
     account = @governor.accounts[job.task]
-    @progress[job.task].finished == (old @progress)[job.task].finished + 1
-      and @progress[job.task].released == (old @progress)[job.task].released
+    before = (old @progress)[job.task]
+    @progress[job.task] == Progress { ..before, finished: @progress[job.task].finished }
+      and @progress[job.task].finished == before.finished + 1
       and account.held
         == if @progress[job.task].has_job() {
           account.budget
@@ -308,26 +377,73 @@ pub fn Scheduler.finish(edit self, used: Cycles) {
 // the switch may be due.
 pub fn Scheduler.request(edit self, now: Tick, plan: Plan) -> Size fails DifferentProcessor {
   require now >= @now
+  claim fails
+    == (plan.processor.full_speed() != @processor.full_speed()
+      or plan.processor.sleep_power != @processor.sleep_power
+      or plan.processor.stall_ticks != @processor.stall_ticks
+      or plan.processor.stall_power != @processor.stall_power)
+  claim if fails { self == old self }
+  claim if succeeds {
+    result == @last_request == old @last_request + 1
+      and @now == now
+      and @pending is some(pending)
+      and pending.governor.tasks() == plan.tasks
+      and pending.governor.speeds == plan.speeds()
+  }
+
+  // The tasks that the plan lacks are told to leave, and nothing else changes yet.
+  claim @governor == old @governor and @speed == old @speed and @stall_end == old @stall_end
+  claim @running == old @running and @plan_number == old @plan_number
+  claim @processor == old @processor
+  claim if succeeds {
+    every task, before in old @progress {
+      stays = before.leaves_at is not none or has_id(plan.tasks, @governor.accounts[task].task.id)
+      @progress[task] == if stays { before } else { Progress { ..before, leaves_at: now } }
+    }
+  }
 
   if not @processor.is_compatible_with(plan.processor) { fail DifferentProcessor {} }
   @now = now
 
-  var pending = Pending.new(plan)
+  var origins = List<Size?>.filled(plan.tasks.size, none)
   positions = plan.positions_by_id()
   for task, account in @governor.accounts {
+    invariant @progress.size == (old @progress).size and origins.size == plan.tasks.size
+    invariant has_only(@releases, @progress.size)
+    invariant every at, progress in @progress {
+      before = (old @progress)[at]
+      stays = at >= task
+        or before.leaves_at is not none
+        or has_id(plan.tasks, @governor.accounts[at].task.id)
+      progress == (if stays { before } else { Progress { ..before, leaves_at: now } })
+        and @releases.time_of(at) == progress.next_release()
+    }
+
+    invariant every position, origin in origins {
+      id = plan.tasks[position].id
+      (if origin is some(at) { at < task and (old self).continues_as(at, id) })
+        and every at in 0..task {
+          if (old self).continues_as(at, id) { origin == at }
+        }
+    }
+
     edit progress = @progress[task]
     if progress.leaves_at is not none { continue }
     if account.task.id is some(id) and positions.get(id) is some(position) {
-      pending.origins[position] = task
+      prove every at in 0..task { @governor.accounts[at].task.id != id } by {
+        prove @governor.tasks()[at].id != @governor.tasks()[task].id
+      }
+
+      origins[position] = task
       continue
     }
 
     // A job whose time has come is still released, though `next` hasn't seen it yet.
     progress.leaves_at = now
-    if progress.beat() > now { @releases.set(task, no_time) }
+    if progress.next_beat() > now { @releases.set(task, no_time) }
   }
 
-  @pending = pending
+  @pending = Pending.new(plan, origins)
   @last_request += 1
   @last_request
 }
@@ -349,35 +465,78 @@ fn Scheduler.should_switch(self) -> Bool {
 
 // Puts the pending plan in force, at its steady speed.
 fn Scheduler.switch_plans(edit self) {
-  var pending = @pending.take() else panic("a request is pending")
+  proved require @running is none and @is_idle_at(@now)
+  proved require @pending is some(pending) and every progress in @progress {
+    pending.governor.steady_speed() == @speed
+      or @now + @processor.stall_ticks <= progress.next_release()
+  }
+
+  claim @now == old @now and @processor == old @processor and @running is none
+  claim @plan_number == @last_request == old @last_request and @has_taken_over_from(old self)
+  claim @speed == @governor.steady_speed() and @governor.holds_only_allowances()
+  claim @stall_end
+    == if @speed == old @speed { old @stall_end } else { @now + @processor.stall_ticks }
+  claim every progress in @progress {
+    progress.released == 0 and progress.offset >= max(@now, @stall_end)
+  }
+
+  pending = @pending.take() else panic("a request is pending")
   steady = pending.governor.steady_speed()
   if steady != @speed {
     @speed = steady
     @stall_end = @now + @processor.stall_ticks
   }
 
-  for task, origin in pending.origins {
-    edit progress = pending.progress[task]
-    if origin is some(earlier) {
-      progress.offset = @progress[earlier].beat()
-      progress.first_job = @progress[earlier].job_number()
-    } else {
-      progress.offset += max(@now, @stall_end)
-    }
+  Pending { governor, progress, releases, deadlines, origins } = take pending
+  earlier = replace(edit @progress, progress)
+  (@governor, @releases, @deadlines) = (governor, releases, deadlines)
+  @plan_number = @last_request
+  set_first_jobs(edit @progress, edit @releases, origins, earlier, max(@now, @stall_end))
+}
 
-    pending.releases.set(task, progress.offset)
+// Carries each continuing task's beat over, and counts each joining task's offset from `start`.
+fn set_first_jobs(
+  edit tasks: List<Progress>,
+  edit releases: Tournament,
+  origins: [Size?],
+  earlier: [Progress],
+  start: Int,
+) {
+  proved require origins.size == tasks.size and has_only(releases, tasks.size)
+  claim tasks.size == (old tasks).size and has_only(releases, tasks.size)
+  claim every task, progress in tasks {
+    progress.is_first_of((old tasks)[task], origins[task], earlier, start)
+      and releases.time_of(task) == progress.offset
   }
 
-  Pending { governor, progress, releases, deadlines, .. } = take pending
-  (@governor, @progress, @releases, @deadlines) = (governor, progress, releases, deadlines)
-  @plan_number = @last_request
+  for task, origin in origins {
+    invariant tasks.size == (old tasks).size and has_only(releases, tasks.size)
+    invariant every at, progress in tasks {
+      if at < task {
+        progress.is_first_of((old tasks)[at], origins[at], earlier, start)
+          and releases.time_of(at) == progress.offset
+      } else {
+        progress == (old tasks)[at]
+      }
+    }
+
+    edit progress = tasks[task]
+    if origin is some(at) {
+      progress.offset = earlier[at].next_beat()
+      progress.first_job = earlier[at].first_job + earlier[at].finished
+    } else {
+      progress.offset += start
+    }
+
+    releases.set(task, progress.offset)
+  }
 }
 
 // Releases every job whose time has come.
 fn Scheduler.release_jobs(edit self) {
   proved require @running is none and @now >= @stall_end
   claim @releases.earliest().time > @now
-  claim @governor.has_terms_of(old @governor)
+  claim @governor.has_terms_of(old @governor) and @has_plans_of(old self)
   claim every task, progress in old @progress {
     if progress.next_release() <= @now {
       @has_released(task, old self)
@@ -416,13 +575,16 @@ fn Scheduler.release_jobs(edit self) {
   }
 }
 
-fn Pending.new(plan: Plan) -> Pending {
+fn Pending.new(plan: Plan, take origins: List<Size?>) -> Pending {
+  proved require origins.size == plan.tasks.size
+  claim result.governor == plan.new_governor() and result.origins == origins
+
   Pending {
     governor: plan.new_governor(),
     progress: plan.tasks.map(Progress.of),
     releases: Tournament.new(plan.tasks.size),
     deadlines: Tournament.new(plan.tasks.size),
-    origins: List<Size?>.filled(plan.tasks.size, none),
+    origins,
   }
 }
 
@@ -430,11 +592,12 @@ fn Progress.of(task: Task) -> Progress {
   Progress { period: task.period, cycles: task.cycles, offset: task.offset }
 }
 
-// Returns the number of the task's next job to finish.
-internal fn Progress.job_number(self) -> Int { @first_job + @finished }
+// Returns when the task's next job would be released.
+fn Progress.next_beat(self) -> Int {
+  claim result == @beat()
 
-// Returns when the task's latest job is due, and the next is released unless the task has left.
-internal fn Progress.beat(self) -> Int { @offset + @released * @period }
+  @offset + @released * @period
+}
 
 // Returns how many of the task's jobs are due by this tick, even if `next` is yet to release some.
 internal fn Progress.jobs_due_by(self, now: Tick) -> Int {
@@ -446,6 +609,12 @@ internal fn Progress.jobs_due_by(self, now: Tick) -> Int {
 // These are the terms that claims use.
 
 internal spec fn Progress.has_job(self) -> Bool { @finished < @released }
+
+// The number of the task's next job to finish.
+internal spec fn Progress.job_number(self) -> Int { @first_job + @finished }
+
+// When the task's latest job is due, and the next is released unless the task has left.
+internal spec fn Progress.beat(self) -> Int { @offset + @released * @period }
 
 internal spec fn Progress.has_left(self) -> Bool { @leaves_at is some(tick) and tick < @beat() }
 
@@ -465,6 +634,11 @@ internal spec fn Scheduler.is_settled(self) -> Bool {
       and not @processor.is_cheaper_slowed(declared_by_waiting(@progress), @speed, needed))
 }
 
+// Whether only the first so many tasks have a time.
+spec fn has_only(times: Tournament, count: Int) -> Bool {
+  every task in count..times.size() { times.time_of(task) == no_time }
+}
+
 // A task counts once, however many jobs it has and however much they've executed.
 spec fn declared_by_waiting(tasks: [Progress]) -> Int {
   tasks.sum(progress => if progress.has_job() { progress.cycles } else { 0 })
@@ -479,5 +653,75 @@ spec fn Scheduler.is_unchanged(self, task: Int, before: Scheduler) -> Bool {
 spec fn Scheduler.has_released(self, task: Int, before: Scheduler) -> Bool {
   0 <= task < min(@progress.size, before.progress.size)
     and @progress[task].released > before.progress[task].released
-    and @progress[task].finished == before.progress[task].finished
+    and @progress[task] == Progress { ..before.progress[task], released: @progress[task].released }
+}
+
+internal spec fn Scheduler.has_plans_of(self, before: Scheduler) -> Bool {
+  @plan_number == before.plan_number
+    and @last_request == before.last_request
+    and @pending == before.pending
+}
+
+// Whether it would sleep at this tick.
+internal spec fn Scheduler.is_idle_at(self, now: Int) -> Bool {
+  @stall_end <= now
+    and every progress in @progress { not progress.has_job() and now < progress.next_release() }
+}
+
+internal spec fn Scheduler.has_switched_from(self, before: Scheduler) -> Bool {
+  @plan_number != before.plan_number
+}
+
+// Whether it has switched plans since then, and changed to the new steady speed.
+internal spec fn Scheduler.stalls_to_switch_from(self, before: Scheduler) -> Bool {
+  @has_switched_from(before) and @speed != before.speed and @speed == @governor.steady_speed()
+}
+
+// Whether the plan that was pending is in force, and each task's first job is where it should be.
+internal spec fn Scheduler.has_taken_over_from(self, before: Scheduler) -> Bool {
+  before.pending is some(pending)
+    and @governor.has_terms_of(pending.governor)
+    and (@stalls_to_switch_from(before) or before.speed == @governor.steady_speed())
+    and every task, progress in @progress {
+      declared = @governor.accounts[task].task
+      start = if @stalls_to_switch_from(before) { @stall_end } else { @now }
+      before.leads_to(progress, declared, start)
+    }
+}
+
+// A task that continues goes on from its last deadline, and one that joins starts from job 0.
+spec fn Scheduler.leads_to(self, progress: Progress, declared: Task, start: Int) -> Bool {
+  (every task, earlier in @progress {
+    if @continues_as(task, declared.id) {
+      progress.offset == earlier.beat() and progress.first_job == earlier.job_number()
+    }
+  })
+    and ((any task in 0..@progress.size { @continues_as(task, declared.id) })
+      or (progress.offset == start + declared.offset and progress.first_job == 0))
+}
+
+spec fn Scheduler.continues_as(self, task: Int, id: Int?) -> Bool {
+  id is not none
+    and @governor.accounts.get(task)?.task.id == id
+    and @progress.get(task) is some(progress)
+    and progress.leaves_at is none
+}
+
+spec fn has_id(tasks: [Task], id: Int?) -> Bool {
+  id is not none and tasks.any(task => task.id == id)
+}
+
+spec fn Progress.is_first_of(
+  self,
+  fresh: Progress,
+  origin: Size?,
+  earlier: [Progress],
+  start: Int,
+) -> Bool {
+  self == Progress { ..fresh, offset: @offset, first_job: @first_job }
+    and if origin is some(at) {
+      at < earlier.size and @offset == earlier[at].beat() and @first_job == earlier[at].job_number()
+    } else {
+      @offset == start + fresh.offset and @first_job == fresh.first_job
+    }
 }

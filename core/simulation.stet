@@ -1,7 +1,8 @@
 // Runs a plan on a simulated processor, and reports its speeds and its energy.
 
 import ./device {
-  Device, Span, Summary, ask, cycles_for, due_jobs_are_done, is_job_of, is_within_budget,
+  Device, Span, Summary, ask, cycles_for, due_jobs_have_started, is_job_of, is_later,
+  is_within_budget, unfinished_job_is_last,
 }
 import ./governor { Cycles }
 import ./plan { Plan }
@@ -21,11 +22,14 @@ pub fn run<E>(
   // The spans cover the run with no gap or overlap, and the processor could have done each of them.
   claim if succeeds { covers(result.timeline, duration) }
   claim if succeeds {
-    every span in result.timeline { span.is_possible(plan) }
+    every span in result.timeline { span.is_possible(plan, requests) }
   }
 
   // If no job needs more than its task declared, none runs past its deadline.
-  claim if succeeds { (result.summary.overruns == 0) == is_within_budget(plan) }
+  claim if succeeds {
+    (result.summary.overruns == 0) == is_within_budget(plan, requests)
+  }
+
   claim if succeeds and result.summary.overruns == 0 {
     result.summary.missed_deadlines == 0 and every span in result.timeline { span.is_on_time() }
   }
@@ -41,8 +45,8 @@ pub fn run<E>(
     }
   }
 
-  // No job is left out, and none is made up.
-  claim if succeeds and result.summary.overruns == 0 {
+  // No job is made up, and if nothing is requested, none is left out.
+  claim if succeeds and result.summary.overruns == 0 and requests.is_empty() {
     every job: Job {
       if is_job_of(plan, job) and job.deadline <= duration { ask(job) returned _ }
     }
@@ -58,12 +62,12 @@ pub fn run<E>(
 
   var device = Device.new(plan, requests), timeline = List<Span>()
   while device.now < duration {
-    invariant device.plan == plan and device.now <= duration and covers(timeline, device.now)
+    invariant device.plan == plan and device.requests == requests
+    invariant device.now <= duration and covers(timeline, device.now)
     invariant device.totals.energy == energy_of(timeline, plan.processor)
-    invariant (device.totals.overruns == 0) == is_within_budget(plan)
-    invariant every span in timeline {
-      span.is_possible(plan) and (device.totals.overruns > 0 or span.is_on_time())
-    }
+    invariant (device.totals.overruns == 0) == is_within_budget(plan, requests)
+    invariant every span in timeline { span.is_possible(plan, requests) }
+    invariant device.totals.overruns > 0 or every span in timeline { span.is_on_time() }
 
     invariant every job: Job { device.has_started(job) or not has_run(timeline, job) }
 
@@ -72,22 +76,32 @@ pub fn run<E>(
     }
 
     invariant every job: Job {
-      if device.has_started(job) { ask(job) returned _ } else { executed(timeline, job) == 0 }
+      ask(job) returned _
+        or (executed(timeline, job) == 0 and (device.is_past(job) or not device.has_started(job)))
     }
 
     if device.advance(duration, cycles_of) is some(span) { add_span(edit timeline, span) }
   }
 
   prove every job: Job {
-    if device.totals.overruns == 0 and is_job_of(plan, job) and job.deadline <= duration {
-      device.has_started(job) and device.left_of(job) == 0
+    if requests.is_empty()
+        and device.totals.overruns == 0
+        and is_job_of(plan, job)
+        and job.deadline <= duration {
+      device.has_started(job) and not device.is_past(job)
     }
   } by {
-    due_jobs_are_done(device, job)
+    due_jobs_have_started(device, job)
   }
 
   prove every job: Job {
-    device.left_of(job) == 0 or (device.left_of(job) > 0 and is_last_of_its_task(timeline, job))
+    if device.left_of(job) != 0 {
+      device.left_of(job) > 0
+        and is_last_of_its_task(timeline, job)
+        and (device.totals.overruns > 0 or duration < job.deadline)
+    }
+  } by {
+    unfinished_job_is_last(device, job)
   }
 
   Run { timeline, summary: device.summary() }
@@ -115,10 +129,12 @@ fn add_span(edit timeline: List<Span>, span: Span) {
   }
 
   claim every plan: Plan {
-    if covers(old timeline, span.start)
-        and span.is_possible(plan)
-        and (old timeline).all(each => each.is_possible(plan)) {
-      every each in timeline { each.is_possible(plan) }
+    every requests: List<Request> {
+      if covers(old timeline, span.start)
+          and span.is_possible(plan, requests)
+          and (old timeline).all(each => each.is_possible(plan, requests)) {
+        every each in timeline { each.is_possible(plan, requests) }
+      }
     }
   }
 
@@ -140,15 +156,16 @@ pub fn simulate<E>(
   cycles_of: fn(Job) -> Cycles fails E,
   visit: fn(Span) fails E,
 ) -> Summary fails E {
-  claim if succeeds { (result.overruns == 0) == is_within_budget(plan) }
+  claim if succeeds { (result.overruns == 0) == is_within_budget(plan, requests) }
   claim if succeeds and result.overruns == 0 { result.missed_deadlines == 0 }
   claim before tell(span) {
-    span.is_possible(plan) and (span.is_on_time() or not is_within_budget(plan))
+    span.is_possible(plan, requests) and (span.is_on_time() or not is_within_budget(plan, requests))
   }
 
   var device = Device.new(plan, requests)
   while device.now < duration {
-    invariant device.plan == plan and (device.totals.overruns == 0) == is_within_budget(plan)
+    invariant device.plan == plan and device.requests == requests
+    invariant (device.totals.overruns == 0) == is_within_budget(plan, requests)
 
     if device.advance(duration, cycles_of) is some(span) { tell(span, visit) }
   }
@@ -177,7 +194,7 @@ spec fn executed(timeline: [Span], job: Job) -> Int {
 
 spec fn is_last_of_its_task(timeline: [Span], job: Job) -> Bool {
   every other: Job {
-    if has_run(timeline, other) and other.task == job.task { other.number <= job.number }
+    if has_run(timeline, other) { not is_later(other, job) }
   }
 }
 

@@ -7,9 +7,44 @@ spec fn is_in_step(scheduler: Scheduler, work: [Work], now: Int) -> Bool {
   scheduler.now <= now
     and work.size == scheduler.progress.size
     and every task, progress in scheduler.progress {
-      (work[task].started_jobs == progress.finished and work[task].left == 0)
-        or (work[task].started_jobs == progress.finished + 1 and progress.has_job())
+      (work[task].started_jobs == progress.job_number() and work[task].left == 0)
+        or (work[task].started_jobs == progress.job_number() + 1 and progress.has_job())
     }
+}
+
+spec fn is_for(governor: Governor, plan: Plan) -> Bool {
+  governor.tasks() == plan.tasks and governor.speeds == plan.speeds()
+}
+
+// Whether it's on the beat of one of the tasks that are in force.
+spec fn is_job_in(scheduler: Scheduler, job: Job) -> Bool {
+  opaque
+
+  job.plan == scheduler.plan_number
+    and scheduler.progress.get(job.task) is some(progress)
+    and job.id == scheduler.governor.tasks().get(job.task)?.id
+    and job.number >= progress.first_job
+    and job.deadline == progress.offset + (job.number - progress.first_job + 1) * progress.period
+}
+
+proof fn has_same_jobs(after: Scheduler, before: Scheduler) {
+  require after.plan_number == before.plan_number, after.governor.tasks() == before.governor.tasks()
+  require after.progress.size == before.progress.size,
+    every task, progress in before.progress {
+      after.progress[task].offset == progress.offset
+        and after.progress[task].first_job == progress.first_job
+        and after.progress[task].period == progress.period
+    }
+
+  claim every job: Job { is_job_in(after, job) == is_job_in(before, job) }
+}
+
+proof fn running_job_is_unique(scheduler: Scheduler, job: Job) {
+  require scheduler.running == job
+  claim every other: Job {
+    (other == job)
+      == (is_job_in(scheduler, other) and other.task == job.task and other.number == job.number)
+  }
 }
 
 // The ledger says just what the scheduler and the jobs do.
@@ -46,55 +81,91 @@ spec fn share_of(account: Account, progress: Progress, work: Work) -> Share {
     weight: account.weight,
     budget: account.budget,
     held: account.held,
-    deadline: progress.next_release(),
+    deadline: progress.beat(),
     has_job: progress.has_job(),
-    supplied: if work.started_jobs > progress.finished { work.required - work.left } else { 0 },
+    supplied: if work.started_jobs > progress.job_number() { work.required - work.left } else { 0 },
+    leaves_at: if progress.leaves_at is some(tick) { tick } else { none },
   }
+}
+
+spec fn shares_of(scheduler: Scheduler, work: [Work]) -> [Share] {
+  require work.size == scheduler.progress.size
+
+  range_list(0, work.size).map(task => {
+    share_of(scheduler.governor.accounts[task], scheduler.progress[task], work[task])
+  })
 }
 
 spec fn is_on_time(ledger: Ledger) -> Bool {
   every share in ledger.shares { not share.has_job or ledger.now < share.deadline }
 }
 
-spec fn first_ledger(scheduler: Scheduler) -> Ledger {
-  require scheduler.now == 0,
-    scheduler.stall_end == 0,
-    scheduler.speed == scheduler.governor.speed()
+// Starts a ledger for a plan that has just come into force. Its first jobs are released at once,
+// unless the switch has begun a stall. They may then begin one of their own.
+spec fn first_ledger(
+  scheduler: Scheduler,
+  earlier_stall_end: Int,
+  stalls_to_switch: Bool,
+) -> Ledger {
+  require earlier_stall_end <= scheduler.now
+  require stalls_to_switch
+    or scheduler.stall_end == earlier_stall_end
+    or (scheduler.stall_end == scheduler.now + scheduler.governor.stall_ticks
+      and scheduler.speed == scheduler.governor.speed())
   require every progress in scheduler.progress {
-    progress.finished == 0 and progress.released == Int(progress.offset == 0)
+    progress.offset >= scheduler.now
+      and (not stalls_to_switch or progress.offset >= scheduler.stall_end)
+      and progress.finished == 0
+      and progress.released == Int(progress.offset == scheduler.now and not stalls_to_switch)
+      and progress.leaves_at is none
   }
 
-  claim mirrors(result, scheduler, List.filled(scheduler.progress.size, Work {}), 0)
+  claim mirrors(result, scheduler, first_work(scheduler.progress), scheduler.now)
   claim result.is_sound() and is_on_time(result)
 
-  shares = scheduler.governor.accounts.map(account => Share {
-    period: account.task.period,
-    weight: account.weight,
-    budget: account.budget,
-    held: account.held,
-    deadline: account.task.offset,
+  now = scheduler.now
+  stall_end = if stalls_to_switch { scheduler.stall_end } else { earlier_stall_end }
+  shares = range_list(0, scheduler.progress.size).map(task => Share {
+    period: scheduler.progress[task].period,
+    weight: scheduler.governor.accounts[task].weight,
+    budget: scheduler.governor.accounts[task].budget,
+    held: scheduler.governor.accounts[task].held,
+    deadline: scheduler.progress[task].offset,
     has_job: false,
     supplied: 0,
+    leaves_at: none,
   })
 
-  empty = Ledger {
-    terms: terms_of(scheduler.governor),
-    shares,
-    now: 0,
-    stall_end: 0,
-    may_stall: false,
-  }
-
+  empty = Ledger { terms: terms_of(scheduler.governor), shares, now, stall_end, may_stall: true }
+  same_budgets(shares, scheduler.governor.accounts)
   ledger.starts_sound(empty)
-  empty.release()
+  if stalls_to_switch { return empty }
+  if scheduler.stall_end == stall_end { empty.release() } else { empty.release().begin_stall() }
+}
+
+proof fn same_budgets(shares: [Share], accounts: [Account]) {
+  require shares.size == accounts.size,
+    every task, share in shares {
+      share.budget == accounts[task].budget and share.weight == accounts[task].weight
+    }
+
+  claim shares.sum(share => share.budget * share.weight)
+    == accounts.sum(account => account.budget * account.weight)
+}
+
+// A stall that the ledger has no room for would be one that nothing has called for.
+proof fn has_no_cause_to_stall(book: Ledger, scheduler: Scheduler, work: [Work], now: Tick) {
+  require mirrors(book, scheduler, work, now), book.is_sound(), is_on_time(book)
+  require book.stall_end <= now
+  claim book.release().may_stall
+    or (scheduler.is_settled()
+      and scheduler.progress.all(progress => now < progress.next_release()))
 }
 
 proof fn nothing_is_due(book: Ledger, scheduler: Scheduler, work: [Work], now: Tick) {
   require mirrors(book, scheduler, work, now), book.is_sound()
   claim is_on_time(book)
-  claim every progress in scheduler.progress {
-    now < progress.offset + (progress.finished + 1) * progress.period
-  }
+  claim every progress in scheduler.progress { is_ahead(progress, now) }
 
   ledger.is_released_in_time(book)
   prove every task, share in book.shares { not share.has_job or now < share.deadline } by {

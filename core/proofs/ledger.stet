@@ -66,7 +66,7 @@ proof fn waiting_costs(share: Share, terms: Terms, now: Int, ticks: Int, horizon
 
   spec growth = share.shortfall(terms, now + ticks, horizon) - share.shortfall(terms, now, horizon)
   claim growth <= ticks * (share.budget * share.weight)
-  claim if now + ticks <= share.deadline { growth <= ticks * (share.held * share.weight) }
+  claim if share.is_quiet_before(now + ticks) { growth <= ticks * (share.held * share.weight) }
 }
 
 // If any job is due by the horizon then the one that runs is, and it gets all that's reserved.
@@ -165,8 +165,15 @@ proof fn release_stays_on_track(ledger: Ledger, horizon: Int) {
   if after.has_job_due_by(horizon) {
     prove after.shares.sum(share => share.shortfall(terms, now, horizon))
       == shares.sum(share => share.released_by(now).shortfall(terms, now, horizon))
-    if shares.find_where(share => share.deadline <= now) is some(first) {
+    if shares.find_where(share => not share.is_quiet_before(now + 1)) is some(first) {
       release_pays(shares[first], terms, now, horizon)
+      prove every share in shares {
+        share.released_by(now).shortfall(terms, now, horizon)
+          <= share.shortfall(terms, now, horizon)
+      } by {
+        release_pays(share, terms, now, horizon)
+      }
+
       sum_falls(
         shares,
         first,
@@ -189,20 +196,24 @@ proof fn release_stays_on_track(ledger: Ledger, horizon: Int) {
 // but its task is then no longer counted.
 proof fn release_pays(share: Share, terms: Terms, now: Int, horizon: Int) {
   require now < horizon,
-    now < share.deadline + share.period,
+    share.has_left() or now < share.deadline + share.period,
     not share.has_job or now < share.deadline
   require share.weight >= 1, share.budget >= 0, share.weight * share.period >= terms.scale
   require terms.scale >= 1, terms.stall_cycles() >= 0
   claim share.released_by(now).shortfall(terms, now, horizon)
     <= share.shortfall(terms, now, horizon)
-      - if share.deadline <= now { terms.stall_cost() } else { 0 }
+      - if share.is_quiet_before(now + 1) { 0 } else { terms.stall_cost() }
 }
 
 // This is what the standing allowance is for. When work for the horizon begins, a whole period lies
 // ahead, which has room for a stall by each other task.
 proof fn idle_has_room(ledger: Ledger, woken: Int, horizon: Int) {
   require ledger.is_admitted(), not ledger.has_job_due_by(horizon), 0 <= woken < ledger.shares.size
-  require every share in ledger.shares { ledger.now <= share.deadline + ledger.terms.stall_ticks }
+  require every share in ledger.shares {
+    share.is_quiet_before(ledger.now - ledger.terms.stall_ticks)
+  }
+
+  require not ledger.shares[woken].has_left()
   require ledger.shares[woken].deadline + ledger.shares[woken].period <= horizon
   claim ledger.shares.sum(share => share.shortfall(ledger.terms, ledger.now, horizon))
       - ledger.terms.standing * (horizon - ledger.now)
@@ -221,6 +232,11 @@ proof fn idle_has_room(ledger: Ledger, woken: Int, horizon: Int) {
     _ => terms.stall_cost(),
     share => share.budget * share.weight,
   )
+}
+
+proof fn same_sums(after: [Share], before: [Share], f: fn(Share) -> Int) {
+  require after.size == before.size, every at, share in before { f(after[at]) == f(share) }
+  claim after.sum(f) == before.sum(f)
 }
 
 proof fn sum_falls(

@@ -287,3 +287,10 @@ test "a task can join at the last tick, with the largest offset" {
   _ = scheduler.request(1 << 60, Plan.admit(chip, [Task { ..audio, offset: 1 << 60 }]))
   expect scheduler.next(1 << 60) == Step { action: :sleep, speed: slow, until: 1 << 61 }
 }
+
+test "a switch stalls for a speed with the same rate and another power" {
+  var scheduler = start([])
+  cheaper = Speed { ..slow, power: 99 }
+  _ = scheduler.request(5, Plan.admit(Processor { ..chip, speeds: [cheaper, fast] }, []))
+  expect scheduler.next(5) == Step { action: :stall, speed: cheaper, until: 15 }
+}

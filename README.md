@@ -1,5 +1,5 @@
 # slowdown
-A Stet package that schedules periodic tasks by earliest deadline, and lowers the processor's speed when jobs finish under budget. It allows for the time and the energy of the stall at each change of speed, and skips speeds where finishing quickly and sleeping would cost less.
+A Stet package that schedules periodic tasks by earliest deadline, and lowers the processor's speed when jobs finish under budget. It allows for the time and the energy of the stall at each change of speed, and skips speeds where finishing quickly and sleeping would cost less. It can switch from one set of tasks to another while it runs.
 
 Add it with `stet add DIR power/slowdown`. Then:
 
@@ -26,16 +26,19 @@ fn main() {
 }
 ```
 
-It ends by printing `149480 against 173160`. demo/main.stet is a podcast player, which `stet run demo/main.stet` runs. If your program calls `run` or `simulate`, its first release spends about half a minute proving their claims.
+It ends by printing `149480 against 173160`. demo/main.stet is a podcast player with a pause and a lighter mode, which `stet run demo/main.stet` runs. If your program runs a simulation, its first release spends about half a minute proving their claims.
 
 | Call | What it does |
 |-|-|
-| `Plan.admit(processor, tasks)` | Admits the tasks, or fails. The plan has `speeds()` and `is_steady()`. |
+| `Plan.admit(processor, tasks)` | Admits the tasks, or fails with `Overloaded` or `DuplicateId`. The plan has `speeds()` and `is_steady()`. |
 | `run(plan, duration, cycles_of)` | Simulates it, and returns a timeline and a summary of jobs, misses and energy. |
 | `simulate(plan, duration, cycles_of, visit)` | The same, but passes each span to `visit` and keeps none. |
+| `run_with_requests(plan, requests, …)`, `simulate_with_requests(plan, requests, …)` | The same two, with switches of plan. |
 | `Scheduler.new(plan)` | Returns a scheduler for a real device. |
 | `scheduler.next(now)` | Says whether to run a job, stall or sleep, at what speed and until when. |
 | `scheduler.finish(used)` | Reports that the running job has ended, and reclaims its unused cycles. |
+| `scheduler.request(now, plan)` | Asks to switch plans, and returns the new plan's number. |
+| `scheduler.plan_number`, `scheduler.is_pending()` | Say which plan is in force, and whether a request is waiting. |
 
 Time is in ticks of your choice, a speed is a whole number of cycles per tick, and power is energy per tick. A task releases a job at its `offset` and once in each period after that, and a job is due at the next release.
 
@@ -58,16 +61,52 @@ while device.is_on() {
 }
 ```
 
-A job that ends inside a tick keeps the rest of that tick. Going back in time, or calling `finish` with no job running, panics. With no tasks, the step's `until` is `Int.max_value()`, which is past the last tick.
+A job that ends inside a tick keeps the rest of that tick. Going back in time, or calling `finish` with no job running, panics. If no task has a release to come, the step's `until` is `Int.max_value()`, which is past the last tick.
 
 **Decisions, preemptions and waking up are taken to cost nothing,** so you have to pay for them. If they take up to d ticks each time round that loop, and there are n tasks, add (2n + 2) × d ticks' worth of cycles at full speed to each task's `cycles`. Add the same to each `used`, or `finish` gives them back. That covers a decision at the job's release and at its end, one at a release by each other task, and one after the stall that each of those may cause. It doesn't cover asking before `until`.
+
+## Switching plans
+Admit a plan for each mode, and give a task the same `id` in each plan that it belongs to. No two tasks in a plan may share one. Then make a request in the device's loop, just before it asks for a step. Whatever changes the mode should also end `wait_until` and `run_until` early, since a switch can only happen in a call of `next`.
+
+```stet
+decode = Task { period: 1000, cycles: 50_000, id: 1 }
+display = Task { period: 3000, cycles: 60_000, id: 2 }
+playing = Plan.admit(chip, [decode, display])
+paused = Plan.admit(chip, [display])
+
+var scheduler = Scheduler.new(playing), is_paused = false
+device.set_speed(scheduler.speed)
+while device.is_on() {
+  if device.take_press() {
+    is_paused = not is_paused
+    _ = scheduler.request(device.now(), if is_paused { paused } else { playing })
+  }
+
+  step = scheduler.next(device.now())
+  // Follow the step as above.
+}
+```
+
+The first plan is number 0, and accepted requests are numbered from 1. A job has its task's `id`, and its `plan`'s number. Its `task` is a position in that plan's list, so tell tasks apart by `id`. A request fails with `DifferentProcessor`, and changes nothing, unless its plan's processor has the same full speed, sleep power, stall ticks and stall power.
+
+- A task *continues* if the requested plan has its id. It releases its next job when it would have anyway, and its job numbers go on. From the switch, its jobs have the new period and cycles. The new offset is ignored.
+- Every other task *leaves*. It releases no job after the request's tick, and its earlier jobs run as ever. It stays gone even if a later request replaces this one, so a later plan with its id has it join afresh.
+- The plan's other tasks *join*. Each releases job 0 at the switch's tick, plus the stall if there was one, plus its offset.
+
+The request is pending until the first tick at which the processor would otherwise sleep, and the switch's stall would end no later than every continuing task's next release. The processor then stalls into the new plan's steady speed, whether or not that pays, unless it's already there. From then on, all the rules below apply to the new plan. Until its next release, each task reserves only its allowance.
+
+**If no such gap comes, the request stays pending,** and the tasks that were told to leave stay gone. That happens if the continuing tasks never leave the processor idle for the length of a stall. One that takes 991 of every 1,000 ticks holds up a stall of 10 for good. So watch `is_pending()`, or simulate your modes first.
+
+**Switching takes time that nothing reserves.** `request` allocates, and passes over both plans' tasks. The decision that switches passes over the new tasks, and frees the old plan's memory. The advice on the cost of decisions doesn't cover those two calls.
+
+To simulate it, pass a list of `Request { tick, plan }` to `run_with_requests` or `simulate_with_requests`. Each is made before its tick's decisions. They fail with `BadRequest` before anything runs, if the ticks don't rise strictly or a request would be refused. The timeline and the summary cover the whole run, and a job that was never released isn't a miss. `summary.switch_ticks` has the tick at which each request took effect, or none if it didn't.
 
 ## How it chooses a speed
 A speed is *skipped* if finishing faster and sleeping would cost no more. There are two tests:
 - Its cost per cycle, which is (its power − sleep power) / its rate, is no less than that of a faster speed.
 - The declared jobs cost no less there than at a faster speed that isn't skipped. That cost is (its power − sleep power) × the sum, over the tasks, of a job's whole ticks / its period. This test is left out if there are no tasks, and rounds as admission does if the periods' least common multiple is above 2^62.
 
-A plan's *steady speed* is the slowest speed that isn't skipped and that the set fits in. It's the last of `plan.speeds()`, so nothing runs faster.
+A plan's *steady speed* is the slowest speed that isn't skipped and that the set fits in. It's the last of `plan.speeds()`, so nothing runs faster under that plan.
 
 Each task reserves its declared cycles per period from a job's release, and only the cycles that the job used once it has ended. The demand calls for the slowest of the plan's speeds that covers the total. So the saving comes from the jobs that run after a short one, and a task that's alone gains nothing from finishing early.
 
@@ -91,33 +130,38 @@ speeds = chip.speeds.filter(speed => speed.rate >= steady.rate)
 held = Plan.admit(Processor { ..chip, speeds }, tasks)
 ```
 
-**Why no deadline is missed.** Suppose that a job is the first to miss. Take the longest interval that ends at its deadline, and throughout which some job that's due by then is waiting or running. The processor spends it on stalls and on m jobs, whose periods all lie inside it. Each stall after the first follows a release or the end of a job. There are m releases and at most m - 1 ends for those jobs, and for n tasks, at most n - 1 releases of jobs that are due later. That makes at most 2m + n - 1 stalls, which the allowances cover, since the interval is no shorter than the shortest period. Each job also had its own cycles and its last tick reserved over its period, and the speed never fell below the total. So every job was supplied with all its cycles, and none missed. core/ledger.stet has the form of this argument that the prover checks.
+**Why no deadline is missed.** Suppose that a job is the first to miss. Take the longest interval that ends at its deadline, and throughout which some job that's due by then is waiting or running. The processor spends it on stalls and on m jobs, whose periods all lie inside it. Each stall after the first follows a release or the end of a job. There are m releases and at most m - 1 ends for those jobs, and for n tasks, at most n - 1 releases of jobs that are due later. That makes at most 2m + n - 1 stalls, which the allowances cover, since the interval is no shorter than the shortest period. Each job also had its own cycles and its last tick reserved over its period, and the speed never fell below the total. So every job was supplied with all its cycles, and none missed. core/ledger.stet has the form of this argument that the prover checks. A task that leaves keeps what it reserved until the switch, and no job is left over at a switch, so the argument starts afresh for each plan.
 
 ## What's proved, and what's tested
 Each proof is for calls that return.
 
-Proved of a run (core/simulation.stet):
-- **An admitted set misses no deadline,** stalls included. If `cycles_of` never answers with more than a task declared, every job that's due by the end has had all its cycles, none runs past its deadline, and the summary counts no miss and no overrun. If any answer is larger, the count of overruns is above 0.
-- **Once a job has started, its spans add up to exactly the cycles that it needed,** even after an overrun. Only the last job that a task ran can have fewer, and none has more.
-- The timeline has no gap or overlap, and uses only the plan's speeds. No job runs before its release, or executes more cycles than its speed supplies.
+Proved of a run, with or without requests (core/simulation.stet):
+- **An admitted set misses no deadline,** stalls included, whatever is requested and whenever. If `cycles_of` never answers with more than a task declared, every job that has started and is due by the end has had all its cycles, none runs past its deadline, and the summary counts no miss and no overrun. If any answer is larger, the count of overruns is above 0.
+- Within the declared cycles and with no requests, every job that's due by the end has started. With requests, that rests on the scheduler's claims below, and is only tested of a whole timeline.
+- **Once a job has started, its spans add up to exactly the cycles that it needed,** even after an overrun, or if its task leaves. Only the last job that a task ran, under the last plan to run any, can have fewer, and none has more.
+- The timeline has no gap or overlap, and uses only the plans' speeds. A job runs at one of its own plan's. No job runs before its release, or executes more cycles than its speed supplies.
 - The summary's `energy` is that of the timeline.
 - Each step of the simulated processor is reported at the scheduler's speed, and each change of speed as a stall of the declared length. That they still are once the timeline has joined them is only tested.
 - For `simulate`, less is proved: within the declared cycles it counts no miss, and no span that it passes on is late. It takes the same steps as `run`, but that it passes on every span, and that its energy adds up, is only tested.
 
-Proved of the scheduler, however it's driven (core/scheduler.stet and core/governor.stet):
+Proved of the scheduler, however it's driven (core/scheduler.stet, core/switching.stet and core/governor.stet):
 - **The speed of every step covers the demand that's reserved then,** and a job runs at the slowest of the plan's speeds that does, unless slowing down to that wouldn't pay. The running total always equals the sum of the reservations.
-- **The speed is never lowered unless the waiting jobs, as declared, would save more than two stalls cost.** The comparison is exact for all values, and the running sum of their cycles never drifts.
-- Every step is at one of the plan's speeds.
-- An unfinished job has all its declared cycles reserved. After `finish(used)`, its task keeps `used` and the job's allowance, up to what it had, or all of that if its next job is already waiting. Only a release or a `finish` changes a reservation, and only that task's.
+- **The speed is never lowered unless the waiting jobs, as declared, would save more than two stalls cost,** or a switch goes to the new steady speed. The comparison is exact for all values, and the running sum of their cycles never drifts.
+- Every step is at one of the speeds of the plan in force.
+- An unfinished job has all its declared cycles reserved. After `finish(used)`, its task keeps `used` and the job's allowance, up to what it had, or all of that if its next job is already waiting. But for a switch, only a release or a `finish` changes a reservation, and only that task's.
 - The job that runs has the earliest deadline of those that are released and unfinished, and the processor never sleeps while there's one.
 - Every change of speed is a stall of the declared length. Until it ends, `next` answers with that same stall, however early you ask.
-- `next` always ends. It and `finish` never allocate, which is checked of this project's native build.
+- A request is refused just if its processor differs in one of the four ways, and then changes nothing. Otherwise the tasks whose ids it lacks are told to leave, and no other is. They release no job after that tick.
+- **A switch waits until every released job has finished,** and its stall delays no release. It goes to the plan that was requested last. The processor only sleeps with a request pending if the stall would delay a continuing task's release.
+- **A continuing task keeps its beat.** Its first job under the new plan is released at the deadline of the one before, and has the next number. A joining task starts with job 0, at its offset from the switch or the end of its stall. Until then, each reserves only its allowance.
+- `next` always ends. It and `finish` never allocate, even in a switch, which is checked of this project's native build.
 
 Proved of admission (core/plan.stet):
+- It fails with `DuplicateId` just if two tasks share an id.
 - A plan has no speed at which finishing faster and sleeping would cost less per cycle.
 
 Also proved of admission, if the periods' least common multiple is at most 2^62:
-- A set is admitted if its jobs' ticks fit at full speed.
+- A set with no repeated id is admitted if its jobs' ticks fit at full speed.
 - **A plan has no speed above its steady speed,** and none that's skipped. Unless it's steady, it has every other speed up to its fastest.
 - If there are tasks, their declared jobs and the sleep between them cost less at each of a plan's speeds than at any faster speed that isn't skipped, such as full speed.
 
@@ -127,15 +171,16 @@ Where the proofs stop:
 
 Only tested, mostly against a plain model that takes one tick at a time:
 - Which sets are steady, and so that any set reclaims at all. Also admission with larger common multiples, and that no more is reserved than the rules above call for.
-- That if every task starts at tick 0 and every job needs all its declared cycles, a run stays at the steady speed, and over a common multiple of the periods costs no more than full speed.
-- The way to hold a set at its steady speed, and the words of a refusal.
+- That if every task starts at tick 0 and every job needs all its declared cycles, a run with no requests stays at the steady speed, and over a common multiple of the periods costs no more than full speed.
+- The way to hold a set at its steady speed, the words of a refusal, and which id or request it names.
+- That a simulation checks its requests first and makes each at its tick, and `switch_ticks`. Also that the plan in force sets the speed of a sleep or a stall in the timeline.
 - Which of two jobs with the same deadline runs, that `cycles_of` is asked only once for each job, and that the helper `ask` passes its answer on unchanged.
 - `full_speed_energy`, the counts of finished jobs and changes of speed, and just how many overruns and misses there are once a job has overrun.
 - That the other calls finish, that valid input never makes one panic, and that the wrappers in slowdown.stet pass their arguments on. Indexes and sums that aren't proved safe are checked at run time.
 
-Tests also try the three promises on the fullest sets that are admitted, on patterns that cause the most stalls, and for deadlines and cycles, on a set of 100,000 tasks.
+Tests also try the three promises on the fullest sets that are admitted, on patterns that cause the most stalls, and for deadlines and cycles, on a set of 100,000 tasks. They try deadlines, beats and cycles across switches between such sets too.
 
 An importer proves the claims again, without proofs/found/. test/importer.sh checks that the first example can be released that way. After a change to core/, also run slow/importers.sh, which tries other importers.
 
 ## Speed
-A release or the end of a job takes O(log tasks) steps, and choosing a speed takes no division. However late `next` is called, all of a task's overdue jobs are released in one go. bench/main.stet simulates ten million jobs. On one core, a job took about 55 ns with 4 tasks, 75 ns with 1,000, and 700 ns with a million, which need 270 MB.
+A release or the end of a job takes O(log tasks) steps, and choosing a speed takes no division. However late `next` is called, all of a task's overdue jobs are released in one go. Only a request and the decision that switches pass over the tasks, in O(tasks × log tasks) steps. With 1,000 tasks they took 76 µs and 10 µs, and with a million, 230 ms and 30 ms. bench/main.stet simulates ten million jobs. On one core, a job took about 55 ns with 4 tasks, 75 ns with 1,000, and 700 ns with a million, which need 360 MB.

@@ -62,6 +62,7 @@ pub fn run<E>(
 
   var device = Device.new(plan, requests), timeline = List<Span>()
   while device.now < duration {
+    // The prover can find these six itself, but only by a long search that each importer repeats.
     invariant device.plan == plan and device.requests == requests
     invariant device.now <= duration and covers(timeline, device.now)
     invariant device.totals.energy == energy_of(timeline, plan.processor)
@@ -164,7 +165,6 @@ pub fn simulate<E>(
 
   var device = Device.new(plan, requests)
   while device.now < duration {
-    invariant device.plan == plan and device.requests == requests
     invariant (device.totals.overruns == 0) == is_within_budget(plan, requests)
 
     if device.advance(duration, cycles_of) is some(span) { tell(span, visit) }

@@ -72,7 +72,6 @@ pub fn Scheduler.request(edit self, now: Tick, plan: Plan) -> Size fails Differe
   var origins = List<Size?>.filled(plan.tasks.size, none)
   positions = plan.positions_by_id()
   for task, account in @governor.accounts {
-    invariant @progress.size == (old @progress).size and origins.size == plan.tasks.size
     invariant has_only(@releases, @progress.size)
     invariant every at, progress in @progress {
       before = (old @progress)[at]
@@ -174,16 +173,6 @@ fn set_first_jobs(
   }
 
   for task, origin in origins {
-    invariant tasks.size == (old tasks).size and has_only(releases, tasks.size)
-    invariant every at, progress in tasks {
-      if at < task {
-        progress.is_first_of((old tasks)[at], origins[at], earlier, start)
-          and releases.time_of(at) == progress.offset
-      } else {
-        progress == (old tasks)[at]
-      }
-    }
-
     edit progress = tasks[task]
     if origin is some(at) {
       progress.offset = earlier[at].next_beat()

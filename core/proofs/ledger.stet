@@ -92,12 +92,6 @@ proof fn run_stays_on_track(ledger: Ledger, task: Int, rate: Int, ticks: Int, ho
       ticks,
     )
     supply_pays(shares[task], terms, now + ticks, ticks * rate, horizon)
-    sum_with(
-      shares,
-      task,
-      after.shares[task],
-      share => share.shortfall(terms, now + ticks, horizon),
-    )
     prove after.shortfall(horizon) <= ledger.shortfall(horizon)
   }
 }
@@ -220,10 +214,6 @@ proof fn idle_has_room(ledger: Ledger, woken: Int, horizon: Int) {
     <= 2 * ledger.terms.stall_cost()
 
   Ledger { terms, shares, now, .. } = ledger
-  prove every share in shares {
-    share.shortfall(terms, now, horizon)
-      <= terms.stall_cost() + terms.stall_ticks * (share.budget * share.weight)
-  }
 
   sum_grows(
     shares,

@@ -99,7 +99,7 @@ The request is pending until the first tick at which the processor would otherwi
 
 **Switching takes time that nothing reserves.** `request` allocates, and passes over both plans' tasks. The decision that switches passes over the new tasks, and frees the old plan's memory. The advice on the cost of decisions doesn't cover those two calls.
 
-To simulate it, pass a list of `Request { tick, plan }` to `run_with_requests` or `simulate_with_requests`. Each is made before its tick's decisions. They fail with `BadRequest` before anything runs, if the ticks don't rise strictly or a request would be refused. The timeline and the summary cover the whole run, and a job that was never released isn't a miss. `summary.switch_ticks` has the tick at which each request took effect, or none if it didn't.
+To simulate it, pass a list of `Request { tick, plan }` to `run_with_requests` or `simulate_with_requests`. Each is made before its tick's decisions. They fail with `BadRequest` before anything runs, if the ticks don't rise strictly or a request would be refused. The timeline and the summary cover the whole run, and a job that was never released isn't a miss. Each result has a `summary` and `switch_ticks`, which is the tick at which each request took effect, or none if it didn't.
 
 ## How it chooses a speed
 A speed is *skipped* if finishing faster and sleeping would cost no more. There are two tests:

@@ -36,6 +36,7 @@ pub type Request = request.Request
 pub type BadRequest = request.BadRequest
 
 pub type Run = simulation.Run
+pub type Outcome = simulation.Outcome
 pub type Span = device.Span
 pub type Summary = device.Summary
 
@@ -53,7 +54,7 @@ pub fn simulate<E>(
   cycles_of: fn(Job) -> Cycles fails E,
   visit: fn(Span) fails E,
 ) -> Summary fails E {
-  simulation.simulate(plan, [], duration, cycles_of, visit)
+  simulation.simulate(plan, [], duration, cycles_of, visit).summary
 }
 
 // Does the same as `run`, and makes each request at its tick. If they're out of order or one would
@@ -75,7 +76,7 @@ pub fn simulate_with_requests<E>(
   duration: Tick,
   cycles_of: fn(Job) -> Cycles fails E,
   visit: fn(Span) fails E,
-) -> Summary fails E | BadRequest {
+) -> Outcome fails E | BadRequest {
   request.check_requests(plan, requests)
   simulation.simulate(plan, requests, duration, cycles_of, visit)
 }

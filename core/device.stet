@@ -26,7 +26,6 @@ pub data Summary {
   speed_changes: Int = 0,
   energy: i128 = 0,
   full_speed_energy: i128 = 0,  // For the same cycles at full speed, and sleep for the other ticks.
-  switch_ticks: List<Tick?> = [],  // When each request took effect, or none if it didn't.
 }
 
 pub type Device {
@@ -36,7 +35,8 @@ pub type Device {
   scheduler: Scheduler,
   work: List<Work>,
   pub readonly now: Tick = 0,
-  pub readonly totals: Summary,
+  pub readonly totals: Summary = Summary {},
+  pub readonly switch_ticks: List<Tick?>,
   full_speed_ticks: Int = 0,  // What the finished jobs would have taken.
   ledger: ProofOnly<Ledger>,  // It's kept up until a job overruns.
 }
@@ -61,7 +61,7 @@ pub type Device {
 // The requests have to have passed `check_requests`.
 pub fn Device.new(plan: Plan, requests: [Request]) -> Device {
   claim result.now == 0 and result.plan == plan and result.requests == requests
-  claim result.totals == Summary { switch_ticks: result.totals.switch_ticks }
+  claim result.totals == Summary {}
   claim every job: Job { not result.has_started(job) }
 
   scheduler = Scheduler.new(plan)
@@ -72,7 +72,7 @@ pub fn Device.new(plan: Plan, requests: [Request]) -> Device {
     ledger: proof_only(first_ledger(scheduler, 0, false)),
     work: first_work(scheduler.progress),
     scheduler,
-    totals: Summary { switch_ticks: List<Tick?>.filled(requests.size, none) },
+    switch_ticks: List<Tick?>.filled(requests.size, none),
   }
 }
 
@@ -201,7 +201,7 @@ fn Device.decide(edit self) -> Step {
   if step.speed != speed_before { @totals.speed_changes += 1 }
   if @scheduler.plan_number != plan_before {
     hint.cold_path()
-    @totals.switch_ticks[@scheduler.plan_number - 1] = @now
+    @switch_ticks[@scheduler.plan_number - 1] = @now
     @work = first_work(@scheduler.progress)
   }
 

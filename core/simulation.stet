@@ -10,7 +10,14 @@ import ./processor { Processor, Tick }
 import ./request { Request }
 import ./scheduler { Job }
 
-pub data Run { timeline: List<Span>, summary: Summary }
+pub data Run {
+  timeline: List<Span>,
+  summary: Summary,
+  switch_ticks: List<Tick?> = [],  // When each request took effect, or none if it didn't.
+}
+
+// A run without its timeline. Importers couldn't print a Summary that held the list.
+pub data Outcome { summary: Summary, switch_ticks: List<Tick?> }
 
 // Collects a device's spans into a timeline.
 pub fn run<E>(
@@ -105,7 +112,7 @@ pub fn run<E>(
     unfinished_job_is_last(device, job)
   }
 
-  Run { timeline, summary: device.summary() }
+  Run { timeline, summary: device.summary(), switch_ticks: device.switch_ticks }
 }
 
 // Joins the span to the last one, if only a decision came between them.
@@ -156,9 +163,12 @@ pub fn simulate<E>(
   duration: Tick,
   cycles_of: fn(Job) -> Cycles fails E,
   visit: fn(Span) fails E,
-) -> Summary fails E {
-  claim if succeeds { (result.overruns == 0) == is_within_budget(plan, requests) }
-  claim if succeeds and result.overruns == 0 { result.missed_deadlines == 0 }
+) -> Outcome fails E {
+  claim if succeeds {
+    (result.summary.overruns == 0) == is_within_budget(plan, requests)
+  }
+
+  claim if succeeds and result.summary.overruns == 0 { result.summary.missed_deadlines == 0 }
   claim before tell(span) {
     span.is_possible(plan, requests) and (span.is_on_time() or not is_within_budget(plan, requests))
   }
@@ -170,7 +180,7 @@ pub fn simulate<E>(
     if device.advance(duration, cycles_of) is some(span) { tell(span, visit) }
   }
 
-  device.summary()
+  Outcome { summary: device.summary(), switch_ticks: device.switch_ticks }
 }
 
 // Like `ask`, this gives a closure's calls a name.

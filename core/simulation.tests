@@ -118,6 +118,6 @@ test "the longest run at the highest power doesn't overflow" {
     Task { period: 1 << 48, cycles: 1 << 56 },
     Task { period: 1 << 48, cycles: 1, offset: 1 << 60 },
   ]
-  summary = simulate(Plan.admit(processor, tasks), [], 1 << 60, _ => 1 << 56, _ => {})
+  summary = simulate(Plan.admit(processor, tasks), [], 1 << 60, _ => 1 << 56, _ => {}).summary
   expect summary == Summary { finished_jobs: 4096, energy: 1 << 92, full_speed_energy: 1 << 92 }
 }

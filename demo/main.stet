@@ -75,7 +75,7 @@ fn switch_modes(plan: Plan) {
 
   Console.print("\nWith a pause, and then a light episode:")
   for at, request in requests {
-    outcome = result.summary.switch_ticks[at].map(tick => "in force {tick - request.tick} us later")
+    outcome = result.switch_ticks[at].map(tick => "in force {tick - request.tick} us later")
     Console.print(
       "{request.tick / 1_000_000} s: {modes[at]} at {rates(request.plan)} MHz, "
         + (outcome else "never in force")

@@ -2,7 +2,7 @@
 // periods have no small common multiple. Then it checks them, and beats, across a switch.
 
 import random { Rng }
-import slowdown { Plan, Processor, Request, Speed, Task }
+import slowdown { Outcome, Plan, Processor, Request, Speed, Task }
 
 const count = 100_000
 const duration = 10_000_000_000
@@ -58,7 +58,7 @@ type Latest { number: Int = -1, deadline: Int = 0, cycles_left: Int = 0 }
 
 fn check_switch(plans: [Plan]) {
   var latest = List.filled(2 * count, Latest {})
-  summary = slowdown.simulate_with_requests(
+  Outcome { summary, switch_ticks } = slowdown.simulate_with_requests(
     plans[0],
     [Request { tick: duration / 4, plan: plans[1] }],
     duration,
@@ -86,7 +86,7 @@ fn check_switch(plans: [Plan]) {
     },
   )
 
-  if summary.missed_deadlines > 0 or summary.switch_ticks[0] is none { panic("{summary}") }
+  if summary.missed_deadlines > 0 or switch_ticks[0] is none { panic("{summary}") }
   for id, last in latest[..count * 3 / 2] {
     if last.deadline <= duration and last.cycles_left != 0 { panic("task {id} lost cycles") }
     if (last.deadline < duration / 2) != (id < count / 2) {

@@ -132,13 +132,9 @@ fn expect_same_switching(modes: [Mode], duration: Int, cycles_of: fn(Job) -> Cyc
   (plan, requests) = worlds.admit_modes(modes)
   result = slowdown.run_with_requests(plan, requests, duration, cycles_of)
   var spans = List<Span>()
-  expect slowdown.simulate_with_requests(
-    plan,
-    requests,
-    duration,
-    cycles_of,
-    span => spans.push(span),
-  ) == result.summary
+  outcome =
+    slowdown.simulate_with_requests(plan, requests, duration, cycles_of, span => spans.push(span))
+  expect outcome.summary == result.summary and outcome.switch_ticks == result.switch_ticks
   expect_as_modeled(modes, duration, cycles_of, result, spans)
 }
 
@@ -150,6 +146,7 @@ fn expect_as_modeled(
   visited: [Span],
 ) {
   expected = model.schedule(modes, duration, cycles_of)
+  expect result.switch_ticks == expected.switch_ticks
   expect_same_ticks(result.timeline, expected.slots)
   expect_same_ticks(visited, expected.slots)
   expect_same_energy(modes[0].processor, result.summary, expected.slots)
@@ -162,7 +159,6 @@ fn expect_same_counts(
   expected: Outcome,
   cycles_of: fn(Job) -> Cycles,
 ) {
-  expect summary.switch_ticks == expected.switch_ticks
   expect summary.finished_jobs == expected.ends.size
   expect summary.speed_changes == expected.speed_changes
 

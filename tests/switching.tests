@@ -25,7 +25,7 @@ fn run_from(
   plan = Plan.admit(chip, tasks)
   plans = [plan] + requests.map(request => request.plan)
   result = slowdown.run_with_requests(plan, requests, duration, job => needed_by(job, plans, needs))
-  summary = slowdown.simulate_with_requests(
+  outcome = slowdown.simulate_with_requests(
     plan,
     requests,
     duration,
@@ -33,7 +33,7 @@ fn run_from(
     _ => {},
   )
 
-  expect summary == result.summary
+  expect outcome.summary == result.summary and outcome.switch_ticks == result.switch_ticks
   result
 }
 
@@ -61,7 +61,7 @@ fn rows(result: Run) -> List<Text> {
 test "a task joins, and the one that continues keeps its beat" {
   first = task(1, 1000, 40_000)
   result = run_from([first], [at(1200, [first, task(2, 1000, 59_000)])])
-  expect result.summary.switch_ticks == [1800] and result.summary.finished_jobs == 4
+  expect result.switch_ticks == [1800] and result.summary.finished_jobs == 4
   expect energies(result) == (632_720, 794_040)
   expect rows(result) == [
     "0-800: task 1, job 0, plan 0",
@@ -80,20 +80,20 @@ fn run_with_gap(cycles: Cycles) -> Run {
 
 test "a switch fits in a gap that's just as long as its stall" {
   result = run_with_gap(49_500)
-  expect result.summary.switch_ticks == [990] and result.summary.energy == 497_320
+  expect result.switch_ticks == [990] and result.summary.energy == 497_320
   expect rows(result)[1] == "990-1000: stall to 100"
 }
 
 test "a request stays pending if no gap is long enough" {
-  summary = run_with_gap(49_501).summary
-  expect summary.switch_ticks == [none] and summary.energy == 297_354
+  result = run_with_gap(49_501)
+  expect result.switch_ticks == [none] and result.summary.energy == 297_354
 }
 
 test "a pause lets the job of its own tick run, and the task then joins afresh" {
   result =
     run_from([task(1, 1000, 99_000)], [at(1000, []), at(2500, [task(1, 1000, 99_000, offset: 40)])])
   expect result.summary is Summary { finished_jobs: 2, missed_deadlines: 0, .. }
-  expect result.summary.switch_ticks == [1990, 2500] and energies(result) == (973_700, 973_140)
+  expect result.switch_ticks == [1990, 2500] and energies(result) == (973_700, 973_140)
   expect rows(result) == [
     "0-990: task 1, job 0, plan 0",
     "1000-1990: task 1, job 1, plan 0",
@@ -110,7 +110,7 @@ test "a continuing task takes its new place and period, but not its new offset" 
   )
 
   expect result.summary is Summary { finished_jobs: 10, speed_changes: 0, .. }
-  expect result.summary.switch_ticks == [500] and energies(result) == (162_800, 324_400)
+  expect result.switch_ticks == [500] and energies(result) == (162_800, 324_400)
   expect rows(result)[2] == "600-700: no id, job 0, plan 1"
 
   for number, release in [1000, 1400, 1800, 2200, 2600] {
@@ -123,7 +123,7 @@ test "a task that was told to leave stays gone, though that request is replaced"
   both = [task(1, 1000, 40_000), task(2, 300, 500)]
   result = run_from(both, [at(100, both[..1]), at(200, both)])
   expect result.summary is Summary { finished_jobs: 12, speed_changes: 0, .. }
-  expect result.summary.switch_ticks == [none, 810] and energies(result) == (250_020, 501_510)
+  expect result.switch_ticks == [none, 810] and energies(result) == (250_020, 501_510)
   expect rows(result)[..5] == [
     "0-10: task 2, job 0, plan 0",
     "10-810: task 1, job 0, plan 0",
@@ -153,7 +153,7 @@ test "a leaving task's overrun runs to its end" {
   both = [task(1, 1000, 10_000), task(2, 1000, 20_000)]
   result = run_from(both, [at(1500, both[..1])], needs: [(2, 50_000)])
   expect result.summary is Summary { finished_jobs: 5, overruns: 2, missed_deadlines: 2, .. }
-  expect result.summary.switch_ticks == [2600] and energies(result) == (260_800, 523_400)
+  expect result.switch_ticks == [2600] and energies(result) == (260_800, 523_400)
   expect rows(result)[3..]
     == ["1400-2400: task 2, job 1, plan 0", "2400-2600: task 1, job 2, plan 0"]
 }
@@ -167,7 +167,7 @@ test "a job that was never released isn't a miss" {
 }
 
 test "a request at the end of a run doesn't take effect" {
-  expect run_from([], [at(2999, []), at(3000, []), at(1 << 60, [])]).summary.switch_ticks
+  expect run_from([], [at(2999, []), at(3000, []), at(1 << 60, [])]).switch_ticks
     == [2999, none, none]
 }
 

@@ -1,6 +1,5 @@
 // A simulated processor, which follows a scheduler's steps as a real one would.
 
-import hint
 import ./governor { Account, Cycles, Governor, top_rate }
 import ./ledger { Ledger, Share, Terms }
 import ./plan { Plan }
@@ -78,8 +77,13 @@ pub fn Device.new(plan: Plan, requests: [Request]) -> Device {
 
 // Makes the request that's due. Otherwise asks for a step, and follows it until it's over or the
 // clock reaches `stop` or the next request. Returns none if that took no time.
-pub fn Device.advance<E>(edit self, stop: Tick, cycles_of: fn(Job) -> Cycles fails E) -> Span?
-    fails E {
+//
+// Unless this, `decide` and `run` are inlined, a job takes about a tenth longer to simulate.
+pub inline fn Device.advance<E>(
+  edit self,
+  stop: Tick,
+  cycles_of: fn(Job) -> Cycles fails E,
+) -> Span? fails E {
   require @now < stop
   claim @has_inputs_of(old self)
   claim if succeeds {
@@ -133,7 +137,6 @@ pub fn Device.advance<E>(edit self, stop: Tick, cycles_of: fn(Job) -> Cycles fai
 
   request_tick = @requests.get(@scheduler.last_request)?.tick else stop
   if request_tick <= @now {
-    hint.cold_path()
     @make_request()
     return none
   }
@@ -172,7 +175,7 @@ fn Device.make_request(edit self) {
   )
 }
 
-fn Device.decide(edit self) -> Step {
+inline fn Device.decide(edit self) -> Step {
   claim @may_follow(result) and @now == old @now and @keeps_work_of(old self)
   claim some_plan_has(result.speed, @plan, @requests) and @stalls_for_change_from(old self)
   claim if result.action is :stall {
@@ -200,7 +203,6 @@ fn Device.decide(edit self) -> Step {
   step = @scheduler.next(@now)
   if step.speed != speed_before { @totals.speed_changes += 1 }
   if @scheduler.plan_number != plan_before {
-    hint.cold_path()
     @switch_ticks[@scheduler.plan_number - 1] = @now
     @work = first_work(@scheduler.progress)
   }
@@ -261,7 +263,7 @@ fn Device.start(edit self, job: Job, required: Cycles) {
 }
 
 // Runs the job until it finishes or `limit` ticks have passed, and returns the cycles that it took.
-fn Device.run(edit self, job: Job, limit: Tick) -> Cycles {
+inline fn Device.run(edit self, job: Job, limit: Tick) -> Cycles {
   proved require @may_run(job, limit) and @work[job.task].started_jobs > job.number
   claim old @now <= @now <= old @now + limit
   claim result <= (@now - old @now) * (old @scheduler.speed).rate

@@ -1,7 +1,6 @@
 // Decides what the processor does next. It never reads a clock or runs a job, so the same code can
 // drive a device or a simulation.
 
-import hint
 import ./governor { Cycles, Governor, Period, Task }
 import ./plan { Plan, has_distinct_ids }
 import ./processor { Processor, Speed, Tick }
@@ -255,7 +254,6 @@ pub fn Scheduler.next(edit self, now: Tick) -> Step {
   }
 
   if @should_switch() {
-    hint.cold_path()
     speed_before = @speed
     @switch_plans()
     if @speed != speed_before {

@@ -1,14 +1,14 @@
 # Notes
 
 ## Open questions
-None.
+**May the speed rise during a hold?** The ticket "Let a new speed settle" says that it stays where it is. But a release during a hold can reserve more than that speed covers, and staying there would break rule 2 and could miss a deadline (rule 1). Those rules win: the speed rises at once, just as far as the demand calls for, and that starts a new hold. So two changes can still come closer together than the hold. To prevent that too, the scheduler would have to look ahead, and run fast enough for every release that a hold could contain. That costs more energy, and the ticket doesn't ask for it.
 
 ## Rules that must always hold
 1. If my tasks were admitted and their jobs stay within their declared cycles, no deadline is missed, stalls included, whatever is requested and whenever.
 2. The chosen speed is never below the demand that's reserved at that moment.
 3. Each released job gets exactly the cycles that it needs, however often the speed changes, and even if its task leaves.
 4. The job that runs is the one with the earliest deadline.
-5. Unless the plan is steady, cycles that a job didn't use are given back as it ends, and jobs run no faster than what's still reserved calls for, unless rule 9 forbids slowing down.
+5. Unless the plan is steady, cycles that a job didn't use are given back as it ends, and jobs run no faster than what's still reserved calls for, unless rule 9 or rule 14 forbids slowing down.
 6. No speed is used if finishing faster and sleeping would cost less: cycle for cycle, or for the declared jobs at a faster speed that isn't skipped.
 7. The energy that's reported is that of the timeline, and is compared with the same work over the same time at full speed.
 8. Nothing ever runs faster than the steady speed of the plan in force.
@@ -17,6 +17,8 @@ None.
 11. A continuing task never loses its beat: each job is released at the deadline of the one before.
 12. A task that has been told to leave releases no job after that request's tick.
 13. A decision never allocates, and only the one that switches plans may pass over the tasks.
+14. Each change of speed starts a hold, which lasts the processor's hold ticks from the end of its stall. During one, the speed changes only for a switch of plans, or to rise as rule 2 demands. A slowdown that was put off waits for the next release or end of a job.
+15. Asking for a step more often changes nothing, even at the end of a hold.
 
 ## Other rules
 - Of two jobs with the same deadline, the one whose task is listed first runs, even if that preempts the other.
@@ -29,6 +31,10 @@ None.
 - The speed isn't changed just to sleep, except by a switch of plans.
 - A stall can't be interrupted. A job that's released during one reserves its cycles when it ends, which may start another.
 - A change of speed is counted in a run's summary even if its stall takes no ticks.
+- The speed at tick 0 starts no hold, but a change at tick 0 does, even if its stall takes no ticks.
+- A release or the end of a job falls in a hold if the call of `next` that sees it does. A request is neither, so it doesn't bring on a slowdown that was put off.
+- A switch that keeps the speed leaves the hold as it was. A request is refused if its processor has different hold ticks.
+- Admission and a plan's speeds don't depend on the hold ticks.
 - A job that overruns runs to its end with no extra speed, and any task may then be late. It reserves no more than its task declared, and its task's later jobs wait behind it.
 - A run stops at its duration, even inside a job. The comparison with full speed counts just the cycles that were executed, and an unfinished job counts as missed only if it was due by then.
 - If `next` is called late, every job whose time has passed is released, and none is dropped.
@@ -38,4 +44,4 @@ None.
 - If `next` is called late, a switch happens no earlier than that call, and a leaving task still releases just the jobs up to its request's tick.
 - A switch that changes the speed counts as a change of speed in the summary.
 - A simulated request at or after the run's duration is checked like the others, but never made. Nor does a switch happen at that last tick.
-- So that nothing overflows, time goes up to 2^60 ticks, a period to 2^48, a stall to 2^32, a job to 2^56 cycles, a rate to 2^24 and a power to 2^32. The types enforce these.
+- So that nothing overflows, time goes up to 2^60 ticks, a period to 2^48, a stall or a hold to 2^32, a job to 2^56 cycles, a rate to 2^24 and a power to 2^32. The types enforce these.

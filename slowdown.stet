@@ -15,6 +15,7 @@ pub type Tick = processor.Tick
 pub type Rate = processor.Rate
 pub type Power = processor.Power
 pub type StallTicks = processor.StallTicks
+pub type HoldTicks = processor.HoldTicks
 pub type Speed = processor.Speed
 pub type Processor = processor.Processor
 

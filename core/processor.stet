@@ -11,6 +11,7 @@ pub type Rate = Int where 1 <= it <= 1 << 24
 pub type Power = Int where 0 <= it <= 1 << 32
 
 pub type StallTicks = Int where 0 <= it <= 1 << 32
+pub type HoldTicks = Int where 0 <= it <= 1 << 32
 
 pub data Speed { rate: Rate, power: Power }
 
@@ -19,6 +20,7 @@ pub data Processor {
   sleep_power: Power,
   stall_ticks: StallTicks,  // How long nothing runs after each change of speed.
   stall_power: Power,
+  hold_ticks: HoldTicks = 0,  // How long a new speed is left to settle, from the end of its stall.
 } where speeds.size > 0
 
 // Returns the fastest speed, or the cheapest of those if there are several.
@@ -37,6 +39,7 @@ pub fn Processor.is_compatible_with(self, other: Processor) -> Bool {
     and @sleep_power == other.sleep_power
     and @stall_ticks == other.stall_ticks
     and @stall_power == other.stall_power
+    and @hold_ticks == other.hold_ticks
 }
 
 // Whether some work costs less at the slow speed than it does to finish it at the fast one and

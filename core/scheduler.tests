@@ -171,6 +171,7 @@ test "a request for a different processor is refused, and changes nothing" {
   other = each(
     Processor { ..chip, stall_ticks: 11 },
     Processor { ..chip, stall_power: 1 },
+    Processor { ..chip, hold_ticks: 1 },
     Processor { ..chip, sleep_power: 1 },
     Processor { ..chip, speeds: [slow] },
     Processor { ..chip, speeds: [slow, Speed { ..fast, power: 401 }] },

@@ -6,7 +6,8 @@ pub data DifferentProcessor {}
 
 DifferentProcessor is Shown {
   fn text(self) -> Text {
-    "the plan's processor has a different full speed, sleep power, stall ticks or stall power"
+    "the plan's processor has a different full speed, sleep power, stall ticks, stall power or "
+      + "hold ticks"
   }
 }
 
@@ -45,7 +46,8 @@ pub fn Scheduler.request(edit self, now: Tick, plan: Plan) -> Size fails Differe
     == (plan.processor.full_speed() != @processor.full_speed()
       or plan.processor.sleep_power != @processor.sleep_power
       or plan.processor.stall_ticks != @processor.stall_ticks
-      or plan.processor.stall_power != @processor.stall_power)
+      or plan.processor.stall_power != @processor.stall_power
+      or plan.processor.hold_ticks != @processor.hold_ticks)
   claim if fails { self == old self }
   claim if succeeds {
     result == @last_request == old @last_request + 1

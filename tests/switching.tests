@@ -202,5 +202,5 @@ test "a list is refused for a different processor, even if the run would end fir
   expect simulate_refused([at(100, []), other]) fails :different_processor(2)
   expect "{slowdown.BadRequest.different_processor(2)}"
     == "request 2 is refused: the plan's processor has a different full speed, sleep power, "
-      + "stall ticks or stall power"
+      + "stall ticks, stall power or hold ticks"
 }

@@ -45,6 +45,8 @@ pub type Scheduler {
   pub readonly speed: Speed,
   internal readonly now: Tick = 0,
   internal readonly stall_end: Int = 0,
+  hold_end: Int = 0,
+  is_slowdown_put_off: Bool = false,  // By a hold, and until the next release or end of a job.
   internal readonly running: Job? = none,
   pub readonly plan_number: Size = 0,        // The plan in force.
   internal readonly last_request: Size = 0,  // Its number, or 0 if none has been accepted.
@@ -267,7 +269,11 @@ pub fn Scheduler.next(edit self, now: Tick) -> Step {
   }
 
   // Most decisions release nothing, and this spares them the call.
-  if @releases.earliest().time <= now { @release_jobs() }
+  if @releases.earliest().time <= now {
+    @release_jobs()
+    @is_slowdown_put_off = false
+  }
+
   until = @releases.earliest().time
   due = @deadlines.earliest()
 
@@ -282,9 +288,10 @@ pub fn Scheduler.next(edit self, now: Tick) -> Step {
   if due.time == no_time { return Step { action: :sleep, speed: @speed, until } }
 
   speed = @governor.speed()
-  if @should_change_to(speed) {
+  if @decides_to_change_to(speed) {
     @speed = speed
     @stall_end = now + @processor.stall_ticks
+    @hold_end = @stall_end + @processor.hold_ticks
     return Step { action: :stall, speed, until: @stall_end }
   }
 
@@ -300,11 +307,13 @@ pub fn Scheduler.next(edit self, now: Tick) -> Step {
   Step { action: :run(job), speed: @speed, until }
 }
 
-// It always speeds up for the demand, but slows down only if the waiting jobs would repay the
-// stalls. The answer can only change at a release or the end of a job.
-fn Scheduler.should_change_to(self, needed: Speed) -> Bool {
+// It always speeds up for the demand, even during a hold, or a job could be late. It slows down
+// only if no hold has put that off, and the waiting jobs would repay the stalls. The answer can
+// only change at a release or the end of a job, since no stall is reserved for the end of a hold.
+fn Scheduler.decides_to_change_to(edit self, needed: Speed) -> Bool {
   if needed.rate < @speed.rate {
-    @processor.pays_to_slow_down(@waiting_cycles, @speed, needed)
+    if @now < @hold_end { @is_slowdown_put_off = true }
+    not @is_slowdown_put_off and @processor.pays_to_slow_down(@waiting_cycles, @speed, needed)
   } else {
     needed != @speed
   }
@@ -338,6 +347,7 @@ pub fn Scheduler.finish(edit self, used: Cycles) {
   }
 
   job = @running.take() else panic("finish was called, but the last step has no unfinished job")
+  @is_slowdown_put_off = false
   edit progress = @progress[job.task]
   progress.finished += 1
 

@@ -150,6 +150,7 @@ fn Scheduler.switch_plans(edit self) {
   if steady != @speed {
     @speed = steady
     @stall_end = @now + @processor.stall_ticks
+    @hold_end = @stall_end + @processor.hold_ticks
   }
 
   Pending { governor, progress, releases, deadlines, origins } = take pending

@@ -1,6 +1,6 @@
 // Worked examples of letting a new speed settle.
 
-import slowdown { HoldTicks, Plan, Processor, Request, Scheduler, Speed, Task }
+import slowdown { Cycles, HoldTicks, Job, Plan, Processor, Request, Run, Scheduler, Speed, Task }
 
 fn chip(hold_ticks: HoldTicks) -> Processor {
   speeds = [(25, 30), (50, 100), (100, 400)].map(((rate, power)) => Speed { rate, power })
@@ -10,6 +10,184 @@ fn chip(hold_ticks: HoldTicks) -> Processor {
 fn task(id: Int, period: Int, cycles: Int) -> Task { Task { period, cycles, id } }
 
 const three = [task(1, 2000, 80_000), task(2, 2000, 40_000), task(3, 2000, 20_000)]
+
+// Runs both kinds of simulation. A job needs all its cycles, unless `needs` has its task's id.
+fn run_from(
+  hold: HoldTicks,
+  tasks: [Task] = three,
+  requested: [(Int, List<Task>)] = [],
+  needs: [(Int, Cycles)] = [(1, 10_000), (2, 5000)],
+  duration: Int = 2000,
+) -> Run {
+  plan = Plan.admit(chip(hold), tasks)
+  requests =
+    requested.map(((tick, others)) => Request { tick, plan: Plan.admit(chip(hold), others) })
+  plans = [plan] + requests.map(request => request.plan)
+  result = slowdown.run_with_requests(plan, requests, duration, job => needed_by(job, plans, needs))
+  outcome = slowdown.simulate_with_requests(
+    plan,
+    requests,
+    duration,
+    job => needed_by(job, plans, needs),
+    _ => {},
+  )
+
+  expect outcome.summary == result.summary and outcome.switch_ticks == result.switch_ticks
+  expect result.summary.missed_deadlines == 0
+  result
+}
+
+fn needed_by(job: Job, plans: [Plan], needs: [(Int, Cycles)]) -> Cycles {
+  needs.first_where(need => need.0 == job.id)?.1 else plans[job.plan].tasks[job.task].cycles
+}
+
+// Returns the run's energy, and that of full speed.
+fn energies(result: Run) -> (i128, i128) {
+  (result.summary.energy, result.summary.full_speed_energy)
+}
+
+// Sleep is left out.
+fn rows(result: Run) -> List<Text> {
+  result.timeline.filter_map(span => match span.action {
+    :run(job) => {
+      id = job.id else panic("every task has an id")
+      "{span.start}-{span.end}: task {id} at {span.speed.rate}"
+    }
+    :stall => "{span.start}-{span.end}: stall to {span.speed.rate}"
+    :sleep => none
+  })
+}
+
+const up_to_210: List<Text> = [
+  "0-100: task 1 at 100",
+  "100-110: stall to 50",
+  "110-210: task 2 at 50",
+]
+
+test "a change may begin just as the hold ends" {
+  result = run_from(100)
+  expect rows(result) == up_to_210 + ["210-220: stall to 25", "220-1020: task 3 at 25"]
+  expect energies(result) == (76_560, 143_300) and result == run_from(0)
+}
+
+test "a slowdown is put off during a hold, and the hold's end doesn't bring it on" {
+  result = run_from(each(101, 1 << 32))
+  expect rows(result) == up_to_210 + ["210-610: task 3 at 50"]
+  expect result.summary.speed_changes == 1 and result.summary.energy == 93_080
+}
+
+test "a device that asks at every tick doesn't slow down at the hold's end" {
+  var scheduler = Scheduler.new(Plan.admit(chip(101), three)), left = [10_000, 5000, 20_000]
+  needs = copy left
+  for span in run_from(101).timeline {
+    for now in span.start..span.end {
+      step = scheduler.next(now)
+      expect step.action == span.action and step.speed == span.speed
+      :run(job) = step.action else continue
+      left[job.task] -= step.speed.rate
+      if left[job.task] <= 0 { scheduler.finish(needs[job.task]) }
+    }
+  }
+}
+
+test "a slowdown that was put off is judged afresh at the end of a job" {
+  result = run_from(101, three[..2] + [task(3, 2000, 10_000), task(4, 2000, 10_000)])
+  expect result.summary.energy == 84_960
+  expect rows(result)
+    == up_to_210 + ["210-410: task 3 at 50", "410-420: stall to 25", "420-820: task 4 at 25"]
+}
+
+test "a slowdown that was put off is judged afresh at a release, once the hold has ended" {
+  expect rows(run_from(101, three + [Task { ..task(4, 4000, 4000), offset: 210 }]))[3..]
+    == ["210-610: task 3 at 50", "610-620: stall to 25", "620-780: task 4 at 25"]
+  expect rows(run_from(101, three + [Task { ..task(4, 4000, 4000), offset: 211 }]))[3..5]
+    == ["210-211: task 3 at 50", "211-221: stall to 25"]
+}
+
+test "speeding up starts a hold too" {
+  result = run_from(101, duration: 4000)
+  expect result.summary.speed_changes == 3 and energies(result) == (179_740, 286_600)
+  expect rows(result)[4..] == [
+    "2000-2010: stall to 100",
+    "2010-2110: task 1 at 100",
+    "2110-2160: task 2 at 100",
+    "2160-2170: stall to 25",
+    "2170-2970: task 3 at 25",
+  ]
+}
+
+test "a change at tick 0 starts a hold, even if its stall takes no time" {
+  plan = Plan.admit(Processor { ..chip(101), stall_ticks: 0 }, three)
+  result = slowdown.run(plan, 2000, job => [0, 5000, 20_000][job.task])
+  expect rows(result) == ["0-100: task 2 at 50", "100-500: task 3 at 50"]
+}
+
+// The first hold lasts until 1210. If the speed stayed at 25, task 4 would have less than half of
+// its cycles by its deadline, which is 1250.
+test "a hold gives way to a release that needs more speed" {
+  urgent = Task { ..task(4, 1000, 55_000), offset: 250 }
+  tasks = [task(1, 4000, 120_000), task(3, 4000, 20_000), urgent]
+  expect rows(run_from(1000, tasks, duration: 1250)) == [
+    "0-200: task 1 at 50",
+    "200-210: stall to 25",
+    "210-250: task 3 at 25",
+    "250-260: stall to 100",
+    "260-810: task 4 at 100",
+    "810-1000: task 3 at 100",
+  ]
+}
+
+// The first hold would end at 310, and the one that follows the rise to 100 ends at 360.
+test "a rise during a hold starts a new one" {
+  urgent = Task { ..task(4, 1000, 55_000), offset: 250 }
+  tasks = [task(1, 4000, 120_000), task(3, 4000, 20_000), urgent]
+  cycles = each(9900, 10_000)
+  result = run_from(100, tasks, needs: [(1, 10_000), (4, cycles)], duration: 1250)
+  expect rows(result)[3] == "250-260: stall to 100"
+  expect rows(result)[5]
+    == if cycles == 9900 { "359-549: task 3 at 100" } else { "360-370: stall to 25" }
+}
+
+test "a switch doesn't wait for a hold" {
+  result = run_from(1000, requested: [(300, three[2..])])
+  expect rows(result) == up_to_210 + ["210-610: task 3 at 50", "610-620: stall to 25"]
+  expect result.switch_ticks == [610] and result.summary.energy == 93_360
+}
+
+test "a request doesn't bring on a slowdown that was put off" {
+  result = run_from(101, requested: [(300, three)])
+  expect rows(result) == up_to_210 + ["210-610: task 3 at 50", "610-620: stall to 100"]
+  expect result.switch_ticks == [610] and result.summary.energy == 93_360
+}
+
+const pair: List<Task> = [task(2, 1000, 50_000), task(3, 3000, 60_000)]
+
+fn switch_to_pair(hold: HoldTicks, first: Task) -> Run {
+  run_from(hold, [first], [(500, pair)], needs: [(2, 10_000), (3, 12_000)], duration: 1500)
+}
+
+test "a switch that changes the speed starts a hold" {
+  held = switch_to_pair(101, task(1, 1000, 10_000))
+  expect energies(held) == (102_040, 130_360)
+  expect rows(held)[1..]
+    == ["500-510: stall to 100", "510-610: task 2 at 100", "610-730: task 3 at 100"]
+
+  settled = switch_to_pair(100, task(1, 1000, 10_000))
+  expect settled.summary.energy == 78_080
+  expect rows(settled)[3..] == ["610-620: stall to 50", "620-860: task 3 at 50"]
+}
+
+// The switch at 100 starts a hold, and the one at 200 keeps the speed. Task 2 then ends at 300.
+test "a switch that keeps the speed leaves the hold as it was" {
+  hold = each(190, 191)
+  idle = [Task { ..task(1, 1000, 70_000), offset: 5000 }]
+  result = run_from(hold, [], [(100, idle), (200, pair)], [(2, 10_000), (3, 12_000)], 1000)
+  expect rows(result)[..3] == [
+    "100-110: stall to 100",
+    "200-300: task 2 at 100",
+    if hold == 190 { "300-310: stall to 50" } else { "300-420: task 3 at 100" },
+  ]
+}
 
 test "a plan's speeds don't depend on the hold" {
   plan = Plan.admit(chip(each(0, 1 << 32)), three)

@@ -38,6 +38,7 @@ test "a run agrees with the model when stalls are costly" (seed: u32, may_overru
     sleep_power: rng.below(8),
     stall_ticks: 1,
     stall_power: rng.below(1000),
+    hold_ticks: worlds.either_hold(edit rng),
   }
 
   var tasks = worlds.random_tasks(edit rng, rng.between(2, 4))

@@ -105,6 +105,7 @@ pub fn schedule(modes: [Mode], duration: Int, cycles_of: fn(Job) -> Cycles) -> O
   var pending = List<Pending>(), slots = List<Slot>(), stall_left = 0
   var released = List<Job>(), ends = Map<Job, Int>(), speed_changes = 0
   var switch_ticks = List<Tick?>.filled(modes.size - 1, none)
+  var hold_left = 0, has_news = true  // News is a release or a job's end that's yet to be judged.
 
   for now in 0..duration {
     if modes.get(requested + 1)?.tick == now {
@@ -122,6 +123,7 @@ pub fn schedule(modes: [Mode], duration: Int, cycles_of: fn(Job) -> Cycles) -> O
         if release != now or (told_to_leave is some(tick) and tick < now) { continue }
         job = Job { task: i, number, deadline: now + task.period, id: task.id, plan }
         released.push(job)
+        has_news = true
         pending.push(Pending { job, required: cycles_of(job), left: cycles_of(job) })
         reserved[i] = task.cycles
         beats[i] = Beat { release: job.deadline, number: number + 1, told_to_leave }
@@ -134,6 +136,10 @@ pub fn schedule(modes: [Mode], duration: Int, cycles_of: fn(Job) -> Cycles) -> O
       if wanted.rate < speed.rate and not is_worth_slowing(processor, declared, speed, wanted) {
         wanted = speed
       }
+
+      // A hold only gives way if the speed doesn't cover the demand.
+      if wanted.rate <= speed.rate and (hold_left > 0 or not has_news) { wanted = speed }
+      if stall_left == 0 { has_news = false }
 
       if stall_left > 0 {
         stall_left -= 1
@@ -151,10 +157,12 @@ pub fn schedule(modes: [Mode], duration: Int, cycles_of: fn(Job) -> Cycles) -> O
         (plan, tasks) = (requested, modes[requested].tasks)
         reserved = tasks.map(_ => Cycles(0))
         switch_ticks[plan - 1] = now
-        if steady != speed { speed_changes += 1 }
-        (speed, stall_left) = (steady, start - now)
+        if steady != speed {
+          (speed, stall_left, hold_left) = (steady, processor.stall_ticks, processor.hold_ticks)
+          speed_changes += 1
+        }
       } else if wanted != speed {
-        (speed, stall_left) = (wanted, processor.stall_ticks)
+        (speed, stall_left, hold_left) = (wanted, processor.stall_ticks, processor.hold_ticks)
         speed_changes += 1
       } else {
         Pending { job, required, left } = pending[0]
@@ -164,6 +172,7 @@ pub fn schedule(modes: [Mode], duration: Int, cycles_of: fn(Job) -> Cycles) -> O
         if cycles == left {
           _ = pending.remove(0)
           ends[job] = slots.size
+          has_news = true
         }
 
         if not pending.any(waiting => waiting.job.task == job.task) {
@@ -171,6 +180,8 @@ pub fn schedule(modes: [Mode], duration: Int, cycles_of: fn(Job) -> Cycles) -> O
         }
       }
     }
+
+    if slots[now].action is not :stall and hold_left > 0 { hold_left -= 1 }
   }
 
   Outcome { slots, released, ends, speed_changes, switch_ticks }

@@ -189,8 +189,10 @@ fn expect_promises_across(
     executed.get_or_insert(job, 0) += span.cycles
   }
 
-  beats = Set.of(needs.keys().map(job => (job.id, job.number, release_of(job, plans))))
+  // Jobs are counted, since a task that leaves and joins afresh can come to the same beat twice.
+  var released = Map<(Int?, Int, Int), Int>(), expected = Map<(Int?, Int, Int), Int>()
   for job, required in needs {
+    released.increment((job.id, job.number, release_of(job, plans)))
     if job.deadline <= duration { expect (executed.get(job) else 0) == required }
     if job.deadline + 360 > duration { continue }
 
@@ -199,8 +201,10 @@ fn expect_promises_across(
       request.tick < job.deadline and not request.plan.tasks.any(task => task.id == job.id)
     })
 
-    expect beats.has((job.id, job.number + 1, job.deadline)) == not has_left
+    expected.get_or_insert((job.id, job.number + 1, job.deadline), 0) += Int(not has_left)
   }
+
+  for beat, count in expected { expect (released.get(beat) else 0) == count }
 }
 
 fn release_of(job: Job, plans: [Plan]) -> Int {
@@ -229,6 +233,17 @@ test "the promises hold across switches between the fullest sets" (seed: u32, mu
   expect_promises_across(plans[0], requests, 1200, (job, tasks) => {
     worlds.cycles_within_budget(seed, tasks, job)
   })
+}
+
+test "the promises hold if a task joins afresh, and comes to the beat that it left" {
+  processor = fine_processor(1)
+  first = Plan.admit(processor, [Task { period: 100, cycles: 1, id: 1 }])
+  requests = [
+    Request { tick: 10, plan: Plan.admit(processor, []) },
+    Request { tick: 80, plan: Plan.admit(processor, [Task { period: 20, cycles: 1, id: 1 }]) },
+  ]
+
+  expect_promises_across(first, requests, 720, (_, _) => 1)
 }
 
 test "the promises hold whenever a task leaves a set that stalls at every chance" {

@@ -1,7 +1,7 @@
 // Makes small processors and task sets, most of them near the limit of what's admitted.
 
 import random { Rng }
-import slowdown { Cycles, Job, Plan, Processor, Request, Speed, Task }
+import slowdown { Cycles, HoldTicks, Job, Plan, Processor, Request, Speed, Task }
 import ./model { Mode }
 
 pub fn random_processor(edit rng: Rng) -> Processor {
@@ -16,6 +16,16 @@ pub fn random_processor(edit rng: Rng) -> Processor {
     sleep_power: rng.below(8),
     stall_ticks: rng.below(4),
     stall_power: rng.below(50),
+    hold_ticks: either_hold(edit rng),
+  }
+}
+
+// A test that calls this is run with no hold, and with one. Most are about as long as a job.
+pub fn either_hold(edit rng: Rng) -> HoldTicks {
+  if each(false, true) {
+    rng.between(1, if rng.chance(0.8) { 24 } else { 600 })
+  } else {
+    0
   }
 }
 

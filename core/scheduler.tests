@@ -295,3 +295,14 @@ test "a switch stalls for a speed with the same rate and another power" {
   _ = scheduler.request(5, Plan.admit(Processor { ..chip, speeds: [cheaper, fast] }, []))
   expect scheduler.next(5) == Step { action: :stall, speed: cheaper, until: 15 }
 }
+
+test "the longest hold can start just before the last tick" {
+  processor = Processor { ..chip, hold_ticks: 1 << 32 }
+  start = (1 << 60) - 110
+  var scheduler =
+    Scheduler.new(Plan.admit(processor, pair.map(task => Task { ..task, offset: start })))
+  expect scheduler.next(start) == Step { action: :stall, speed: fast, until: start + 10 }
+  _ = scheduler.next(start + 10)
+  scheduler.finish(10_000)
+  expect scheduler.next(1 << 60) == runs(0, 0, start + 3000, fast, start + 1000)
+}

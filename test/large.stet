@@ -1,15 +1,26 @@
 // Checks deadlines and cycles for a set that's far larger than the generated ones, and whose
-// periods have no small common multiple. Then it checks them, and beats, across a switch.
+// periods have no small common multiple. Then it checks them, and beats, across a switch. It
+// does both with no hold, with a short one and with the longest.
 
 import random { Rng }
-import slowdown { Outcome, Plan, Processor, Request, Speed, Task }
+import slowdown { HoldTicks, Outcome, Plan, Processor, Request, Speed, Task }
 
 const count = 100_000
 const duration = 10_000_000_000
 
 fn main() {
+  for hold_ticks in [0, 5000, 1 << 32] { check_with_hold(hold_ticks) }
+}
+
+fn check_with_hold(hold_ticks: HoldTicks) {
   speeds = List.filled_by(5, i => Speed { rate: 24 * (i + 1), power: 4_000 * (i + 1) * (i + 1) })
-  processor = Processor { speeds, sleep_power: 300, stall_ticks: 40, stall_power: 5_000 }
+  processor = Processor {
+    speeds,
+    sleep_power: 300,
+    stall_ticks: 40,
+    stall_power: 5_000,
+    hold_ticks,
+  }
 
   var rng = random.new(1)
   tasks = List.filled_by(count, id => random_task(edit rng, id))

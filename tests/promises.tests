@@ -2,7 +2,7 @@
 // timeline and know nothing of the allowances, so they'd catch a mistake that the model shares.
 
 import random { Rng }
-import slowdown { Cycles, Job, Plan, Processor, Request, Span, Speed, Task }
+import slowdown { Cycles, Job, Plan, Processor, Request, Run, Span, Speed, Task }
 import ../core/plan { plan_with_every_speed }
 import ./model { hyperperiod }
 import ./worlds
@@ -20,6 +20,7 @@ fn reclaims(processor: Processor, tasks: [Task]) -> Bool {
 fn expect_promises(plan: Plan, duration: Int, cycles_of: fn(Job) -> Cycles) {
   result = slowdown.run(plan, duration, cycles_of)
   expect result.summary.missed_deadlines == 0 and result.summary.overruns == 0
+  expect_time_to_settle(plan.processor, result)
 
   var executed = Map<Job, Int>()
   for span in result.timeline {
@@ -64,6 +65,19 @@ fn expect_covered(
   expect demand <= span.speed.rate * common
 }
 
+// Only a switch of plans lowers the speed before the last change has had its hold.
+fn expect_time_to_settle(processor: Processor, result: Run) {
+  var settled_at = 0
+  for at in 1..result.timeline.size {
+    (last, span) = (result.timeline[at - 1], result.timeline[at])
+    if span.speed == last.speed { continue }
+    expect span.start >= settled_at
+      or span.speed.rate > last.speed.rate
+      or result.switch_ticks.has(span.start)
+    settled_at = span.start + processor.stall_ticks + processor.hold_ticks
+  }
+}
+
 fn fullest_tasks(edit rng: Rng, processor: Processor, must_reclaim: Bool) -> List<Task> {
   var tasks = worlds.random_tasks(edit rng, rng.between(1, 6))
   if must_reclaim {
@@ -104,10 +118,11 @@ test "jobs that need all their cycles never cost more than at full speed" (seed:
   expect result.timeline.all(span => span.speed == plan.speeds().last())
 }
 
-// Speeds that are close together, so that even a small change in demand causes a stall.
+// Speeds that are close together, so that even a small change in demand causes a stall. A test that
+// calls this is run with no hold, one that ends inside most jobs, and one that outlasts several.
 fn fine_processor(stall_ticks: Int) -> Processor {
   speeds = List.filled_by(100, i => Speed { rate: i + 1, power: (i + 1) * (i + 1) })
-  Processor { speeds, sleep_power: 0, stall_ticks, stall_power: 0 }
+  Processor { speeds, sleep_power: 0, stall_ticks, stall_power: 0, hold_ticks: each(0, 2, 40) }
 }
 
 // Gives the first task as many cycles as it can have in a plan that reclaims. Admission would hold
@@ -182,6 +197,7 @@ fn expect_promises_across(
   })
 
   expect result.summary.missed_deadlines == 0 and result.summary.overruns == 0
+  expect_time_to_settle(first.processor, result)
   for span in result.timeline {
     :run(job) = span.action else continue
     expect release_of(job, plans) <= span.start and span.end <= job.deadline
@@ -256,9 +272,10 @@ test "the promises hold whenever a task leaves a set that stalls at every chance
     0,
   )
 
-  full = fullest_plan(fine_processor(1), tasks)
+  processor = fine_processor(1)
+  full = fullest_plan(processor, tasks)
   leaving = each(0..3)
-  rest = fullest_plan(fine_processor(1), tasks.filter(task => task.id != leaving))
+  rest = fullest_plan(processor, tasks.filter(task => task.id != leaving))
   short = each(0..4)
   for tick in 0..180 {
     requests = [Request { tick, plan: rest }, Request { tick: tick + 100, plan: full }]

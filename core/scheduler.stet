@@ -119,6 +119,10 @@ pub type Scheduler {
       and @now >= @stall_end
   }
 
+  // A hold follows its stall. With no hold ticks, nothing is ever put off.
+  claim @stall_end <= @hold_end
+  claim @processor.hold_ticks > 0 or (@hold_end == @stall_end and not @is_slowdown_put_off)
+
   // Demand can only be above the speed in the middle of a decision.
   claim @governor.is_covered_by(@speed)
     or (@running is none
@@ -136,6 +140,7 @@ pub fn Scheduler.new(plan: Plan) -> Scheduler {
 
   // It starts with just the jobs of tick 0, and at the speed that they call for.
   claim result.now == 0 and result.stall_end == 0 and result.speed == result.governor.speed()
+  claim result.hold_end == 0 and not result.is_slowdown_put_off
   claim every progress in result.progress {
     progress.finished == 0 and progress.released == Int(progress.offset == 0)
   }
@@ -184,6 +189,22 @@ pub fn Scheduler.next(edit self, now: Tick) -> Step {
     @stall_end == old @stall_end
   } else {
     @speed == @governor.speed() or @stalls_to_switch_from(old self)
+  }
+
+  // Each change of speed starts a hold, and nothing else moves its end.
+  claim @hold_end
+    == if @speed == old @speed { old @hold_end } else { result.until + @processor.hold_ticks }
+
+  // But for a switch, the rate only changes during a hold if it no longer covers the demand.
+  claim if now < old @hold_end and not @stalls_to_switch_from(old self) {
+    @speed.rate == (old @speed).rate or not @governor.is_covered_by(old @speed)
+  }
+
+  // Outside a hold no slowdown is put off, and one that was only stays so until the next release.
+  claim if now >= old @hold_end and @is_slowdown_put_off {
+    old @is_slowdown_put_off
+      and (not @has_switched_from(old self) or @progress.all(progress => progress.released == 0))
+      and every progress in old @progress { now < progress.next_release() }
   }
 
   // But for a switch, only a release changes what's reserved, and none is seen during a stall.
@@ -311,6 +332,8 @@ pub fn Scheduler.next(edit self, now: Tick) -> Step {
 // only if no hold has put that off, and the waiting jobs would repay the stalls. The answer can
 // only change at a release or the end of a job, since no stall is reserved for the end of a hold.
 fn Scheduler.decides_to_change_to(edit self, needed: Speed) -> Bool {
+  proved require @now >= @stall_end
+
   if needed.rate < @speed.rate {
     if @now < @hold_end { @is_slowdown_put_off = true }
     not @is_slowdown_put_off and @processor.pays_to_slow_down(@waiting_cycles, @speed, needed)
@@ -325,6 +348,7 @@ pub fn Scheduler.finish(edit self, used: Cycles) {
   claim never allocates
   claim @now == old @now and @speed == old @speed and @running is none
   claim @stall_end == old @stall_end and @processor == old @processor
+  claim @hold_end == old @hold_end and not @is_slowdown_put_off
   claim @has_plans_of(old self)
 
   // The task keeps what its job used and could have lost, or all its budget if another is waiting.
@@ -442,12 +466,14 @@ internal spec fn Progress.deadline(self) -> Int {
   if @has_job() { @offset + (@finished + 1) * @period } else { no_time }
 }
 
-// Whether it's at the speed that the demand calls for, or slowing down to that wouldn't pay.
+// Whether it's at the speed that the demand calls for, or slowing down to that has been put off or
+// wouldn't pay.
 internal spec fn Scheduler.is_settled(self) -> Bool {
   needed = @governor.speed()
   @speed == needed
     or (needed.rate < @speed.rate
-      and not @processor.is_cheaper_slowed(declared_by_waiting(@progress), @speed, needed))
+      and (@is_slowdown_put_off
+        or not @processor.is_cheaper_slowed(declared_by_waiting(@progress), @speed, needed)))
 }
 
 // Whether only the first so many tasks have a time.

@@ -61,6 +61,7 @@ pub fn Scheduler.request(edit self, now: Tick, plan: Plan) -> Size fails Differe
   claim @governor == old @governor and @speed == old @speed and @stall_end == old @stall_end
   claim @running == old @running and @plan_number == old @plan_number
   claim @processor == old @processor
+  claim @hold_end == old @hold_end and @is_slowdown_put_off == old @is_slowdown_put_off
   claim if succeeds {
     every task, before in old @progress {
       stays = before.leaves_at is not none or has_id(plan.tasks, @governor.accounts[task].task.id)
@@ -141,6 +142,8 @@ fn Scheduler.switch_plans(edit self) {
   claim @speed == @governor.steady_speed() and @governor.holds_only_allowances()
   claim @stall_end
     == if @speed == old @speed { old @stall_end } else { @now + @processor.stall_ticks }
+  claim @hold_end
+    == if @speed == old @speed { old @hold_end } else { @stall_end + @processor.hold_ticks }
   claim every progress in @progress {
     progress.released == 0 and progress.offset >= max(@now, @stall_end)
   }

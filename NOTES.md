@@ -1,7 +1,7 @@
 # Notes
 
 ## Open questions
-**May the speed rise during a hold?** The ticket "Let a new speed settle" says that it stays where it is. But a release during a hold can reserve more than that speed covers, and staying there would break rule 2 and could miss a deadline (rule 1). Those rules win: the speed rises at once, just as far as the demand calls for, and that starts a new hold. So two changes can still come closer together than the hold. To prevent that too, the scheduler would have to look ahead, and run fast enough for every release that a hold could contain. That costs more energy, and the ticket doesn't ask for it.
+**May the speed rise during a hold?** The ticket "Let a new speed settle" says that it stays where it is. But a release during a hold can reserve more than that speed covers, and staying there would break rule 2 and could miss a deadline (rule 1). Those rules win: the speed rises at once, just as far as the demand calls for, and that starts a new hold. So two changes can still come closer together than the hold, though none do in the demo's first minute with a hold of 5 ms. To prevent that too, the scheduler would have to look ahead, and run fast enough for every release that a hold could contain. That costs more energy, and the ticket doesn't ask for it.
 
 ## Rules that must always hold
 1. If my tasks were admitted and their jobs stay within their declared cycles, no deadline is missed, stalls included, whatever is requested and whenever.
@@ -31,10 +31,8 @@
 - The speed isn't changed just to sleep, except by a switch of plans.
 - A stall can't be interrupted. A job that's released during one reserves its cycles when it ends, which may start another.
 - A change of speed is counted in a run's summary even if its stall takes no ticks.
-- The speed at tick 0 starts no hold, but a change at tick 0 does, even if its stall takes no ticks.
+- A change of speed at tick 0 starts a hold, even if its stall takes no ticks.
 - A release or the end of a job falls in a hold if the call of `next` that sees it does. A request is neither, so it doesn't bring on a slowdown that was put off.
-- A switch that keeps the speed leaves the hold as it was. A request is refused if its processor has different hold ticks.
-- Admission and a plan's speeds don't depend on the hold ticks.
 - A job that overruns runs to its end with no extra speed, and any task may then be late. It reserves no more than its task declared, and its task's later jobs wait behind it.
 - A run stops at its duration, even inside a job. The comparison with full speed counts just the cycles that were executed, and an unfinished job counts as missed only if it was due by then.
 - If `next` is called late, every job whose time has passed is released, and none is dropped.

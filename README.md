@@ -1,5 +1,5 @@
 # slowdown
-A Stet package that schedules periodic tasks by earliest deadline, and lowers the processor's speed when jobs finish under budget. It allows for the time and the energy of the stall at each change of speed, and skips speeds where finishing quickly and sleeping would cost less. It can switch from one set of tasks to another while it runs.
+A Stet package that schedules periodic tasks by earliest deadline, and lowers the processor's speed when jobs finish under budget. It allows for the time and the energy of the stall at each change of speed, and skips speeds where finishing quickly and sleeping would cost less. It can switch from one set of tasks to another while it runs, and give each new speed time to settle.
 
 Add it with `stet add DIR power/slowdown`. Then:
 
@@ -87,7 +87,7 @@ while device.is_on() {
 }
 ```
 
-The first plan is number 0, and accepted requests are numbered from 1. A job has its task's `id`, and its `plan`'s number. Its `task` is a position in that plan's list, so tell tasks apart by `id`. A request fails with `DifferentProcessor`, and changes nothing, unless its plan's processor has the same full speed, sleep power, stall ticks and stall power.
+The first plan is number 0, and accepted requests are numbered from 1. A job has its task's `id`, and its `plan`'s number. Its `task` is a position in that plan's list, so tell tasks apart by `id`. A request fails with `DifferentProcessor`, and changes nothing, unless its plan's processor has the same full speed, sleep power, stall ticks, stall power and hold ticks.
 
 - A task *continues* if the requested plan has its id. It releases its next job when it would have anyway, and its job numbers go on. From the switch, its jobs have the new period and cycles. The new offset is ignored.
 - Every other task *leaves*. It releases no job after the request's tick, and its earlier jobs run as ever. It stays gone even if a later request replaces this one, so a later plan with its id has it join afresh.
@@ -100,6 +100,24 @@ The request is pending until the first tick at which the processor would otherwi
 **Switching takes time that nothing reserves.** `request` allocates, and passes over both plans' tasks. The decision that switches passes over the new tasks, and frees the old plan's memory. The advice on the cost of decisions doesn't cover those two calls.
 
 To simulate it, pass a list of `Request { tick, plan }` to `run_with_requests` or `simulate_with_requests`. Each is made before its tick's decisions. They fail with `BadRequest` before anything runs, if the ticks don't rise strictly or a request would be refused. The timeline and the summary cover the whole run, and a job that was never released isn't a miss. Each result has a `summary` and `switch_ticks`, which is the tick at which each request took effect, or none if it didn't.
+
+## Letting a new speed settle
+Bursts of changes can make a voltage regulator audible. To space them out, give the processor `hold_ticks`, from 0 to 2^32. They're 0 unless you give them.
+
+```stet
+quiet = Processor { ..chip, hold_ticks: 5000 }
+plan = Plan.admit(quiet, tasks)
+```
+
+Each change of speed then starts a *hold*, which lasts that many ticks from the end of its stall. After a stall over 100–110, a hold of 100 lets the next change begin at 210. The speed at tick 0 starts no hold. It works the same on a device and in every simulation, and admission and a plan's speeds don't depend on it.
+
+- During a hold, the speed isn't lowered. Jobs run, the processor sleeps, and cycles are reserved and given back as ever.
+- The end of a hold changes nothing by itself. A slowdown that was put off is judged afresh after the next release or end of a job.
+- A switch of plans doesn't wait for a hold. If it changes the speed, it starts a new hold. Otherwise the old one goes on.
+
+**The speed still rises during a hold if a release reserves more than it covers,** since waiting could miss a deadline. That starts a new hold. So a hold doesn't promise a gap between every two changes. Simulate your tasks to see how often it gives way.
+
+A hold costs energy, since a job may run faster than what's reserved calls for. With one of 5 ms, the demo's first minute would have 3,145 changes instead of 3,957, and none within 5 ms of the last instead of 937. It would use 602 mJ instead of 561.
 
 ## How it chooses a speed
 A speed is *skipped* if finishing faster and sleeping would cost no more. There are two tests:
@@ -116,13 +134,13 @@ Two allowances are always reserved too, counted in cycles at the steady speed:
 
 If the allowances don't fit at the steady speed, or would keep every job that fast, the plan is *steady*. It stays at that speed, and never stalls or reclaims. Otherwise it has every speed up to that one that isn't skipped.
 
-**Slowing down has to pay for itself.** Add up the declared cycles of every task that has a released, unfinished job, counting each task once, however much has been executed. When the demand calls for a slower speed, the scheduler changes to it only if
+**Slowing down has to pay for itself.** Add up the declared cycles of every task that has a released, unfinished job, counting each task once, however much has been executed. When the demand calls for a slower speed, the scheduler changes to it only outside a hold, and only if
 
     that sum × the fall in cost per cycle > 2 × stall ticks × (stall power − sleep power)
 
-Otherwise it stays where it is, and judges afresh after the next release or end of a job. It always speeds up when the demand calls for that.
+Otherwise it stays where it is, and judges afresh after the next release or end of a job. It always speeds up when the demand calls for that, even during a hold.
 
-**Jobs far below their budgets can still lose energy to stalls,** since the saving is judged by what they declared. If the first example's chip stalled at its full power, and jobs needed 1% of their budgets, a run would use 146% of the energy of full speed. So simulate your own tasks first. To hold a set at its steady speed, admit it again without the slower speeds. Its runs are still compared with full speed.
+**Jobs far below their budgets can still lose energy to stalls,** since the saving is judged by what they declared. If the first example's chip stalled at its full power, and jobs needed 1% of their budgets, a run would use 146% of the energy of full speed. So simulate your own tasks first. To keep a set at its steady speed, admit it again without the slower speeds. Its runs are still compared with full speed.
 
 ```stet
 steady = plan.speeds()[plan.speeds().size - 1]
@@ -130,13 +148,13 @@ speeds = chip.speeds.filter(speed => speed.rate >= steady.rate)
 held = Plan.admit(Processor { ..chip, speeds }, tasks)
 ```
 
-**Why no deadline is missed.** Suppose that a job is the first to miss. Take the longest interval that ends at its deadline, and throughout which some job that's due by then is waiting or running. The processor spends it on stalls and on m jobs, whose periods all lie inside it. Each stall after the first follows a release or the end of a job. There are m releases and at most m - 1 ends for those jobs, and for n tasks, at most n - 1 releases of jobs that are due later. That makes at most 2m + n - 1 stalls, which the allowances cover, since the interval is no shorter than the shortest period. Each job also had its own cycles and its last tick reserved over its period, and the speed never fell below the total. So every job was supplied with all its cycles, and none missed. core/ledger.stet has the form of this argument that the prover checks. A task that leaves keeps what it reserved until the switch, and no job is left over at a switch, so the argument starts afresh for each plan.
+**Why no deadline is missed.** Suppose that a job is the first to miss. Take the longest interval that ends at its deadline, and throughout which some job that's due by then is waiting or running. The processor spends it on stalls and on m jobs, whose periods all lie inside it. Each stall after the first follows a release or the end of a job. There are m releases and at most m - 1 ends for those jobs, and for n tasks, at most n - 1 releases of jobs that are due later. That makes at most 2m + n - 1 stalls, which the allowances cover, since the interval is no shorter than the shortest period. Each job also had its own cycles and its last tick reserved over its period, and the speed never fell below the total. So every job was supplied with all its cycles, and none missed. core/ledger.stet has the form of this argument that the prover checks. A task that leaves keeps what it reserved until the switch, and no job is left over at a switch, so the argument starts afresh for each plan. A hold only keeps the speed higher, and its end causes no stall.
 
 ## What's proved, and what's tested
 Each proof is for calls that return.
 
 Proved of a run, with or without requests (core/simulation.stet):
-- **An admitted set misses no deadline,** stalls included, whatever is requested and whenever. If `cycles_of` never answers with more than a task declared, every job that has started and is due by the end has had all its cycles, none runs past its deadline, and the summary counts no miss and no overrun. If any answer is larger, the count of overruns is above 0.
+- **An admitted set misses no deadline,** stalls included, whatever the hold, and whatever is requested and whenever. If `cycles_of` never answers with more than a task declared, every job that has started and is due by the end has had all its cycles, none runs past its deadline, and the summary counts no miss and no overrun. If any answer is larger, the count of overruns is above 0.
 - Within the declared cycles and with no requests, every job that's due by the end has started. With requests, that rests on the scheduler's claims below, and is only tested of a whole timeline.
 - **Once a job has started, its spans add up to exactly the cycles that it needed,** even after an overrun, or if its task leaves. Only the last job that a task ran, under the last plan to run any, can have fewer, and none has more.
 - The timeline has no gap or overlap, and uses only the plans' speeds. A job runs at one of its own plan's. No job runs before its release, or executes more cycles than its speed supplies.
@@ -145,13 +163,15 @@ Proved of a run, with or without requests (core/simulation.stet):
 - For `simulate`, less is proved: within the declared cycles it counts no miss, and no span that it passes on is late. It takes the same steps as `run`, but that it passes on every span, and that its energy adds up, is only tested.
 
 Proved of the scheduler, however it's driven (core/scheduler.stet, core/switching.stet and core/governor.stet):
-- **The speed of every step covers the demand that's reserved then,** and a job runs at the slowest of the plan's speeds that does, unless slowing down to that wouldn't pay. The running total always equals the sum of the reservations.
+- **The speed of every step covers the demand that's reserved then,** and a job runs at the slowest of the plan's speeds that does, unless slowing down to that wouldn't pay or a hold has put it off. The running total always equals the sum of the reservations.
 - **The speed is never lowered unless the waiting jobs, as declared, would save more than two stalls cost,** or a switch goes to the new steady speed. The comparison is exact for all values, and the running sum of their cycles never drifts.
 - Every step is at one of the speeds of the plan in force.
 - An unfinished job has all its declared cycles reserved. After `finish(used)`, its task keeps `used` and the job's allowance, up to what it had, or all of that if its next job is already waiting. But for a switch, only a release or a `finish` changes a reservation, and only that task's.
 - The job that runs has the earliest deadline of those that are released and unfinished, and the processor never sleeps while there's one.
 - Every change of speed is a stall of the declared length. Until it ends, `next` answers with that same stall, however early you ask.
-- A request is refused just if its processor differs in one of the four ways, and then changes nothing. Otherwise the tasks whose ids it lacks are told to leave, and no other is. They release no job after that tick.
+- **During a hold, the rate changes only for a switch, or because it no longer covers the demand.** Each change of speed starts a hold of the declared length from the end of its stall, and nothing else starts or ends one.
+- A slowdown is only put off during a hold, and only until the next release or end of a job. With no hold ticks, none is. Once a job is running, the speed stays as it is until a release or its end, however often you ask and even if a hold ends.
+- A request is refused just if its processor differs in one of the five ways, and then changes nothing. Otherwise the tasks whose ids it lacks are told to leave, and no other is. They release no job after that tick.
 - **A switch waits until every released job has finished,** and its stall delays no release. It goes to the plan that was requested last. The processor only sleeps with a request pending if the stall would delay a continuing task's release.
 - **A continuing task keeps its beat.** Its first job under the new plan is released at the deadline of the one before, and has the next number. A joining task starts with job 0, at its offset from the switch or the end of its stall. Until then, each reserves only its allowance.
 - `next` always ends. It and `finish` never allocate, even in a switch, which is checked of this project's native build.
@@ -172,13 +192,14 @@ Where the proofs stop:
 Only tested, mostly against a plain model that takes one tick at a time:
 - Which sets are steady, and so that any set reclaims at all. Also admission with larger common multiples, and that no more is reserved than the rules above call for.
 - That if every task starts at tick 0 and every job needs all its declared cycles, a run with no requests stays at the steady speed, and over a common multiple of the periods costs no more than full speed.
-- The way to hold a set at its steady speed, the words of a refusal, and which id or request it names.
+- The way to keep a set at its steady speed, the words of a refusal, and which id or request it names.
 - That a simulation checks its requests first and makes each at its tick, and `switch_ticks`. Also that the plan in force sets the speed of a sleep or a stall in the timeline.
+- That admission and a plan's speeds don't depend on the hold, and that a whole timeline keeps its holds.
 - Which of two jobs with the same deadline runs, that `cycles_of` is asked only once for each job, and that the helper `ask` passes its answer on unchanged.
 - `full_speed_energy`, the counts of finished jobs and changes of speed, and just how many overruns and misses there are once a job has overrun.
 - That the other calls finish, that valid input never makes one panic, and that the wrappers in slowdown.stet pass their arguments on. Indexes and sums that aren't proved safe are checked at run time.
 
-Tests also try the three promises on the fullest sets that are admitted, on patterns that cause the most stalls, and for deadlines and cycles, on a set of 100,000 tasks. They try deadlines, beats and cycles across switches between such sets too.
+Tests also try the three promises on the fullest sets that are admitted, on patterns that cause the most stalls, and for deadlines and cycles, on a set of 100,000 tasks. They try deadlines, beats and cycles across switches between such sets too. They do all of that with and without a hold.
 
 An importer proves the claims again, without proofs/found/. test/importer.sh checks that the first example can be released that way. After a change to core/, also run slow/importers.sh, which tries other importers.
 

@@ -26,6 +26,15 @@ test "a set can be held at its steady speed" {
   expect not plan.is_steady() and held.speeds() == [steady]
 }
 
+test "a new speed can be given time to settle" {
+  quiet = Processor { ..chip, hold_ticks: 5000 }
+  plan = Plan.admit(quiet, tasks)
+
+  // It slows down once, has to speed up at 1000, and then stays there.
+  expect chip.hold_ticks == 0
+  expect run(plan, 6000, job => tasks[job.task].cycles / 5).summary.speed_changes == 2
+}
+
 // Each of its jobs needs 40,000 cycles, and it's switched off at tick 3000.
 type Device {
   clock: Tick = 0,

@@ -295,6 +295,11 @@ pub fn Scheduler.next(edit self, now: Tick) -> Step {
     @is_slowdown_put_off = false
   }
 
+  // Stating this spares each importer the longest search.
+  prove if @has_switched_from(old self) {
+    every progress in @progress { progress.released == Int(progress.offset == now) }
+  }
+
   until = @releases.earliest().time
   due = @deadlines.earliest()
 

@@ -284,11 +284,6 @@ pub fn Scheduler.next(edit self, now: Tick) -> Step {
     }
   }
 
-  prove if not @has_switched_from(old self)
-      and (old @progress).all(progress => now < progress.next_release()) {
-    @releases.earliest().time > now
-  }
-
   // Most decisions release nothing, and this spares them the call.
   if @releases.earliest().time <= now {
     @release_jobs()
@@ -304,11 +299,7 @@ pub fn Scheduler.next(edit self, now: Tick) -> Step {
   due = @deadlines.earliest()
 
   // This step spares each importer a long search.
-  prove every progress in @progress { not progress.has_job() or progress.deadline() < no_time } by {
-    if progress.has_job() {
-      mul_monotonic(progress.finished + 1, progress.released, progress.period)
-    }
-  }
+  prove every progress in @progress { not progress.has_job() or progress.deadline() < no_time }
 
   // Slowing down just to sleep would gain nothing, and the next release might undo it.
   if due.time == no_time { return Step { action: :sleep, speed: @speed, until } }

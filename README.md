@@ -151,55 +151,70 @@ held = Plan.admit(Processor { ..chip, speeds }, tasks)
 **Why no deadline is missed.** Suppose that a job is the first to miss. Take the longest interval that ends at its deadline, and throughout which some job that's due by then is waiting or running. The processor spends it on stalls and on m jobs, whose periods all lie inside it. Each stall after the first follows a release or the end of a job. There are m releases and at most m - 1 ends for those jobs, and for n tasks, at most n - 1 releases of jobs that are due later. That makes at most 2m + n - 1 stalls, which the allowances cover, since the interval is no shorter than the shortest period. Each job also had its own cycles and its last tick reserved over its period, and the speed never fell below the total. So every job was supplied with all its cycles, and none missed. core/ledger.stet has the form of this argument that the prover checks. A task that leaves keeps what it reserved until the switch, and no job is left over at a switch, so the argument starts afresh for each plan. A hold only keeps the speed higher, and its end causes no stall.
 
 ## What's proved, and what's tested
-Each proof is for calls that return.
+The proofs say what's true when a call returns. They take a plan's speeds as given: **that admission only picks speeds that your processor has is only tested.**
 
-Proved of a run, with or without requests (core/simulation.stet):
-- **An admitted set misses no deadline,** stalls included, whatever the hold, and whatever is requested and whenever. If `cycles_of` never answers with more than a task declared, every job that has started and is due by the end has had all its cycles, none runs past its deadline, and the summary counts no miss and no overrun. If any answer is larger, the count of overruns is above 0.
-- Within the declared cycles and with no requests, every job that's due by the end has started. With requests, that rests on the scheduler's claims below, and is only tested of a whole timeline.
-- **Once a job has started, its spans add up to exactly the cycles that it needed,** even after an overrun, or if its task leaves. Only the last job that a task ran, under the last plan to run any, can have fewer, and none has more.
-- The timeline has no gap or overlap, and uses only the plans' speeds. A job runs at one of its own plan's. No job runs before its release, or executes more cycles than its speed supplies.
+Proved of a simulated run, with or without requests (core/simulation.stet):
+- **An admitted set misses no deadline,** if no job needs more than its task declared. That includes stalls, any hold, and any requests. No job runs past its deadline, every job that has started and is due by the end has had all its cycles, and the summary counts no miss.
+- With no requests and no overrun, no job is left out: each one that's due by the end has started.
+- The summary's `overruns` is 0 just if `cycles_of` never answered with more than a task declared.
+- **A job that has started gets exactly the cycles that it needs,** even after an overrun, or if its task leaves. None gets more. Only a task's last job in the run, under the last plan that ran any, can be unfinished.
+- The timeline has no gap or overlap, and uses only the plans' speeds. A job runs at one of its own plan's speeds, never before its release, and executes no more cycles than that speed supplies.
 - The summary's `energy` is that of the timeline.
-- Each step of the simulated processor is reported at the scheduler's speed, and each change of speed as a stall of the declared length. That they still are once the timeline has joined them is only tested.
-- For `simulate`, less is proved: within the declared cycles it counts no miss, and no span that it passes on is late. It takes the same steps as `run`, but that it passes on every span, and that its energy adds up, is only tested.
+- The simulated processor runs at the speed that the scheduler chose, and stalls for the declared time at each change. That the timeline still shows this, once its steps are joined into spans, is only tested.
 
-Proved of the scheduler, however it's driven (core/scheduler.stet, core/switching.stet and core/governor.stet):
-- **The speed of every step covers the demand that's reserved then,** and a job runs at the slowest of the plan's speeds that does, unless slowing down to that wouldn't pay or a hold has put it off. The running total always equals the sum of the reservations.
-- **The speed is never lowered unless the waiting jobs, as declared, would save more than two stalls cost,** or a switch goes to the new steady speed. The comparison is exact for all values, and the running sum of their cycles never drifts.
-- Every step is at one of the speeds of the plan in force.
-- An unfinished job has all its declared cycles reserved. After `finish(used)`, its task keeps `used` and the job's allowance, up to what it had, or all of that if its next job is already waiting. But for a switch, only a release or a `finish` changes a reservation, and only that task's.
-- The job that runs has the earliest deadline of those that are released and unfinished, and the processor never sleeps while there's one.
-- Every change of speed is a stall of the declared length. Until it ends, `next` answers with that same stall, however early you ask.
-- **During a hold, the rate changes only for a switch, or because it no longer covers the demand.** Each change of speed starts a hold of the declared length from the end of its stall, and nothing else starts or ends one.
-- A slowdown is only put off during a hold, and only until the next release or end of a job. With no hold ticks, none is. Once a job is running, the speed stays as it is until a release or its end, however often you ask and even if a hold ends.
-- A request is refused just if its processor differs in one of the five ways, and then changes nothing. Otherwise the tasks whose ids it lacks are told to leave, and no other is. They release no job after that tick.
-- **A switch waits until every released job has finished,** and its stall delays no release. It goes to the plan that was requested last. The processor only sleeps with a request pending if the stall would delay a continuing task's release.
-- **A continuing task keeps its beat.** Its first job under the new plan is released at the deadline of the one before, and has the next number. A joining task starts with job 0, at its offset from the switch or the end of its stall. Until then, each reserves only its allowance.
-- `next` always ends. It and `finish` never allocate, even in a switch, which is checked of this project's native build.
+Those are for `run` and `run_with_requests`. Less is proved of `simulate` and `simulate_with_requests`: if no job overruns, they count no miss, and no span that they pass on is late.
+
+Proved of the scheduler, however you drive it (core/scheduler.stet, core/switching.stet and core/governor.stet):
+- **The speed always covers the reserved demand,** and is one of the speeds of the plan in force. A job that's released during a stall reserves its cycles when the stall ends.
+- A job runs at the slowest of the plan's speeds that covers the demand, unless slowing down to that wouldn't pay, or a hold has put it off.
+- **The speed is never lowered unless the waiting jobs, as declared, would save more than two stalls cost,** or a switch goes to the new steady speed. The comparison is exact.
+- An unfinished job has all its declared cycles reserved. After `finish(used)`, its task keeps just `used` and the job's allowance, and never more than it had. If its next job is already waiting, it gives nothing back.
+- Apart from a switch, a task's reservation changes only when it releases or finishes a job. The running totals never drift.
+- The job that runs is the waiting one with the earliest deadline, and the processor never sleeps while a job is waiting.
+- Every change of speed is a stall of the declared length. Until it ends, `next` answers with that same stall.
+- Once a job is running, the speed stays as it is until that job ends or another is released, however often you ask, and even if a hold ends.
+- `next` always ends. It and `finish` never allocate, even in a switch. That's checked for this project's native build.
+
+Of holds:
+- Each change of speed starts a hold of the declared length, from the end of its stall. Nothing else starts or ends one.
+- **During a hold, the rate changes only for a switch, or to rise because it no longer covers the demand.**
+- A slowdown is only put off during a hold, and only until the next release or end of a job. With no hold ticks, none is put off.
+
+Of requests and switches:
+- A request is refused just if its processor has a different full speed, sleep power, stall ticks, stall power or hold ticks. A refused request changes nothing.
+- A request tells just the tasks whose ids it lacks to leave, and they release no job after its tick.
+- **A switch waits until every released job has finished,** and its stall delays no release. It goes to the plan that was requested last.
+- The processor only sleeps with a request pending if the switch's stall would delay a continuing task's release. That doesn't promise that the switch ever comes.
+- **A continuing task keeps its beat.** Its first job under the new plan is released at the deadline of the one before, and has the next number.
+- A joining task starts with job 0, at its offset after the switch and any stall. Until its first release under the new plan, each task reserves only its allowance.
 
 Proved of admission (core/plan.stet):
 - It fails with `DuplicateId` just if two tasks share an id.
 - A plan has no speed at which finishing faster and sleeping would cost less per cycle.
 
 Also proved of admission, if the periods' least common multiple is at most 2^62:
-- A set with no repeated id is admitted if its jobs' ticks fit at full speed.
-- **A plan has no speed above its steady speed,** and none that's skipped. Unless it's steady, it has every other speed up to its fastest.
+- A set with no repeated id is admitted if its jobs, each rounded up to whole ticks, fit at full speed.
+- **A plan has no speed above its steady speed,** and none that's skipped. Unless it's steady, it has every slower speed that isn't skipped.
 - If there are tasks, their declared jobs and the sleep between them cost less at each of a plan's speeds than at any faster speed that isn't skipped, such as full speed.
 
 Where the proofs stop:
-- The deadline proof is of the real scheduler on a simulated processor (core/device.stet), which may ask for its next step at any tick up to `until`. Your device has the promise only as far as it behaves the same way: it asks by `until`, reports each job's end and its true cycles at once, and loses no time but the declared stalls. That the advice above makes up for the time that decisions take is only tested.
-- Claims about a run are proved for the closures that this project passes. Of a call with your own closure you can claim that nothing is late if `summary.overruns` is 0, as slow/importers.sh does. The prover can't see from your closure that it will be 0.
+- The deadline proof is of the real scheduler on a simulated processor (core/device.stet). Your device has the promise only if it behaves the same way: it asks for its next step by `until`, reports each job's end and its true cycles at once, and loses no time but the declared stalls. That the advice under "On a device" makes up for the time that decisions take is only tested.
+- The rules about a run are proved for the closures that this project passes. For a call with your own closure, you can claim that nothing is late if `summary.overruns` is 0, as slow/importers.sh does. The prover can't tell from your closure that it will be 0.
 
 Only tested, mostly against a plain model that takes one tick at a time:
+- That a whole timeline keeps its holds and, with requests, has every job on its beat and leaves none out. Those rules are proved only for each call of the scheduler.
+- That asking for a step more often changes nothing, beyond what's proved above of a stall and a running job.
 - Which sets are steady, and so that any set reclaims at all. Also admission with larger common multiples, and that no more is reserved than the rules above call for.
+- That admission and a plan's speeds don't depend on the hold.
 - That if every task starts at tick 0 and every job needs all its declared cycles, a run with no requests stays at the steady speed, and over a common multiple of the periods costs no more than full speed.
 - The way to keep a set at its steady speed, the words of a refusal, and which id or request it names.
-- That a simulation checks its requests first and makes each at its tick, and `switch_ticks`. Also that the plan in force sets the speed of a sleep or a stall in the timeline.
-- That admission and a plan's speeds don't depend on the hold, and that a whole timeline keeps its holds.
-- Which of two jobs with the same deadline runs, that `cycles_of` is asked only once for each job, and that the helper `ask` passes its answer on unchanged.
-- `full_speed_energy`, the counts of finished jobs and changes of speed, and just how many overruns and misses there are once a job has overrun.
-- That the other calls finish, that valid input never makes one panic, and that the wrappers in slowdown.stet pass their arguments on. Indexes and sums that aren't proved safe are checked at run time.
+- That a simulation checks its requests first, makes each at its tick, and reports the right `switch_ticks`. Also that a sleep or a stall in the timeline has a speed of the plan in force.
+- That `simulate` passes on every span, and that its energy adds up.
+- Which of two jobs with the same deadline runs. Also that `cycles_of` is asked only once for each job, and that its answer reaches the simulation unchanged.
+- `full_speed_energy`, the counts of finished jobs and changes of speed, and the counts of overruns and misses once a job has overrun.
+- That calls other than `next` end, that valid input never makes a call panic, and that the functions in slowdown.stet pass their arguments on to the proved ones. Indexes and sums that aren't proved safe are checked at run time.
 
-Tests also try the three promises on the fullest sets that are admitted, on patterns that cause the most stalls, and for deadlines and cycles, on a set of 100,000 tasks. They try deadlines, beats and cycles across switches between such sets too. They do all of that with and without a hold.
+Tests also check deadlines, cycles and that the speed covers the demand on the fullest sets that are admitted, and on patterns that cause the most stalls. They check deadlines and cycles on a set of 100,000 tasks. They try deadlines, beats and cycles across switches between such sets too. They do all of that with and without a hold.
 
 An importer proves the claims again, without proofs/found/. test/importer.sh checks that the first example can be released that way. After a change to core/, also run slow/importers.sh, which tries other importers.
 

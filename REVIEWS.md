@@ -23,4 +23,4 @@ README.md or NOTES.md names each of these limits. The first three matter most. U
 The owner has already accepted 4 to 6 in earlier tickets.
 
 ### What's called proved
-No claim says that a plan's speeds are the processor's. In a scratch copy, I made `Plan.admit` accept overloaded sets at a speed that the processor lacks, and `stet prove` passed. The deadline proof takes a plan's speeds as given, so README.md should list this as only tested. The committed code gave the right speeds for every set above.
+No claim says that a plan's speeds are the processor's. In a scratch copy, I made `Plan.admit` accept overloaded sets at a speed that the processor lacks, and `stet prove` passed. The deadline proof takes a plan's speeds as given, so README.md now says that this is only tested. The committed code gave the right speeds for every set above.

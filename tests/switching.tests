@@ -21,8 +21,9 @@ fn run_from(
   requests: [Request],
   needs: [(Int, Cycles)] = [],
   duration: Int = 3000,
+  processor: Processor = chip,
 ) -> Run {
-  plan = Plan.admit(chip, tasks)
+  plan = Plan.admit(processor, tasks)
   plans = [plan] + requests.map(request => request.plan)
   result = slowdown.run_with_requests(plan, requests, duration, job => needed_by(job, plans, needs))
   outcome = slowdown.simulate_with_requests(
@@ -87,6 +88,57 @@ test "a switch fits in a gap that's just as long as its stall" {
 test "a request stays pending if no gap is long enough" {
   result = run_with_gap(49_501)
   expect result.switch_ticks == [none] and result.summary.energy == 297_354
+}
+
+// Starts with task 1 alone, on a chip with a speed so slow that the task may leave no gap.
+fn run_light(cycles: Cycles, tick: Int, requested: [Task]) -> Run {
+  processor = Processor { ..chip, speeds: chip.speeds + [Speed { rate: 25, power: 30 }] }
+  request = Request { tick, plan: Plan.admit(processor, requested) }
+  run_from([task(1, 1000, cycles)], [request], processor: processor)
+}
+
+test "a plan that leaves no gap is switched from at a clear tick" {
+  result = run_light(25_000, 500, [task(1, 1000, 25_000), task(2, 1000, 40_000)])
+  expect result.switch_ticks == [1000] and energies(result) == (551_680, 622_900)
+  expect result.summary is Summary { finished_jobs: 5, missed_deadlines: 0, .. }
+  expect rows(result)[1..4] == [
+    "1000-1010: stall to 100",
+    "1010-1260: task 1, job 1, plan 1",
+    "1260-1660: task 2, job 0, plan 1",
+  ]
+  expect result.timeline[2].action is :run(Job { deadline: 2000, .. })
+}
+
+test "a switch's stall may delay a release if the allowances just fit, though the plan is steady" {
+  result = run_light(24_900, 500, [task(1, 1000, 48_951)])
+  expect result.switch_ticks == [996] and result.summary.energy == 226_248
+  expect rows(result)[1..] == [
+    "996-1006: stall to 50",
+    "1006-1986: task 1, job 1, plan 1",
+    "2000-2980: task 1, job 2, plan 1",
+  ]
+}
+
+test "a plan with no room for its allowances still waits for a gap" {
+  result = run_light(24_900, 500, [task(1, 1000, 48_952)])
+  expect result.switch_ticks == [none] and result.summary.energy == 89_664
+}
+
+test "a switch with no stall needs no gap, and its tick's job belongs to the new plan" {
+  result = run_light(25_000, each(0, 500, 1000), [task(1, 500, 12_500)])
+  expect result.switch_ticks == [1000] and result.summary.speed_changes == 0
+  expect rows(result) == [
+    "0-1000: task 1, job 0, plan 0",
+    "1000-1500: task 1, job 1, plan 1",
+    "1500-2000: task 1, job 2, plan 1",
+    "2000-2500: task 1, job 3, plan 1",
+    "2500-3000: task 1, job 4, plan 1",
+  ]
+}
+
+test "a tick isn't clear if a leaving task releases a job at it" {
+  result = run_light(25_000, 1000, [task(2, 500, 12_500)])
+  expect result.switch_ticks == [2000] and rows(result)[1] == "1000-2000: task 1, job 1, plan 0"
 }
 
 test "a pause lets the job of its own tick run, and the task then joins afresh" {

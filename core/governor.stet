@@ -237,6 +237,22 @@ pub spec fn fits_at(tasks: [Task], rate: Rate) -> Bool {
   }
 }
 
+// Whether the declared jobs and both allowances fit at this rate, over some span of time that all
+// the periods divide. The second allowance is for the shortest period, so this tries each.
+pub spec fn has_room_at(tasks: [Task], rate: Int, stall_ticks: Int) -> Bool {
+  any span: Scale {
+    repeats_in(tasks, span) and every task in tasks {
+      cycles_over(tasks, (2 * stall_ticks + 1) * rate - 1, span)
+          + (tasks.size - 1) * stall_ticks * rate * span.ceil_div(task.period)
+        <= rate * span
+    }
+  }
+}
+
+spec fn cycles_over(tasks: [Task], allowance: Int, span: Scale) -> Int {
+  tasks.sum(task => (task.cycles + allowance) * span.ceil_div(task.period))
+}
+
 pub spec fn repeats_in(tasks: [Task], span: Int) -> Bool {
   every task in tasks { span % task.period == 0 }
 }

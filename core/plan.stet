@@ -1,8 +1,8 @@
 // Decides whether a set of tasks can meet every deadline, and which speeds it may use.
 
 import ./governor {
-  Governor, Scale, Task, busy_ticks, declared_ticks, fits_at, is_slowest_first, repeats_in,
-  scale_for, top_rate,
+  Governor, Scale, Task, busy_ticks, declared_ticks, fits_at, has_room_at, is_slowest_first,
+  repeats_in, scale_for, top_rate,
 }
 import ./processor { Processor, Speed }
 
@@ -62,6 +62,11 @@ pub fn Plan.admit(processor: Processor, tasks: [Task]) -> Plan fails Overloaded 
         == (is_kept(processor, tasks, speed, scale)
           and speed.rate <= top_rate(result.governor.speeds))
     }
+  }
+
+  // Even a steady plan keeps room for stalls if its allowances fit, so that a switch needs no gap.
+  claim if succeeds and has_room_at(tasks, top_rate(result.speeds()), processor.stall_ticks) {
+    result.governor.stall_ticks == processor.stall_ticks
   }
 
   // A plan has nothing faster than a speed that isn't skipped and that the tasks fit in.

@@ -230,6 +230,12 @@ pub fn Scheduler.next(edit self, now: Tick) -> Step {
     (old self).is_idle_at(now) and @plan_number == @last_request and @has_taken_over_from(old self)
   }
 
+  // A request whose switch takes no time, or whose plan has room for it, never waits past a clear
+  // tick.
+  claim if (old self).is_clear_at(now) and (old self).needs_no_gap() {
+    @has_switched_from(old self)
+  }
+
   // It only sleeps with a request pending if the stall would delay a continuing task's release.
   claim if result.action is :sleep and @pending is some(pending) {
     pending.governor.steady_speed() != @speed and any progress in @progress {

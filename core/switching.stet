@@ -55,6 +55,7 @@ pub fn Scheduler.request(edit self, now: Tick, plan: Plan) -> Size fails Differe
       and @pending is some(pending)
       and pending.governor.tasks() == plan.tasks
       and pending.governor.speeds == plan.speeds()
+      and pending.governor.stall_ticks == plan.new_governor().stall_ticks
   }
 
   // The tasks that the plan lacks are told to leave, and nothing else changes yet.
@@ -203,6 +204,23 @@ internal spec fn Scheduler.has_plans_of(self, before: Scheduler) -> Bool {
 internal spec fn Scheduler.is_idle_at(self, now: Int) -> Bool {
   @stall_end <= now
     and every progress in @progress { not progress.has_job() and now < progress.next_release() }
+}
+
+// Whether no stall is going on, every job from before this tick or already released has finished,
+// and no leaving task has a job to release.
+spec fn Scheduler.is_clear_at(self, now: Int) -> Bool {
+  @stall_end <= now and every progress in @progress {
+    not progress.has_job()
+      and if progress.leaves_at is none { now <= progress.beat() } else { progress.has_left() }
+  }
+}
+
+// Whether a request is pending whose switch would take no time, or whose plan has room for stalls.
+spec fn Scheduler.needs_no_gap(self) -> Bool {
+  @pending is some(pending)
+    and (pending.governor.steady_speed() == @speed
+      or @processor.stall_ticks == 0
+      or pending.governor.stall_ticks == @processor.stall_ticks)
 }
 
 internal spec fn Scheduler.has_switched_from(self, before: Scheduler) -> Bool {

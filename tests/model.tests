@@ -11,17 +11,27 @@ pub data Slot { action: Action, speed: Speed, cycles: Int }
 // Returns the speeds that an admitted set may use, or none if the set has to be refused.
 pub fn admitted_speeds(processor: Processor, tasks: [Task]) -> List<Speed>? {
   useful = cheap_for_jobs(processor, useful_speeds(processor), tasks)
-  steady = try useful.first_where(speed => busy_ticks(tasks, speed) <= hyperperiod)
+  steady = try useful.first_where(speed => fits(tasks, speed))
 
   allowed = useful.filter(speed => speed.rate <= steady.rate)
-  can_reclaim = speed_for(processor, allowed, tasks, tasks.map(task => task.cycles)) is not none
   can_go_slower = List.filled_by(tasks.size, i => i).any(running => {
     reserved =
       List.filled_by(tasks.size, i => Cycles(if i == running { tasks[i].cycles } else { 0 }))
     speed_for(processor, allowed, tasks, reserved) is some(speed) and speed.rate < steady.rate
   })
 
-  if can_reclaim and can_go_slower { allowed } else { List.filled(1, steady) }
+  if has_room(processor, allowed, tasks) and can_go_slower {
+    allowed
+  } else {
+    List.filled(1, steady)
+  }
+}
+
+pub fn fits(tasks: [Task], speed: Speed) -> Bool { busy_ticks(tasks, speed) <= hyperperiod }
+
+// Whether the declared jobs and both allowances fit at the last of these speeds.
+pub fn has_room(processor: Processor, speeds: [Speed], tasks: [Task]) -> Bool {
+  speed_for(processor, speeds, tasks, tasks.map(task => task.cycles)) is not none
 }
 
 fn useful_speeds(processor: Processor) -> List<Speed> {
@@ -95,6 +105,8 @@ pub data Mode { tick: Int = 0, processor: Processor, speeds: List<Speed>, tasks:
 // When a task releases its next job, and that job's number.
 type Beat { release: Int, number: Int = 0, told_to_leave: Int? = none }
 
+fn Beat.is_at(self, now: Int) -> Bool { @release == now and now <= (@told_to_leave else now) }
+
 // Returns what the processor does in each tick.
 pub fn schedule(modes: [Mode], duration: Int, cycles_of: fn(Job) -> Cycles) -> Outcome {
   processor = modes[0].processor
@@ -118,9 +130,32 @@ pub fn schedule(modes: [Mode], duration: Int, cycles_of: fn(Job) -> Cycles) -> O
 
     // Empty jobs, switches and instant changes of speed don't use up the tick.
     while slots.size == now {
+      if requested != plan and stall_left == 0 and pending.is_empty() {
+        mode = modes[requested]
+        steady = mode.speeds.last() else panic("a plan has a speed")
+        start = if steady == speed { now } else { now + processor.stall_ticks }
+
+        // The first plan's jobs of tick 0 come before any request, so they have to finish first.
+        is_clear = not beats.any(beat => {
+          beat.is_at(now) and (beat.told_to_leave is not none or (now == 0 and plan == 0))
+        })
+
+        has_gap = not beats.any(beat => beat.told_to_leave is none and beat.release < start)
+        if is_clear and (start == now or has_room(processor, mode.speeds, mode.tasks) or has_gap) {
+          beats = mode.tasks.map(task => beat_after_switch(task, tasks, beats, start))
+          (plan, tasks) = (requested, mode.tasks)
+          reserved = tasks.map(_ => Cycles(0))
+          switch_ticks[plan - 1] = now
+          if steady != speed {
+            (speed, stall_left, hold_left) = (steady, processor.stall_ticks, processor.hold_ticks)
+            speed_changes += 1
+          }
+        }
+      }
+
       for i, task in tasks {
-        Beat { release, number, told_to_leave } = beats[i]
-        if release != now or (told_to_leave is some(tick) and tick < now) { continue }
+        if not beats[i].is_at(now) { continue }
+        Beat { number, told_to_leave, .. } = beats[i]
         job = Job { task: i, number, deadline: now + task.period, id: task.id, plan }
         released.push(job)
         has_news = true
@@ -145,22 +180,7 @@ pub fn schedule(modes: [Mode], duration: Int, cycles_of: fn(Job) -> Cycles) -> O
         stall_left -= 1
         slots.push(Slot { action: :stall, speed, cycles: 0 })
       } else if pending.is_empty() {
-        steady = modes[requested].speeds.last() else panic("a plan has a speed")
-        start = if steady == speed { now } else { now + processor.stall_ticks }
-        if requested == plan
-            or beats.any(beat => beat.told_to_leave is none and beat.release < start) {
-          slots.push(Slot { action: :sleep, speed, cycles: 0 })
-          continue
-        }
-
-        beats = modes[requested].tasks.map(task => beat_after_switch(task, tasks, beats, start))
-        (plan, tasks) = (requested, modes[requested].tasks)
-        reserved = tasks.map(_ => Cycles(0))
-        switch_ticks[plan - 1] = now
-        if steady != speed {
-          (speed, stall_left, hold_left) = (steady, processor.stall_ticks, processor.hold_ticks)
-          speed_changes += 1
-        }
+        slots.push(Slot { action: :sleep, speed, cycles: 0 })
       } else if wanted != speed {
         (speed, stall_left, hold_left) = (wanted, processor.stall_ticks, processor.hold_ticks)
         speed_changes += 1

@@ -80,7 +80,8 @@ pub fn give_ids(edit rng: Rng, edit tasks: List<Task>) {
 }
 
 // Returns a first plan and the ones that are requested. Some requests come in bursts, some come on
-// a release, and some are for a processor that lacks its slower speeds.
+// a release, and some are for a processor that lacks its slower speeds. Some plans fill their
+// steady speed, and some only just have room for their allowances.
 pub fn random_modes(edit rng: Rng, processor: Processor, duration: Int) -> List<Mode> {
   var modes = List<Mode>(), tick = 0
   while tick <= duration {
@@ -89,8 +90,13 @@ pub fn random_modes(edit rng: Rng, processor: Processor, duration: Int) -> List<
 
     var offered = copy processor
     if rng.chance(0.2) { offered.speeds = [processor.full_speed()] }
+    light = model.admitted_speeds(offered, tasks) else panic("the set fits")
     if rng.chance(0.3) {
       fill(edit rng, edit tasks, fuller => model.admitted_speeds(offered, fuller) is not none)
+    } else if rng.chance(0.3) {
+      fill(edit rng, edit tasks, fuller => model.fits(fuller, light[light.size - 1]))
+    } else if rng.chance(0.4) {
+      fill(edit rng, edit tasks, fuller => model.has_room(offered, light, fuller))
     }
 
     speeds = model.admitted_speeds(offered, tasks) else panic("the set fits")

@@ -19,13 +19,14 @@
 13. A decision never allocates, and only the one that switches plans may pass over the tasks.
 14. Each change of speed starts a hold, which lasts the processor's hold ticks from the end of its stall. During one, the speed changes only for a switch of plans, or to rise as rule 2 demands. A slowdown that was put off waits for the next release or end of a job.
 15. Asking for a step more often changes nothing, even at the end of a hold.
+16. A request whose plan has room for its allowances never waits past a clear tick.
 
 ## Other rules
 - Of two jobs with the same deadline, the one whose task is listed first runs, even if that preempts the other.
 - A job that ends exactly at its deadline is on time.
 - A job may need no cycles, but a task has to declare at least one. An empty set of tasks is admitted, and sleeps.
 - A set that fits at full speed but has no room for stalls is admitted, and steady.
-- If the periods' least common multiple is above 2^62, a set that only just fits may be refused. Each task's demand is rounded up, by less than period / 2^62 of itself.
+- If the periods' least common multiple is above 2^62, a set that only just fits may be refused, and a plan that only just has room for its allowances may wait for a gap. Each task's demand is rounded up, by less than period / 2^62 of itself.
 - A refusal gives the load at full speed only if that prints as more than 100.00%. Otherwise it says that the tasks are just over the limit, or too close to it to be sure.
 - Of two speeds with the same rate, the cheaper is used.
 - The speed isn't changed just to sleep, except by a switch of plans.
@@ -40,6 +41,8 @@
 - Two speeds are the same only if both their rates and their powers are. That goes for a request's full speed, and for whether a switch stalls.
 - A request moves the scheduler's clock to its tick, as `next` does, unless it's refused. It doesn't end a stall or a job.
 - If `next` is called late, a switch happens no earlier than that call, and a leaving task still releases just the jobs up to its request's tick.
+- A job that needs no cycles, even a leaving task's, doesn't cost a switch its tick: once the tick's jobs have all finished, it's clear.
+- A request that's made after a tick's call of `next` is too late for what that call did, such as releasing that tick's jobs.
 - A switch that changes the speed counts as a change of speed in the summary.
 - A simulated request at or after the run's duration is checked like the others, but never made. Nor does a switch happen at that last tick.
 - So that nothing overflows, time goes up to 2^60 ticks, a period to 2^48, a stall or a hold to 2^32, a job to 2^56 cycles, a rate to 2^24 and a power to 2^32. The types enforce these.

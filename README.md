@@ -93,9 +93,15 @@ The first plan is number 0, and accepted requests are numbered from 1. A job has
 - Every other task *leaves*. It releases no job after the request's tick, and its earlier jobs run as ever. It stays gone even if a later request replaces this one, so a later plan with its id has it join afresh.
 - The plan's other tasks *join*. Each releases job 0 at the switch's tick, plus the stall if there was one, plus its offset.
 
-The request is pending until the first tick at which the processor would otherwise sleep, and the switch's stall would end no later than every continuing task's next release. The processor then stalls into the new plan's steady speed, whether or not that pays, unless it's already there. From then on, all the rules below apply to the new plan. Until its next release, each task reserves only its allowance.
+At the switch, the processor stalls into the new plan's steady speed, whether or not that pays, unless it's already there. From then on, all the rules below apply to the new plan. Until its next release, each task reserves only its allowance.
 
-**If no such gap comes, the request stays pending,** and the tasks that were told to leave stay gone. That happens if the continuing tasks never leave the processor idle for the length of a stall. One that takes 991 of every 1,000 ticks holds up a stall of 10 for good. So watch `is_pending()`, or simulate your modes first.
+A tick is *clear* if no stall is going on, every job from before it has finished, and no leaving task releases a job at it. That's judged before the tick's own jobs are released, and any that already have been, such as those of tick 0, must finish first. From the request's tick on, the switch happens at the first clear tick, if either of these is so:
+- The switch has no stall, or one of no ticks.
+- The new plan has *room*: its declared jobs and both allowances (see "How it chooses a speed") fit at its steady speed. A steady plan may have room too.
+
+A continuing task's job that's released at the switch's tick, or during its stall, belongs to the new plan and keeps its beat. As in any stall, it reserves its cycles when the stall ends.
+
+**Otherwise the switch waits for a gap, and if none comes, the request stays pending.** A gap is a clear tick from which the switch's stall would end no later than every continuing task's next release. Meanwhile the tasks that were told to leave stay gone. If a continuing task takes 991 of every 1,000 ticks, a plan that needs a stall of 10 and has no room is held up for good. So watch `is_pending()`, or simulate your modes first.
 
 **Switching takes time that nothing reserves.** `request` allocates, and passes over both plans' tasks. The decision that switches passes over the new tasks, and frees the old plan's memory. The advice on the cost of decisions doesn't cover those two calls.
 
@@ -148,7 +154,7 @@ speeds = chip.speeds.filter(speed => speed.rate >= steady.rate)
 held = Plan.admit(Processor { ..chip, speeds }, tasks)
 ```
 
-**Why no deadline is missed.** Suppose that a job is the first to miss. Take the longest interval that ends at its deadline, and throughout which some job that's due by then is waiting or running. The processor spends it on stalls and on m jobs, whose periods all lie inside it. Each stall after the first follows a release or the end of a job. There are m releases and at most m - 1 ends for those jobs, and for n tasks, at most n - 1 releases of jobs that are due later. That makes at most 2m + n - 1 stalls, which the allowances cover, since the interval is no shorter than the shortest period. Each job also had its own cycles and its last tick reserved over its period, and the speed never fell below the total. So every job was supplied with all its cycles, and none missed. core/ledger.stet has the form of this argument that the prover checks. A task that leaves keeps what it reserved until the switch, and no job is left over at a switch, so the argument starts afresh for each plan. A hold only keeps the speed higher, and its end causes no stall.
+**Why no deadline is missed.** Suppose that a job is the first to miss. Take the longest interval that ends at its deadline, and throughout which some job that's due by then is waiting or running. The processor spends it on stalls and on m jobs, whose periods all lie inside it. Each stall after the first follows a release or the end of a job. There are m releases and at most m - 1 ends for those jobs, and for n tasks, at most n - 1 releases of jobs that are due later. That makes at most 2m + n - 1 stalls, which the allowances cover, since the interval is no shorter than the shortest period. Each job also had its own cycles and its last tick reserved over its period, and the speed never fell below the total. So every job was supplied with all its cycles, and none missed. core/ledger.stet has the form of this argument that the prover checks. A task that leaves keeps what it reserved until the switch, and no job is left over at a switch, so the argument starts afresh for each plan. The switch's stall only delays a release if the new plan has room, and is then the interval's first stall. A hold only keeps the speed higher, and its end causes no stall.
 
 ## What's proved, and what's tested
 The proofs say what's true when a call returns. They take a plan's speeds as given: **that admission only picks speeds that your processor has is only tested.**
@@ -183,8 +189,9 @@ Of holds:
 Of requests and switches:
 - A request is refused just if its processor has a different full speed, sleep power, stall ticks, stall power or hold ticks. A refused request changes nothing.
 - A request tells just the tasks whose ids it lacks to leave, and they release no job after its tick.
-- **A switch waits until every released job has finished,** and its stall delays no release. It goes to the plan that was requested last.
-- The processor only sleeps with a request pending if the switch's stall would delay a continuing task's release. That doesn't promise that the switch ever comes.
+- **A switch waits until every released job has finished.** It goes to the plan that was requested last. Its stall only delays a release if that plan has reserved time for stalls.
+- **A call of `next` at a clear tick always switches** if the switch takes no time, the new plan has reserved time for stalls, or there's a gap. No other call does. That doesn't promise that such a tick ever comes.
+- The processor only sleeps with a request pending if the switch's stall would delay a continuing task's release.
 - **A continuing task keeps its beat.** Its first job under the new plan is released at the deadline of the one before, and has the next number.
 - A joining task starts with job 0, at its offset after the switch and any stall. Until its first release under the new plan, each task reserves only its allowance.
 
@@ -195,6 +202,7 @@ Proved of admission (core/plan.stet):
 Also proved of admission, if the periods' least common multiple is at most 2^62:
 - A set with no repeated id is admitted if its jobs, each rounded up to whole ticks, fit at full speed.
 - **A plan has no speed above its steady speed,** and none that's skipped. Unless it's steady, it has every slower speed that isn't skipped.
+- **A plan that has room reserves time for stalls,** even if it's steady, so a switch to it needs no gap.
 - If there are tasks, their declared jobs and the sleep between them cost less at each of a plan's speeds than at any faster speed that isn't skipped, such as full speed.
 
 Where the proofs stop:
@@ -203,6 +211,7 @@ Where the proofs stop:
 
 Only tested, mostly against a plain model that takes one tick at a time:
 - That a whole timeline keeps its holds and, with requests, has every job on its beat and leaves none out. Those rules are proved only for each call of the scheduler.
+- That the steps ask for a call at the first clear tick, and that a plan with no room waits for a gap.
 - That asking for a step more often changes nothing, beyond what's proved above of a stall and a running job.
 - Which sets are steady, and so that any set reclaims at all. Also admission with larger common multiples, and that no more is reserved than the rules above call for.
 - That admission and a plan's speeds don't depend on the hold.

@@ -33,7 +33,7 @@ pub data Account {
 
 pub type Governor {
   pub readonly speeds: List<Speed>,
-  pub readonly stall_ticks: StallTicks,  // This is 0 if there's only one speed.
+  pub readonly stall_ticks: StallTicks,  // The stall that the allowances have room for.
   pub readonly scale: Scale,
   pub readonly allowance: Reservation,  // The most that a job can lose to stalls and its last tick.
   pub readonly standing: i128,          // The demand that's reserved at all times.
@@ -53,11 +53,10 @@ pub type Governor {
   }
 
   // Each job has room for two stalls and its last tick.
-  claim @speeds.size > 1 or @stall_ticks == 0
   claim @allowance == (2 * @stall_ticks + 1) * top_rate(@speeds) - 1
   claim every account in @accounts {
     account.budget
-      == if @speeds.size == 1 {
+      == if @never_stalls() {
         account.task.cycles.ceil_div(@speeds[0].rate) * @speeds[0].rate
       } else {
         account.task.cycles + @allowance
@@ -71,35 +70,40 @@ pub type Governor {
   }
 
 // Returns a governor that chooses among these speeds, which are slowest first, or none if it
-// couldn't promise every deadline. No task has released a job yet.
+// couldn't promise every deadline despite stalls of this length. No task has released a job yet.
 pub fn Governor.new(speeds: [Speed], stall_ticks: StallTicks, tasks: [Task]) -> Governor? {
   require speeds.size > 0
   proved require is_slowest_first(speeds)
   claim if result is some(governor) { governor.speeds == speeds and governor.tasks() == tasks }
-  claim if result is some(governor) {
-    governor.stall_ticks == if speeds.size == 1 { 0 } else { stall_ticks }
+  claim if result is some(governor) { governor.stall_ticks == stall_ticks }
+  claim if result is some(governor) { governor.holds_only_allowances() }
+  claim if speeds.size == 1 and stall_ticks == 0 and fits_at(tasks, speeds[0].rate) {
+    result is not none
   }
 
-  claim if result is some(governor) { governor.holds_only_allowances() }
-  claim if speeds.size == 1 and fits_at(tasks, speeds[0].rate) { result is not none }
+  claim if stall_ticks > 0 and has_room_at(tasks, top_rate(speeds), stall_ticks) {
+    result is not none
+  }
 
   top = speeds[speeds.size - 1].rate
-  is_steady = speeds.size == 1
+  is_exact = speeds.size == 1 and stall_ticks == 0
   scale = scale_for(tasks)
 
   // A job's release and its end can each change the speed, and it can waste most of its last tick.
-  stall: StallTicks = if is_steady { 0 } else { stall_ticks }
-  stall_cycles = stall * top
+  stall_cycles = stall_ticks * top
   allowance = 2 * stall_cycles + top - 1
 
   // A job can also be stalled once for each other task, by the release of a job that's due later.
   // That job pays too late to help, so there's room for these stalls in even the shortest period.
   shortest = tasks.min_by(task => task.period)?.period else 1
+  spec has_room = stall_ticks > 0 and has_room_at(tasks, top, stall_ticks)
+  proof if has_room { has_room_over(tasks, top, stall_ticks, scale, shortest) }
+
   standing = try (i128(stall_cycles) * scale.ceil_div(shortest)).checked_mul(max(tasks.size - 1, 0))
   prove every task in tasks {
-    standing * task.period >= (tasks.size - 1) * stall * top * scale
+    standing * task.period >= (tasks.size - 1) * stall_ticks * top * scale
   } by {
-    spec cycles = (tasks.size - 1) * stall * top
+    spec cycles = (tasks.size - 1) * stall_ticks * top
 
     // Without these steps the search is long, and each importer has to repeat it.
     prove standing == cycles * scale.ceil_div(shortest)
@@ -107,28 +111,38 @@ pub fn Governor.new(speeds: [Speed], stall_ticks: StallTicks, tasks: [Task]) -> 
   }
 
   capacity = i128(top) * scale
+  prove if has_room { standing + cycles_over(tasks, allowance, scale) <= capacity } by {
+    prove standing == max(tasks.size - 1, 0) * stall_ticks * top * scale.ceil_div(shortest)
+    prove allowance == (2 * stall_ticks + 1) * top - 1
+  }
+
   if standing > capacity { return none }
 
   var accounts = List<Account>(), total = standing, peak = standing
   for at, task in tasks {
     invariant accounts.map(account => account.task) == tasks[..at]
     invariant peak == standing + accounts.sum(account => account.budget * account.weight)
-    invariant if is_steady and repeats_in(tasks, scale) {
+    invariant if is_exact and repeats_in(tasks, scale) {
       peak == top * busy_ticks(tasks[..at], top, scale)
     }
 
-    // At one speed, we know just how much of its last tick the longest job wastes.
-    budget = if is_steady { task.cycles.round_up(top) } else { task.cycles + allowance }
+    invariant if has_room {
+      peak == standing + cycles_over(tasks[..at], allowance, scale)
+    }
+
+    // At one speed with no stalls, we know just how much of its last tick the longest job wastes.
+    budget = if is_exact { task.cycles.round_up(top) } else { task.cycles + allowance }
     weight = scale.ceil_div(task.period)
     held = min(allowance, budget)
 
     peak += i128(budget) * weight
 
-    // Stating this spares each importer a long search.
-    proof if is_steady and repeats_in(tasks, scale) { steady_task_demand(tasks, top, scale, at) }
+    // Stating these spares each importer a long search.
+    proof if has_room { one_more_task(tasks, allowance, scale, at, budget, weight) }
+    proof if is_exact and repeats_in(tasks, scale) { steady_task_demand(tasks, top, scale, at) }
 
     if peak > capacity {
-      proof if is_steady and fits_at(tasks, top) {
+      proof if is_exact and fits_at(tasks, top) {
         first_tasks_fit(tasks, top, scale, at + 1)
         mul_monotonic(busy_ticks(tasks[..at + 1], top, scale), scale, top)
       }
@@ -140,7 +154,7 @@ pub fn Governor.new(speeds: [Speed], stall_ticks: StallTicks, tasks: [Task]) -> 
     accounts.push(Account { task, weight, budget, held })
   }
 
-  Governor { speeds, stall_ticks: stall, scale, allowance, standing, accounts, total }
+  Governor { speeds, stall_ticks, scale, allowance, standing, accounts, total }
 }
 
 // Returns the periods' least common multiple, which makes every weight exact. If that's too large,
@@ -240,16 +254,20 @@ pub spec fn fits_at(tasks: [Task], rate: Rate) -> Bool {
 // Whether the declared jobs and both allowances fit at this rate, over some span of time that all
 // the periods divide. The second allowance is for the shortest period, so this tries each.
 pub spec fn has_room_at(tasks: [Task], rate: Int, stall_ticks: Int) -> Bool {
+  opaque
+
+  allowance = (2 * stall_ticks + 1) * rate - 1
+  stalls = (tasks.size - 1) * stall_ticks * rate
   any span: Scale {
     repeats_in(tasks, span) and every task in tasks {
-      cycles_over(tasks, (2 * stall_ticks + 1) * rate - 1, span)
-          + (tasks.size - 1) * stall_ticks * rate * span.ceil_div(task.period)
-        <= rate * span
+      cycles_over(tasks, allowance, span) + stalls * span.ceil_div(task.period) <= rate * span
     }
   }
 }
 
 spec fn cycles_over(tasks: [Task], allowance: Int, span: Scale) -> Int {
+  opaque
+
   tasks.sum(task => (task.cycles + allowance) * span.ceil_div(task.period))
 }
 
@@ -270,6 +288,9 @@ pub spec fn is_slowest_first(speeds: [Speed]) -> Bool {
 pub spec fn top_rate(speeds: [Speed]) -> Int { speeds.last()?.rate else 0 }
 
 pub spec fn Governor.tasks(self) -> [Task] { @accounts.map(account => account.task) }
+
+// Whether there's neither another speed nor a stall to allow for.
+pub spec fn Governor.never_stalls(self) -> Bool { @speeds.size == 1 and @stall_ticks == 0 }
 
 // This adds up the reservations afresh, and doesn't look at the running total.
 pub spec fn Governor.demand(self) -> Int {

@@ -27,13 +27,14 @@ test "a job that overruns reserves no more than its budget" {
 }
 
 test "one speed can be filled exactly, even by thirds" {
-  expect fits([10], 5, [(3, 10), (6, 20), (9, 30)])
-  expect not fits([10], 5, [(3, 10), (6, 20), (9, 31)])
+  expect fits([10], 0, [(3, 10), (6, 20), (9, 30)])
+  expect not fits([10], 0, [(3, 10), (6, 20), (9, 31)])
 }
 
 test "each job pays for two stalls and its last tick" {
-  expect fits([5, 10], 7, [(100, 1000 - 140 - 9)])
-  expect not fits([5, 10], 7, [(100, 1000 - 140 - 8)])
+  rates = each<List<Rate>>([5, 10], [10])
+  expect fits(rates, 7, [(100, 1000 - 140 - 9)])
+  expect not fits(rates, 7, [(100, 1000 - 140 - 8)])
 }
 
 test "the shortest period has room for a stall by each other task" {

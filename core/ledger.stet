@@ -118,11 +118,13 @@ spec fn Share.shortfall(self, terms: Terms, now: Int, horizon: Int) -> Int {
   terms.stall_cost() + needed * (@weight * @period) - reserved
 }
 
-// Each plan has a ledger of its own, since no job is left over from the plan before.
+// Each plan has a ledger of its own, since no job is left over from the plan before. Its first
+// releases may wait for the switch's stall, as they would for any other that it has room for.
 pub proof fn starts_sound(ledger: Ledger) {
   require ledger.is_admitted()
   require every share in ledger.shares {
-    not share.has_job and share.deadline >= max(ledger.now, ledger.stall_end)
+    not share.has_job
+      and share.deadline >= max(ledger.now, ledger.stall_end - ledger.terms.stall_ticks)
   }
 
   claim ledger.is_sound()

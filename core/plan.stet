@@ -123,7 +123,9 @@ pub fn Plan.admit(processor: Processor, tasks: [Task]) -> Plan fails Overloaded 
     return Plan { processor, tasks, governor: reclaiming }
   }
 
-  Plan { processor, tasks, governor: steady }
+  // A steady plan never stalls by itself, but a switch to it may.
+  governor = Governor.new([steady.speed()], processor.stall_ticks, tasks) else steady
+  Plan { processor, tasks, governor }
 }
 
 // Returns the first id that an earlier task has too.
@@ -195,7 +197,9 @@ fn slowest_steady(speeds: [Speed], tasks: [Task]) -> Governor? {
     governor.speeds.size == 1 and speeds.has(governor.speeds[0]) and governor.tasks() == tasks
   }
 
-  claim if result is some(governor) { governor.holds_only_allowances() }
+  claim if result is some(governor) {
+    governor.stall_ticks == 0 and governor.holds_only_allowances()
+  }
 
   claim every speed in speeds {
     if fits_at(tasks, speed.rate) {

@@ -51,6 +51,7 @@ pub type Scheduler {
   pub readonly plan_number: Size = 0,        // The plan in force.
   internal readonly last_request: Size = 0,  // Its number, or 0 if none has been accepted.
   internal readonly pending: Pending? = none,
+  is_leaving_job_unreleased: Bool = false,
 }
   // The governor's accounts are for the tasks that are being scheduled.
   claim @governor.accounts.size == @progress.size and @governor.speeds.has(@speed)
@@ -100,6 +101,9 @@ pub type Scheduler {
       tick <= @now and (progress.released == 0 or progress.beat() - progress.period <= tick)
     }
   }
+
+  // So that a decision needn't look at each task to know if its tick is clear.
+  claim @is_leaving_job_unreleased == @progress.any(progress => progress.is_leaving())
 
   // An unfinished job has its whole budget reserved.
   claim every task, progress in @progress {
@@ -203,8 +207,11 @@ pub fn Scheduler.next(edit self, now: Tick) -> Step {
   // Outside a hold no slowdown is put off, and one that was only stays so until the next release.
   claim if now >= old @hold_end and @is_slowdown_put_off {
     old @is_slowdown_put_off
-      and (not @has_switched_from(old self) or @progress.all(progress => progress.released == 0))
-      and every progress in old @progress { now < progress.next_release() }
+      and if @has_switched_from(old self) {
+        @progress.all(progress => progress.released == 0)
+      } else {
+        every progress in old @progress { now < progress.next_release() }
+      }
   }
 
   // But for a switch, only a release changes what's reserved, and none is seen during a stall.
@@ -224,10 +231,11 @@ pub fn Scheduler.next(edit self, now: Tick) -> Step {
         and (not (old self).is_settled() or (@speed == old @speed and @is_settled())))
   }
 
-  // A switch waits for every job that has been released, and then goes to the plan that was
+  // A switch waits for a clear tick, and for a gap if it needs one. It goes to the plan that was
   // requested last. A task that continues keeps its beat, and its job numbers go on.
+  claim @has_switched_from(old self) == (old self).may_switch_at(now)
   claim if @has_switched_from(old self) {
-    (old self).is_idle_at(now) and @plan_number == @last_request and @has_taken_over_from(old self)
+    @plan_number == @last_request and @has_taken_over_from(old self)
   }
 
   // A request whose switch takes no time, or whose plan has room for it, never waits past a clear
@@ -243,10 +251,11 @@ pub fn Scheduler.next(edit self, now: Tick) -> Step {
     }
   }
 
-  // The switch's stall delays no release. Until its first one, each task has just its allowance.
+  // The switch's stall only delays a release if the plan has room for that. Until its first one,
+  // each task has just its allowance.
   claim if @has_switched_from(old self) {
     every task, progress in @progress {
-      progress.offset >= (if @stalls_to_switch_from(old self) { @stall_end } else { now })
+      progress.offset >= max(now, @stall_end - @governor.stall_ticks)
         and progress.finished == 0
         and progress.released
           == Int(progress.offset == now and not @stalls_to_switch_from(old self))
@@ -411,7 +420,7 @@ fn Scheduler.release_jobs(edit self) {
     decreases @progress.count(progress => progress.next_release() <= @now)
 
     release = @releases.earliest()
-    if release.time > @now { return }
+    if release.time > @now { break }
 
     edit progress = @progress[release.task]
     deadline = release.time + progress.period
@@ -428,6 +437,8 @@ fn Scheduler.release_jobs(edit self) {
     @releases.set(release.task, if progress.leaves_at is none { following } else { no_time })
     @governor.release(release.task)
   }
+
+  @is_leaving_job_unreleased = false
 }
 
 fn Progress.of(task: Task) -> Progress {
@@ -459,6 +470,9 @@ internal spec fn Progress.job_number(self) -> Int { @first_job + @finished }
 internal spec fn Progress.beat(self) -> Int { @offset + @released * @period }
 
 internal spec fn Progress.has_left(self) -> Bool { @leaves_at is some(tick) and tick < @beat() }
+
+// Whether it has been told to leave, but has a job to release first.
+spec fn Progress.is_leaving(self) -> Bool { @leaves_at is not none and not @has_left() }
 
 internal spec fn Progress.next_release(self) -> Int {
   if @has_left() { no_time } else { @beat() }

@@ -239,28 +239,63 @@ test "a plan takes over when there's nothing to run, with a stall to its steady 
   expect scheduler.next(210) == Step { action: :run(job), speed: fast, until: 1000 }
 }
 
-test "a switch waits for a gap that has room for its stall" {
+// With audio, this leaves no room for the allowances.
+const heaviest = Task { ..heavy, cycles: 90_000 }
+
+test "a switch waits for a gap that fits its stall, unless its plan has room for the allowances" {
   var scheduler = start([audio])
   _ = scheduler.drain(0)
   now = each(990, 991, 999, 1000)
-  _ = scheduler.request(now, Plan.admit(chip, [heavy, audio]))
+  joining = each(heavy, heaviest)
+  _ = scheduler.request(now, Plan.admit(chip, [joining, audio]))
   _ = scheduler.next(now)
-  expect scheduler.is_pending() == (now > 990)
+  expect scheduler.is_pending() == (joining == heaviest and now > 990)
 }
 
-test "a switch that needs no stall fits in any gap, and a job at its tick comes first" {
+test "a switch that needs no stall comes before the jobs of its tick" {
   var scheduler = start([audio])
   _ = scheduler.drain(0)
   now = each(999, 1000)
   _ = scheduler.request(now, Plan.admit(chip, [display, audio]))
-  expect scheduler.next(now).action is :run(job) and job.id == if now == 999 { 2 } else { 1 }
-  expect scheduler.is_pending() == (now == 1000)
+  expect scheduler.next(now).action is :run(Job { id: some(2), plan: 1, .. })
+  expect not scheduler.is_pending()
+}
+
+test "a job that's overdue or already released has to finish before a switch" {
+  var scheduler = start([audio])
+  _ = scheduler.drain(0)
+  now = each(1000, 1001)
+  if now == 1000 { _ = scheduler.next(now) }
+  _ = scheduler.request(now, Plan.admit(chip, [each(audio, Task { ..audio, id: 7 })]))
+  expect scheduler.next(now).action is :run(Job { number: 1, plan: 0, .. })
+}
+
+test "a leaving task's job that takes no time doesn't cost the switch its tick" {
+  var scheduler = start([Task { ..audio, offset: 305 }, display])
+  _ = scheduler.drain(0)
+  _ = scheduler.request(300, Plan.admit(chip, [heavy, audio]))
+  expect scheduler.drain(300) == [(2, 1)] and not scheduler.is_pending()
+}
+
+test "a job that's released during a switch's stall reserves its cycles when the stall ends" {
+  var scheduler = start([audio])
+  _ = scheduler.drain(0)
+  now = each(991, 1000)
+  _ = scheduler.request(now, Plan.admit(chip, [Task { ..heavy, offset: 5000 }, audio]))
+  for tick in now..now + 10 {
+    expect scheduler.next(tick) == Step { action: :stall, speed: fast, until: now + 10 }
+    expect scheduler.waiting_cycles == 0
+  }
+
+  expect scheduler.next(now + 10) == Step { action: :stall, speed: slow, until: now + 20 }
+  expect scheduler.next(now + 20).action
+    == :run(Job { task: 1, number: 1, deadline: 2000, id: 1, plan: 1 })
 }
 
 test "a leaving task's beat doesn't hold up a switch" {
   var scheduler = start([audio, display])
   _ = scheduler.drain(0)
-  _ = scheduler.request(295, Plan.admit(chip, [heavy, audio]))
+  _ = scheduler.request(295, Plan.admit(chip, [each(heavy, heaviest), audio]))
   expect scheduler.next(295) == Step { action: :stall, speed: fast, until: 305 }
 }
 

@@ -1,4 +1,4 @@
-// Takes a request for another plan, and switches to it in a gap between jobs.
+// Takes a request for another plan, and switches to it when no job is left over.
 
 part of scheduler
 
@@ -77,6 +77,7 @@ pub fn Scheduler.request(edit self, now: Tick, plan: Plan) -> Size fails Differe
   positions = plan.positions_by_id()
   for task, account in @governor.accounts {
     invariant has_only(@releases, @progress.size)
+    invariant @is_leaving_job_unreleased == @progress.any(progress => progress.is_leaving())
     invariant every at, progress in @progress {
       before = (old @progress)[at]
       stays = at >= task
@@ -107,7 +108,11 @@ pub fn Scheduler.request(edit self, now: Tick, plan: Plan) -> Size fails Differe
 
     // A job whose time has come is still released, though `next` hasn't seen it yet.
     progress.leaves_at = now
-    if progress.next_beat() > now { @releases.set(task, no_time) }
+    if progress.next_beat() > now {
+      @releases.set(task, no_time)
+    } else {
+      @is_leaving_job_unreleased = true
+    }
   }
 
   @pending = Pending.new(plan, origins)
@@ -118,13 +123,16 @@ pub fn Scheduler.request(edit self, now: Tick, plan: Plan) -> Size fails Differe
 // Whether a request has been accepted, and its plan isn't yet in force.
 pub fn Scheduler.is_pending(self) -> Bool { @pending is not none }
 
-// Whether there's nothing to run, and room for the switch's stall before the next release. A task
-// that has left has no next release, so this needn't look at each task.
+// Whether this tick is clear, and the switch's stall would delay no release that can't afford it.
+// A task that has left has no next release, so this needn't look at each task.
 fn Scheduler.should_switch(self) -> Bool {
-  if @pending is some(pending) and @deadlines.earliest().time == no_time {
-    stall = if pending.governor.steady_speed() == @speed { 0 } else { @processor.stall_ticks }
-    release = @releases.earliest().time
-    @now < release and @now + stall <= release
+  if @pending is some(pending)
+      and @deadlines.earliest().time == no_time
+      and not @is_leaving_job_unreleased {
+    has_room = pending.governor.stall_ticks == @processor.stall_ticks
+    has_stall = pending.governor.steady_speed() != @speed
+    gap = if has_stall and not has_room { @processor.stall_ticks } else { 0 }
+    @now + gap <= @releases.earliest().time
   } else {
     false
   }
@@ -132,12 +140,7 @@ fn Scheduler.should_switch(self) -> Bool {
 
 // Puts the pending plan in force, at its steady speed.
 fn Scheduler.switch_plans(edit self) {
-  proved require @running is none and @is_idle_at(@now)
-  proved require @pending is some(pending) and every progress in @progress {
-    pending.governor.steady_speed() == @speed
-      or @now + @processor.stall_ticks <= progress.next_release()
-  }
-
+  proved require @running is none and @may_switch_at(@now)
   claim @now == old @now and @processor == old @processor and @running is none
   claim @plan_number == @last_request == old @last_request and @has_taken_over_from(old self)
   claim @speed == @governor.steady_speed() and @governor.holds_only_allowances()
@@ -146,7 +149,7 @@ fn Scheduler.switch_plans(edit self) {
   claim @hold_end
     == if @speed == old @speed { old @hold_end } else { @stall_end + @processor.hold_ticks }
   claim every progress in @progress {
-    progress.released == 0 and progress.offset >= max(@now, @stall_end)
+    progress.released == 0 and progress.offset >= max(@now, @stall_end - @governor.stall_ticks)
   }
 
   pending = @pending.take() else panic("a request is pending")
@@ -200,10 +203,12 @@ internal spec fn Scheduler.has_plans_of(self, before: Scheduler) -> Bool {
     and @pending == before.pending
 }
 
-// Whether it would sleep at this tick.
-internal spec fn Scheduler.is_idle_at(self, now: Int) -> Bool {
-  @stall_end <= now
-    and every progress in @progress { not progress.has_job() and now < progress.next_release() }
+// Whether a request is pending, this tick is clear, and there's a gap if the switch needs one.
+spec fn Scheduler.may_switch_at(self, now: Int) -> Bool {
+  @pending is not none
+    and @is_clear_at(now)
+    and (@needs_no_gap()
+      or every progress in @progress { now + @processor.stall_ticks <= progress.next_release() })
 }
 
 // Whether no stall is going on, every job from before this tick or already released has finished,

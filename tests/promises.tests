@@ -251,6 +251,25 @@ test "the promises hold across switches between the fullest sets" (seed: u32, mu
   })
 }
 
+// The first plan fills its slow speed. The second starts with a stall that delays its releases.
+test "the promises hold when a switch delays the fullest set that has room" (seed: u32) {
+  var rng = random.new(seed)
+  processor = worlds.random_processor(edit rng)
+  speeds = processor.speeds.sorted_by(speed => speed.rate)
+  var light = numbered(worlds.random_tasks(edit rng, rng.between(1, 4)), 0)
+  worlds.fill(edit rng, edit light, fuller => model.fits(fuller, speeds[0]))
+
+  var full = numbered(worlds.random_tasks(edit rng, rng.between(1, 4)), 0)
+  while not model.has_room(processor, speeds, full) { _ = full.pop() }
+  worlds.fill(edit rng, edit full, fuller => model.has_room(processor, speeds, fuller))
+  offered = each(processor, Processor { ..processor, speeds: [processor.full_speed()] })
+
+  requests = [Request { tick: rng.below(400), plan: Plan.admit(offered, full) }]
+  expect_promises_across(Plan.admit(processor, light), requests, 1500, (job, tasks) => {
+    tasks[job.task].cycles
+  })
+}
+
 test "the promises hold if a task joins afresh, and comes to the beat that it left" {
   processor = fine_processor(1)
   first = Plan.admit(processor, [Task { period: 100, cycles: 1, id: 1 }])

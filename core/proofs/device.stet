@@ -62,7 +62,7 @@ spec fn mirrors(ledger: Ledger, scheduler: Scheduler, work: [Work], now: Int) ->
         and scheduler.progress[task].released <= scheduler.progress[task].finished + 1
         and (work[task].left > 0 or share.supplied == 0)
         and work[task].required <= scheduler.governor.accounts[task].task.cycles
-        and (scheduler.governor.speeds.size > 1 or share.supplied % ledger.terms.top_rate == 0)
+        and (not scheduler.governor.never_stalls() or share.supplied % ledger.terms.top_rate == 0)
     }
 }
 
@@ -114,7 +114,7 @@ spec fn first_ledger(
       and scheduler.speed == scheduler.governor.speed())
   require every progress in scheduler.progress {
     progress.offset >= scheduler.now
-      and (not stalls_to_switch or progress.offset >= scheduler.stall_end)
+      and progress.offset >= scheduler.stall_end - scheduler.governor.stall_ticks
       and progress.finished == 0
       and progress.released == Int(progress.offset == scheduler.now and not stalls_to_switch)
       and progress.leaves_at is none
@@ -188,14 +188,14 @@ proof fn ticks_fit(
   spec supplied = executed + ticks * speed.rate
 
   require required <= account.task.cycles, supplied - speed.rate < required
-  require governor.speeds.size > 1 or executed % top_rate(governor.speeds) == 0
+  require not governor.never_stalls() or executed % top_rate(governor.speeds) == 0
 
   claim supplied + 2 * terms_of(governor).stall_cycles()
     <= min(required + governor.allowance, account.budget)
-  claim governor.speeds.size > 1 or supplied % top_rate(governor.speeds) == 0
+  claim not governor.never_stalls() or supplied % top_rate(governor.speeds) == 0
 
   // Without this the search only just succeeds here, and fails in an importer's release.
-  if governor.speeds.size == 1 {
+  if governor.never_stalls() {
     whole_ticks_fit(speed.rate, executed, ticks, account.task.cycles)
   }
 }

@@ -21,6 +21,75 @@ proof fn first_tasks_fit(tasks: [Task], rate: Rate, scale: Scale, count: Int) {
   }
 }
 
+// Tasks that fit with their allowances over one span do so over any other.
+proof fn has_room_over(
+  tasks: [Task],
+  rate: Rate,
+  stall_ticks: StallTicks,
+  scale: Scale,
+  shortest: Period,
+) {
+  require has_room_at(tasks, rate, stall_ticks), repeats_in(tasks, scale)
+  require tasks.is_empty() or tasks.any(task => task.period == shortest)
+
+  spec allowance = (2 * stall_ticks + 1) * rate - 1
+  spec stalls = max(tasks.size - 1, 0) * stall_ticks * rate
+  spec standing = stalls * scale.ceil_div(shortest)
+  claim 0 <= cycles_over(tasks, allowance, scale) <= rate * scale - standing
+
+  if not tasks.is_empty() {
+    prove every span: Scale {
+      if repeats_in(tasks, span)
+          and cycles_over(tasks, allowance, span) + stalls * span.ceil_div(shortest)
+            <= rate * span {
+        cycles_over(tasks, allowance, scale) + standing <= rate * scale
+      }
+    } by {
+      cycles_are_in_proportion(tasks, allowance, span, scale)
+      jobs_are_in_proportion(shortest, span, scale, stalls)
+      share_is_the_same(
+        cycles_over(tasks, allowance, span) + stalls * span.ceil_div(shortest),
+        cycles_over(tasks, allowance, scale) + standing,
+        rate,
+        span,
+        scale,
+      )
+    }
+  }
+}
+
+proof fn one_more_task(
+  tasks: [Task],
+  allowance: Int,
+  scale: Scale,
+  at: Int,
+  budget: Int,
+  weight: Int,
+) {
+  require allowance >= 0, 0 <= at < tasks.size
+  require budget == tasks[at].cycles + allowance, weight == scale.ceil_div(tasks[at].period)
+
+  spec cycles = cycles_over(tasks[..at + 1], allowance, scale)
+  claim cycles <= cycles_over(tasks, allowance, scale)
+  claim cycles == cycles_over(tasks[..at], allowance, scale) + budget * weight
+}
+
+proof fn share_is_the_same(over_span: Int, over_scale: Int, rate: Rate, span: Scale, scale: Scale) {
+  require over_span * scale == over_scale * span, over_span <= rate * span
+  claim over_scale <= rate * scale
+}
+
+proof fn cycles_are_in_proportion(tasks: [Task], allowance: Int, span: Scale, scale: Scale) {
+  require repeats_in(tasks, span), repeats_in(tasks, scale)
+  claim cycles_over(tasks, allowance, span) * scale == cycles_over(tasks, allowance, scale) * span
+  decreases tasks.size
+
+  if tasks.last() is some(task) {
+    cycles_are_in_proportion(tasks[..tasks.size - 1], allowance, span, scale)
+    jobs_are_in_proportion(task.period, span, scale, task.cycles + allowance)
+  }
+}
+
 proof fn steady_task_demand(tasks: [Task], rate: Rate, scale: Scale, at: Int) {
   require 0 <= at < tasks.size, repeats_in(tasks, scale)
 

@@ -35,10 +35,13 @@ test "a new speed can be given time to settle" {
   expect run(plan, 6000, job => tasks[job.task].cycles / 5).summary.speed_changes == 2
 }
 
-// Each of its jobs needs 40,000 cycles, and it's switched off at tick 3000.
+// It stalls whenever its speed is set once the clock has started, and is switched off at tick 3000.
 type Device {
+  job_cycles: Cycles = 40_000,
   clock: Tick = 0,
   rate: Rate = 1,
+  stall_end: Tick = 0,
+  settings: List<Tick> = [],  // When its speed was set.
   executed: [Int; 2] = [0, 0],
   ends: List<Int> = [],
   presses: List<Tick> = [],  // When the listener presses pause or play.
@@ -46,10 +49,19 @@ type Device {
 
 fn Device.is_on(self) -> Bool { @clock < 3000 }
 fn Device.now(self) -> Tick { @clock }
-fn Device.set_speed(edit self, speed: Speed) { @rate = speed.rate }
+
+fn Device.set_speed(edit self, speed: Speed) {
+  @rate = speed.rate
+  if not @settings.is_empty() { @stall_end = @clock + chip.stall_ticks }
+  @settings.push(@clock)
+}
 
 // A press wakes it early.
-fn Device.wait_until(edit self, until: Int) { @clock = min(until, @presses.first() else until) }
+fn Device.waking(self, until: Int) -> Int {
+  min(until, @presses.first_where(tick => tick > @clock) else until)
+}
+
+fn Device.wait_until(edit self, until: Int) { @clock = min(@waking(until), 3000) }
 
 fn Device.take_press(edit self) -> Bool {
   if @presses.first() is some(tick) and tick <= @clock {
@@ -61,13 +73,14 @@ fn Device.take_press(edit self) -> Bool {
 }
 
 fn Device.run_until(edit self, job: Job, until: Int) -> Cycles? {
-  while @clock < until {
+  end = @waking(until)
+  while @clock < end {
+    if @clock >= @stall_end { @executed[job.task] += @rate }
     @clock += 1
-    @executed[job.task] += @rate
-    if @executed[job.task] >= 40_000 {
+    if @executed[job.task] >= @job_cycles {
       @executed[job.task] = 0
       @ends.push(@clock)
-      return 40_000
+      return @job_cycles
     }
   }
 
@@ -95,14 +108,8 @@ test "a device can follow the scheduler's steps" {
   expect device.ends == [400, 800, 1400, 2400]
 }
 
-test "a device can switch plans" {
-  decode = Task { period: 1000, cycles: 50_000, id: 1 }
-  display = Task { period: 3000, cycles: 60_000, id: 2 }
-  playing = Plan.admit(chip, [decode, display])
-  paused = Plan.admit(chip, [display])
-  var device = Device { presses: [900, 2100] }
-
-  var scheduler = Scheduler.new(playing), is_paused = false
+fn follow_presses(edit device: Device, first: Plan, playing: Plan, paused: Plan) -> Scheduler {
+  var scheduler = Scheduler.new(first), is_paused = false
   device.set_speed(scheduler.speed)
   while device.is_on() {
     if device.take_press() {
@@ -121,7 +128,26 @@ test "a device can switch plans" {
     }
   }
 
+  scheduler
+}
+
+test "a device can switch plans" {
+  decode = Task { period: 1000, cycles: 50_000, id: 1 }
+  display = Task { period: 3000, cycles: 60_000, id: 2 }
+  playing = Plan.admit(chip, [decode, display])
+  paused = Plan.admit(chip, [display])
+  var device = Device { presses: [900, 2100] }
+  scheduler = follow_presses(edit device, playing, playing, paused)
+
   // Nothing is decoded at 1000 or 2000, and then decoding starts again after a stall.
   expect device.ends == [400, 800, 2510]
   expect scheduler.plan_number == 2 and not scheduler.is_pending()
+}
+
+test "a press during a stall doesn't set the speed again" {
+  processor = Processor { ..chip, speeds: chip.speeds + [Speed { rate: 25, power: 30 }] }
+  full = Plan.admit(processor, [Task { period: 1000, cycles: 99_800, id: 1 }])
+  var device = Device { job_cycles: 99_800, presses: [100, 105] }
+  _ = follow_presses(edit device, Plan.admit(processor, []), full, full)
+  expect device.ends[..2] == [1108, 2108] and device.settings == [0, 100]
 }

@@ -83,7 +83,14 @@ while device.is_on() {
   }
 
   step = scheduler.next(device.now())
-  // Follow the step as above.
+  match step.action {
+    :run(job) => if device.run_until(job, step.until) is some(used) { scheduler.finish(used) }
+    :stall => {
+      device.set_speed(step.speed)
+      device.wait_until(step.until)
+    }
+    :sleep => device.wait_until(step.until)
+  }
 }
 ```
 

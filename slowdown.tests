@@ -1,5 +1,7 @@
 // The examples in README.md.
 
+import random
+
 const chip = Processor {
   speeds: [Speed { rate: 50, power: 100 }, Speed { rate: 100, power: 400 }],
   sleep_power: 2,
@@ -87,10 +89,7 @@ fn Device.run_until(edit self, job: Job, until: Int) -> Cycles? {
   none
 }
 
-test "a device can follow the scheduler's steps" {
-  plan = Plan.admit(chip, tasks)
-  var device = Device {}
-
+fn follow_steps(edit device: Device, plan: Plan) {
   var scheduler = Scheduler.new(plan)
   device.set_speed(scheduler.speed)
   while device.is_on() {
@@ -104,7 +103,11 @@ test "a device can follow the scheduler's steps" {
       :sleep => device.wait_until(step.until)
     }
   }
+}
 
+test "a device can follow the scheduler's steps" {
+  var device = Device {}
+  follow_steps(edit device, Plan.admit(chip, tasks))
   expect device.ends == [400, 800, 1400, 2400]
 }
 
@@ -150,4 +153,44 @@ test "a press during a stall doesn't set the speed again" {
   var device = Device { job_cycles: 99_800, presses: [100, 105] }
   _ = follow_presses(edit device, Plan.admit(processor, []), full, full)
   expect device.ends[..2] == [1108, 2108] and device.settings == [0, 100]
+}
+
+test "however often it's woken, a device sets its speed once for each change" (seed: u32) {
+  var rng = random.new(seed), presses = List<Tick>(), tick = rng.below(100)
+  while tick < 3000 {
+    presses.push(tick)
+    tick += rng.between(1, if rng.chance(0.8) { 12 } else { 600 })
+  }
+
+  display = Task { ..tasks[1], id: 2 }
+  playing = Plan.admit(chip, [Task { ..tasks[0], id: 1 }, display])
+  paused = Plan.admit(chip, [display])
+  var device = Device { job_cycles: 10_000, presses }, requests = List<Request>()
+  if each(false, true) {
+    _ = follow_presses(edit device, playing, playing, paused)
+    for at, press in presses {
+      requests.push(Request { tick: press, plan: if at % 2 == 0 { paused } else { playing } })
+    }
+  } else {
+    follow_steps(edit device, playing)
+  }
+
+  timeline = run_with_requests(playing, requests, 3000, _ => 10_000).timeline
+  expect device.settings[1..]
+    == timeline.filter(span => span.action is :stall).map(span => span.start)
+}
+
+const readme: Str = embed "README.md"
+const source: Str = embed "slowdown.tests"
+
+test "the loops that are tested here are README.md's" {
+  loops = readme.split_text("```").filter(block => block.contains("while device.is_on()"))
+  expect loops.size == 2
+  for block in loops {
+    // A test may start with another plan, so this begins after the line that makes the scheduler.
+    lines = block.lines()
+    start = lines.find_where(line => line.contains("Scheduler.new")) else panic("it makes one")
+    indented = lines[start + 1..].map(line => if line.is_empty() { "" } else { "  {line}" })
+    expect source.contains(indented.join("\n"))
+  }
 }

@@ -20,6 +20,7 @@
 14. Each change of speed starts a hold, which lasts the processor's hold ticks from the end of its stall. During one, the speed changes only for a switch of plans, or to rise as rule 2 demands. A slowdown that was put off waits for the next release or end of a job.
 15. Asking for a step more often changes nothing, even at the end of a hold.
 16. A request whose plan has room for its allowances never waits past a clear tick.
+17. A device that follows README.md sets the speed once for each change, however often it's woken.
 
 ## Other rules
 - Of two jobs with the same deadline, the one whose task is listed first runs, even if that preempts the other.

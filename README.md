@@ -47,19 +47,23 @@ Set the processor to `scheduler.speed`, start the clock at 0, and follow the ste
 
 ```stet
 var scheduler = Scheduler.new(plan)
-device.set_speed(scheduler.speed)
+var speed = scheduler.speed
+device.set_speed(speed)
 while device.is_on() {
   step = scheduler.next(device.now())
   match step.action {
     :run(job) => if device.run_until(job, step.until) is some(used) { scheduler.finish(used) }
     :stall => {
-      device.set_speed(step.speed)
+      if step.speed != speed { device.set_speed(step.speed) }
+      speed = step.speed
       device.wait_until(step.until)
     }
     :sleep => device.wait_until(step.until)
   }
 }
 ```
+
+**Set the speed only when it changes,** as that loop does. A device that's woken during a stall is given the same stall again, and setting the speed again could start the stall afresh.
 
 A job that ends inside a tick keeps the rest of that tick. Going back in time, or calling `finish` with no job running, panics. If no task has a release to come, the step's `until` is `Int.max_value()`, which is past the last tick.
 
@@ -75,7 +79,8 @@ playing = Plan.admit(chip, [decode, display])
 paused = Plan.admit(chip, [display])
 
 var scheduler = Scheduler.new(playing), is_paused = false
-device.set_speed(scheduler.speed)
+var speed = scheduler.speed
+device.set_speed(speed)
 while device.is_on() {
   if device.take_press() {
     is_paused = not is_paused
@@ -86,7 +91,8 @@ while device.is_on() {
   match step.action {
     :run(job) => if device.run_until(job, step.until) is some(used) { scheduler.finish(used) }
     :stall => {
-      device.set_speed(step.speed)
+      if step.speed != speed { device.set_speed(step.speed) }
+      speed = step.speed
       device.wait_until(step.until)
     }
     :sleep => device.wait_until(step.until)
@@ -223,6 +229,7 @@ Only tested, mostly against a plain model that takes one tick at a time:
 - Which sets are steady, and so that any set reclaims at all. Also admission with larger common multiples, and that no more is reserved than the rules above call for.
 - That admission and a plan's speeds don't depend on the hold.
 - That if every task starts at tick 0 and every job needs all its declared cycles, a run with no requests stays at the steady speed, and over a common multiple of the periods costs no more than full speed.
+- That the two loops above set the speed once for each change, however often the device is woken.
 - The way to keep a set at its steady speed, the words of a refusal, and which id or request it names.
 - That a simulation checks its requests first, makes each at its tick, and reports the right `switch_ticks`. Also that a sleep or a stall in the timeline has a speed of the plan in force.
 - That `simulate` passes on every span, and that its energy adds up.

@@ -91,13 +91,15 @@ fn Device.run_until(edit self, job: Job, until: Int) -> Cycles? {
 
 fn follow_steps(edit device: Device, plan: Plan) {
   var scheduler = Scheduler.new(plan)
-  device.set_speed(scheduler.speed)
+  var speed = scheduler.speed
+  device.set_speed(speed)
   while device.is_on() {
     step = scheduler.next(device.now())
     match step.action {
       :run(job) => if device.run_until(job, step.until) is some(used) { scheduler.finish(used) }
       :stall => {
-        device.set_speed(step.speed)
+        if step.speed != speed { device.set_speed(step.speed) }
+        speed = step.speed
         device.wait_until(step.until)
       }
       :sleep => device.wait_until(step.until)
@@ -113,7 +115,8 @@ test "a device can follow the scheduler's steps" {
 
 fn follow_presses(edit device: Device, first: Plan, playing: Plan, paused: Plan) -> Scheduler {
   var scheduler = Scheduler.new(first), is_paused = false
-  device.set_speed(scheduler.speed)
+  var speed = scheduler.speed
+  device.set_speed(speed)
   while device.is_on() {
     if device.take_press() {
       is_paused = not is_paused
@@ -124,7 +127,8 @@ fn follow_presses(edit device: Device, first: Plan, playing: Plan, paused: Plan)
     match step.action {
       :run(job) => if device.run_until(job, step.until) is some(used) { scheduler.finish(used) }
       :stall => {
-        device.set_speed(step.speed)
+        if step.speed != speed { device.set_speed(step.speed) }
+        speed = step.speed
         device.wait_until(step.until)
       }
       :sleep => device.wait_until(step.until)

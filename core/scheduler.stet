@@ -20,7 +20,7 @@ pub type Action = run(Job) | stall | sleep
 
 pub data Step {
   action: Action,
-  speed: Speed,  // A step with a new speed is always a stall.
+  speed: Speed,  // A new speed is always a stall. Set it once, though that step may be repeated.
   until: Int,    // The tick at which to ask again, unless the job finishes first.
 }
 

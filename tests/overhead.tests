@@ -1,69 +1,97 @@
-// Follows README.md's advice for a device whose decisions take time.
+// Follows README.md's advice for a device whose decisions, requests and switches take time.
 
 import random
-import slowdown { Cycles, Job, Plan, Processor, Scheduler, Speed, Task }
+import slowdown { Cycles, Job, Plan, Processor, Request, Scheduler, Speed, Task }
 import ./worlds
 
+// In ticks. README.md calls these d, r, s and g.
+data Costs { decision: Int = 0, request: Int = 0, switch: Int = 0, request_spacing: Int? = none }
+
 // What README.md says to add to each task's declared cycles, and to what each job used.
-fn overhead(processor: Processor, task_count: Size, decision_ticks: Int) -> Cycles {
-  (2 * task_count + 2) * decision_ticks * processor.full_speed().rate
+fn overhead(processor: Processor, task_count: Size, costs: Costs) -> Cycles {
+  (2 * task_count + 2) * costs.decision * processor.full_speed().rate
 }
 
-fn with_overhead(processor: Processor, tasks: [Task], decision_ticks: Int) -> List<Task> {
-  extra = overhead(processor, tasks.size, decision_ticks)
-  tasks.map(task => Task { ..task, cycles: task.cycles + extra })
+fn admit_with_overhead(processor: Processor, tasks: [Task], costs: Costs) -> Plan {
+  Plan.admit(processor, tasks.map(task => {
+    Task { ..task, cycles: task.cycles + overhead(processor, tasks.size, costs) }
+  }))
 }
 
 // Returns none if the tasks and their overhead are refused, and otherwise whether they reclaim.
-fn reclaims(processor: Processor, tasks: [Task], decision_ticks: Int) -> Bool? {
-  plan = Plan.admit(processor, with_overhead(processor, tasks, decision_ticks)) catch _ {
-    return none
-  }
-
+fn reclaims(processor: Processor, tasks: [Task], costs: Costs) -> Bool? {
+  plan = admit_with_overhead(processor, tasks, costs) catch _ { return none }
   not plan.is_steady()
 }
 
-// Runs README.md's loop on a device that does nothing else for `decision_ticks` after it reads its
-// clock. The tasks and `cycles_of` give the jobs' own cycles.
-fn expect_no_miss(
+// A set of tasks, and the tick at which a press asks for it.
+data Press { tick: Int, tasks: List<Task> }
+
+// Runs README.md's loop on a device that does nothing else for a call's cost after it reads its
+// clock, and returns the jobs that finished. The tasks and `cycles_of` give the jobs' own cycles.
+fn finish_on_time(
   processor: Processor,
   tasks: [Task],
-  decision_ticks: Int,
+  presses: [Press],
+  costs: Costs,
   duration: Int,
   cycles_of: fn(Job) -> Cycles,
-) {
-  var scheduler =
-    Scheduler.new(Plan.admit(processor, with_overhead(processor, tasks, decision_ticks)))
-  var now = 0, speed = scheduler.speed
-  var executed = List.filled(tasks.size, 0), finished = List.filled(tasks.size, 0)
+) -> List<Job> {
+  plans = [admit_with_overhead(processor, tasks, costs)]
+    + presses.map(press => admit_with_overhead(processor, press.tasks, costs))
+  var scheduler = Scheduler.new(plans[0]), now = 0, speed = scheduler.speed
+  var made = 0, next_press = presses.first()?.tick else duration
+  var executed = Map<Job, Int>(), finished = List<Job>()
   while now < duration {
+    if next_press <= now {
+      made = scheduler.request(now, plans[made + 1])
+      spacing = costs.request_spacing else panic("a device that makes requests spaces them")
+      next_press = max(presses.get(made)?.tick else duration, now + spacing)
+      now += costs.request
+    }
+
+    plan_before = scheduler.plan_number
     step = scheduler.next(now)
-    now += decision_ticks
+    now += costs.decision + if scheduler.plan_number == plan_before { 0 } else { costs.switch }
+    until = min(step.until, next_press)
     match step.action {
       :run(job) => {
         required = cycles_of(job)
-        while now < step.until and executed[job.task] < required {
-          executed[job.task] += speed.rate
+        edit so_far = executed.get_or_insert(job, 0)
+        while now < until and so_far < required {
+          so_far += speed.rate
           now += 1
         }
 
-        if executed[job.task] >= required {
-          expect now <= job.deadline
-          executed[job.task] = 0
-          finished[job.task] += 1
-          scheduler.finish(required + overhead(processor, tasks.size, decision_ticks))
+        expect now <= job.deadline
+        if so_far >= required {
+          finished.push(job)
+          declared = plans[job.plan].tasks
+          scheduler.finish(required + overhead(processor, declared.size, costs))
         }
       }
       :stall => {
+        if step.speed != speed { now += processor.stall_ticks }
         speed = step.speed
-        now += processor.stall_ticks
+        now = max(now, until)
       }
-      :sleep => now = max(now, step.until)
+      :sleep => now = max(now, until)
     }
   }
 
+  finished
+}
+
+fn expect_no_miss(
+  processor: Processor,
+  tasks: [Task],
+  costs: Costs,
+  duration: Int,
+  cycles_of: fn(Job) -> Cycles,
+) {
+  finished = finish_on_time(processor, tasks, [], costs, duration, cycles_of)
   for index, task in tasks {
-    expect finished[index] >= max(duration - task.offset, 0) / task.period
+    expect finished.count(job => job.task == index) >= max(duration - task.offset, 0) / task.period
   }
 }
 
@@ -74,9 +102,15 @@ const chip = Processor {
   stall_power: 30,
 }
 
+const slow_decisions = Costs { decision: 50 }
+
 test "the time that a short job's decisions take isn't reclaimed" {
   tasks = [Task { period: 1000, cycles: 10_000 }, Task { period: 100_000, cycles: 4_500_000 }]
-  expect_no_miss(chip, tasks, 50, 100_000, job => if job.task == 0 { 1 } else { tasks[1].cycles })
+  expect_no_miss(chip, tasks, slow_decisions, 100_000, job => if job.task == 0 {
+    1
+  } else {
+    tasks[1].cycles
+  })
 }
 
 test "a job survives the decisions for a burst of releases that are due later" {
@@ -85,20 +119,46 @@ test "a job survives the decisions for a burst of releases that are due later" {
     tasks.push(Task { period: 1_000_000, cycles: 1, offset: 100 * (i + 1) })
   }
 
-  while reclaims(chip, tasks, 50) is none { tasks[0].cycles -= 100 }
-  expect_no_miss(chip, tasks, 50, 1000, job => tasks[job.task].cycles)
+  while reclaims(chip, tasks, slow_decisions) is none { tasks[0].cycles -= 100 }
+  expect_no_miss(chip, tasks, slow_decisions, 1000, job => tasks[job.task].cycles)
 }
 
 test "the fullest sets miss nothing when decisions take time" (seed: u32) {
   var rng = random.new(seed)
   processor = worlds.random_processor(edit rng)
+  costs = Costs { decision: 1 }
   var tasks = worlds.random_tasks(edit rng, rng.between(1, 6))
   top = processor.full_speed().rate
   for edit task in tasks { task.cycles = rng.between(1, task.period * top / 4) }
-  while reclaims(processor, tasks, 1) is none { _ = tasks.pop() }
+  while reclaims(processor, tasks, costs) is none { _ = tasks.pop() }
 
   // A set that reclaims is filled only as far as it still does.
-  kind = reclaims(processor, tasks, 1)
-  worlds.fill(edit rng, edit tasks, fuller => reclaims(processor, fuller, 1) == kind)
-  expect_no_miss(processor, tasks, 1, 1440, job => worlds.cycles_within_budget(seed, tasks, job))
+  kind = reclaims(processor, tasks, costs)
+  worlds.fill(edit rng, edit tasks, fuller => reclaims(processor, fuller, costs) == kind)
+  expect_no_miss(
+    processor,
+    tasks,
+    costs,
+    1440,
+    job => worlds.cycles_within_budget(seed, tasks, job),
+  )
+}
+
+const three_speeds = Processor {
+  ..chip,
+  speeds: chip.speeds + [Speed { rate: 25, power: 30 }],
+  stall_ticks: 10,
+}
+
+test "a job survives the time that a request takes" {
+  tasks: List<Task> = [Task { period: 1000, cycles: 45_000, id: 1 }]
+  costs = Costs { request: 150, request_spacing: 1000 }
+  presses = [Press { tick: each(500, 0, 400, 999), tasks }]
+  expect finish_on_time(three_speeds, tasks, presses, costs, 3000, _ => 45_000).size == 3
+}
+
+test "a set with no time for a request is refused" {
+  tasks = [Task { period: 1000, cycles: 95_000, id: 1 }]
+  costs = Costs { request: 76, request_spacing: each(1000, 1 << 60) }
+  expect admit_with_overhead(three_speeds, tasks, costs) fails slowdown.Overloaded { .. }
 }

@@ -1,6 +1,6 @@
 // Follows README.md's advice for a device whose decisions, requests and switches take time.
 
-import random
+import random { Rng }
 import slowdown { Cycles, Job, Plan, Processor, Request, Scheduler, Speed, Task }
 import ./worlds
 
@@ -123,10 +123,7 @@ test "a job survives the decisions for a burst of releases that are due later" {
   expect_no_miss(chip, tasks, slow_decisions, 1000, job => tasks[job.task].cycles)
 }
 
-test "the fullest sets miss nothing when decisions take time" (seed: u32) {
-  var rng = random.new(seed)
-  processor = worlds.random_processor(edit rng)
-  costs = Costs { decision: 1 }
+fn fullest_tasks(edit rng: Rng, processor: Processor, costs: Costs) -> List<Task> {
   var tasks = worlds.random_tasks(edit rng, rng.between(1, 6))
   top = processor.full_speed().rate
   for edit task in tasks { task.cycles = rng.between(1, task.period * top / 4) }
@@ -135,6 +132,14 @@ test "the fullest sets miss nothing when decisions take time" (seed: u32) {
   // A set that reclaims is filled only as far as it still does.
   kind = reclaims(processor, tasks, costs)
   worlds.fill(edit rng, edit tasks, fuller => reclaims(processor, fuller, costs) == kind)
+  tasks
+}
+
+test "the fullest sets miss nothing when decisions take time" (seed: u32) {
+  var rng = random.new(seed)
+  processor = worlds.random_processor(edit rng)
+  costs = Costs { decision: 1 }
+  tasks = fullest_tasks(edit rng, processor, costs)
   expect_no_miss(
     processor,
     tasks,
@@ -161,4 +166,53 @@ test "a set with no time for a request is refused" {
   tasks = [Task { period: 1000, cycles: 95_000, id: 1 }]
   costs = Costs { request: 76, request_spacing: each(1000, 1 << 60) }
   expect admit_with_overhead(three_speeds, tasks, costs) fails slowdown.Overloaded { .. }
+}
+
+test "the fullest sets miss nothing when requests and switches take time" (seed: u32) {
+  var rng = random.new(seed)
+  processor = worlds.random_processor(edit rng)
+  spacing = rng.between(8, if rng.chance(0.5) { 60 } else { 400 })
+  costs = Costs {
+    decision: each(0, 1),
+    request: rng.below(min(spacing / 4, 12)),
+    switch: rng.below(12),
+    request_spacing: spacing,
+  }
+
+  sets = List.filled_by(3, _ => {
+    var tasks = fullest_tasks(edit rng, processor, costs)
+    worlds.give_ids(edit rng, edit tasks)
+    tasks
+  })
+
+  // Most presses come as soon as they may, and many ask for the set that was asked for last.
+  var presses = List<Press>(), tick = rng.below(spacing), pick = 0
+  while tick < 1440 {
+    if rng.chance(0.3) { pick = rng.below(3) }
+    presses.push(Press { tick, tasks: sets[pick] })
+    tick += spacing + if rng.chance(0.2) { rng.below(200) } else { 0 }
+  }
+
+  needs_all = rng.chance(0.5)
+  _ = finish_on_time(processor, sets[0], presses, costs, 1440, job => {
+    tasks = if job.plan == 0 { sets[0] } else { presses[job.plan - 1].tasks }
+    if needs_all { tasks[job.task].cycles } else { worlds.cycles_within_budget(seed, tasks, job) }
+  })
+}
+
+// The switch and each request fall on the same job, whatever their phase.
+test "a job that fills its period survives a switch and all the requests that can reach it" {
+  costs = Costs {
+    decision: each(0, 2),
+    request: each(0, 7),
+    switch: each(0, 30),
+    request_spacing: each(25, 30, 199, 200, 1000),
+  }
+
+  var tasks: List<Task> = [Task { period: 200, cycles: 20_000, id: 1 }]
+  while reclaims(chip, tasks, costs) is none { tasks[0].cycles -= 100 }
+  for first_press in 0..200 {
+    presses = List.filled_by(20, _ => Press { tick: first_press, tasks })
+    expect finish_on_time(chip, tasks, presses, costs, 600, _ => tasks[0].cycles).size == 3
+  }
 }

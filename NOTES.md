@@ -21,6 +21,7 @@
 15. Asking for a step more often changes nothing, even at the end of a hold.
 16. A request whose plan has room for its allowances never waits past a clear tick.
 17. A device that follows README.md sets the speed once for each change, however often it's woken.
+18. If it also adds what README.md advises to its tasks, the time that decisions, requests and switches take makes no job late.
 
 ## Other rules
 - Of two jobs with the same deadline, the one whose task is listed first runs, even if that preempts the other.

@@ -67,7 +67,7 @@ while device.is_on() {
 
 A job that ends inside a tick keeps the rest of that tick. Going back in time, or calling `finish` with no job running, panics. If no task has a release to come, the step's `until` is `Int.max_value()`, which is past the last tick.
 
-**Decisions, preemptions and waking up are taken to cost nothing,** so you have to pay for them. If they take up to d ticks each time round that loop, and there are n tasks, add (2n + 2) × d ticks' worth of cycles at full speed to each task's `cycles`. Add the same to each `used`, or `finish` gives them back. That covers a decision at the job's release and at its end, one at a release by each other task, and one after the stall that each of those may cause. It doesn't cover asking before `until`.
+**Decisions, preemptions and waking up are taken to cost nothing,** so you have to pay for them. If they take up to d ticks each time round that loop, and there are n tasks, add (2n + 2) × d ticks' worth of cycles at full speed to each task's `cycles`. Add the same to each `used`, or `finish` gives them back. That covers a decision at the job's release and at its end, one at a release by each other task, and one after the stall that each of those may cause. It doesn't cover asking before `until`, or making requests, which "Switching plans" has advice for.
 
 ## Switching plans
 Admit a plan for each mode, and give a task the same `id` in each plan that it belongs to. No two tasks in a plan may share one. Then make a request in the device's loop, just before it asks for a step. Whatever changes the mode should also end `wait_until` and `run_until` early, since a switch can only happen in a call of `next`.
@@ -116,7 +116,13 @@ A continuing task's job that's released at the switch's tick, or during its stal
 
 **Otherwise the switch waits for a gap, and if none comes, the request stays pending.** A gap is a clear tick from which the switch's stall would end no later than every continuing task's next release. Meanwhile the tasks that were told to leave stay gone. If a continuing task takes 991 of every 1,000 ticks, a plan that needs a stall of 10 and has no room is held up for good. So watch `is_pending()`, or simulate your modes first.
 
-**Switching takes time that nothing reserves.** `request` allocates, and passes over both plans' tasks. The decision that switches passes over the new tasks, and frees the old plan's memory. The advice on the cost of decisions doesn't cover those two calls.
+**Requests and switches are taken to cost nothing,** so you have to pay for them too. `request` allocates, and passes over both plans' tasks. The decision that switches passes over the new tasks, and frees the old plan's memory. Say that a call of `request` takes up to r ticks, that those calls begin at least g ticks apart, and that a switch adds up to s ticks to the d of its decision. Then on top of what pays for decisions, add
+
+    (⌈the task's period / g⌉ + 1) × (r + d) + s + d
+
+ticks' worth of cycles at full speed to each task's `cycles`, in every plan. Add the same to each `used`, by the period in the job's own plan. That covers each request that can begin in a job's period, one that's already under way, and the extra time round the loop that each causes. It also covers one switch and the decision after its stall, since no other switch can come until the job has finished. A refused request counts too, and a press that comes too soon has to wait.
+
+For example, with r = 150, g = 1000, and s and d too small to count, a task with a period of 1000 adds 300 ticks. At a full speed of 100, its 45,000 cycles become 75,000.
 
 To simulate it, pass a list of `Request { tick, plan }` to `run_with_requests` or `simulate_with_requests`. Each is made before its tick's decisions. They fail with `BadRequest` before anything runs, if the ticks don't rise strictly or a request would be refused. The timeline and the summary cover the whole run, and a job that was never released isn't a miss. Each result has a `summary` and `switch_ticks`, which is the tick at which each request took effect, or none if it didn't.
 
@@ -219,7 +225,7 @@ Also proved of admission, if the periods' least common multiple is at most 2^62:
 - If there are tasks, their declared jobs and the sleep between them cost less at each of a plan's speeds than at any faster speed that isn't skipped, such as full speed.
 
 Where the proofs stop:
-- The deadline proof is of the real scheduler on a simulated processor (core/device.stet). Your device has the promise only if it behaves the same way: it asks for its next step by `until`, reports each job's end and its true cycles at once, and loses no time but the declared stalls. That the advice under "On a device" makes up for the time that decisions take is only tested.
+- The deadline proof is of the real scheduler on a simulated processor (core/device.stet). Your device has the promise only if it behaves the same way: it asks for its next step by `until`, reports each job's end and its true cycles at once, and loses no time but the declared stalls. That the advice above makes up for the time that decisions, requests and switches take is only tested.
 - The rules about a run are proved for the closures that this project passes. For a call with your own closure, you can claim that nothing is late if `summary.overruns` is 0, as slow/importers.sh does. The prover can't tell from your closure that it will be 0.
 
 Only tested, mostly against a plain model that takes one tick at a time:

@@ -354,7 +354,7 @@ fn Scheduler.decides_to_change_to(edit self, needed: Speed) -> Bool {
 }
 
 // Reports that the job of the last step has finished, and how many cycles it took in all. Include
-// any that its task declared to pay for decisions, since the rest are given back.
+// any that its task declared to pay for decisions and requests, since the rest are given back.
 pub fn Scheduler.finish(edit self, used: Cycles) {
   claim never allocates
   claim @now == old @now and @speed == old @speed and @running is none

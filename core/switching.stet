@@ -39,7 +39,7 @@ fn Pending.new(plan: Plan, take origins: List<Size?>) -> Pending {
 
 // Asks to switch to another plan, in place of any request that's pending, and returns that plan's
 // number. The tasks whose ids it lacks release no job after this tick. Call `next` at once, since
-// the switch may be due.
+// the switch may be due. README.md says how to reserve the time that both take.
 pub fn Scheduler.request(edit self, now: Tick, plan: Plan) -> Size fails DifferentProcessor {
   require now >= @now
   claim fails

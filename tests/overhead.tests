@@ -1,20 +1,26 @@
 // Follows README.md's advice for a device whose decisions, requests and switches take time.
 
 import random { Rng }
-import slowdown { Cycles, Job, Plan, Processor, Request, Scheduler, Speed, Task }
+import slowdown { Cycles, Job, Period, Plan, Processor, Request, Scheduler, Speed, Task }
 import ./worlds
 
 // In ticks. README.md calls these d, r, s and g.
 data Costs { decision: Int = 0, request: Int = 0, switch: Int = 0, request_spacing: Int? = none }
 
 // What README.md says to add to each task's declared cycles, and to what each job used.
-fn overhead(processor: Processor, task_count: Size, costs: Costs) -> Cycles {
-  (2 * task_count + 2) * costs.decision * processor.full_speed().rate
+fn overhead(processor: Processor, task_count: Size, period: Period, costs: Costs) -> Cycles {
+  var ticks = (2 * task_count + 2) * costs.decision
+  if costs.request_spacing is some(spacing) {
+    ticks += (period.ceil_div(spacing) + 1) * (costs.request + costs.decision)
+    ticks += costs.switch + costs.decision
+  }
+
+  ticks * processor.full_speed().rate
 }
 
 fn admit_with_overhead(processor: Processor, tasks: [Task], costs: Costs) -> Plan {
   Plan.admit(processor, tasks.map(task => {
-    Task { ..task, cycles: task.cycles + overhead(processor, tasks.size, costs) }
+    Task { ..task, cycles: task.cycles + overhead(processor, tasks.size, task.period, costs) }
   }))
 }
 
@@ -53,7 +59,7 @@ fn finish_on_time(
     plan_before = scheduler.plan_number
     step = scheduler.next(now)
     now += costs.decision + if scheduler.plan_number == plan_before { 0 } else { costs.switch }
-    until = min(step.until, next_press)
+    until = min(step.until, min(next_press, duration))
     match step.action {
       :run(job) => {
         required = cycles_of(job)
@@ -67,7 +73,8 @@ fn finish_on_time(
         if so_far >= required {
           finished.push(job)
           declared = plans[job.plan].tasks
-          scheduler.finish(required + overhead(processor, declared.size, costs))
+          extra = overhead(processor, declared.size, declared[job.task].period, costs)
+          scheduler.finish(required + extra)
         }
       }
       :stall => {

@@ -76,18 +76,26 @@ test "a slowdown is put off during a hold, and the hold's end doesn't bring it o
   expect result.summary.speed_changes == 1 and result.summary.energy == 93_080
 }
 
-test "a device that asks at every tick doesn't slow down at the hold's end" {
-  var scheduler = Scheduler.new(Plan.admit(chip(101), three)), left = [10_000, 5000, 20_000]
-  needs = copy left
-  for span in run_from(101).timeline {
+// Checks that a device that asks at every tick follows a run in which each task has one job.
+fn expect_same_at_every_tick(result: Run, plan: Plan, needs: [Cycles], requests: [Request] = []) {
+  var scheduler = Scheduler.new(plan), executed = List.filled(needs.size, 0)
+  for span in result.timeline {
     for now in span.start..span.end {
+      for request in requests {
+        if request.tick == now { _ = scheduler.request(now, request.plan) }
+      }
+
       step = scheduler.next(now)
       expect step.action == span.action and step.speed == span.speed
       :run(job) = step.action else continue
-      left[job.task] -= step.speed.rate
-      if left[job.task] <= 0 { scheduler.finish(needs[job.task]) }
+      executed[job.task] += step.speed.rate
+      if executed[job.task] >= needs[job.task] { scheduler.finish(needs[job.task]) }
     }
   }
+}
+
+test "a device that asks at every tick doesn't slow down at the hold's end" {
+  expect_same_at_every_tick(run_from(101), Plan.admit(chip(101), three), [10_000, 5000, 20_000])
 }
 
 test "a slowdown that was put off is judged afresh at the end of a job" {
@@ -146,6 +154,63 @@ test "a rise during a hold starts a new one" {
   expect rows(result)[3] == "250-260: stall to 100"
   expect rows(result)[5]
     == if cycles == 9900 { "359-549: task 3 at 100" } else { "360-370: stall to 25" }
+}
+
+test "a hold doesn't cause a burst in every period" {
+  tasks = [
+    Task { ..task(1, 1000, 23_000), offset: 300 },
+    Task { ..task(2, 1000, 39_000), offset: 400 },
+  ]
+  needs: List<(Int, Cycles)> = [(1, 4600), (2, 7800)]
+  result = run_from(500, tasks, needs: needs, duration: 120_000)
+  expect result.summary.speed_changes == 3 and result.summary.energy == 3_182_570
+  expect rows(result).filter(row => row.contains("stall"))
+    == ["300-310: stall to 50", "400-410: stall to 100", "1400-1410: stall to 50"]
+  expect rows(result).has("1300-1346: task 1 at 100")
+  expect run_from(0, tasks, needs: needs, duration: 120_000).summary.energy == 3_157_522
+}
+
+// Task 1's job ends at 200, so a change of speed there with a hold of 100 would be held until 310.
+fn with_release_at(offset: Int) -> List<Task> {
+  [task(1, 4000, 120_000), task(2, 4000, 20_000), Task { ..task(3, 1000, 55_000), offset }]
+}
+
+test "a slowdown is put off if a release would fall in its hold" {
+  result = run_from(100, with_release_at(309), needs: [(1, 10_000)])
+  expect rows(result)[..3]
+    == ["0-200: task 1 at 50", "200-309: task 2 at 50", "309-319: stall to 100"]
+  expect result.summary.speed_changes == 1 and result.summary.energy == 530_470
+}
+
+test "a release just at the end of the hold doesn't put a slowdown off" {
+  result = run_from(100, with_release_at(310), needs: [(1, 10_000)])
+  expect rows(result)[1..4]
+    == ["200-210: stall to 25", "210-310: task 2 at 25", "310-320: stall to 100"]
+  expect result.summary.energy == 534_410
+}
+
+test "a slowdown stays put off though the task whose release was coming leaves" {
+  tasks = with_release_at(309)
+  result = run_from(100, tasks, [(250, tasks[..2])], needs: [(1, 10_000)])
+  expect rows(result) == ["0-200: task 1 at 50", "200-600: task 2 at 50"]
+  expect result.switch_ticks == [600] and result.summary.speed_changes == 0
+  expect energies(result) == (62_800, 123_400)
+
+  request = Request { tick: 250, plan: Plan.admit(chip(100), tasks[..2]) }
+  expect_same_at_every_tick(result, Plan.admit(chip(100), tasks), [10_000, 20_000], [request])
+}
+
+test "a task that has left or is yet to join doesn't put a slowdown off" {
+  tasks = with_release_at(309)
+  requested = tasks[..2] + [Task { ..tasks[2], id: 4, offset: each(0, 309) }]
+  result = run_from(100, tasks, [(each(100, 200), requested)], needs: [(1, 10_000)])
+  expect rows(result)[1] == "200-210: stall to 25"
+}
+
+test "a switch slows down though a release would fall in its hold" {
+  light = task(1, 1000, 10_000)
+  result = run_from(500, [light, task(2, 1000, 60_000)], [(800, [light])], needs: [])
+  expect rows(result)[2..] == ["800-810: stall to 25", "1000-1400: task 1 at 25"]
 }
 
 test "a switch doesn't wait for a hold" {

@@ -204,6 +204,12 @@ pub fn Scheduler.next(edit self, now: Tick) -> Step {
     @speed.rate == (old @speed).rate or not @governor.is_covered_by(old @speed)
   }
 
+  // But for a switch, no slowdown starts a hold that a release could cut short.
+  claim if @speed.rate < (old @speed).rate and not @stalls_to_switch_from(old self) {
+    @processor.hold_ticks == 0
+      or every progress in @progress { @hold_end <= progress.next_release() }
+  }
+
   // Outside a hold no slowdown is put off, and one that was only stays so until the next release.
   claim if now >= old @hold_end and @is_slowdown_put_off {
     old @is_slowdown_put_off

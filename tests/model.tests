@@ -172,6 +172,13 @@ pub fn schedule(modes: [Mode], duration: Int, cycles_of: fn(Job) -> Cycles) -> O
         wanted = speed
       }
 
+      // No slowdown starts a hold that a release would fall in.
+      hold_end = now + processor.stall_ticks + processor.hold_ticks
+      is_release_near = beats.any(beat => beat.told_to_leave is none and beat.release < hold_end)
+      if wanted.rate < speed.rate and processor.hold_ticks > 0 and is_release_near {
+        wanted = speed
+      }
+
       // A hold only gives way if the speed doesn't cover the demand.
       if wanted.rate <= speed.rate and (hold_left > 0 or not has_news) { wanted = speed }
       if stall_left == 0 { has_news = false }

@@ -65,15 +65,21 @@ fn expect_covered(
   expect demand <= span.speed.rate * common
 }
 
-// Only a switch of plans lowers the speed before the last change has had its hold.
+// Only a switch of plans lowers the speed before the last change has had its hold. Unless there's a
+// switch, a slowdown always gets its whole hold.
 fn expect_time_to_settle(processor: Processor, result: Run) {
-  var settled_at = 0
+  var settled_at = 0, slowed_at: Int? = none
   for at in 1..result.timeline.size {
     (last, span) = (result.timeline[at - 1], result.timeline[at])
     if span.speed == last.speed { continue }
     expect span.start >= settled_at
       or span.speed.rate > last.speed.rate
       or result.switch_ticks.has(span.start)
+    if slowed_at is some(start) and span.start < settled_at {
+      expect result.switch_ticks.any(switch => switch is some(tick) and start <= tick <= span.start)
+    }
+
+    slowed_at = if span.speed.rate < last.speed.rate { span.start } else { none }
     settled_at = span.start + processor.stall_ticks + processor.hold_ticks
   }
 }

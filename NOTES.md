@@ -1,7 +1,7 @@
 # Notes
 
 ## Open questions
-**May the speed rise during a hold?** The ticket "Let a new speed settle" says that it stays where it is. But a release during a hold can reserve more than that speed covers, and staying there would break rule 2 and could miss a deadline (rule 1). Those rules win: the speed rises at once, just as far as the demand calls for, and that starts a new hold. So two changes can still come closer together than the hold, though none do in the demo's first minute with a hold of 5 ms. To prevent that too, the scheduler would have to look ahead, and run fast enough for every release that a hold could contain. That costs more energy, and the ticket doesn't ask for it.
+None.
 
 ## Rules that must always hold
 1. If my tasks were admitted and their jobs stay within their declared cycles, no deadline is missed, stalls included, whatever is requested and whenever.
@@ -17,7 +17,7 @@
 11. A continuing task never loses its beat: each job is released at the deadline of the one before.
 12. A task that has been told to leave releases no job after that request's tick.
 13. A decision never allocates, and only the one that switches plans may pass over the tasks.
-14. Each change of speed starts a hold, which lasts the processor's hold ticks from the end of its stall. During one, the speed changes only for a switch of plans, or to rise as rule 2 demands. A slowdown that was put off waits for the next release or end of a job.
+14. Each change of speed starts a hold, which lasts the processor's hold ticks from the end of its stall. During one, the speed changes only for a switch of plans, or to rise as rule 2 demands. If there are hold ticks, only a switch lowers the speed when a release would come before the end of the hold that this would start. A slowdown that was put off waits for the next release or end of a job.
 15. Asking for a step more often changes nothing, even at the end of a hold.
 16. A request whose plan has room for its allowances never waits past a clear tick.
 17. A device that follows README.md sets the speed once for each change, however often it's woken.
@@ -36,6 +36,7 @@
 - A change of speed is counted in a run's summary even if its stall takes no ticks.
 - A change of speed at tick 0 starts a hold, even if its stall takes no ticks.
 - A release or the end of a job falls in a hold if the call of `next` that sees it does. A request is neither, so it doesn't bring on a slowdown that was put off.
+- A joining task's first release can put a slowdown off once the switch has happened, even if its offset hasn't passed. Before the switch it can't.
 - A job that overruns runs to its end with no extra speed, and any task may then be late. It reserves no more than its task declared, and its task's later jobs wait behind it.
 - A run stops at its duration, even inside a job. The comparison with full speed counts just the cycles that were executed, and an unfinished job counts as missed only if it was due by then.
 - If `next` is called late, every job whose time has passed is released, and none is dropped.

@@ -130,17 +130,20 @@ To simulate it, pass a list of `Request { tick, plan }` to `run_with_requests` o
 Bursts of changes can make a voltage regulator audible. To space them out, give the processor `hold_ticks`, from 0 to 2^32. They're 0 unless you give them.
 
 ```stet
-quiet = Processor { ..chip, hold_ticks: 5000 }
+quiet = Processor { ..chip, hold_ticks: 500 }
 plan = Plan.admit(quiet, tasks)
 ```
 
 Each change of speed then starts a *hold*, which lasts that many ticks from the end of its stall. After a stall over 100–110, a hold of 100 lets the next change begin at 210. The speed at tick 0 starts no hold. It works the same on a device and in every simulation, and admission and a plan's speeds don't depend on it.
 
 - During a hold, the speed isn't lowered. Jobs run, the processor sleeps, and cycles are reserved and given back as ever.
-- The end of a hold changes nothing by itself. A slowdown that was put off is judged afresh after the next release or end of a job.
-- A switch of plans doesn't wait for a hold. If it changes the speed, it starts a new hold. Otherwise the old one goes on.
+- If hold ticks aren't 0, it isn't lowered either when any task's next release would come before the end of the hold that the change would start. That's now, plus the stall ticks, plus the hold ticks. A release just at that end doesn't count, nor does one by a task that has left or is yet to join.
+- The end of a hold changes nothing by itself. A slowdown that was put off, for either reason, is judged afresh after the next release or end of a job.
+- A switch of plans doesn't wait for a hold, or look ahead to the next release. If it changes the speed, it starts a new hold. Otherwise the old one goes on.
 
-**The speed still rises during a hold if a release reserves more than it covers,** since waiting could miss a deadline. That starts a new hold. So a hold doesn't promise a gap between every two changes. Simulate your tasks to see how often it gives way.
+**The speed still rises during a hold if a release reserves more than it covers,** since waiting could miss a deadline. That starts a new hold. So a hold doesn't promise a gap between every two changes: a rise can come soon after another rise, or after a switch. Simulate your tasks to see how often it gives way.
+
+**A hold as long as the shortest period can stop all slowing down,** since a release is then always too near. With one of 24 ms, the demo's first minute would stay at full speed.
 
 A hold costs energy, since a job may run faster than what's reserved calls for. With one of 5 ms, the demo's first minute would have 3,145 changes instead of 3,957, and none within 5 ms of the last instead of 937. It would use 602 mJ instead of 561.
 
@@ -159,7 +162,7 @@ Two allowances are always reserved too, counted in cycles at the steady speed:
 
 If the allowances don't fit at the steady speed, or would keep every job that fast, the plan is *steady*. It stays at that speed, and never stalls or reclaims. Otherwise it has every speed up to that one that isn't skipped.
 
-**Slowing down has to pay for itself.** Add up the declared cycles of every task that has a released, unfinished job, counting each task once, however much has been executed. When the demand calls for a slower speed, the scheduler changes to it only outside a hold, and only if
+**Slowing down has to pay for itself.** Add up the declared cycles of every task that has a released, unfinished job, counting each task once, however much has been executed. When the demand calls for a slower speed, the scheduler changes to it only if no hold puts that off, and only if
 
     that sum × the fall in cost per cycle > 2 × stall ticks × (stall power − sleep power)
 
@@ -203,7 +206,8 @@ Proved of the scheduler, however you drive it (core/scheduler.stet, core/switchi
 Of holds:
 - Each change of speed starts a hold of the declared length, from the end of its stall. Nothing else starts or ends one.
 - **During a hold, the rate changes only for a switch, or to rise because it no longer covers the demand.**
-- A slowdown is only put off during a hold, and only until the next release or end of a job. With no hold ticks, none is put off.
+- **With hold ticks, only a switch lowers the speed when a release would come before the end of the new hold.**
+- A slowdown is only put off for that reason or during a hold, and only until the next release or end of a job. With no hold ticks, none is put off.
 
 Of requests and switches:
 - A request is refused just if its processor has a different full speed, sleep power, stall ticks, stall power or hold ticks. A refused request changes nothing.
@@ -229,7 +233,7 @@ Where the proofs stop:
 - The rules about a run are proved for the closures that this project passes. For a call with your own closure, you can claim that nothing is late if `summary.overruns` is 0, as slow/importers.sh does. The prover can't tell from your closure that it will be 0.
 
 Only tested, mostly against a plain model that takes one tick at a time:
-- That a whole timeline keeps its holds and, with requests, has every job on its beat and leaves none out. Those rules are proved only for each call of the scheduler.
+- That a whole timeline keeps its holds, gives each slowdown its whole hold unless there's a switch, and, with requests, has every job on its beat and leaves none out. Those rules are proved only for each call of the scheduler.
 - That the steps ask for a call at the first clear tick, and that a plan with no room waits for a gap.
 - That asking for a step more often changes nothing, beyond what's proved above of a stall and a running job.
 - Which sets are steady, and so that any set reclaims at all. Also admission with larger common multiples, and that no more is reserved than the rules above call for.

@@ -29,12 +29,12 @@ test "a set can be held at its steady speed" {
 }
 
 test "a new speed can be given time to settle" {
-  quiet = Processor { ..chip, hold_ticks: 5000 }
+  quiet = Processor { ..chip, hold_ticks: 500 }
   plan = Plan.admit(quiet, tasks)
 
-  // It slows down once, has to speed up at 1000, and then stays there.
+  // In each 3000 ticks it slows down once, and has to speed up for the next release.
   expect chip.hold_ticks == 0
-  expect run(plan, 6000, job => tasks[job.task].cycles / 5).summary.speed_changes == 2
+  expect run(plan, 6000, job => tasks[job.task].cycles / 5).summary.speed_changes == 4
 }
 
 // It stalls whenever its speed is set once the clock has started, and is switched off at tick 3000.

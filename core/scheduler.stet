@@ -46,7 +46,7 @@ pub type Scheduler {
   internal readonly now: Tick = 0,
   internal readonly stall_end: Int = 0,
   hold_end: Int = 0,
-  is_slowdown_put_off: Bool = false,  // By a hold, and until the next release or end of a job.
+  is_slowdown_put_off: Bool = false,  // For a hold, and until the next release or end of a job.
   internal readonly running: Job? = none,
   pub readonly plan_number: Size = 0,        // The plan in force.
   internal readonly last_request: Size = 0,  // Its number, or 0 if none has been accepted.
@@ -210,8 +210,9 @@ pub fn Scheduler.next(edit self, now: Tick) -> Step {
       or every progress in @progress { @hold_end <= progress.next_release() }
   }
 
-  // Outside a hold no slowdown is put off, and one that was only stays so until the next release.
-  claim if now >= old @hold_end and @is_slowdown_put_off {
+  // A slowdown is only put off during a hold or just before a release, and only stays so until the
+  // next release.
+  claim if now >= old @hold_end and @is_slowdown_put_off and not @has_release_in_new_hold() {
     old @is_slowdown_put_off
       and if @has_switched_from(old self) {
         @progress.all(progress => progress.released == 0)
@@ -346,17 +347,25 @@ pub fn Scheduler.next(edit self, now: Tick) -> Step {
 }
 
 // It always speeds up for the demand, even during a hold, or a job could be late. It slows down
-// only if no hold has put that off, and the waiting jobs would repay the stalls. The answer can
-// only change at a release or the end of a job, since no stall is reserved for the end of a hold.
+// only if that hasn't been put off, and the waiting jobs would repay the stalls. The answer can
+// only change at a release or the end of a job, since no stall is reserved for any other time.
 fn Scheduler.decides_to_change_to(edit self, needed: Speed) -> Bool {
   proved require @now >= @stall_end
 
   if needed.rate < @speed.rate {
-    if @now < @hold_end { @is_slowdown_put_off = true }
+    if @now < @hold_end or @is_release_near() { @is_slowdown_put_off = true }
     not @is_slowdown_put_off and @processor.pays_to_slow_down(@waiting_cycles, @speed, needed)
   } else {
     needed != @speed
   }
+}
+
+// Whether a release could cut short the hold that a change of speed would start now.
+fn Scheduler.is_release_near(self) -> Bool {
+  claim result == @has_release_in_new_hold()
+
+  @processor.hold_ticks > 0
+    and @releases.earliest().time < @now + @processor.stall_ticks + @processor.hold_ticks
 }
 
 // Reports that the job of the last step has finished, and how many cycles it took in all. Include
@@ -496,6 +505,12 @@ internal spec fn Scheduler.is_settled(self) -> Bool {
     or (needed.rate < @speed.rate
       and (@is_slowdown_put_off
         or not @processor.is_cheaper_slowed(declared_by_waiting(@progress), @speed, needed)))
+}
+
+spec fn Scheduler.has_release_in_new_hold(self) -> Bool {
+  @processor.hold_ticks > 0 and any progress in @progress {
+    progress.next_release() < @now + @processor.stall_ticks + @processor.hold_ticks
+  }
 }
 
 // Whether only the first so many tasks have a time.

@@ -71,7 +71,7 @@ test "a change may begin just as the hold ends" {
 }
 
 test "a slowdown is put off during a hold, and the hold's end doesn't bring it on" {
-  result = run_from(each(101, 1 << 32))
+  result = run_from(each(101, 1890))
   expect rows(result) == up_to_210 + ["210-610: task 3 at 50"]
   expect result.summary.speed_changes == 1 and result.summary.energy == 93_080
 }
@@ -106,10 +106,19 @@ test "a slowdown that was put off is judged afresh at the end of a job" {
 }
 
 test "a slowdown that was put off is judged afresh at a release, once the hold has ended" {
-  expect rows(run_from(101, three + [Task { ..task(4, 4000, 4000), offset: 210 }]))[3..]
-    == ["210-610: task 3 at 50", "610-620: stall to 25", "620-780: task 4 at 25"]
   expect rows(run_from(101, three + [Task { ..task(4, 4000, 4000), offset: 211 }]))[3..5]
     == ["210-211: task 3 at 50", "211-221: stall to 25"]
+}
+
+// The rise at 2000 is held until 2111.
+test "a release in the last tick of a hold doesn't bring on a slowdown" {
+  result = run_from(101, three + [Task { ..task(4, 4000, 4000), offset: 2110 }], duration: 3000)
+  expect rows(result)[4..8] == [
+    "2000-2010: stall to 100",
+    "2010-2110: task 1 at 100",
+    "2110-2160: task 2 at 100",
+    "2160-2170: stall to 25",
+  ]
 }
 
 test "speeding up starts a hold too" {
@@ -130,30 +139,31 @@ test "a change at tick 0 starts a hold, even if its stall takes no time" {
   expect rows(result) == ["0-100: task 2 at 50", "100-500: task 3 at 50"]
 }
 
-// The first hold lasts until 1210. If the speed stayed at 25, task 4 would have less than half of
-// its cycles by its deadline, which is 1250.
+// The first release raises the speed to 50, and the second needs 100.
+const two_rises: List<Task> = [
+  Task { ..task(3, 4000, 120_000), offset: 100 },
+  Task { ..task(4, 1000, 55_000), offset: 250 },
+]
+
+// The first hold lasts until 1110. If the speed stayed at 50 until then, task 4 would be running at
+// less than it has reserved.
 test "a hold gives way to a release that needs more speed" {
-  urgent = Task { ..task(4, 1000, 55_000), offset: 250 }
-  tasks = [task(1, 4000, 120_000), task(3, 4000, 20_000), urgent]
-  expect rows(run_from(1000, tasks, duration: 1250)) == [
-    "0-200: task 1 at 50",
-    "200-210: stall to 25",
-    "210-250: task 3 at 25",
+  expect rows(run_from(1000, two_rises, duration: 1250)) == [
+    "100-110: stall to 50",
+    "110-250: task 3 at 50",
     "250-260: stall to 100",
     "260-810: task 4 at 100",
-    "810-1000: task 3 at 100",
+    "810-1250: task 3 at 100",
   ]
 }
 
-// The first hold would end at 310, and the one that follows the rise to 100 ends at 360.
+// The first hold would end at 260, and the one that follows the rise to 100 ends at 410.
 test "a rise during a hold starts a new one" {
-  urgent = Task { ..task(4, 1000, 55_000), offset: 250 }
-  tasks = [task(1, 4000, 120_000), task(3, 4000, 20_000), urgent]
-  cycles = each(9900, 10_000)
-  result = run_from(100, tasks, needs: [(1, 10_000), (4, cycles)], duration: 1250)
-  expect rows(result)[3] == "250-260: stall to 100"
-  expect rows(result)[5]
-    == if cycles == 9900 { "359-549: task 3 at 100" } else { "360-370: stall to 25" }
+  cycles = each(14_900, 15_000)
+  result = run_from(150, two_rises, needs: [(4, cycles)], duration: 1250)
+  expect rows(result)[2] == "250-260: stall to 100"
+  expect rows(result)[4]
+    == if cycles == 14_900 { "409-1250: task 3 at 100" } else { "410-420: stall to 50" }
 }
 
 test "a hold doesn't cause a burst in every period" {
@@ -180,6 +190,10 @@ test "a slowdown is put off if a release would fall in its hold" {
   expect rows(result)[..3]
     == ["0-200: task 1 at 50", "200-309: task 2 at 50", "309-319: stall to 100"]
   expect result.summary.speed_changes == 1 and result.summary.energy == 530_470
+}
+
+test "a hold as long as the shortest period stops all slowing down" {
+  expect run_from(each(1891, 2000, 1 << 32), duration: 8000).summary.speed_changes == 0
 }
 
 test "a release just at the end of the hold doesn't put a slowdown off" {

@@ -22,6 +22,7 @@ None.
 16. A request whose plan has room for its allowances never waits past a clear tick.
 17. A device that follows README.md sets the speed once for each change, however often it's woken.
 18. If it also adds what README.md advises to its tasks, the time that decisions, requests and switches take makes no job late.
+19. Every speed of a plan is one of its processor's.
 
 ## Other rules
 - Of two jobs with the same deadline, the one whose task is listed first runs, even if that preempts the other.

@@ -179,7 +179,7 @@ held = Plan.admit(Processor { ..chip, speeds }, tasks)
 **Why no deadline is missed.** Suppose that a job is the first to miss. Take the longest interval that ends at its deadline, and throughout which some job that's due by then is waiting or running. The processor spends it on stalls and on m jobs, whose periods all lie inside it. Each stall after the first follows a release or the end of a job. There are m releases and at most m - 1 ends for those jobs, and for n tasks, at most n - 1 releases of jobs that are due later. That makes at most 2m + n - 1 stalls, which the allowances cover, since the interval is no shorter than the shortest period. Each job also had its own cycles and its last tick reserved over its period, and the speed never fell below the total. So every job was supplied with all its cycles, and none missed. core/ledger.stet has the form of this argument that the prover checks. A task that leaves keeps what it reserved until the switch, and no job is left over at a switch, so the argument starts afresh for each plan. The switch's stall only delays a release if the new plan has room, and is then the interval's first stall. A hold only keeps the speed higher, and its end causes no stall.
 
 ## What's proved, and what's tested
-The proofs say what's true when a call returns. They take a plan's speeds as given: **that admission only picks speeds that your processor has is only tested.**
+The proofs say what's true when a call returns.
 
 Proved of a simulated run, with or without requests (core/simulation.stet):
 - **An admitted set misses no deadline,** if no job needs more than its task declared. That includes stalls, any hold, and any requests. No job runs past its deadline, every job that has started and is due by the end has had all its cycles, and the summary counts no miss.
@@ -219,6 +219,7 @@ Of requests and switches:
 - A joining task starts with job 0, at its offset after the switch and any stall. Until its first release under the new plan, each task reserves only its allowance.
 
 Proved of admission (core/plan.stet):
+- **Every speed of a plan is one that its processor has,** at the same power. That goes for any plan, however it was made.
 - It fails with `DuplicateId` just if two tasks share an id.
 - A plan has no speed at which finishing faster and sleeping would cost less per cycle.
 

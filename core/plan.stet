@@ -19,6 +19,9 @@ pub type Plan {
   claim @governor.speeds.size == 1 or @governor.stall_ticks == @processor.stall_ticks
   claim has_distinct_ids(@tasks)
 
+  // No deadline is kept by a speed that the processor lacks.
+  claim every speed in @governor.speeds { @processor.speeds.has(speed) }
+
 pub data Overloaded {
   load: F64,  // The share of the processor's time that the tasks would need at full speed.
 }
@@ -234,7 +237,11 @@ fn load(processor: Processor, tasks: [Task]) -> F64 {
 }
 
 // Returns the speeds that the plan chooses among, slowest first. The last is its steady speed.
-pub fn Plan.speeds(self) -> [Speed] { @governor.speeds }
+pub fn Plan.speeds(self) -> [Speed] {
+  claim every speed in result { @processor.speeds.has(speed) }
+
+  @governor.speeds
+}
 
 // Whether the plan never changes speed, and so never reclaims a cycle.
 pub fn Plan.is_steady(self) -> Bool { @speeds().size == 1 }

@@ -22,8 +22,10 @@ stet prove admit_at_full_speed
 
 sed '/^  governor = try/s/processor.full_speed()/Speed { rate: 1000, power: 0 }/' core/plan.stet > changed
 mv changed core/plan.stet
-stet check
-if stet prove admit_at_full_speed; then
+if stet prove admit_at_full_speed > verdict 2>&1; then
   echo "A plan with a made-up speed was proved." >&2
   exit 1
 fi
+
+cat verdict
+grep -q "this claim is false" verdict

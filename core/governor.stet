@@ -90,33 +90,10 @@ pub fn Governor.new(speeds: [Speed], stall_ticks: StallTicks, tasks: [Task]) -> 
   scale = scale_for(tasks)
 
   // A job's release and its end can each change the speed, and it can waste most of its last tick.
-  stall_cycles = stall_ticks * top
-  allowance = 2 * stall_cycles + top - 1
-
-  // A job can also be stalled once for each other task, by the release of a job that's due later.
-  // That job pays too late to help, so there's room for these stalls in even the shortest period.
-  shortest = tasks.min_by(task => task.period)?.period else 1
-  spec has_room = stall_ticks > 0 and has_room_at(tasks, top, stall_ticks)
-  proof if has_room { has_room_over(tasks, top, stall_ticks, scale, shortest) }
-
-  standing = try (i128(stall_cycles) * scale.ceil_div(shortest)).checked_mul(max(tasks.size - 1, 0))
-  prove every task in tasks {
-    standing * task.period >= (tasks.size - 1) * stall_ticks * top * scale
-  } by {
-    spec cycles = (tasks.size - 1) * stall_ticks * top
-
-    // Without these steps the search is long, and each importer has to repeat it.
-    prove standing == cycles * scale.ceil_div(shortest)
-    longer_periods_have_room(scale, shortest, task.period, cycles)
-  }
-
+  allowance = (2 * stall_ticks + 1) * top - 1
+  standing = try standing_demand(tasks, top, stall_ticks, scale)
   capacity = i128(top) * scale
-  prove if has_room { standing + cycles_over(tasks, allowance, scale) <= capacity } by {
-    prove standing == max(tasks.size - 1, 0) * stall_ticks * top * scale.ceil_div(shortest)
-    prove allowance == (2 * stall_ticks + 1) * top - 1
-  }
-
-  if standing > capacity { return none }
+  spec has_room = stall_ticks > 0 and has_room_at(tasks, top, stall_ticks)
 
   var accounts = List<Account>(), total = standing, peak = standing
   for at, task in tasks {
@@ -155,6 +132,41 @@ pub fn Governor.new(speeds: [Speed], stall_ticks: StallTicks, tasks: [Task]) -> 
   }
 
   Governor { speeds, stall_ticks, scale, allowance, standing, accounts, total }
+}
+
+// A job can also be stalled once for each other task, by the release of a job that's due later.
+// That job pays too late to help, so there's room for these stalls in even the shortest period.
+// Returns their demand, or none if this rate can't cover it.
+fn standing_demand(tasks: [Task], rate: Rate, stall_ticks: StallTicks, scale: Scale) -> i128? {
+  claim if stall_ticks == 0 { result == 0 }
+  claim if result is some(standing) {
+    0 <= standing <= rate * scale and every task in tasks {
+      standing * task.period >= (tasks.size - 1) * stall_ticks * rate * scale
+    }
+  }
+
+  claim if has_room_at(tasks, rate, stall_ticks) and repeats_in(tasks, scale) {
+    result is some(standing)
+      and standing + cycles_over(tasks, (2 * stall_ticks + 1) * rate - 1, scale) <= rate * scale
+  }
+
+  shortest = tasks.min_by(task => task.period)?.period else 1
+  others = max(tasks.size - 1, 0)
+  each_other = i128(stall_ticks * rate) * scale.ceil_div(shortest)
+
+  // Without these steps the search is long, and each importer has to repeat it.
+  spec cycles = others * stall_ticks * rate
+  prove each_other * others == cycles * scale.ceil_div(shortest)
+  prove every task in tasks { each_other * others * task.period >= cycles * scale } by {
+    longer_periods_have_room(scale, shortest, task.period, cycles)
+  }
+
+  proof if has_room_at(tasks, rate, stall_ticks) and repeats_in(tasks, scale) {
+    has_room_over(tasks, rate, stall_ticks, scale, shortest)
+  }
+
+  standing = try each_other.checked_mul(others)
+  if standing <= i128(rate) * scale { standing } else { none }
 }
 
 // Returns the periods' least common multiple, which makes every weight exact. If that's too large,

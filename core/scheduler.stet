@@ -6,7 +6,7 @@ import ./plan { Plan, has_distinct_ids }
 import ./processor { Processor, Speed, Tick }
 import ./tournament { Tournament, no_time }
 
-part switching
+part switching, proofs/scheduler
 
 pub data Job {
   task: Size,   // Its task's position in the list that was admitted for its plan.
@@ -312,16 +312,25 @@ pub fn Scheduler.next(edit self, now: Tick) -> Step {
     @is_slowdown_put_off = false
   }
 
-  // Stating this spares each importer the longest search.
+  // Stating these spares each importer the longest search.
+  prove if @has_switched_from(old self) {
+    every progress in @progress { progress.offset >= now and progress.leaves_at is none }
+  }
+
   prove if @has_switched_from(old self) {
     every progress in @progress { progress.released == Int(progress.offset == now) }
+  } by {
+    has_only_first_jobs(self)
   }
 
   until = @releases.earliest().time
   due = @deadlines.earliest()
 
-  // This step spares each importer a long search.
+  // These steps spare each importer a long search.
   prove every progress in @progress { not progress.has_job() or progress.deadline() < no_time }
+  prove if due.time == no_time and @pending is not none {
+    @progress == old @progress and (old self).is_clear_at(now)
+  }
 
   // Slowing down just to sleep would gain nothing, and the next release might undo it.
   if due.time == no_time { return Step { action: :sleep, speed: @speed, until } }

@@ -97,6 +97,7 @@ pub fn Governor.new(speeds: [Speed], stall_ticks: StallTicks, tasks: [Task]) -> 
 
   var accounts = List<Account>(), total = standing, peak = standing
   for at, task in tasks {
+    // Each task so far has an account, and the peak is their demand if they all have jobs.
     invariant accounts.map(account => account.task) == tasks[..at]
     invariant peak == standing + accounts.sum(account => account.budget * account.weight)
     invariant if is_exact and repeats_in(tasks, scale) {

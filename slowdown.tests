@@ -1,13 +1,7 @@
 // The examples in README.md.
 
 import random
-
-const chip = Processor {
-  speeds: [Speed { rate: 50, power: 100 }, Speed { rate: 100, power: 400 }],
-  sleep_power: 2,
-  stall_ticks: 10,
-  stall_power: 30,
-}
+import ./tests/chips { chip, three_speed_chip }
 
 const tasks = [Task { period: 1000, cycles: 50_000 }, Task { period: 3000, cycles: 60_000 }]
 
@@ -152,10 +146,9 @@ test "a device can switch plans" {
 }
 
 test "a press during a stall doesn't set the speed again" {
-  processor = Processor { ..chip, speeds: chip.speeds + [Speed { rate: 25, power: 30 }] }
-  full = Plan.admit(processor, [Task { period: 1000, cycles: 99_800, id: 1 }])
+  full = Plan.admit(three_speed_chip, [Task { period: 1000, cycles: 99_800, id: 1 }])
   var device = Device { job_cycles: 99_800, presses: [100, 105] }
-  _ = follow_presses(edit device, Plan.admit(processor, []), full, full)
+  _ = follow_presses(edit device, Plan.admit(three_speed_chip, []), full, full)
   expect device.ends[..2] == [1108, 2108] and device.settings == [0, 100]
 }
 

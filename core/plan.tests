@@ -1,3 +1,4 @@
+import ../tests/chips { chip_with }
 import ./governor { Cycles, Period }
 import ./processor { Rate, StallTicks }
 
@@ -44,8 +45,7 @@ test "a set that doesn't fit at full speed is refused" {
 
 // Returns the message for tasks that are refused at this rate.
 fn refusal(rate: Rate, tasks: [(Period, Cycles)]) -> Text? {
-  speeds = [Speed { rate, power: 1 }]
-  processor = Processor { speeds, sleep_power: 2, stall_ticks: 10, stall_power: 30 }
+  processor = chip_with([(rate, 1)])
   _ = Plan.admit(processor, tasks.map(((period, cycles)) => Task { period, cycles })) catch e {
     return "{e}"
   }
@@ -89,8 +89,7 @@ test "a set is admitted just when its jobs' ticks fit at full speed" (tasks: Lis
 }
 
 fn admit_with_ids(ids: [Int?], cycles: Cycles = 1) -> Plan {
-  speeds = [Speed { rate: 100, power: 400 }]
-  processor = Processor { speeds, sleep_power: 2, stall_ticks: 10, stall_power: 30 }
+  processor = chip_with([(100, 400)])
   Plan.admit(processor, ids.map(id => Task { period: 1000, cycles, id }))
 }
 

@@ -1,11 +1,11 @@
+import ../tests/chips { fast, slow }
 import ./processor { Processor, StallTicks }
 
-const slow = Speed { rate: 50, power: 100 }
-const fast = Speed { rate: 100, power: 400 }
+// Its stalls cost no energy, so every slowdown pays.
+const chip = Processor { ..chips.chip, sleep_power: 0, stall_power: 0 }
 
 fn start(tasks: [Task], stall_ticks: StallTicks = 10) -> Scheduler {
-  processor = Processor { speeds: [slow, fast], sleep_power: 0, stall_ticks, stall_power: 0 }
-  Scheduler.new(Plan.admit(processor, tasks))
+  Scheduler.new(Plan.admit(Processor { ..chip, stall_ticks }, tasks))
 }
 
 fn runs(task: Size, number: Int, deadline: Int, speed: Speed, until: Int) -> Step {
@@ -63,8 +63,7 @@ test "a new speed is announced even if it takes no time" {
 
 // Slowing down repays its stalls once the waiting tasks have declared more than 4,000 cycles.
 fn start_with_costly_stalls(tasks: [Task]) -> Scheduler {
-  processor = Processor { speeds: [slow, fast], sleep_power: 0, stall_ticks: 10, stall_power: 400 }
-  Scheduler.new(Plan.admit(processor, tasks))
+  Scheduler.new(Plan.admit(Processor { ..chip, stall_power: 400 }, tasks))
 }
 
 test "a slowdown that didn't pay is judged afresh at a release, and not by asking again" {
@@ -149,7 +148,6 @@ test "a job gives its task's id" {
   expect scheduler.next(0).action == :run(Job { task: 1, number: 0, deadline: 1000, id })
 }
 
-const chip = Processor { speeds: [slow, fast], sleep_power: 0, stall_ticks: 10, stall_power: 0 }
 const audio = Task { period: 1000, cycles: 10_000, id: 1 }
 const display = Task { period: 300, cycles: 500, id: 2 }
 

@@ -1,15 +1,9 @@
+import ../tests/chips { chip, fast }
 import ./governor { Task }
 import ./processor { Speed }
 
-const slow = Speed { rate: 50, power: 100 }
-const fast = Speed { rate: 100, power: 400 }
-
 fn pair() -> Plan {
-  processor = Processor { speeds: [slow, fast], sleep_power: 2, stall_ticks: 10, stall_power: 30 }
-  Plan.admit(processor, [
-    Task { period: 1000, cycles: 50_000 },
-    Task { period: 3000, cycles: 60_000 },
-  ])
+  Plan.admit(chip, [Task { period: 1000, cycles: 50_000 }, Task { period: 3000, cycles: 60_000 }])
 }
 
 fn rows(timeline: [Span]) -> List<Text> {
@@ -65,7 +59,7 @@ test "jobs that were due but never finished count as missed" {
 
 // Runs one task that fills the processor, and whose first job needs these cycles.
 fn summary_with_first(cycles: Cycles, duration: Tick) -> Summary {
-  processor = Processor { speeds: [fast], sleep_power: 2, stall_ticks: 10, stall_power: 30 }
+  processor = Processor { ..chip, speeds: [fast] }
   plan = Plan.admit(processor, [Task { period: 10, cycles: 1000 }])
   run(plan, [], duration, job => if job.number == 0 { cycles } else { 1 }).summary
 }

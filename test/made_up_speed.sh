@@ -5,7 +5,7 @@ set -eu
 
 scratch=$(mktemp -d)
 trap 'rm -rf "$scratch"' EXIT
-cp -R core package.stet slowdown.stet "$scratch"
+cp -R core tests package.stet slowdown.stet "$scratch"
 cd "$scratch"
 
 cat >> core/plan.stet <<'END'

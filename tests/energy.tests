@@ -1,17 +1,9 @@
 // Worked examples of what slowing down has to save, and of when it isn't done.
 
 import random
-import slowdown { Cycles, Plan, Processor, Run, Speed, Task }
+import slowdown { Cycles, Plan, Processor, Run, Task }
+import ./chips { chip, chip_with }
 import ./worlds
-
-fn chip(speeds: [(Int, Int)], stall_power: Int = 30) -> Processor {
-  Processor {
-    speeds: speeds.map(((rate, power)) => Speed { rate, power }),
-    sleep_power: 2,
-    stall_ticks: 10,
-    stall_power,
-  }
-}
 
 fn admit(processor: Processor, tasks: [(Int, Int)]) -> Plan {
   Plan.admit(processor, tasks.map(((period, cycles)) => Task { period, cycles }))
@@ -38,16 +30,17 @@ fn rows(result: Run) -> List<Text> {
   })
 }
 
+// The slowest is cheaper than that of `three_speed_chip`.
 const three_speeds = [(25, 25), (50, 100), (100, 400)]
 
 test "room for stalls doesn't lift a set above its steady speed" {
-  plan = admit(chip(three_speeds[each(0, 1)..]), [(1000, 29_000), (3000, 58_000)])
+  plan = admit(chip_with(three_speeds[each(0, 1)..]), [(1000, 29_000), (3000, 58_000)])
   expect plan.is_steady() and rates(plan) == [50]
   expect energies(run_with(plan, [29_000, 58_000])) == (290_200, 583_100)
 }
 
 test "a set reclaims below its steady speed, and is compared with full speed" {
-  plan = admit(chip(three_speeds), [(1000, 28_000), (3000, 58_000)])
+  plan = admit(chip_with(three_speeds), [(1000, 28_000), (3000, 58_000)])
   expect rates(plan) == [25, 50]
 
   result = run_with(plan, [2000, 5000])
@@ -62,10 +55,8 @@ test "a set reclaims below its steady speed, and is compared with full speed" {
   ]
 }
 
-const two_speeds = [(50, 100), (100, 400)]
-
 test "it doesn't slow down for a job that's too small to pay for the stalls" {
-  plan = admit(chip(two_speeds, stall_power: 400), [(1000, 70_000), (1000, 1000)])
+  plan = admit(Processor { ..chip, stall_power: 400 }, [(1000, 70_000), (1000, 1000)])
   expect rates(plan) == [50, 100]
 
   result = run_with(plan, [1000, 1000])
@@ -75,14 +66,14 @@ test "it doesn't slow down for a job that's too small to pay for the stalls" {
 }
 
 test "it doesn't slow down if the saving only equals two stalls" {
-  plan = admit(chip(two_speeds, stall_power: 406), [(1000, 70_000), (1000, 4000)])
+  plan = admit(Processor { ..chip, stall_power: 406 }, [(1000, 70_000), (1000, 4000)])
   result = run_with(plan, [10_000, 4000], 1000)
   expect rows(result) == ["0-100: task 0 at 100", "100-140: task 1 at 100"]
   expect result.summary.energy == 57_720
 }
 
 test "it slows down if the waiting jobs, as declared, save more between them" {
-  plan = admit(chip(two_speeds, stall_power: 406), [(1000, 70_000), (1000, 2001), (1000, 2000)])
+  plan = admit(Processor { ..chip, stall_power: 406 }, [(1000, 70_000), (1000, 2001), (1000, 2000)])
   result = run_with(plan, [10_000, 2000, 2000], 1000)
   expect result.summary.energy == 53_680
   expect rows(result)
@@ -90,7 +81,7 @@ test "it slows down if the waiting jobs, as declared, save more between them" {
 }
 
 test "a speed is skipped if a job's last tick makes it cost more" {
-  close = chip([(99, 392), (100, 400)])
+  close = chip_with([(99, 392), (100, 400)])
   plan = admit(close, [(10, 100)])
   expect rates(plan) == [100] and energies(run_with(plan, [100])) == (125_400, 125_400)
 
@@ -99,18 +90,18 @@ test "a speed is skipped if a job's last tick makes it cost more" {
 }
 
 test "a speed is skipped if the declared jobs only break even at it" {
-  expect rates(admit(chip([(40, 135), (100, 401)]), [(10, 100)])) == [100]
-  expect rates(admit(chip([(40, 134), (100, 401)]), [(10, 100)])) == [40]
+  expect rates(admit(chip_with([(40, 135), (100, 401)]), [(10, 100)])) == [100]
+  expect rates(admit(chip_with([(40, 134), (100, 401)]), [(10, 100)])) == [40]
 }
 
 test "a speed isn't skipped for a faster one that is" {
   // The job costs 380 at 50, 378 at 90 and 398 at 100, but cycle for cycle 90 costs the most.
-  expect rates(admit(chip([(50, 192), (90, 380), (100, 400)]), [(10, 90)])) == [50]
+  expect rates(admit(chip_with([(50, 192), (90, 380), (100, 400)]), [(10, 90)])) == [50]
 }
 
 test "the declared jobs' cost doesn't overflow at the largest numbers" {
   processor = Processor {
-    ..chip([(1, 0), (1 << 24, 1 << 32)]),
+    ..chip_with([(1, 0), (1 << 24, 1 << 32)]),
     sleep_power: 1 << 32,
     stall_ticks: 0,
   }
@@ -125,7 +116,7 @@ test "the declared jobs' cost doesn't overflow at the largest numbers" {
 // These are README.md's limit, and its advice.
 
 test "jobs far below their budgets can still lose energy to stalls" {
-  plan = admit(chip(two_speeds, stall_power: 400), [(1000, 50_000), (3000, 60_000)])
+  plan = admit(Processor { ..chip, stall_power: 400 }, [(1000, 50_000), (3000, 60_000)])
   (energy, at_full_speed) = energies(run_with(plan, [500, 600], 300_000))
   expect energy * 100 / at_full_speed == 146
 }

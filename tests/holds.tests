@@ -1,11 +1,9 @@
 // Worked examples of letting a new speed settle.
 
-import slowdown { Cycles, HoldTicks, Job, Plan, Processor, Request, Run, Scheduler, Speed, Task }
+import slowdown { Cycles, HoldTicks, Job, Plan, Processor, Request, Run, Scheduler, Task }
+import ./chips { three_speed_chip }
 
-fn chip(hold_ticks: HoldTicks) -> Processor {
-  speeds = [(25, 30), (50, 100), (100, 400)].map(((rate, power)) => Speed { rate, power })
-  Processor { speeds, sleep_power: 2, stall_ticks: 10, stall_power: 30, hold_ticks }
-}
+fn chip(hold_ticks: HoldTicks) -> Processor { Processor { ..three_speed_chip, hold_ticks } }
 
 fn task(id: Int, period: Int, cycles: Int) -> Task { Task { period, cycles, id } }
 

@@ -1,13 +1,7 @@
 // Where the package stops short, by the owner's choice. NOTES.md has the rule for each.
 
-import slowdown { Plan, Processor, Speed, Summary, Task }
-
-const chip = Processor {
-  speeds: [Speed { rate: 50, power: 100 }, Speed { rate: 100, power: 400 }],
-  sleep_power: 2,
-  stall_ticks: 10,
-  stall_power: 30,
-}
+import slowdown { Plan, Processor, Summary, Task }
+import ./chips { chip }
 
 // Runs 300,000 ticks, in which each job needs this share of what its task declared.
 fn summary_at(percent: Int, processor: Processor, tasks: [Task]) -> Summary {

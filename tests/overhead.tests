@@ -1,7 +1,8 @@
 // Follows README.md's advice for a device whose decisions, requests and switches take time.
 
 import random { Rng }
-import slowdown { Cycles, Job, Period, Plan, Processor, Request, Scheduler, Speed, Task }
+import slowdown { Cycles, Job, Period, Plan, Processor, Request, Scheduler, Task }
+import ./chips { chip, three_speed_chip }
 import ./worlds
 
 // In ticks. README.md calls these d, r, s and g.
@@ -102,18 +103,12 @@ fn expect_no_miss(
   }
 }
 
-const chip = Processor {
-  speeds: [Speed { rate: 50, power: 100 }, Speed { rate: 100, power: 400 }],
-  sleep_power: 2,
-  stall_ticks: 1,
-  stall_power: 30,
-}
-
+const quick_chip = Processor { ..chip, stall_ticks: 1 }
 const slow_decisions = Costs { decision: 50 }
 
 test "the time that a short job's decisions take isn't reclaimed" {
   tasks = [Task { period: 1000, cycles: 10_000 }, Task { period: 100_000, cycles: 4_500_000 }]
-  expect_no_miss(chip, tasks, slow_decisions, 100_000, job => if job.task == 0 {
+  expect_no_miss(quick_chip, tasks, slow_decisions, 100_000, job => if job.task == 0 {
     1
   } else {
     tasks[1].cycles
@@ -126,8 +121,8 @@ test "a job survives the decisions for a burst of releases that are due later" {
     tasks.push(Task { period: 1_000_000, cycles: 1, offset: 100 * (i + 1) })
   }
 
-  while reclaims(chip, tasks, slow_decisions) is none { tasks[0].cycles -= 100 }
-  expect_no_miss(chip, tasks, slow_decisions, 1000, job => tasks[job.task].cycles)
+  while reclaims(quick_chip, tasks, slow_decisions) is none { tasks[0].cycles -= 100 }
+  expect_no_miss(quick_chip, tasks, slow_decisions, 1000, job => tasks[job.task].cycles)
 }
 
 fn fullest_tasks(edit rng: Rng, processor: Processor, costs: Costs) -> List<Task> {
@@ -156,23 +151,17 @@ test "the fullest sets miss nothing when decisions take time" (seed: u32) {
   )
 }
 
-const three_speeds = Processor {
-  ..chip,
-  speeds: chip.speeds + [Speed { rate: 25, power: 30 }],
-  stall_ticks: 10,
-}
-
 test "a job survives the time that a request takes" {
   tasks: List<Task> = [Task { period: 1000, cycles: 45_000, id: 1 }]
   costs = Costs { request: 150, request_spacing: 1000 }
   presses = [Press { tick: each(500, 0, 400, 999), tasks }]
-  expect finish_on_time(three_speeds, tasks, presses, costs, 3000, _ => 45_000).size == 3
+  expect finish_on_time(three_speed_chip, tasks, presses, costs, 3000, _ => 45_000).size == 3
 }
 
 test "a set with no time for a request is refused" {
   tasks = [Task { period: 1000, cycles: 95_000, id: 1 }]
   costs = Costs { request: 76, request_spacing: each(1000, 1 << 60) }
-  expect admit_with_overhead(three_speeds, tasks, costs) fails slowdown.Overloaded { .. }
+  expect admit_with_overhead(three_speed_chip, tasks, costs) fails slowdown.Overloaded { .. }
 }
 
 test "the fullest sets miss nothing when requests and switches take time" (seed: u32) {
@@ -217,9 +206,9 @@ test "a job that fills its period survives a switch and all the requests that ca
   }
 
   var tasks: List<Task> = [Task { period: 200, cycles: 20_000, id: 1 }]
-  while reclaims(chip, tasks, costs) is none { tasks[0].cycles -= 100 }
+  while reclaims(quick_chip, tasks, costs) is none { tasks[0].cycles -= 100 }
   for first_press in 0..200 {
     presses = List.filled_by(20, _ => Press { tick: first_press, tasks })
-    expect finish_on_time(chip, tasks, presses, costs, 600, _ => tasks[0].cycles).size == 3
+    expect finish_on_time(quick_chip, tasks, presses, costs, 600, _ => tasks[0].cycles).size == 3
   }
 }

@@ -1,13 +1,7 @@
 // Worked examples of switching plans.
 
-import slowdown { Cycles, Job, Plan, Processor, Request, Run, Scheduler, Speed, Summary, Task }
-
-const chip = Processor {
-  speeds: [Speed { rate: 50, power: 100 }, Speed { rate: 100, power: 400 }],
-  sleep_power: 2,
-  stall_ticks: 10,
-  stall_power: 30,
-}
+import slowdown { Cycles, Job, Plan, Processor, Request, Run, Scheduler, Summary, Task }
+import ./chips { chip, three_speed_chip }
 
 fn task(id: Int?, period: Int, cycles: Int, offset: Int = 0) -> Task {
   Task { period, cycles, offset, id }
@@ -92,9 +86,8 @@ test "a request stays pending if no gap is long enough" {
 
 // Starts with task 1 alone, on a chip with a speed so slow that the task may leave no gap.
 fn run_light(cycles: Cycles, tick: Int, requested: [Task]) -> Run {
-  processor = Processor { ..chip, speeds: chip.speeds + [Speed { rate: 25, power: 30 }] }
-  request = Request { tick, plan: Plan.admit(processor, requested) }
-  run_from([task(1, 1000, cycles)], [request], processor: processor)
+  request = Request { tick, plan: Plan.admit(three_speed_chip, requested) }
+  run_from([task(1, 1000, cycles)], [request], processor: three_speed_chip)
 }
 
 test "a plan that leaves no gap is switched from at a clear tick" {

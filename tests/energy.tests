@@ -3,6 +3,7 @@
 import random
 import slowdown { Cycles, Plan, Processor, Run, Task }
 import ./chips { chip, chip_with }
+import ./examples { energies, speed_rows }
 import ./worlds
 
 fn admit(processor: Processor, tasks: [(Int, Int)]) -> Plan {
@@ -14,20 +15,6 @@ fn rates(plan: Plan) -> List<Int> { plan.speeds().map(speed => speed.rate) }
 // Each of a task's jobs needs the same cycles.
 fn run_with(plan: Plan, needs: [Cycles], duration: Int = 3000) -> Run {
   slowdown.run(plan, duration, job => needs[job.task])
-}
-
-// Returns the run's energy, and that of full speed.
-fn energies(result: Run) -> (i128, i128) {
-  (result.summary.energy, result.summary.full_speed_energy)
-}
-
-// Sleep is left out.
-fn rows(result: Run) -> List<Text> {
-  result.timeline.filter_map(span => match span.action {
-    :run(job) => "{span.start}-{span.end}: task {job.task} at {span.speed.rate}"
-    :stall => "{span.start}-{span.end}: stall"
-    :sleep => none
-  })
 }
 
 // The slowest is cheaper than that of `three_speed_chip`.
@@ -45,13 +32,13 @@ test "a set reclaims below its steady speed, and is compared with full speed" {
 
   result = run_with(plan, [2000, 5000])
   expect energies(result) == (22_920, 49_780)
-  expect rows(result) == [
-    "0-40: task 0 at 50",
-    "40-50: stall",
-    "50-250: task 1 at 25",
-    "1000-1010: stall",
-    "1010-1050: task 0 at 50",
-    "2000-2040: task 0 at 50",
+  expect speed_rows(result) == [
+    "0-40: tasks[0] at 50",
+    "40-50: stall to 25",
+    "50-250: tasks[1] at 25",
+    "1000-1010: stall to 50",
+    "1010-1050: tasks[0] at 50",
+    "2000-2040: tasks[0] at 50",
   ]
 }
 
@@ -68,7 +55,7 @@ test "it doesn't slow down for a job that's too small to pay for the stalls" {
 test "it doesn't slow down if the saving only equals two stalls" {
   plan = admit(Processor { ..chip, stall_power: 406 }, [(1000, 70_000), (1000, 4000)])
   result = run_with(plan, [10_000, 4000], 1000)
-  expect rows(result) == ["0-100: task 0 at 100", "100-140: task 1 at 100"]
+  expect speed_rows(result) == ["0-100: tasks[0] at 100", "100-140: tasks[1] at 100"]
   expect result.summary.energy == 57_720
 }
 
@@ -76,8 +63,12 @@ test "it slows down if the waiting jobs, as declared, save more between them" {
   plan = admit(Processor { ..chip, stall_power: 406 }, [(1000, 70_000), (1000, 2001), (1000, 2000)])
   result = run_with(plan, [10_000, 2000, 2000], 1000)
   expect result.summary.energy == 53_680
-  expect rows(result)
-    == ["0-100: task 0 at 100", "100-110: stall", "110-150: task 1 at 50", "150-190: task 2 at 50"]
+  expect speed_rows(result) == [
+    "0-100: tasks[0] at 100",
+    "100-110: stall to 50",
+    "110-150: tasks[1] at 50",
+    "150-190: tasks[2] at 50",
+  ]
 }
 
 test "a speed is skipped if a job's last tick makes it cost more" {

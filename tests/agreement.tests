@@ -1,8 +1,9 @@
 // Compares the package with the plain model, tick by tick.
 
 import random
-import slowdown { Cycles, Job, Plan, Processor, Run, Scheduler, Span, Speed, Step, Summary, Task }
+import slowdown { Cycles, Job, Plan, Processor, Run, Span, Speed, Summary, Task }
 import ./model { Mode, Outcome, Slot }
+import ./ticks { ask_at_every_tick, expect_same_ticks }
 import ./worlds
 
 test "admission agrees with the model" (seed: u32) {
@@ -83,32 +84,9 @@ test "a device that asks on every tick does what the model does" (seed: u32, may
   }
 
   factor = if may_overrun { 3 } else { 1 }
-  (plan, requests) = worlds.admit_modes(modes)
-  expected = model.schedule(modes, 500, job => {
+  expect_same_device(modes, 500, job => {
     factor * worlds.cycles_within_budget(seed, modes[job.plan].tasks, job)
   })
-
-  var scheduler = Scheduler.new(plan), slots = List<Slot>(), executed = Map<Job, Int>(), made = 0
-  while slots.size < 500 {
-    if requests.get(made) is some(request) and request.tick == slots.size {
-      made = scheduler.request(request.tick, request.plan)
-    }
-
-    Step { action, speed, until } = scheduler.next(slots.size)
-    expect scheduler.is_pending() == (scheduler.plan_number < made)
-    if action is :run(job) {
-      required = factor * worlds.cycles_within_budget(seed, modes[job.plan].tasks, job)
-      edit so_far = executed.get_or_insert(job, 0)
-      cycles = min(required - so_far, speed.rate)
-      so_far += cycles
-      if so_far == required { scheduler.finish(required) }
-      if cycles > 0 { slots.push(Slot { action, speed, cycles }) }
-    } else if until > slots.size {
-      slots.push(Slot { action, speed, cycles: 0 })
-    }
-  }
-
-  expect slots == expected.slots
 }
 
 fn only_mode(processor: Processor, tasks: [Task]) -> Mode {
@@ -137,6 +115,12 @@ fn expect_same_switching(modes: [Mode], duration: Int, cycles_of: fn(Job) -> Cyc
     slowdown.simulate_with_requests(plan, requests, duration, cycles_of, span => spans.push(span))
   expect outcome.summary == result.summary and outcome.switch_ticks == result.switch_ticks
   expect_as_modeled(modes, duration, cycles_of, result, spans)
+}
+
+fn expect_same_device(modes: [Mode], duration: Int, cycles_of: fn(Job) -> Cycles) {
+  (plan, requests) = worlds.admit_modes(modes)
+  expect ask_at_every_tick(plan, requests, 0, duration, cycles_of)
+    == model.schedule(modes, duration, cycles_of).slots
 }
 
 fn expect_as_modeled(
@@ -175,19 +159,6 @@ fn expect_same_counts(
   due = expected.released.filter(job => job.deadline <= expected.slots.size)
   on_time = due.count(job => expected.ends.get(job) is some(end) and end <= job.deadline)
   expect summary.missed_deadlines == due.size - on_time
-}
-
-fn expect_same_ticks(timeline: [Span], slots: [Slot]) {
-  var now = 0
-  for span in timeline {
-    expect span.start == now and span.end > now
-    covered = slots[span.start..span.end]
-    expect covered.all(slot => slot.action == span.action and slot.speed == span.speed)
-    expect covered.sum(slot => slot.cycles) == span.cycles
-    now = span.end
-  }
-
-  expect now == slots.size
 }
 
 fn expect_same_energy(processor: Processor, summary: Summary, slots: [Slot]) {

@@ -1,8 +1,9 @@
 // Worked examples of letting a new speed settle.
 
-import slowdown { Cycles, HoldTicks, Plan, Processor, Request, Run, Scheduler, Task }
+import slowdown { Cycles, HoldTicks, Plan, Processor, Run, Scheduler, Task }
 import ./chips { three_speed_chip }
 import ./examples { at, energies, run_from, speed_rows, task }
+import ./ticks { ask_at_every_tick, expect_same_ticks }
 
 fn chip(hold_ticks: HoldTicks) -> Processor { Processor { ..three_speed_chip, hold_ticks } }
 
@@ -39,28 +40,10 @@ test "a slowdown is put off during a hold, and the hold's end doesn't bring it o
   expect result.summary.speed_changes == 1 and result.summary.energy == 93_080
 }
 
-// Checks that a device that asks at every tick follows a run in which each task has one job.
-fn expect_same_at_every_tick(result: Run, plan: Plan, needs: [Cycles], requests: [Request] = []) {
-  var scheduler = Scheduler.new(plan), executed = List.filled(needs.size, 0)
-  for span in result.timeline {
-    for now in span.start..span.end {
-      for request in requests {
-        if request.tick == now { _ = scheduler.request(now, request.plan) }
-      }
-
-      step = scheduler.next(now)
-      expect step.action == span.action and step.speed == span.speed
-      :run(job) = step.action else continue
-      executed[job.task] += step.speed.rate
-      if executed[job.task] >= needs[job.task] { scheduler.finish(needs[job.task]) }
-    }
-  }
-}
-
 test "a device that asks at every tick doesn't slow down at the hold's end" {
-  expect_same_at_every_tick(run_with_hold(101), Plan.admit(chip(101), three), [
-    10_000, 5000, 20_000,
-  ])
+  plan = Plan.admit(chip(101), three)
+  slots = ask_at_every_tick(plan, [], 0, 2000, job => [10_000, 5000, 20_000][job.task])
+  expect_same_ticks(run_with_hold(101).timeline, slots)
 }
 
 test "a slowdown that was put off is judged afresh at the end of a job" {
@@ -172,8 +155,10 @@ test "a slowdown stays put off though the task whose release was coming leaves" 
   expect result.switch_ticks == [600] and result.summary.speed_changes == 0
   expect energies(result) == (62_800, 123_400)
 
-  request = at(250, chip(100), tasks[..2])
-  expect_same_at_every_tick(result, Plan.admit(chip(100), tasks), [10_000, 20_000], [request])
+  plan = Plan.admit(chip(100), tasks)
+  requests = [at(250, chip(100), tasks[..2])]
+  slots = ask_at_every_tick(plan, requests, 0, 2000, job => [10_000, 20_000][job.task])
+  expect_same_ticks(result.timeline, slots)
 }
 
 test "a task that has left or is yet to join doesn't put a slowdown off" {

@@ -1,9 +1,9 @@
 // Follows README.md's advice for a device whose decisions, requests and switches take time.
 
-import random { Rng }
+import random
 import slowdown { Cycles, Job, Period, Plan, Processor, Request, Scheduler, Task }
 import ./chips { chip, three_speed_chip }
-import ./worlds
+import ./worlds { Verdict, fullest_tasks, verdict }
 
 // In ticks. README.md calls these d, r, s and g.
 data Costs { decision: Int = 0, request: Int = 0, switch: Int = 0, request_spacing: Int? = none }
@@ -19,16 +19,18 @@ fn overhead(processor: Processor, task_count: Size, period: Period, costs: Costs
   ticks * processor.full_speed().rate
 }
 
-fn admit_with_overhead(processor: Processor, tasks: [Task], costs: Costs) -> Plan {
-  Plan.admit(processor, tasks.map(task => {
+fn with_overhead(processor: Processor, tasks: [Task], costs: Costs) -> List<Task> {
+  tasks.map(task => {
     Task { ..task, cycles: task.cycles + overhead(processor, tasks.size, task.period, costs) }
-  }))
+  })
 }
 
-// Returns none if the tasks and their overhead are refused, and otherwise whether they reclaim.
-fn reclaims(processor: Processor, tasks: [Task], costs: Costs) -> Bool? {
-  plan = admit_with_overhead(processor, tasks, costs) catch _ { return none }
-  not plan.is_steady()
+fn admit_with_overhead(processor: Processor, tasks: [Task], costs: Costs) -> Plan {
+  Plan.admit(processor, with_overhead(processor, tasks, costs))
+}
+
+fn verdict_with_overhead(processor: Processor, tasks: [Task], costs: Costs) -> Verdict {
+  verdict(processor, with_overhead(processor, tasks, costs))
 }
 
 // A set of tasks, and the tick at which a press asks for it.
@@ -121,27 +123,21 @@ test "a job survives the decisions for a burst of releases that are due later" {
     tasks.push(Task { period: 1_000_000, cycles: 1, offset: 100 * (i + 1) })
   }
 
-  while reclaims(quick_chip, tasks, slow_decisions) is none { tasks[0].cycles -= 100 }
+  while verdict_with_overhead(quick_chip, tasks, slow_decisions) is :refused {
+    tasks[0].cycles -= 100
+  }
+
   expect_no_miss(quick_chip, tasks, slow_decisions, 1000, job => tasks[job.task].cycles)
-}
-
-fn fullest_tasks(edit rng: Rng, processor: Processor, costs: Costs) -> List<Task> {
-  var tasks = worlds.random_tasks(edit rng, rng.between(1, 6))
-  top = processor.full_speed().rate
-  for edit task in tasks { task.cycles = rng.between(1, task.period * top / 4) }
-  while reclaims(processor, tasks, costs) is none { _ = tasks.pop() }
-
-  // A set that reclaims is filled only as far as it still does.
-  kind = reclaims(processor, tasks, costs)
-  worlds.fill(edit rng, edit tasks, fuller => reclaims(processor, fuller, costs) == kind)
-  tasks
 }
 
 test "the fullest sets miss nothing when decisions take time" (seed: u32) {
   var rng = random.new(seed)
   processor = worlds.random_processor(edit rng)
   costs = Costs { decision: 1 }
-  tasks = fullest_tasks(edit rng, processor, costs)
+  tasks = fullest_tasks(edit rng, processor, :same_verdict, set => {
+    verdict_with_overhead(processor, set, costs)
+  })
+
   expect_no_miss(
     processor,
     tasks,
@@ -176,7 +172,10 @@ test "the fullest sets miss nothing when requests and switches take time" (seed:
   }
 
   sets = List.filled_by(3, _ => {
-    var tasks = fullest_tasks(edit rng, processor, costs)
+    var tasks = fullest_tasks(edit rng, processor, :same_verdict, set => {
+      verdict_with_overhead(processor, set, costs)
+    })
+
     worlds.give_ids(edit rng, edit tasks)
     tasks
   })
@@ -206,7 +205,7 @@ test "a job that fills its period survives a switch and all the requests that ca
   }
 
   var tasks: List<Task> = [Task { period: 200, cycles: 20_000, id: 1 }]
-  while reclaims(quick_chip, tasks, costs) is none { tasks[0].cycles -= 100 }
+  while verdict_with_overhead(quick_chip, tasks, costs) is :refused { tasks[0].cycles -= 100 }
   for first_press in 0..200 {
     presses = List.filled_by(20, _ => Press { tick: first_press, tasks })
     expect finish_on_time(quick_chip, tasks, presses, costs, 600, _ => tasks[0].cycles).size == 3

@@ -1,21 +1,11 @@
 // Checks the spec's three promises on the fullest sets that are admitted. These tests read only the
 // timeline and know nothing of the allowances, so they'd catch a mistake that the model shares.
 
-import random { Rng }
+import random
 import slowdown { Cycles, Job, Plan, Processor, Request, Run, Span, Speed, Task }
 import ../core/plan { plan_with_every_speed }
 import ./model { hyperperiod }
-import ./worlds
-
-fn is_admitted(processor: Processor, tasks: [Task]) -> Bool {
-  _ = Plan.admit(processor, tasks) catch _ { return false }
-  true
-}
-
-fn reclaims(processor: Processor, tasks: [Task]) -> Bool {
-  plan = Plan.admit(processor, tasks) catch _ { return false }
-  not plan.is_steady()
-}
+import ./worlds { Limit, fullest_tasks, verdict }
 
 fn expect_promises(plan: Plan, duration: Int, cycles_of: fn(Job) -> Cycles) {
   result = slowdown.run(plan, duration, cycles_of)
@@ -84,25 +74,11 @@ fn expect_time_to_settle(processor: Processor, result: Run) {
   }
 }
 
-fn fullest_tasks(edit rng: Rng, processor: Processor, must_reclaim: Bool) -> List<Task> {
-  var tasks = worlds.random_tasks(edit rng, rng.between(1, 6))
-  if must_reclaim {
-    // The lightest sets are steady too, so this starts from a middling one.
-    top = processor.full_speed().rate
-    for edit task in tasks { task.cycles = rng.between(1, task.period * top / 4) }
-    while tasks.size > 0 and not reclaims(processor, tasks) { _ = tasks.pop() }
-    worlds.fill(edit rng, edit tasks, fuller => reclaims(processor, fuller))
-  } else {
-    worlds.fill(edit rng, edit tasks, fuller => is_admitted(processor, fuller))
-  }
-
-  tasks
-}
-
-test "the promises hold for the fullest sets" (seed: u32, must_reclaim: Bool) {
+test "the promises hold for the fullest sets" (seed: u32) {
   var rng = random.new(seed)
   processor = worlds.random_processor(edit rng)
-  tasks = fullest_tasks(edit rng, processor, must_reclaim)
+  limit = each<Limit>(:still_admitted, :still_reclaiming)
+  tasks = fullest_tasks(edit rng, processor, limit, set => verdict(processor, set))
   plan = Plan.admit(processor, tasks)
   expect_promises(plan, hyperperiod, job => worlds.cycles_within_budget(seed, tasks, job))
 }
@@ -117,7 +93,7 @@ test "jobs that need all their cycles never cost more than at full speed" (seed:
     task.offset = 0
   }
 
-  while not is_admitted(processor, tasks) { _ = tasks.pop() }
+  while verdict(processor, tasks) is :refused { _ = tasks.pop() }
   plan = Plan.admit(processor, tasks)
   result = slowdown.run(plan, hyperperiod * each(1, 2), job => tasks[job.task].cycles)
   expect result.summary.energy <= result.summary.full_speed_energy
@@ -237,11 +213,13 @@ fn numbered(tasks: [Task], first_id: Int) -> List<Task> {
   List.filled_by(tasks.size, at => Task { ..tasks[at], id: first_id + at })
 }
 
-test "the promises hold across switches between the fullest sets" (seed: u32, must_reclaim: Bool) {
+test "the promises hold across switches between the fullest sets" (seed: u32) {
   var rng = random.new(seed)
   processor = worlds.random_processor(edit rng)
+  limit = each<Limit>(:still_admitted, :still_reclaiming)
   plans = List.filled_by(3, _ => {
-    var tasks = numbered(fullest_tasks(edit rng, processor, must_reclaim), rng.below(3))
+    fullest = fullest_tasks(edit rng, processor, limit, set => verdict(processor, set))
+    var tasks = numbered(fullest, rng.below(3))
     rng.shuffle(edit tasks)
     Plan.admit(processor, tasks)
   })

@@ -116,6 +116,43 @@ pub fn admit_modes(modes: [Mode]) -> (Plan, List<Request>) {
   (all[0].plan, all[1..])
 }
 
+// What admission makes of a set of tasks.
+pub type Verdict = refused | steady | reclaiming
+
+pub fn verdict(processor: Processor, tasks: [Task]) -> Verdict {
+  plan = Plan.admit(processor, tasks) catch _ { return :refused }
+  if plan.is_steady() { :steady } else { :reclaiming }
+}
+
+// What has to stay true of a set as it's filled. The last is whichever verdict it started with.
+pub type Limit = still_admitted | still_reclaiming | same_verdict
+
+// Returns a random set in which no task can have one more cycle without passing the limit.
+pub fn fullest_tasks(
+  edit rng: Rng,
+  processor: Processor,
+  limit: Limit,
+  verdict_on: fn([Task]) -> Verdict,
+) -> List<Task> {
+  var tasks = random_tasks(edit rng, rng.between(1, 6))
+  if limit is :still_admitted {
+    fill(edit rng, edit tasks, fuller => verdict_on(fuller) is not :refused)
+    return tasks
+  }
+
+  // The lightest sets are steady, so this starts from a middling one.
+  top = processor.full_speed().rate
+  for edit task in tasks { task.cycles = rng.between(1, task.period * top / 4) }
+  while verdict_on(tasks) is :refused { _ = tasks.pop() }
+  if limit is :still_reclaiming {
+    while tasks.size > 0 and verdict_on(tasks) is not :reclaiming { _ = tasks.pop() }
+  }
+
+  kept = verdict_on(tasks)
+  fill(edit rng, edit tasks, fuller => verdict_on(fuller) == kept)
+  tasks
+}
+
 // Raises the declared cycles at random, until no task can have one more and still be allowed.
 pub fn fill(edit rng: Rng, edit tasks: List<Task>, is_allowed: fn([Task]) -> Bool) {
   for step in [256, 64, 16, 4, 1] {

@@ -2,8 +2,8 @@
 
 import random
 import slowdown { Cycles, Plan, Processor, Run, Task }
-import ./chips { chip, chip_with }
-import ./examples { energies, speed_rows }
+import ./chips { chip, chip_with, three_speed_chip }
+import ./examples { energies, run_from, speed_rows, task }
 import ./worlds
 
 fn admit(processor: Processor, tasks: [(Int, Int)]) -> Plan {
@@ -102,6 +102,17 @@ test "the declared jobs' cost doesn't overflow at the largest numbers" {
   // The light task's jobs can run at the slow speed, so the plan has it unless it's skipped.
   expect rates(admit(processor, heavy + [(1 << 48, 1)])) == [1, 1 << 24]
   expect admit(processor, heavy + List.filled(5000, (1, 1 << 56))) fails slowdown.Overloaded { .. }
+}
+
+test "of two jobs with the same deadline the first listed runs, and the energy is the same" {
+  tasks = [task(1, 500, 5000, offset: 500), task(2, 1000, 35_000)]
+  result = run_from(three_speed_chip, tasks, duration: 1000)
+  expect speed_rows(result)
+    == ["0-500: task 2 at 50", "500-600: task 1 at 50", "600-800: task 2 at 50"]
+
+  swapped = run_from(three_speed_chip, tasks.reversed(), duration: 1000)
+  expect speed_rows(swapped) == ["0-700: task 2 at 50", "700-800: task 1 at 50"]
+  expect result.summary.energy == 80_400 and swapped.summary.energy == 80_400
 }
 
 // These are README.md's limit, and its advice.

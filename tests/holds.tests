@@ -1,8 +1,8 @@
 // Worked examples of letting a new speed settle.
 
-import slowdown { Cycles, HoldTicks, Plan, Processor, Run, Scheduler, Task }
+import slowdown { Cycles, HoldTicks, Job, Plan, Processor, Run, Scheduler, Task }
 import ./chips { three_speed_chip }
-import ./examples { at, energies, run_from, speed_rows, task }
+import ./examples { at, energies, run_both_ways, run_from, speed_rows, task }
 import ./ticks { ask_at_every_tick, expect_same_ticks }
 
 fn chip(hold_ticks: HoldTicks) -> Processor { Processor { ..three_speed_chip, hold_ticks } }
@@ -168,6 +168,23 @@ test "a task that has left or is yet to join doesn't put a slowdown off" {
   expect speed_rows(result)[1] == "200-210: stall to 25"
 }
 
+// Task 1's job ends at 210, so a change of speed there would be held until 320.
+fn join_with_release_at(offset: Int) -> Run {
+  run_with_hold(100, [], [(100, with_release_at(offset))], needs: [(1, 10_000)], duration: 1000)
+}
+
+test "a task that has joined puts a slowdown off, though its offset hasn't passed" {
+  put_off = join_with_release_at(209)
+  expect speed_rows(put_off)[..3]
+    == ["100-110: stall to 100", "110-210: task 1 at 100", "210-319: task 2 at 100"]
+  expect put_off.summary.speed_changes == 1 and put_off.summary.energy == 340_580
+
+  slowed = join_with_release_at(210)
+  expect speed_rows(slowed)[2..5]
+    == ["210-220: stall to 25", "220-320: task 2 at 25", "320-330: stall to 100"]
+  expect slowed.summary.energy == 312_100
+}
+
 test "a switch slows down though a release would fall in its hold" {
   light = task(1, 1000, 10_000)
   result = run_with_hold(500, [light, task(2, 1000, 60_000)], [(800, [light])], needs: [])
@@ -201,6 +218,28 @@ test "a switch that changes the speed starts a hold" {
   settled = switch_to_pair(100, task(1, 1000, 10_000))
   expect settled.summary.energy == 78_080
   expect speed_rows(settled)[3..] == ["610-620: stall to 50", "620-860: task 3 at 50"]
+}
+
+// The switch's stall delays the release at 1000. That job then ends at 1035.
+fn switch_at_release(hold: HoldTicks) -> Run {
+  first = task(1, 1000, 25_000)
+  requests = [at(500, chip(hold), [first, task(2, 1000, 40_000)])]
+  run_both_ways(Plan.admit(chip(hold), [first]), requests, 2000, job => {
+    if job.plan == 0 { 25_000 } else { [2500, 40_000][job.task] }
+  })
+}
+
+test "a switch that delays a release starts its hold at the end of its stall" {
+  up_to_1035: List<Text> = ["1000-1010: stall to 100", "1010-1035: task 1 at 100"]
+  settled = switch_at_release(25)
+  expect speed_rows(settled)[1..]
+    == up_to_1035 + ["1035-1045: stall to 50", "1045-1845: task 2 at 50"]
+  expect settled.timeline[2].action is :run(Job { number: 1, .. })
+  expect settled.summary.energy == 120_910
+
+  held = switch_at_release(26)
+  expect speed_rows(held)[1..] == up_to_1035 + ["1035-1435: task 2 at 100"]
+  expect held.summary.energy == 201_430
 }
 
 // The switch at 100 starts a hold, and the one at 200 keeps the speed. Task 2 then ends at 300.

@@ -2,7 +2,7 @@
 
 import slowdown { Cycles, Job, Plan, Processor, Request, Run, Scheduler, Summary, Task }
 import ./chips { chip, three_speed_chip }
-import ./examples { at, energies, job_rows, run_from, task }
+import ./examples { at, energies, job_rows, run_both_ways, run_from, speed_rows, task }
 
 test "a task joins, and the one that continues keeps its beat" {
   first = task(1, 1000, 40_000)
@@ -65,6 +65,31 @@ test "a switch's stall may delay a release if the allowances just fit, though th
 test "a plan with no room for its allowances still waits for a gap" {
   result = run_light(24_900, 500, [task(1, 1000, 48_952)])
   expect result.switch_ticks == [none] and result.summary.energy == 89_664
+}
+
+test "a request with room replaces one that found no gap" {
+  plan = Plan.admit(three_speed_chip, [task(1, 1000, 24_900)])
+  requests = [
+    at(500, three_speed_chip, [task(1, 1000, 48_952)]),
+    at(1500, three_speed_chip, [task(1, 1000, 48_951)]),
+  ]
+
+  result = run_both_ways(plan, requests, 3000, job => [24_900, 48_952, 5000][job.plan])
+  expect result.switch_ticks == [none, 1996] and result.summary.energy == 71_856
+  expect job_rows(result)[2..] == ["1996-2006: stall to 50", "2006-2106: task 1, job 2, plan 2"]
+  expect speed_rows(result)[3] == "2006-2106: task 1 at 50"
+}
+
+test "a switch has to begin before the run's end, but its stall needn't finish" {
+  first = task(1, 1000, 25_000)
+  requested: List<(Int, List<Task>)> = [(500, [first, task(2, 1000, 40_000)])]
+  short = run_from(three_speed_chip, [first], requested, duration: 1000)
+  expect short.switch_ticks == [none]
+  expect short.summary is Summary { speed_changes: 0, energy: 30_000, .. }
+
+  longer = run_from(three_speed_chip, [first], requested, duration: 1001)
+  expect longer.switch_ticks == [1000] and job_rows(longer)[1..] == ["1000-1001: stall to 100"]
+  expect longer.summary is Summary { speed_changes: 1, energy: 30_030, .. }
 }
 
 test "a switch with no stall needs no gap, and its tick's job belongs to the new plan" {

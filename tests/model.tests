@@ -80,6 +80,11 @@ fn speed_for(processor: Processor, speeds: [Speed], tasks: [Task], reserved: [Cy
   speeds.first_where(speed => demand <= speed.rate * hyperperiod)
 }
 
+fn chosen_speed(processor: Processor, speeds: [Speed], tasks: [Task], reserved: [Cycles]) -> Speed {
+  if speeds.size == 1 { return speeds[0] }
+  speed_for(processor, speeds, tasks, reserved) else panic("the set was admitted")
+}
+
 fn is_worth_slowing(processor: Processor, cycles: Int, fast: Speed, slow: Speed) -> Bool {
   // Every rate in these tests divides this, so costs per cycle are exact.
   parts = 27_720
@@ -87,139 +92,6 @@ fn is_worth_slowing(processor: Processor, cycles: Int, fast: Speed, slow: Speed)
   after = (slow.power - processor.sleep_power) * (parts / slow.rate)
   cycles * (before - after)
     > 2 * processor.stall_ticks * (processor.stall_power - processor.sleep_power) * parts
-}
-
-type Pending { job: Job, required: Cycles, left: Int }
-
-pub data Outcome {
-  slots: List<Slot>,
-  released: List<Job>,
-  ends: Map<Job, Int>,  // When each job that finished did so.
-  speed_changes: Int,
-  switch_ticks: List<Tick?>,
-}
-
-// A plan, and the tick at which it's requested. The first plan's tick is ignored.
-pub data Mode { tick: Int = 0, processor: Processor, speeds: List<Speed>, tasks: List<Task> }
-
-// When a task releases its next job, and that job's number.
-type Beat { release: Int, number: Int = 0, told_to_leave: Int? = none }
-
-fn Beat.is_at(self, now: Int) -> Bool { @release == now and now <= (@told_to_leave else now) }
-
-// Returns what the processor does in each tick.
-pub fn schedule(modes: [Mode], duration: Int, cycles_of: fn(Job) -> Cycles) -> Outcome {
-  processor = modes[0].processor
-  var plan = 0, requested = 0, tasks = copy modes[0].tasks
-  var beats = tasks.map(task => Beat { release: task.offset })
-  var reserved = tasks.map(task => Cycles(if task.offset == 0 { task.cycles } else { 0 }))
-  var speed = chosen_speed(processor, modes[0].speeds, tasks, reserved)
-  var pending = List<Pending>(), slots = List<Slot>(), stall_left = 0
-  var released = List<Job>(), ends = Map<Job, Int>(), speed_changes = 0
-  var switch_ticks = List<Tick?>.filled(modes.size - 1, none)
-  var hold_left = 0, has_news = true  // News is a release or a job's end that's yet to be judged.
-
-  for now in 0..duration {
-    if modes.get(requested + 1)?.tick == now {
-      requested += 1
-      for i, task in tasks {
-        continues = task.id is not none and modes[requested].tasks.any(other => other.id == task.id)
-        if not continues and beats[i].told_to_leave is none { beats[i].told_to_leave = now }
-      }
-    }
-
-    // Empty jobs, switches and instant changes of speed don't use up the tick.
-    while slots.size == now {
-      if requested != plan and stall_left == 0 and pending.is_empty() {
-        mode = modes[requested]
-        steady = mode.speeds.last() else panic("a plan has a speed")
-        start = if steady == speed { now } else { now + processor.stall_ticks }
-
-        // The first plan's jobs of tick 0 come before any request, so they have to finish first.
-        is_clear = not beats.any(beat => {
-          beat.is_at(now) and (beat.told_to_leave is not none or (now == 0 and plan == 0))
-        })
-
-        has_gap = not beats.any(beat => beat.told_to_leave is none and beat.release < start)
-        if is_clear and (start == now or has_room(processor, mode.speeds, mode.tasks) or has_gap) {
-          beats = mode.tasks.map(task => beat_after_switch(task, tasks, beats, start))
-          (plan, tasks) = (requested, mode.tasks)
-          reserved = tasks.map(_ => Cycles(0))
-          switch_ticks[plan - 1] = now
-          if steady != speed {
-            (speed, stall_left, hold_left) = (steady, processor.stall_ticks, processor.hold_ticks)
-            speed_changes += 1
-          }
-        }
-      }
-
-      for i, task in tasks {
-        if not beats[i].is_at(now) { continue }
-        Beat { number, told_to_leave, .. } = beats[i]
-        job = Job { task: i, number, deadline: now + task.period, id: task.id, plan }
-        released.push(job)
-        has_news = true
-        pending.push(Pending { job, required: cycles_of(job), left: cycles_of(job) })
-        reserved[i] = task.cycles
-        beats[i] = Beat { release: job.deadline, number: number + 1, told_to_leave }
-      }
-
-      pending.sort_by(waiting => (waiting.job.deadline, waiting.job.task))
-
-      var wanted = chosen_speed(processor, modes[plan].speeds, tasks, reserved)
-      declared = Set.of(pending.map(waiting => waiting.job.task)).keys().sum(i => tasks[i].cycles)
-      if wanted.rate < speed.rate and not is_worth_slowing(processor, declared, speed, wanted) {
-        wanted = speed
-      }
-
-      // No slowdown starts a hold that a release would fall in.
-      hold_end = now + processor.stall_ticks + processor.hold_ticks
-      is_release_near = beats.any(beat => beat.told_to_leave is none and beat.release < hold_end)
-      if wanted.rate < speed.rate and processor.hold_ticks > 0 and is_release_near {
-        wanted = speed
-      }
-
-      // A hold only gives way if the speed doesn't cover the demand.
-      if wanted.rate <= speed.rate and (hold_left > 0 or not has_news) { wanted = speed }
-      if stall_left == 0 { has_news = false }
-
-      if stall_left > 0 {
-        stall_left -= 1
-        slots.push(Slot { action: :stall, speed, cycles: 0 })
-      } else if pending.is_empty() {
-        slots.push(Slot { action: :sleep, speed, cycles: 0 })
-      } else if wanted != speed {
-        (speed, stall_left, hold_left) = (wanted, processor.stall_ticks, processor.hold_ticks)
-        speed_changes += 1
-      } else {
-        Pending { job, required, left } = pending[0]
-        cycles = min(left, speed.rate)
-        if cycles > 0 { slots.push(Slot { action: :run(job), speed, cycles }) }
-        pending[0].left -= cycles
-        if cycles == left {
-          _ = pending.remove(0)
-          ends[job] = slots.size
-          has_news = true
-        }
-
-        if not pending.any(waiting => waiting.job.task == job.task) {
-          reserved[job.task] = min(required, tasks[job.task].cycles)
-        }
-      }
-    }
-
-    if slots[now].action is not :stall and hold_left > 0 { hold_left -= 1 }
-  }
-
-  Outcome { slots, released, ends, speed_changes, switch_ticks }
-}
-
-fn beat_after_switch(task: Task, old_tasks: [Task], old_beats: [Beat], start: Int) -> Beat {
-  for i, beat in old_beats {
-    if beat.told_to_leave is none and old_tasks[i].id == task.id { return beat }
-  }
-
-  Beat { release: start + task.offset }
 }
 
 // Returns every job whose deadline is no later than this tick, if nothing is requested.
@@ -237,7 +109,225 @@ pub fn jobs_due_by(tasks: [Task], tick: Int) -> List<Job> {
   jobs
 }
 
-fn chosen_speed(processor: Processor, speeds: [Speed], tasks: [Task], reserved: [Cycles]) -> Speed {
-  if speeds.size == 1 { return speeds[0] }
-  speed_for(processor, speeds, tasks, reserved) else panic("the set was admitted")
+pub data Outcome {
+  slots: List<Slot> = [],  // One for each tick.
+  released: List<Job> = [],
+  ends: Map<Job, Int> = Map(),  // When each job that finished did so.
+  speed_changes: Int = 0,
+  switch_ticks: List<Tick?>,
+}
+
+// A plan, and the tick at which it's requested. The first plan's tick is ignored.
+pub data Mode { tick: Int = 0, processor: Processor, speeds: List<Speed>, tasks: List<Task> }
+
+// When a task releases its next job, and that job's number.
+type Beat { release: Int, number: Int = 0, told_to_leave: Int? = none }
+
+fn Beat.is_at(self, now: Int) -> Bool { @release == now and now <= (@told_to_leave else now) }
+
+fn Beat.is_staying(self) -> Bool { @told_to_leave is none }
+
+type UnfinishedJob { job: Job, required: Cycles, left: Int }
+
+// A scheduler and its processor. Its methods follow README.md and NOTES.md, a rule at a time.
+type Machine {
+  modes: [Mode],
+  processor: Processor,
+  plan: Size = 0,          // The number of the plan in force.
+  requested: Size = 0,     // That of the latest request.
+  beats: List<Beat>,       // For each task of the plan in force.
+  reserved: List<Cycles>,  // For each of them too, without the allowances.
+  waiting: List<UnfinishedJob> = [],
+  speed: Speed,
+  changed_at: Int? = none,  // When the speed last changed.
+  has_news: Bool = true,    // News is a release or a job's end that's yet to be judged.
+  outcome: Outcome,
+}
+
+// Returns what the processor does in each tick.
+pub fn schedule(modes: [Mode], duration: Int, cycles_of: fn(Job) -> Cycles) -> Outcome {
+  var machine = Machine.new(modes)
+  for now in 0..duration {
+    if modes.get(machine.requested + 1)?.tick == now { machine.take_request() }
+
+    // Empty jobs, switches and instant changes of speed don't use up the tick.
+    while machine.now() == now {
+      if machine.may_switch() { machine.switch_plans() }
+      machine.release_jobs(cycles_of)
+      machine.act()
+    }
+  }
+
+  machine.outcome
+}
+
+// It starts at the speed that the jobs of tick 0 call for.
+fn Machine.new(modes: [Mode]) -> Machine {
+  Mode { processor, speeds, tasks, .. } = modes[0]
+  reserved = tasks.map(task => Cycles(if task.offset == 0 { task.cycles } else { 0 }))
+  Machine {
+    modes,
+    processor,
+    beats: tasks.map(task => Beat { release: task.offset }),
+    speed: chosen_speed(processor, speeds, tasks, reserved),
+    reserved,
+    outcome: Outcome { switch_ticks: List<Tick?>.filled(modes.size - 1, none) },
+  }
+}
+
+fn Machine.now(self) -> Int { @outcome.slots.size }
+
+fn Machine.tasks(self) -> [Task] { @modes[@plan].tasks }
+
+// These are the rules for jobs.
+
+// A job is due at its task's next release, and reserves all that its task declared.
+fn Machine.release_jobs(edit self, cycles_of: fn(Job) -> Cycles) {
+  for i, task in copy @tasks() {
+    if not @beats[i].is_at(@now()) { continue }
+    number = @beats[i].number
+    job = Job { task: i, number, deadline: @now() + task.period, id: task.id, plan: @plan }
+    @outcome.released.push(job)
+    @waiting.push(UnfinishedJob { job, required: cycles_of(job), left: cycles_of(job) })
+    @reserved[i] = task.cycles
+    @beats[i] = Beat { ..@beats[i], release: job.deadline, number: number + 1 }
+    @has_news = true
+  }
+}
+
+// Nothing interrupts a stall, and the speed isn't changed just to sleep.
+fn Machine.act(edit self) {
+  if @is_stalled() { return @spend_tick(:stall) }
+
+  wanted = @wanted_speed()
+  @has_news = false
+  if @waiting.is_empty() {
+    @spend_tick(:sleep)
+  } else if wanted != @speed {
+    @change_speed(wanted)
+  } else {
+    @run_earliest_job()
+  }
+}
+
+fn Machine.spend_tick(edit self, action: Action, cycles: Int = 0) {
+  @outcome.slots.push(Slot { action, speed: @speed, cycles })
+}
+
+// Of two jobs with the same deadline, the one whose task is listed first runs.
+fn Machine.run_earliest_job(edit self) {
+  @waiting.sort_by(unfinished => (unfinished.job.deadline, unfinished.job.task))
+  cycles = min(@waiting[0].left, @speed.rate)
+  if cycles > 0 { @spend_tick(:run(@waiting[0].job), cycles) }
+  @waiting[0].left -= cycles
+  if @waiting[0].left == 0 { @end_job(@waiting.remove(0)) }
+}
+
+// A task keeps just what its job used, unless its next job is already waiting.
+fn Machine.end_job(edit self, ended: UnfinishedJob) {
+  task = ended.job.task
+  @outcome.ends[ended.job] = @now()
+  @has_news = true
+  if not @waiting.any(unfinished => unfinished.job.task == task) {
+    @reserved[task] = min(ended.required, @tasks()[task].cycles)
+  }
+}
+
+// These are the rules for speeds and holds.
+
+// It always speeds up when the demand calls for that, even during a hold.
+fn Machine.wanted_speed(self) -> Speed {
+  needed = chosen_speed(@processor, @modes[@plan].speeds, @tasks(), @reserved)
+  if needed.rate > @speed.rate or @may_slow_to(needed) { needed } else { @speed }
+}
+
+// A slowdown is only judged after a release or the end of a job.
+fn Machine.may_slow_to(self, slower: Speed) -> Bool {
+  @has_news
+    and not @is_in_hold()
+    and not @is_release_near()
+    and is_worth_slowing(@processor, @declared_by_waiting(), @speed, slower)
+}
+
+// Each task counts once, however much has been executed.
+fn Machine.declared_by_waiting(self) -> Int {
+  Set.of(@waiting.map(unfinished => unfinished.job.task)).keys().sum(i => @tasks()[i].cycles)
+}
+
+// No slowdown starts a hold that a release would fall in.
+fn Machine.is_release_near(self) -> Bool {
+  hold_end = @now() + @processor.stall_ticks + @processor.hold_ticks
+  @processor.hold_ticks > 0 and @beats.any(beat => beat.is_staying() and beat.release < hold_end)
+}
+
+fn Machine.change_speed(edit self, speed: Speed) {
+  @speed = speed
+  @changed_at = @now()
+  @outcome.speed_changes += 1
+}
+
+fn Machine.is_stalled(self) -> Bool {
+  @changed_at is some(tick) and @now() - tick < @processor.stall_ticks
+}
+
+fn Machine.is_in_hold(self) -> Bool {
+  @changed_at is some(tick) and @now() - tick < @processor.stall_ticks + @processor.hold_ticks
+}
+
+// These are the rules for switching plans.
+
+// A task leaves unless the requested plan has its id, and one that was told to leave stays gone.
+fn Machine.take_request(edit self) {
+  @requested += 1
+  for i, task in copy @tasks() {
+    continues = task.id is not none and @modes[@requested].tasks.any(other => other.id == task.id)
+    if not continues and @beats[i].is_staying() { @beats[i].told_to_leave = @now() }
+  }
+}
+
+fn Machine.may_switch(self) -> Bool {
+  mode = @modes[@requested]
+  @requested != @plan
+    and @is_clear()
+    and (@switch_stall() == 0 or has_room(@processor, mode.speeds, mode.tasks) or @has_gap())
+}
+
+// The first plan's jobs of tick 0 come before any request, so they have to finish first.
+fn Machine.is_clear(self) -> Bool {
+  releasing = @beats.filter(beat => beat.is_at(@now()))
+  not @is_stalled()
+    and @waiting.is_empty()
+    and releasing.all(beat => beat.is_staying())
+    and (releasing.is_empty() or @now() > 0 or @plan > 0)
+}
+
+fn Machine.has_gap(self) -> Bool {
+  not @beats.any(beat => beat.is_staying() and beat.release < @now() + @switch_stall())
+}
+
+fn Machine.requested_steady_speed(self) -> Speed {
+  @modes[@requested].speeds.last() else panic("a plan has a speed")
+}
+
+// How many ticks the switch would stall for.
+fn Machine.switch_stall(self) -> Int {
+  if @requested_steady_speed() == @speed { 0 } else { @processor.stall_ticks }
+}
+
+// It goes to the new steady speed even at a loss, and tasks reserve just their allowances.
+fn Machine.switch_plans(edit self) {
+  @beats = @modes[@requested].tasks.map(task => @beat_after_switch(task))
+  @reserved = @beats.map(_ => Cycles(0))
+  @plan = @requested
+  @outcome.switch_ticks[@plan - 1] = @now()
+  if @requested_steady_speed() != @speed { @change_speed(@requested_steady_speed()) }
+}
+
+// A task that continues keeps its beat, and one that joins counts its offset from the stall's end.
+fn Machine.beat_after_switch(self, task: Task) -> Beat {
+  for i, beat in @beats {
+    if beat.is_staying() and @tasks()[i].id == task.id { return beat }
+  }
+
+  Beat { release: @now() + @switch_stall() + task.offset }
 }

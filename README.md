@@ -173,7 +173,7 @@ Otherwise it stays where it is, and judges afresh after the next release or end 
 ```stet
 steady = plan.speeds()[plan.speeds().size - 1]
 speeds = chip.speeds.filter(speed => speed.rate >= steady.rate)
-held = Plan.admit(Processor { ..chip, speeds }, tasks)
+steady_plan = Plan.admit(Processor { ..chip, speeds }, tasks)
 ```
 
 **Why no deadline is missed.** Suppose that a job is the first to miss. Take the longest interval that ends at its deadline, and throughout which some job that's due by then is waiting or running. The processor spends it on stalls and on m jobs, whose periods all lie inside it. Each stall after the first follows a release or the end of a job. There are m releases and at most m - 1 ends for those jobs, and for n tasks, at most n - 1 releases of jobs that are due later. That makes at most 2m + n - 1 stalls, which the allowances cover, since the interval is no shorter than the shortest period. Each job also had its own cycles and its last tick reserved over its period, and the speed never fell below the total. So every job was supplied with all its cycles, and none missed. core/ledger.stet has the form of this argument that the prover checks. A task that leaves keeps what it reserved until the switch, and no job is left over at a switch, so the argument starts afresh for each plan. The switch's stall only delays a release if the new plan has room, and is then the interval's first stall. A hold only keeps the speed higher, and its end causes no stall.

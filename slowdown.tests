@@ -12,14 +12,14 @@ test "a run reports its energy against full speed" {
     == summary
 }
 
-test "a set can be held at its steady speed" {
+test "a set can be kept at its steady speed" {
   plan = Plan.admit(chip, tasks)
 
   steady = plan.speeds()[plan.speeds().size - 1]
   speeds = chip.speeds.filter(speed => speed.rate >= steady.rate)
-  held = Plan.admit(Processor { ..chip, speeds }, tasks)
+  steady_plan = Plan.admit(Processor { ..chip, speeds }, tasks)
 
-  expect not plan.is_steady() and held.speeds() == [steady]
+  expect not plan.is_steady() and steady_plan.speeds() == [steady]
 }
 
 test "a new speed can be given time to settle" {

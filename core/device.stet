@@ -304,9 +304,9 @@ inline fn Device.run(edit self, job: Job, limit: Tick) -> Cycles {
     @totals.finished_jobs += 1
     if @now > job.deadline { @totals.missed_deadlines += 1 }
 
-    spec held = @scheduler.governor.accounts[job.task].held
+    spec reserved = @scheduler.governor.accounts[job.task].reserved
     @ledger =
-      proof_only(if @totals.overruns > 0 { @ledger } else { @ledger.finish(job.task, held) })
+      proof_only(if @totals.overruns > 0 { @ledger } else { @ledger.finish(job.task, reserved) })
   }
 
   proof if @totals.overruns == 0 { nothing_is_due(@ledger, @scheduler, @work, @now) }

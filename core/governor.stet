@@ -28,7 +28,7 @@ pub data Account {
   task: Task,
   weight: Scale,        // The demand of one cycle in each period.
   budget: Reservation,  // The declared cycles, and what a job can lose.
-  held: Reservation,
+  reserved: Reservation,
 }
 
 pub type Governor {
@@ -41,11 +41,11 @@ pub type Governor {
   total: i128,
 }
   // The running total never drifts, and full speed covers it even when every task has a job.
-  claim @total == @standing + @accounts.sum(account => account.held * account.weight)
+  claim @total == @standing + @accounts.sum(account => account.reserved * account.weight)
   claim @speeds.size > 0 and is_slowest_first(@speeds) and @standing >= 0
   claim @standing + @accounts.sum(account => account.budget * account.weight)
     <= @speeds[@speeds.size - 1].rate * @scale
-  claim every account in @accounts { account.held <= account.budget }
+  claim every account in @accounts { account.reserved <= account.budget }
 
   // Rounding never makes a task's demand look smaller than it is.
   claim every account in @accounts {
@@ -76,7 +76,7 @@ pub fn Governor.new(speeds: [Speed], stall_ticks: StallTicks, tasks: [Task]) -> 
   proved require is_slowest_first(speeds)
   claim if result is some(governor) { governor.speeds == speeds and governor.tasks() == tasks }
   claim if result is some(governor) { governor.stall_ticks == stall_ticks }
-  claim if result is some(governor) { governor.holds_only_allowances() }
+  claim if result is some(governor) { governor.reserves_only_allowances() }
   claim if speeds.size == 1 and stall_ticks == 0 and fits_at(tasks, speeds[0].rate) {
     result is not none
   }
@@ -111,7 +111,7 @@ pub fn Governor.new(speeds: [Speed], stall_ticks: StallTicks, tasks: [Task]) -> 
     // At one speed with no stalls, we know just how much of its last tick the longest job wastes.
     budget = if is_exact { task.cycles.round_up(top) } else { task.cycles + allowance }
     weight = scale.ceil_div(task.period)
-    held = min(allowance, budget)
+    reserved = min(allowance, budget)
 
     peak += i128(budget) * weight
 
@@ -128,8 +128,8 @@ pub fn Governor.new(speeds: [Speed], stall_ticks: StallTicks, tasks: [Task]) -> 
       return none
     }
 
-    total += i128(held) * weight
-    accounts.push(Account { task, weight, budget, held })
+    total += i128(reserved) * weight
+    accounts.push(Account { task, weight, budget, reserved })
   }
 
   Governor { speeds, stall_ticks, scale, allowance, standing, accounts, total }
@@ -203,26 +203,26 @@ pub fn declared_ticks(tasks: [Task], rate: Rate, scale: Scale) -> i128 {
 
 // Reserves a task's whole budget, for a job that it has just released.
 pub fn Governor.release(edit self, task: Size) {
-  claim @holds_budget(task) and @differs_only_for(task, old self)
+  claim @reserves_budget(task) and @differs_only_for(task, old self)
 
-  @hold(task, @accounts[task].budget)
+  @reserve(task, @accounts[task].budget)
 }
 
 // Gives back the cycles that a task's job didn't use, until its next release.
 pub fn Governor.reclaim(edit self, task: Size, used: Cycles) {
-  claim @accounts[task].held == min(used + @allowance, @accounts[task].budget)
+  claim @accounts[task].reserved == min(used + @allowance, @accounts[task].budget)
   claim @differs_only_for(task, old self)
-  claim if (old self).holds_budget(task) { @demand() <= (old self).demand() }
+  claim if (old self).reserves_budget(task) { @demand() <= (old self).demand() }
 
-  @hold(task, min(used + @allowance, @accounts[task].budget))
+  @reserve(task, min(used + @allowance, @accounts[task].budget))
 }
 
-fn Governor.hold(edit self, task: Size, cycles: Reservation) {
+fn Governor.reserve(edit self, task: Size, cycles: Reservation) {
   proved require task >= @accounts.size or cycles <= @accounts[task].budget
 
   edit account = @accounts[task]
-  @total += i128(cycles - account.held) * account.weight
-  account.held = cycles
+  @total += i128(cycles - account.reserved) * account.weight
+  account.reserved = cycles
 }
 
 // Returns the slowest speed that covers the reserved demand.
@@ -234,7 +234,7 @@ pub fn Governor.speed(self) -> Speed {
     if speed.rate < result.rate { not @is_covered_by(speed) }
   }
 
-  // No task holds more than its budget, and the fastest speed covers every budget at once.
+  // No task reserves more than its budget, and the fastest speed covers every budget at once.
   @speeds.first_where(speed => i128(speed.rate) * @scale >= @total) else never
 }
 
@@ -248,7 +248,8 @@ pub fn Governor.steady_speed(self) -> Speed {
 
 // Returns the slowest speed that the next job to be released could be given.
 pub fn Governor.slowest_after_release(self) -> Speed {
-  lightest = @accounts.find_min_by(account => i128(account.budget - account.held) * account.weight)
+  lightest =
+    @accounts.find_min_by(account => i128(account.budget - account.reserved) * account.weight)
   var trial = copy self
   if lightest is some(task) { trial.release(task) }
   trial.speed()
@@ -307,26 +308,26 @@ pub spec fn Governor.never_stalls(self) -> Bool { @speeds.size == 1 and @stall_t
 
 // This adds up the reservations afresh, and doesn't look at the running total.
 pub spec fn Governor.demand(self) -> Int {
-  @standing + @accounts.sum(account => account.held * account.weight)
+  @standing + @accounts.sum(account => account.reserved * account.weight)
 }
 
 pub spec fn Governor.is_covered_by(self, speed: Speed) -> Bool { @demand() <= speed.rate * @scale }
 
-pub spec fn Governor.holds_budget(self, task: Int) -> Bool {
-  0 <= task < @accounts.size and @accounts[task].held == @accounts[task].budget
+pub spec fn Governor.reserves_budget(self, task: Int) -> Bool {
+  0 <= task < @accounts.size and @accounts[task].reserved == @accounts[task].budget
 }
 
-pub spec fn Governor.holds_allowance(self, task: Int) -> Bool {
-  0 <= task < @accounts.size and @accounts[task].held == min(@allowance, @accounts[task].budget)
+pub spec fn Governor.reserves_allowance(self, task: Int) -> Bool {
+  0 <= task < @accounts.size and @accounts[task].reserved == min(@allowance, @accounts[task].budget)
 }
 
-pub spec fn Governor.holds_only_allowances(self) -> Bool {
+pub spec fn Governor.reserves_only_allowances(self) -> Bool {
   opaque
 
-  every task in 0..@accounts.size { @holds_allowance(task) }
+  every task in 0..@accounts.size { @reserves_allowance(task) }
 }
 
-// Whether nothing has changed but what the tasks hold.
+// Whether nothing has changed but what the tasks reserve.
 pub spec fn Governor.has_terms_of(self, before: Governor) -> Bool {
   @speeds == before.speeds
     and @stall_ticks == before.stall_ticks
@@ -336,7 +337,7 @@ pub spec fn Governor.has_terms_of(self, before: Governor) -> Bool {
     and @tasks() == before.tasks()
     and @accounts.size == before.accounts.size
     and every task, account in before.accounts {
-      @accounts[task] == Account { ..account, held: @accounts[task].held }
+      @accounts[task] == Account { ..account, reserved: @accounts[task].reserved }
     }
 }
 

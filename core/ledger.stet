@@ -25,7 +25,7 @@ pub spec data Share {
   period: Int,
   weight: Int,
   budget: Int,
-  held: Int,
+  reserved: Int,
   deadline: Int,  // When its latest job is due, and the next is released.
   has_job: Bool,
   supplied: Int,  // The cycles in the ticks that its job has had, whether or not it used them all.
@@ -66,7 +66,7 @@ pub spec fn Ledger.is_admitted(self) -> Bool {
       share.period >= 1
         and share.weight >= 1
         and share.weight * share.period >= @terms.scale
-        and 0 <= share.held <= share.budget
+        and 0 <= share.reserved <= share.budget
         and share.budget > 2 * @terms.stall_cycles()
         and @terms.standing * share.period >= (@shares.size - 1) * @terms.stall_cost()
     }
@@ -76,7 +76,7 @@ pub spec fn Ledger.is_admitted(self) -> Bool {
 spec fn Ledger.is_in_step(self, share: Share) -> Bool {
   share.is_quiet_before(max(@now, @stall_end) - @terms.stall_ticks)
     and if share.has_job {
-      share.held == share.budget
+      share.reserved == share.budget
         and share.deadline - share.period <= @now
         and share.supplied + 2 * @terms.stall_cycles() <= share.budget
     } else {
@@ -114,8 +114,8 @@ spec fn Share.shortfall(self, terms: Terms, now: Int, horizon: Int) -> Int {
 
   // A release that's waiting for a stall to end has missed some of its supply, so this is negative.
   missed = if @has_left() { 0 } else { @budget }
-  reserved = (if now <= @deadline { @held } else { missed }) * @weight * (@deadline - now)
-  terms.stall_cost() + needed * (@weight * @period) - reserved
+  supply = (if now <= @deadline { @reserved } else { missed }) * @weight * (@deadline - now)
+  terms.stall_cost() + needed * (@weight * @period) - supply
 }
 
 // Each plan has a ledger of its own, since no job is left over from the plan before. Its first
@@ -199,10 +199,10 @@ spec fn Ledger.after_release(self) -> Ledger {
 
 pub spec fn Share.released_by(self, now: Int) -> Share {
   if @is_quiet_before(now + 1) { return self }
-  Share { ..self, held: @budget, deadline: @deadline + @period, has_job: true, supplied: 0 }
+  Share { ..self, reserved: @budget, deadline: @deadline + @period, has_job: true, supplied: 0 }
 }
 
-// Tells some tasks to leave. Each goes on holding what it had, so nothing is short that wasn't.
+// Tells some tasks to leave. Each keeps what it reserved, so nothing is short that wasn't.
 pub spec fn Ledger.dismiss(self, shares: [Share]) -> Ledger {
   require @is_sound(), shares.size == @shares.size
   require every task, share in @shares {
@@ -276,7 +276,7 @@ pub spec fn Ledger.may_run(self, task: Int, rate: Int, ticks: Int) -> Bool {
     and @stall_end <= @now
     and ticks >= 0
     and rate >= 0
-    and @terms.standing + @shares.sum(share => share.held * share.weight) <= rate * @terms.scale
+    and @terms.standing + @shares.sum(share => share.reserved * share.weight) <= rate * @terms.scale
     and @shares[task].supplied + ticks * rate + 2 * @terms.stall_cycles() <= @shares[task].budget
     and every share in @shares { share.is_quiet_before(@now + ticks) }
 }
@@ -294,30 +294,30 @@ spec fn Ledger.after_run(self, task: Int, rate: Int, ticks: Int) -> Ledger {
   Ledger { ..self, shares: @shares.with_item_at(task, share), now: @now + ticks }
 }
 
-// Ends a job. Its task has to go on holding the job's ticks and its two stalls.
-pub spec fn Ledger.finish(self, task: Int, held: Int) -> Ledger {
-  require @is_sound(), @may_finish(task, held)
+// Ends a job. Its task has to go on reserving the job's ticks and its two stalls.
+pub spec fn Ledger.finish(self, task: Int, reserved: Int) -> Ledger {
+  require @is_sound(), @may_finish(task, reserved)
   claim result.is_sound()
 
-  after = @after_finish(task, held)
+  after = @after_finish(task, reserved)
   proof same_budgets(self, task, after.shares[task])
   prove every horizon: Tick { after.is_on_track(horizon) } by {
-    finish_stays_on_track(self, task, held, horizon)
+    finish_stays_on_track(self, task, reserved, horizon)
   }
 
   after
 }
 
-spec fn Ledger.may_finish(self, task: Int, held: Int) -> Bool {
+spec fn Ledger.may_finish(self, task: Int, reserved: Int) -> Bool {
   @is_earliest(task)
     and @now <= @shares[task].deadline
-    and held >= 0
-    and @shares[task].supplied + 2 * @terms.stall_cycles() <= held <= @shares[task].budget
+    and reserved >= 0
+    and @shares[task].supplied + 2 * @terms.stall_cycles() <= reserved <= @shares[task].budget
 }
 
-spec fn Ledger.after_finish(self, task: Int, held: Int) -> Ledger {
+spec fn Ledger.after_finish(self, task: Int, reserved: Int) -> Ledger {
   require 0 <= task < @shares.size
 
-  share = Share { ..@shares[task], has_job: false, held, supplied: 0 }
+  share = Share { ..@shares[task], has_job: false, reserved, supplied: 0 }
   Ledger { ..self, shares: @shares.with_item_at(task, share), may_stall: true }
 }

@@ -15,7 +15,7 @@ pub type Plan {
   governor: Governor,
 }
   // What's reserved is for these tasks, and for this processor's stalls.
-  claim @governor.tasks() == @tasks and @governor.holds_only_allowances()
+  claim @governor.tasks() == @tasks and @governor.reserves_only_allowances()
   claim @governor.speeds.size == 1 or @governor.stall_ticks == @processor.stall_ticks
   claim has_distinct_ids(@tasks)
 
@@ -45,7 +45,7 @@ DuplicateId is Shown {
 }
 
 // Admits the tasks if no two share an id, and they fit at full speed. They never run faster than
-// their steady speed, which is the slowest that they fit in. They're held there if it has no room
+// their steady speed, which is the slowest that they fit in. They stay there if it has no room
 // for stalls, or if making room would keep every job that fast.
 pub fn Plan.admit(processor: Processor, tasks: [Task]) -> Plan fails Overloaded | DuplicateId {
   spec scale = scale_for(tasks)
@@ -201,7 +201,7 @@ fn slowest_steady(speeds: [Speed], tasks: [Task]) -> Governor? {
   }
 
   claim if result is some(governor) {
-    governor.stall_ticks == 0 and governor.holds_only_allowances()
+    governor.stall_ticks == 0 and governor.reserves_only_allowances()
   }
 
   claim every speed in speeds {

@@ -25,12 +25,12 @@ test "a set with room for stalls may use every useful speed up to its steady one
   expect rates_for(10, [(1000, 15_000), (2000, 30_000)]) == [25, 50]
 }
 
-test "a set with no room for stalls is held at the slowest speed that it fits in" {
+test "a set with no room for stalls stays at the slowest speed that it fits in" {
   expect rates_for(10, [(1000, 50_000), (2000, 100_000)]) == [100]
   expect rates_for(500, [(1000, 20_000), (2000, 40_000)]) == [50]
 }
 
-test "a set that could never run below its steady speed is held there" {
+test "a set that could never run below its steady speed stays there" {
   // With room for stalls, this one would have to run at 100.
   expect rates_for(10, [(1000, 50_000)]) == [50]
   expect rates_for(10, [(1000, 1), (2000, 1)]) == [25]

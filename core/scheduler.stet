@@ -82,7 +82,7 @@ pub type Scheduler {
 
   claim has_distinct_ids(@governor.tasks())
 
-  // Both tournaments hold the times that the tasks' periods call for.
+  // Both tournaments have the times that the tasks' periods call for.
   claim every task, progress in @progress {
     @releases.time_of(task) == progress.next_release()
       and @deadlines.time_of(task) == progress.deadline()
@@ -107,7 +107,7 @@ pub type Scheduler {
 
   // An unfinished job has its whole budget reserved.
   claim every task, progress in @progress {
-    if progress.has_job() { @governor.holds_budget(task) }
+    if progress.has_job() { @governor.reserves_budget(task) }
   }
 
   // The running sum never drifts.
@@ -266,7 +266,7 @@ pub fn Scheduler.next(edit self, now: Tick) -> Step {
         and progress.finished == 0
         and progress.released
           == Int(progress.offset == now and not @stalls_to_switch_from(old self))
-        and (progress.has_job() or @governor.holds_allowance(task))
+        and (progress.has_job() or @governor.reserves_allowance(task))
     }
   }
 
@@ -392,7 +392,7 @@ pub fn Scheduler.finish(edit self, used: Cycles) {
     before = (old @progress)[job.task]
     @progress[job.task] == Progress { ..before, finished: @progress[job.task].finished }
       and @progress[job.task].finished == before.finished + 1
-      and account.held
+      and account.reserved
         == if @progress[job.task].has_job() {
           account.budget
         } else {

@@ -290,7 +290,7 @@ test "a job that's released during a switch's stall reserves its cycles when the
     == :run(Job { task: 1, number: 1, deadline: 2000, id: 1, plan: 1 })
 }
 
-test "a leaving task's beat doesn't hold up a switch" {
+test "a leaving task's beat doesn't delay a switch" {
   var scheduler = start([audio, display])
   _ = scheduler.drain(0)
   _ = scheduler.request(295, Plan.admit(chip, [each(heavy, heaviest), audio]))

@@ -16,7 +16,7 @@ pub data Run {
   switch_ticks: List<Tick?> = [],  // When each request took effect, or none if it didn't.
 }
 
-// A run without its timeline. Importers couldn't print a Summary that held the list.
+// A run without its timeline. Importers couldn't print a Summary that had the list.
 pub data Outcome { summary: Summary, switch_ticks: List<Tick?> }
 
 // Collects a device's spans into a timeline.

@@ -20,7 +20,7 @@ internal type Pending {
   origins: List<Size?>,  // For each task that continues, its position in the plan in force.
 }
   claim @progress.size == @origins.size == @governor.accounts.size
-  claim has_distinct_ids(@governor.tasks()) and @governor.holds_only_allowances()
+  claim has_distinct_ids(@governor.tasks()) and @governor.reserves_only_allowances()
   claim has_only(@releases, 0) and has_only(@deadlines, 0)
   claim every task, progress in @progress { progress == Progress.of(@governor.accounts[task].task) }
 
@@ -143,7 +143,7 @@ fn Scheduler.switch_plans(edit self) {
   proved require @running is none and @may_switch_at(@now)
   claim @now == old @now and @processor == old @processor and @running is none
   claim @plan_number == @last_request == old @last_request and @has_taken_over_from(old self)
-  claim @speed == @governor.steady_speed() and @governor.holds_only_allowances()
+  claim @speed == @governor.steady_speed() and @governor.reserves_only_allowances()
   claim @stall_end
     == if @speed == old @speed { old @stall_end } else { @now + @processor.stall_ticks }
   claim @hold_end

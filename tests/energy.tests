@@ -123,7 +123,7 @@ test "jobs far below their budgets can still lose energy to stalls" {
   expect energy * 100 / at_full_speed == 146
 }
 
-test "a set is held at its steady speed by leaving out the slower ones" (seed: u32) {
+test "a set is kept at its steady speed by leaving out the slower ones" (seed: u32) {
   var rng = random.new(seed)
   processor = worlds.random_processor(edit rng)
   tasks = worlds.admitted_tasks(edit rng, processor)

@@ -107,7 +107,7 @@ fn fine_processor(stall_ticks: Int) -> Processor {
   Processor { speeds, sleep_power: 0, stall_ticks, stall_power: 0, hold_ticks: each(0, 2, 40) }
 }
 
-// Gives the first task as many cycles as it can have in a plan that reclaims. Admission would hold
+// Gives the first task as many cycles as it can have in a plan that reclaims. Admission would keep
 // these sets steady, since speeds so close leave the steady one no room for stalls.
 fn fullest_plan(processor: Processor, take tasks: List<Task>) -> Plan {
   for bit in reverse 0..18 {

@@ -80,7 +80,7 @@ spec fn share_of(account: Account, progress: Progress, work: Work) -> Share {
     period: progress.period,
     weight: account.weight,
     budget: account.budget,
-    held: account.held,
+    reserved: account.reserved,
     deadline: progress.beat(),
     has_job: progress.has_job(),
     supplied: if work.started_jobs > progress.job_number() { work.required - work.left } else { 0 },
@@ -129,7 +129,7 @@ spec fn first_ledger(
     period: scheduler.progress[task].period,
     weight: scheduler.governor.accounts[task].weight,
     budget: scheduler.governor.accounts[task].budget,
-    held: scheduler.governor.accounts[task].held,
+    reserved: scheduler.governor.accounts[task].reserved,
     deadline: scheduler.progress[task].offset,
     has_job: false,
     supplied: 0,
@@ -173,7 +173,8 @@ proof fn nothing_is_due(book: Ledger, scheduler: Scheduler, work: [Work], now: T
   }
 }
 
-// A job's ticks and its two stalls fit in its budget, and in what its task holds once it has ended.
+// A job's ticks and its two stalls fit in its budget, and in what its task reserves once it has
+// ended.
 proof fn ticks_fit(
   governor: Governor,
   task: Int,

@@ -62,11 +62,11 @@ proof fn stall_stays_on_track(ledger: Ledger, ticks: Int, horizon: Int) {
 }
 
 proof fn waiting_costs(share: Share, terms: Terms, now: Int, ticks: Int, horizon: Int) {
-  require ticks >= 0, share.weight >= 1, 0 <= share.held <= share.budget
+  require ticks >= 0, share.weight >= 1, 0 <= share.reserved <= share.budget
 
   spec growth = share.shortfall(terms, now + ticks, horizon) - share.shortfall(terms, now, horizon)
   claim growth <= ticks * (share.budget * share.weight)
-  claim if share.is_quiet_before(now + ticks) { growth <= ticks * (share.held * share.weight) }
+  claim if share.is_quiet_before(now + ticks) { growth <= ticks * (share.reserved * share.weight) }
 }
 
 // If any job is due by the horizon then the one that runs is, and it gets all that's reserved.
@@ -84,10 +84,10 @@ proof fn run_stays_on_track(ledger: Ledger, task: Int, rate: Int, ticks: Int, ho
       ticks,
       share => share.shortfall(terms, now + ticks, horizon),
       share => share.shortfall(terms, now, horizon),
-      share => share.held * share.weight,
+      share => share.reserved * share.weight,
     )
     mul_monotonic(
-      terms.standing + shares.sum(share => share.held * share.weight),
+      terms.standing + shares.sum(share => share.reserved * share.weight),
       rate * terms.scale,
       ticks,
     )
@@ -103,35 +103,35 @@ proof fn supply_pays(share: Share, terms: Terms, now: Int, cycles: Int, horizon:
     <= share.shortfall(terms, now, horizon) - cycles * terms.scale
 }
 
-proof fn finish_stays_on_track(ledger: Ledger, task: Int, held: Int, horizon: Int) {
-  require ledger.is_admitted(), ledger.is_on_track(horizon), ledger.may_finish(task, held)
+proof fn finish_stays_on_track(ledger: Ledger, task: Int, reserved: Int, horizon: Int) {
+  require ledger.is_admitted(), ledger.is_on_track(horizon), ledger.may_finish(task, reserved)
   require ledger.is_in_step(ledger.shares[task])
-  claim ledger.after_finish(task, held).is_on_track(horizon)
+  claim ledger.after_finish(task, reserved).is_on_track(horizon)
 
   Ledger { terms, shares, now, .. } = ledger
-  after = ledger.after_finish(task, held)
+  after = ledger.after_finish(task, reserved)
   if after.has_job_due_by(horizon) {
     prove ledger.has_job_due_by(horizon)
     prove shares[task].deadline <= horizon
-    finish_pays(shares[task], terms, now, held, horizon)
+    finish_pays(shares[task], terms, now, reserved, horizon)
     sum_with(shares, task, after.shares[task], share => share.shortfall(terms, now, horizon))
   }
 }
 
 // The cycles that are given back won't be needed, and a stall's worth of those that are kept is
 // left.
-proof fn finish_pays(share: Share, terms: Terms, now: Int, held: Int, horizon: Int) {
-  require share.has_job, share.held == share.budget, share.deadline <= horizon
+proof fn finish_pays(share: Share, terms: Terms, now: Int, reserved: Int, horizon: Int) {
+  require share.has_job, share.reserved == share.budget, share.deadline <= horizon
   require share.deadline - share.period <= now <= share.deadline
   require share.weight >= 1,
     share.weight * share.period >= terms.scale,
     terms.scale >= 1,
     terms.stall_cycles() >= 0
-  require share.supplied + 2 * terms.stall_cycles() <= held <= share.budget
-  claim Share { ..share, has_job: false, held, supplied: 0 }.shortfall(terms, now, horizon)
+  require share.supplied + 2 * terms.stall_cycles() <= reserved <= share.budget
+  claim Share { ..share, has_job: false, reserved, supplied: 0 }.shortfall(terms, now, horizon)
     <= share.shortfall(terms, now, horizon) - terms.stall_cost()
 
-  mul_monotonic(share.deadline - now, share.period, (share.budget - held) * share.weight)
+  mul_monotonic(share.deadline - now, share.period, (share.budget - reserved) * share.weight)
 }
 
 // So a task releases at most one job in a stall.

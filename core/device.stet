@@ -54,7 +54,7 @@ pub type Device {
 
   claim @scheduler.processor.stall_ticks == @plan.processor.stall_ticks
   claim if @totals.overruns == 0 {
-    mirrors(@ledger, @scheduler, @work, @now) and @ledger.is_sound() and is_on_time(@ledger)
+    mirrors(@ledger, @scheduler, @work, @now) and @ledger.is_sound() and has_no_job_due(@ledger)
   }
 
 // The requests have to have passed `check_requests`.

@@ -131,7 +131,7 @@ pub proof fn starts_sound(ledger: Ledger) {
 }
 
 // A job that still has cycles to execute isn't due yet.
-pub proof fn is_on_time(ledger: Ledger, task: Int) {
+pub proof fn unfinished_job_is_not_due(ledger: Ledger, task: Int) {
   require ledger.is_sound(), 0 <= task < ledger.shares.size, 0 <= ledger.now <= 1 << 60
 
   spec share = ledger.shares[task]
@@ -149,7 +149,7 @@ pub proof fn runs_in_time(ledger: Ledger, task: Int, rate: Int, ticks: Int) {
   require 0 <= ledger.now <= (1 << 60) - ticks
   claim ledger.now + ticks <= ledger.shares[task].deadline
 
-  is_on_time(ledger.run(task, rate, ticks - 1), task)
+  unfinished_job_is_not_due(ledger.run(task, rate, ticks - 1), task)
 }
 
 // A job that's yet to be released isn't due either.

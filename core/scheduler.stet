@@ -50,7 +50,7 @@ pub type Scheduler {
   internal readonly running: Job? = none,
   pub readonly plan_number: Size = 0,        // The plan in force.
   internal readonly last_request: Size = 0,  // Its number, or 0 if none has been accepted.
-  internal readonly pending: Pending? = none,
+  internal readonly pending: PendingPlan? = none,
   is_leaving_job_unreleased: Bool = false,
 }
   // The governor's accounts are for the tasks that are being scheduled.

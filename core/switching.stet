@@ -12,7 +12,7 @@ DifferentProcessor is Shown {
 }
 
 // All that a requested plan will need, since the decision that switches to it mustn't allocate.
-internal type Pending {
+internal type PendingPlan {
   internal readonly governor: Governor,
   progress: List<Progress>,
   releases: Tournament,
@@ -24,11 +24,11 @@ internal type Pending {
   claim has_only(@releases, 0) and has_only(@deadlines, 0)
   claim every task, progress in @progress { progress == Progress.of(@governor.accounts[task].task) }
 
-fn Pending.new(plan: Plan, take origins: List<Size?>) -> Pending {
+fn PendingPlan.new(plan: Plan, take origins: List<Size?>) -> PendingPlan {
   proved require origins.size == plan.tasks.size
   claim result.governor == plan.new_governor() and result.origins == origins
 
-  Pending {
+  PendingPlan {
     governor: plan.new_governor(),
     progress: plan.tasks.map(Progress.of),
     releases: Tournament.new(plan.tasks.size),
@@ -115,7 +115,7 @@ pub fn Scheduler.request(edit self, now: Tick, plan: Plan) -> Size fails Differe
     }
   }
 
-  @pending = Pending.new(plan, origins)
+  @pending = PendingPlan.new(plan, origins)
   @last_request += 1
   @last_request
 }
@@ -160,7 +160,7 @@ fn Scheduler.switch_plans(edit self) {
     @hold_end = @stall_end + @processor.hold_ticks
   }
 
-  Pending { governor, progress, releases, deadlines, origins } = take pending
+  PendingPlan { governor, progress, releases, deadlines, origins } = take pending
   earlier = replace(edit @progress, progress)
   (@governor, @releases, @deadlines) = (governor, releases, deadlines)
   @plan_number = @last_request

@@ -96,7 +96,7 @@ spec fn shares_of(scheduler: Scheduler, work: [Work]) -> [Share] {
   })
 }
 
-spec fn is_on_time(ledger: Ledger) -> Bool {
+spec fn has_no_job_due(ledger: Ledger) -> Bool {
   every share in ledger.shares { not share.has_job or ledger.now < share.deadline }
 }
 
@@ -121,7 +121,7 @@ spec fn first_ledger(
   }
 
   claim mirrors(result, scheduler, first_work(scheduler.progress), scheduler.now)
-  claim result.is_sound() and is_on_time(result)
+  claim result.is_sound() and has_no_job_due(result)
 
   now = scheduler.now
   stall_end = if stalls_to_switch { scheduler.stall_end } else { earlier_stall_end }
@@ -155,7 +155,7 @@ proof fn same_budgets(shares: [Share], accounts: [Account]) {
 
 // A stall that the ledger has no room for would be one that nothing has called for.
 proof fn has_no_cause_to_stall(book: Ledger, scheduler: Scheduler, work: [Work], now: Tick) {
-  require mirrors(book, scheduler, work, now), book.is_sound(), is_on_time(book)
+  require mirrors(book, scheduler, work, now), book.is_sound(), has_no_job_due(book)
   require book.stall_end <= now
   claim book.release().may_stall
     or (scheduler.is_settled()
@@ -164,12 +164,12 @@ proof fn has_no_cause_to_stall(book: Ledger, scheduler: Scheduler, work: [Work],
 
 proof fn nothing_is_due(book: Ledger, scheduler: Scheduler, work: [Work], now: Tick) {
   require mirrors(book, scheduler, work, now), book.is_sound()
-  claim is_on_time(book)
+  claim has_no_job_due(book)
   claim every progress in scheduler.progress { is_ahead(progress, now) }
 
   ledger.is_released_in_time(book)
   prove every task, share in book.shares { not share.has_job or now < share.deadline } by {
-    if share.has_job { ledger.is_on_time(book, task) }
+    if share.has_job { ledger.unfinished_job_is_not_due(book, task) }
   }
 }
 

@@ -99,6 +99,16 @@ pub fn Processor.pays_to_slow_down(self, cycles: i128, fast: Speed, slow: Speed)
   if cycles.checked_mul(fall) is some(saving) { saving > stalls } else { fall > 0 }
 }
 
+// These are the terms that claims use.
+
+pub spec fn is_slowest_first(speeds: [Speed]) -> Bool {
+  every i in 0..speeds.size {
+    every j in 0..i { speeds[j].rate <= speeds[i].rate }
+  }
+}
+
+pub spec fn top_rate(speeds: [Speed]) -> Int { speeds.last()?.rate else 0 }
+
 // Whether two stalls and these cycles at the slow speed take less energy than running them at the
 // fast one and sleeping for the rest of that time. Times are multiplied by both rates, to be whole.
 pub spec fn Processor.is_cheaper_slowed(self, cycles: Int, fast: Speed, slow: Speed) -> Bool {

@@ -1,9 +1,10 @@
 // Decides what the processor does next. It never reads a clock or runs a job, so the same code can
 // drive a device or a simulation.
 
-import ./governor { Cycles, Governor, Period, Task }
+import ./governor { Governor }
 import ./plan { Plan, has_distinct_ids }
 import ./processor { Processor, Speed, Tick }
+import ./task { Cycles, Period, Task }
 import ./tournament { Tournament, no_time }
 
 part switching, proofs/scheduler

@@ -1,0 +1,14 @@
+// Describes a periodic task.
+
+import ./processor { Tick }
+
+pub type Period = Int where 1 <= it <= 1 << 48
+pub type Cycles = Int where 0 <= it <= 1 << 56
+
+// Releases a job at `offset`, and then one in each period. A job is due when the next is released.
+pub data Task {
+  period: Period,
+  cycles: Cycles,  // The most that one job may need.
+  offset: Tick = 0,
+  id: Int? = none,  // What makes it the same task in another plan.
+} where cycles > 0

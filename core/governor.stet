@@ -4,7 +4,7 @@
 // only what the job used once it has finished. Demand is counted in units of 1/scale cycles per
 // tick, so a decision takes no division, and what's added is later subtracted exactly.
 
-import ./processor { Speed, StallTicks, is_slowest_first, top_rate }
+import ./processor { Processor, Speed, StallTicks, is_slowest_first, top_rate }
 import ./task { Cycles, Task }
 import ./workload {
   Scale, busy_ticks, cycles_over, first_tasks_fit, fits_at, has_room_at, one_more_task, repeats_in,
@@ -22,7 +22,7 @@ pub data Account {
 
 pub type Governor {
   pub readonly speeds: List<Speed>,
-  pub readonly stall_ticks: StallTicks,  // The stall that the allowances have room for.
+  pub readonly stall_ticks: StallTicks,  // What the allowances are for, or 0 with no room.
   pub readonly scale: Scale,
   pub readonly allowance: Reservation,  // The most that a job can lose to stalls and its last tick.
   pub readonly standing: i128,          // The demand that's reserved at all times.
@@ -45,7 +45,7 @@ pub type Governor {
   claim @allowance == (2 * @stall_ticks + 1) * top_rate(@speeds) - 1
   claim every account in @accounts {
     account.budget
-      == if @never_stalls() {
+      == if @counts_whole_ticks() {
         account.task.cycles.ceil_div(@speeds[0].rate) * @speeds[0].rate
       } else {
         account.task.cycles + @allowance
@@ -75,7 +75,7 @@ pub fn Governor.new(speeds: [Speed], stall_ticks: StallTicks, tasks: [Task]) -> 
   }
 
   top = speeds[speeds.size - 1].rate
-  is_exact = speeds.size == 1 and stall_ticks == 0
+  counts_whole_ticks = speeds.size == 1 and stall_ticks == 0
   scale = scale_for(tasks)
 
   // A job's release and its end can each change the speed, and it can waste most of its last tick.
@@ -89,7 +89,7 @@ pub fn Governor.new(speeds: [Speed], stall_ticks: StallTicks, tasks: [Task]) -> 
     // Each task so far has an account, and the peak is their demand if they all have jobs.
     invariant accounts.map(account => account.task) == tasks[..at]
     invariant peak == standing + accounts.sum(account => account.budget * account.weight)
-    invariant if is_exact and repeats_in(tasks, scale) {
+    invariant if counts_whole_ticks and repeats_in(tasks, scale) {
       peak == top * busy_ticks(tasks[..at], top, scale)
     }
 
@@ -98,7 +98,7 @@ pub fn Governor.new(speeds: [Speed], stall_ticks: StallTicks, tasks: [Task]) -> 
     }
 
     // At one speed with no stalls, we know just how much of its last tick the longest job wastes.
-    budget = if is_exact { task.cycles.round_up(top) } else { task.cycles + allowance }
+    budget = if counts_whole_ticks { task.cycles.round_up(top) } else { task.cycles + allowance }
     weight = scale.ceil_div(task.period)
     reserved = min(allowance, budget)
 
@@ -106,10 +106,12 @@ pub fn Governor.new(speeds: [Speed], stall_ticks: StallTicks, tasks: [Task]) -> 
 
     // Stating these spares each importer a long search.
     proof if has_room { one_more_task(tasks, allowance, scale, at, budget, weight) }
-    proof if is_exact and repeats_in(tasks, scale) { steady_task_demand(tasks, top, scale, at) }
+    proof if counts_whole_ticks and repeats_in(tasks, scale) {
+      steady_task_demand(tasks, top, scale, at)
+    }
 
     if peak > capacity {
-      proof if is_exact and fits_at(tasks, top) {
+      proof if counts_whole_ticks and fits_at(tasks, top) {
         first_tasks_fit(tasks, top, scale, at + 1)
         mul_monotonic(busy_ticks(tasks[..at + 1], top, scale), scale, top)
       }
@@ -122,6 +124,28 @@ pub fn Governor.new(speeds: [Speed], stall_ticks: StallTicks, tasks: [Task]) -> 
   }
 
   Governor { speeds, stall_ticks, scale, allowance, standing, accounts, total }
+}
+
+// Returns a governor whose allowances cover the processor's stalls, or none if they don't fit at
+// the last of these speeds.
+pub fn Governor.with_room(processor: Processor, speeds: [Speed], tasks: [Task]) -> Governor? {
+  proved require speeds.size > 0 and is_slowest_first(speeds)
+  claim if result is some(governor) { governor.has_room_for_stalls(processor) }
+
+  Governor.new(speeds, processor.stall_ticks, tasks)
+}
+
+// Returns a governor that has one speed and allows for no stall, or none if the tasks don't fit at
+// that speed at all.
+pub fn Governor.without_room(speed: Speed, tasks: [Task]) -> Governor? {
+  Governor.new([speed], 0, tasks)
+}
+
+// Whether one of this processor's stalls may delay a release, without making its job late.
+pub fn Governor.can_afford_stalls(self, processor: Processor) -> Bool {
+  claim result == @has_room_for_stalls(processor)
+
+  @stall_ticks == processor.stall_ticks
 }
 
 // Reserves a task's whole budget, for a job that it has just released.
@@ -182,8 +206,15 @@ pub fn Governor.slowest_after_release(self) -> Speed {
 
 pub spec fn Governor.tasks(self) -> [Task] { @accounts.map(account => account.task) }
 
-// Whether there's neither another speed nor a stall to allow for.
-pub spec fn Governor.never_stalls(self) -> Bool { @speeds.size == 1 and @stall_ticks == 0 }
+// Whether a budget is just the whole ticks of its task's longest job. That's enough if there's
+// neither another speed nor a stall to allow for.
+pub spec fn Governor.counts_whole_ticks(self) -> Bool { @speeds.size == 1 and @stall_ticks == 0 }
+
+// Whether the allowances are for this processor's stalls. A governor that was made without room
+// allows for stalls of no ticks, so this is true of it only if that's how long they take.
+pub spec fn Governor.has_room_for_stalls(self, processor: Processor) -> Bool {
+  @stall_ticks == processor.stall_ticks
+}
 
 // This adds up the reservations afresh, and doesn't look at the running total.
 pub spec fn Governor.demand(self) -> Int {

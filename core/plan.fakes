@@ -2,6 +2,6 @@
 // or none if the fastest has no room for stalls. It's for tests that need more changes of speed
 // than admission would allow.
 pub fn plan_with_every_speed(processor: Processor, tasks: [Task]) -> Plan? {
-  governor = try Governor.new(processor.speeds, processor.stall_ticks, tasks)
+  governor = try Governor.with_room(processor, processor.speeds, tasks)
   Plan { processor, tasks, governor }
 }

@@ -13,9 +13,9 @@ pub type Plan {
   pub readonly tasks: List<Task>,
   governor: Governor,
 }
-  // What's reserved is for these tasks, and for this processor's stalls.
+  // What's reserved is for these tasks, and only a steady plan may lack room for stalls.
   claim @governor.tasks() == @tasks and @governor.reserves_only_allowances()
-  claim @governor.speeds.size == 1 or @governor.stall_ticks == @processor.stall_ticks
+  claim @governor.speeds.size == 1 or @governor.has_room_for_stalls(@processor)
   claim has_distinct_ids(@tasks)
 
   // No deadline is kept by a speed that the processor lacks.
@@ -68,7 +68,7 @@ pub fn Plan.admit(processor: Processor, tasks: [Task]) -> Plan fails Overloaded 
 
   // Even a steady plan keeps room for stalls if its allowances fit, so that a switch needs no gap.
   claim if succeeds and has_room_at(tasks, top_rate(result.speeds()), processor.stall_ticks) {
-    result.governor.stall_ticks == processor.stall_ticks
+    result.governor.has_room_for_stalls(processor)
   }
 
   // A plan has nothing faster than a speed that isn't skipped and that the tasks fit in.
@@ -107,7 +107,7 @@ pub fn Plan.admit(processor: Processor, tasks: [Task]) -> Plan fails Overloaded 
   }
 
   if repeated_id(tasks) is some(id) { fail DuplicateId { id } }
-  at_full_speed = Governor.new([processor.full_speed()], 0, tasks)
+  at_full_speed = Governor.without_room(processor.full_speed(), tasks)
     else fail Overloaded { load: load(processor, tasks) }
   speeds = kept_speeds(processor, tasks, scale_for(tasks))
   prove every span: Scale {
@@ -118,15 +118,14 @@ pub fn Plan.admit(processor: Processor, tasks: [Task]) -> Plan fails Overloaded 
     is_kept_over_any_span(processor, tasks, speed, scale, span)
   }
 
-  steady = slowest_steady(speeds[..speeds.size - 1], tasks) else at_full_speed
-  allowed = up_to(speeds, steady.speed())
-  if Governor.new(allowed, processor.stall_ticks, tasks) is some(reclaiming)
-      and reclaiming.slowest_after_release().rate < steady.speed().rate {
-    return Plan { processor, tasks, governor: reclaiming }
-  }
+  without_room = slowest_steady(speeds[..speeds.size - 1], tasks) else at_full_speed
+  steady = without_room.steady_speed()
 
-  // A steady plan never stalls by itself, but a switch to it may.
-  governor = Governor.new([steady.speed()], processor.stall_ticks, tasks) else steady
+  // A plan reclaims if it can. Otherwise it's steady, and never stalls by itself. It still keeps
+  // room if that fits, so that a switch to it needs no gap.
+  governor = reclaiming(processor, up_to(speeds, steady), tasks)
+    else Governor.with_room(processor, [steady], tasks)
+    else without_room
   Plan { processor, tasks, governor }
 }
 
@@ -210,10 +209,19 @@ fn slowest_steady(speeds: [Speed], tasks: [Task]) -> Governor? {
   }
 
   for speed in speeds {
-    if Governor.new([speed], 0, tasks) is some(governor) { return governor }
+    if Governor.without_room(speed, tasks) is some(governor) { return governor }
   }
 
   none
+}
+
+// Returns a governor that chooses among these speeds, or none if the last has no room for stalls,
+// or the allowances would keep every job that fast.
+fn reclaiming(processor: Processor, speeds: [Speed], tasks: [Task]) -> Governor? {
+  proved require speeds.size > 0 and is_slowest_first(speeds)
+
+  governor = try Governor.with_room(processor, speeds, tasks)
+  if governor.slowest_after_release().rate < governor.steady_speed().rate { governor } else { none }
 }
 
 // Returns the speeds that are no faster than one of them.

@@ -56,7 +56,7 @@ pub type Scheduler {
 }
   // The governor's accounts are for the tasks that are being scheduled.
   claim @governor.accounts.size == @progress.size and @governor.speeds.has(@speed)
-  claim @governor.speeds.size == 1 or @governor.stall_ticks == @processor.stall_ticks
+  claim @governor.speeds.size == 1 or @governor.has_room_for_stalls(@processor)
   claim every task, progress in @progress {
     progress.period == @governor.accounts[task].task.period
       and progress.cycles == @governor.accounts[task].task.cycles
@@ -68,7 +68,7 @@ pub type Scheduler {
   claim @plan_number <= @last_request and (@pending is none) == (@plan_number == @last_request)
   claim @pending is not none or every progress in @progress { progress.leaves_at is none }
   claim if @pending is some(pending) {
-    pending.governor.speeds.size == 1 or pending.governor.stall_ticks == @processor.stall_ticks
+    pending.governor.speeds.size == 1 or pending.governor.has_room_for_stalls(@processor)
   }
 
   // Each of the pending plan's tasks has an origin just if a task that's staying has its id.

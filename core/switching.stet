@@ -129,7 +129,7 @@ fn Scheduler.should_switch(self) -> Bool {
   if @pending is some(pending)
       and @deadlines.earliest().time == no_time
       and not @is_leaving_job_unreleased {
-    has_room = pending.governor.stall_ticks == @processor.stall_ticks
+    has_room = pending.governor.can_afford_stalls(@processor)
     has_stall = pending.governor.steady_speed() != @speed
     gap = if has_stall and not has_room { @processor.stall_ticks } else { 0 }
     @now + gap <= @releases.earliest().time
@@ -225,7 +225,7 @@ spec fn Scheduler.needs_no_gap(self) -> Bool {
   @pending is some(pending)
     and (pending.governor.steady_speed() == @speed
       or @processor.stall_ticks == 0
-      or pending.governor.stall_ticks == @processor.stall_ticks)
+      or pending.governor.has_room_for_stalls(@processor))
 }
 
 internal spec fn Scheduler.has_switched_from(self, before: Scheduler) -> Bool {

@@ -62,7 +62,8 @@ spec fn mirrors(ledger: Ledger, scheduler: Scheduler, work: [Work], now: Int) ->
         and scheduler.progress[task].released <= scheduler.progress[task].finished + 1
         and (work[task].left > 0 or share.supplied == 0)
         and work[task].required <= scheduler.governor.accounts[task].task.cycles
-        and (not scheduler.governor.never_stalls() or share.supplied % ledger.terms.top_rate == 0)
+        and (not scheduler.governor.counts_whole_ticks()
+          or share.supplied % ledger.terms.top_rate == 0)
     }
 }
 
@@ -189,14 +190,14 @@ proof fn ticks_fit(
   spec supplied = executed + ticks * speed.rate
 
   require required <= account.task.cycles, supplied - speed.rate < required
-  require not governor.never_stalls() or executed % top_rate(governor.speeds) == 0
+  require not governor.counts_whole_ticks() or executed % top_rate(governor.speeds) == 0
 
   claim supplied + 2 * terms_of(governor).stall_cycles()
     <= min(required + governor.allowance, account.budget)
-  claim not governor.never_stalls() or supplied % top_rate(governor.speeds) == 0
+  claim not governor.counts_whole_ticks() or supplied % top_rate(governor.speeds) == 0
 
   // Without this the search only just succeeds here, and fails in an importer's release.
-  if governor.never_stalls() {
+  if governor.counts_whole_ticks() {
     whole_ticks_fit(speed.rate, executed, ticks, account.task.cycles)
   }
 }

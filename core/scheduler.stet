@@ -295,16 +295,12 @@ pub fn Scheduler.next(edit self, now: Tick) -> Step {
   @running = none
 
   // A stall can't be interrupted, so a release that falls inside one is seen at its end.
-  if now < @stall_end {
-    return Step { action: :stall, speed: @speed, until: @stall_end }
-  }
+  if now < @stall_end { return @stall_step() }
 
   if @should_switch() {
     speed_before = @speed
     @switch_plans()
-    if @speed != speed_before {
-      return Step { action: :stall, speed: @speed, until: @stall_end }
-    }
+    if @speed != speed_before { return @stall_step() }
   }
 
   // Most decisions release nothing, and this spares them the call.
@@ -313,35 +309,17 @@ pub fn Scheduler.next(edit self, now: Tick) -> Step {
     @is_slowdown_put_off = false
   }
 
-  // Stating these spares each importer the longest search.
-  prove if @has_switched_from(old self) {
-    every progress in @progress { progress.offset >= now and progress.leaves_at is none }
-  }
-
-  prove if @has_switched_from(old self) {
-    every progress in @progress { progress.released == Int(progress.offset == now) }
-  } by {
-    has_only_first_jobs(self)
-  }
-
+  // Slowing down just to sleep would gain nothing, and the next release might undo it.
   until = @releases.earliest().time
   due = @deadlines.earliest()
-
-  // These steps spare each importer a long search.
-  prove every progress in @progress { not progress.has_job() or progress.deadline() < no_time }
-  prove if due.time == no_time and @pending is not none {
-    @progress == old @progress and (old self).is_clear_at(now)
-  }
-
-  // Slowing down just to sleep would gain nothing, and the next release might undo it.
   if due.time == no_time { return Step { action: :sleep, speed: @speed, until } }
 
-  speed = @governor.speed()
-  if @decides_to_change_to(speed) {
-    @speed = speed
-    @stall_end = now + @processor.stall_ticks
-    @hold_end = @stall_end + @processor.hold_ticks
-    return Step { action: :stall, speed, until: @stall_end }
+  needed = @governor.speed()
+  if needed.rate < @speed.rate and @is_too_soon_to_slow_down() { @is_slowdown_put_off = true }
+  if @should_change_to(needed) {
+    @speed = needed
+    (@stall_end, @hold_end) = stall_and_hold_ends(@processor, now)
+    return @stall_step()
   }
 
   job = Job {
@@ -356,26 +334,31 @@ pub fn Scheduler.next(edit self, now: Tick) -> Step {
   Step { action: :run(job), speed: @speed, until }
 }
 
+fn Scheduler.stall_step(self) -> Step { Step { action: :stall, speed: @speed, until: @stall_end } }
+
+// Returns when a change of speed at this tick stops stalling, and when its hold ends.
+fn stall_and_hold_ends(processor: Processor, now: Tick) -> (Int, Int) {
+  stall_end = now + processor.stall_ticks
+  (stall_end, stall_end + processor.hold_ticks)
+}
+
 // It always speeds up for the demand, even during a hold, or a job could be late. It slows down
 // only if that hasn't been put off, and the waiting jobs would repay the stalls. The answer can
 // only change at a release or the end of a job, since no stall is reserved for any other time.
-fn Scheduler.decides_to_change_to(edit self, needed: Speed) -> Bool {
-  proved require @now >= @stall_end
-
+fn Scheduler.should_change_to(self, needed: Speed) -> Bool {
   if needed.rate < @speed.rate {
-    if @now < @hold_end or @is_release_near() { @is_slowdown_put_off = true }
     not @is_slowdown_put_off and @processor.pays_to_slow_down(@waiting_cycles, @speed, needed)
   } else {
     needed != @speed
   }
 }
 
-// Whether a release could cut short the hold that a change of speed would start now.
-fn Scheduler.is_release_near(self) -> Bool {
-  claim result == @has_release_in_new_hold()
+// Whether a hold is going on, or a release could cut short the one that a change would start now.
+fn Scheduler.is_too_soon_to_slow_down(self) -> Bool {
+  claim result == (@now < @hold_end or @has_release_in_new_hold())
 
-  @processor.hold_ticks > 0
-    and @releases.earliest().time < @now + @processor.stall_ticks + @processor.hold_ticks
+  (_, new_hold_end) = stall_and_hold_ends(@processor, @now)
+  @now < @hold_end or (@processor.hold_ticks > 0 and @releases.earliest().time < new_hold_end)
 }
 
 // Reports that the job of the last step has finished, and how many cycles it took in all. Include

@@ -156,8 +156,7 @@ fn Scheduler.switch_plans(edit self) {
   steady = pending.governor.steady_speed()
   if steady != @speed {
     @speed = steady
-    @stall_end = @now + @processor.stall_ticks
-    @hold_end = @stall_end + @processor.hold_ticks
+    (@stall_end, @hold_end) = stall_and_hold_ends(@processor, @now)
   }
 
   PendingPlan { governor, progress, releases, deadlines, origins } = take pending

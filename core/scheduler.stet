@@ -7,7 +7,7 @@ import ./processor { Processor, Speed, Tick }
 import ./task { Cycles, Period, Task }
 import ./tournament { Tournament, no_time }
 
-part switching, proofs/scheduler
+part rules, switching
 
 pub data Job {
   task: Size,   // Its task's position in the list that was admitted for its plan.
@@ -176,120 +176,38 @@ pub fn Scheduler.next(edit self, now: Tick) -> Step {
   claim never allocates
   claim terminates
   claim @now == now and @processor == old @processor and @last_request == old @last_request
+
+  // Speeds. rules.stet spells out each of the rules that's named from here on.
   claim result.speed == @speed and @governor.is_covered_by(@speed)
-  claim if @speed != old @speed {
-    result.action is :stall and result.until == now + @processor.stall_ticks
-  }
+  claim @changes_only_for_demand(old self)
+  claim @slows_only_if_it_pays(old self)
+  claim @changes_nothing_without_news(old self)
 
-  // But for a switch, it never slows down at a loss, if the waiting jobs need what they declared.
-  claim if @speed.rate < (old @speed).rate and not @stalls_to_switch_from(old self) {
-    @processor.is_cheaper_slowed(declared_by_waiting(@progress), old @speed, @speed)
-  }
+  // Stalls.
+  claim @stalls_for_each_change(old self, result)
+  claim @stalls_to_the_end(old self, result)
 
-  // A stall lasts to the end that was announced, however early you ask, and has no other cause.
-  claim (result.action is :stall) == (now < old @stall_end or @speed != old @speed)
-  claim if result.action is :stall { result.until == @stall_end }
-  claim if now < old @stall_end { @speed == old @speed }
-  claim if @speed == old @speed {
-    @stall_end == old @stall_end
-  } else {
-    @speed == @governor.speed() or @stalls_to_switch_from(old self)
-  }
+  // Holds.
+  claim @holds_each_new_speed(old self, result)
+  claim @breaks_a_hold_only_to_rise(old self)
+  claim @slows_only_for_a_whole_hold(old self)
+  claim @puts_off_only_for_a_hold(old self)
 
-  // Each change of speed starts a hold, and nothing else moves its end.
-  claim @hold_end
-    == if @speed == old @speed { old @hold_end } else { result.until + @processor.hold_ticks }
+  // Releases.
+  claim @releases_just_what_has_come(old self)
+  claim @ends_by_next_release(result)
 
-  // But for a switch, the rate only changes during a hold if it no longer covers the demand.
-  claim if now < old @hold_end and not @stalls_to_switch_from(old self) {
-    @speed.rate == (old @speed).rate or not @governor.is_covered_by(old @speed)
-  }
-
-  // But for a switch, no slowdown starts a hold that a release could cut short.
-  claim if @speed.rate < (old @speed).rate and not @stalls_to_switch_from(old self) {
-    @processor.hold_ticks == 0
-      or every progress in @progress { @hold_end <= progress.next_release() }
-  }
-
-  // A slowdown is only put off during a hold or just before a release, and only stays so until the
-  // next release.
-  claim if now >= old @hold_end and @is_slowdown_put_off and not @has_release_in_new_hold() {
-    old @is_slowdown_put_off
-      and if @has_switched_from(old self) {
-        @progress.all(progress => progress.released == 0)
-      } else {
-        every progress in old @progress { now < progress.next_release() }
-      }
-  }
-
-  // But for a switch, only a release changes what's reserved, and none is seen during a stall.
-  claim @has_switched_from(old self)
-    or (@governor.has_terms_of(old @governor) and @pending == old @pending)
-  claim @has_switched_from(old self) or every task, progress in old @progress {
-    if old @stall_end <= now and progress.next_release() <= now {
-      @has_released(task, old self) and now < @progress[task].next_release()
-    } else {
-      @is_unchanged(task, old self)
-    }
-  }
-
-  claim if now < old @stall_end or (old @progress).all(progress => now < progress.next_release()) {
-    @has_switched_from(old self)
-      or (@governor == old @governor
-        and (not (old self).is_settled() or (@speed == old @speed and @is_settled())))
-  }
-
-  // A switch waits for a clear tick, and for a gap if it needs one. It goes to the plan that was
-  // requested last. A task that continues keeps its beat, and its job numbers go on.
-  claim @has_switched_from(old self) == (old self).may_switch_at(now)
-  claim if @has_switched_from(old self) {
-    @plan_number == @last_request and @has_taken_over_from(old self)
-  }
-
-  // A request whose switch takes no time, or whose plan has room for it, never waits past a clear
-  // tick.
-  claim if (old self).is_clear_at(now) and (old self).needs_no_gap() {
-    @has_switched_from(old self)
-  }
-
-  // It only sleeps with a request pending if the stall would delay a continuing task's release.
-  claim if result.action is :sleep and @pending is some(pending) {
-    pending.governor.steady_speed() != @speed and any progress in @progress {
-      progress.leaves_at is none and progress.beat() < now + @processor.stall_ticks
-    }
-  }
-
-  // The switch's stall only delays a release if the plan has room for that. Until its first one,
-  // each task has just its allowance.
-  claim if @has_switched_from(old self) {
-    every task, progress in @progress {
-      progress.offset >= max(now, @stall_end - @governor.stall_ticks)
-        and progress.finished == 0
-        and progress.released
-          == Int(progress.offset == now and not @stalls_to_switch_from(old self))
-        and (progress.has_job() or @governor.reserves_allowance(task))
-    }
-  }
-
-  // Outside a stall no release is overdue, and none falls inside the step.
-  claim if result.action is not :stall {
-    every progress in @progress { now < result.until <= progress.next_release() }
-  }
-
-  claim if result.action is :sleep {
-    every progress in @progress { not progress.has_job() }
-  }
-
-  claim if result.action is :run(job) {
-    @is_settled()
-      and now >= @stall_end
-      and @progress[job.task].has_job()
-      and job.deadline == @progress[job.task].deadline()
-      and job.number == @progress[job.task].job_number()
-      and every progress in @progress { job.deadline <= progress.deadline() }
-  }
-
+  // Jobs.
   claim if result.action is :run(job) { @running == job } else { @running is none }
+  claim @runs_earliest_deadline(result)
+  claim @sleeps_only_with_no_job(result)
+
+  // Switches.
+  claim @has_switched_from(old self) == (old self).may_switch_at(now)
+  claim @waits_only_for_a_needed_gap(old self)
+  claim @sleeps_only_with_no_gap(result)
+  claim @switches_to_last_request(old self)
+  claim @starts_each_plan_afresh(old self)
 
   @now = now
   @running = none
@@ -303,35 +221,47 @@ pub fn Scheduler.next(edit self, now: Tick) -> Step {
     if @speed != speed_before { return @stall_step() }
   }
 
-  // Most decisions release nothing, and this spares them the call.
-  if @releases.earliest().time <= now {
-    @release_jobs()
-    @is_slowdown_put_off = false
-  }
+  // A slowdown stays put off unless a job is released.
+  if @releases.earliest().time <= now { @release_jobs() }
 
   // Slowing down just to sleep would gain nothing, and the next release might undo it.
   until = @releases.earliest().time
-  due = @deadlines.earliest()
-  if due.time == no_time { return Step { action: :sleep, speed: @speed, until } }
+  job = @earliest_job() else return Step { action: :sleep, speed: @speed, until }
 
   needed = @governor.speed()
-  if needed.rate < @speed.rate and @is_too_soon_to_slow_down() { @is_slowdown_put_off = true }
+  if needed.rate < @speed.rate { @put_off_slowdown_if_too_soon() }
   if @should_change_to(needed) {
     @speed = needed
     (@stall_end, @hold_end) = stall_and_hold_ends(@processor, now)
     return @stall_step()
   }
 
-  job = Job {
+  @running = job
+  Step { action: :run(job), speed: @speed, until }
+}
+
+// Returns the waiting job with the earliest deadline.
+fn Scheduler.earliest_job(self) -> Job? {
+  claim (result is none) == every progress in @progress { not progress.has_job() }
+  claim if result is some(job) {
+    job.task < @progress.size
+      and @progress[job.task].has_job()
+      and job.deadline == @progress[job.task].deadline()
+      and job.number == @progress[job.task].job_number()
+      and job.id == @governor.accounts[job.task].task.id
+      and job.plan == @plan_number
+      and every progress in @progress { job.deadline <= progress.deadline() }
+  }
+
+  due = @deadlines.earliest()
+  if due.time == no_time { return none }
+  Job {
     task: due.task,
     number: @progress[due.task].first_job + @progress[due.task].finished,
     deadline: due.time,
     id: @governor.accounts[due.task].task.id,
     plan: @plan_number,
   }
-
-  @running = job
-  Step { action: :run(job), speed: @speed, until }
 }
 
 fn Scheduler.stall_step(self) -> Step { Step { action: :stall, speed: @speed, until: @stall_end } }
@@ -340,6 +270,23 @@ fn Scheduler.stall_step(self) -> Step { Step { action: :stall, speed: @speed, un
 fn stall_and_hold_ends(processor: Processor, now: Tick) -> (Int, Int) {
   stall_end = now + processor.stall_ticks
   (stall_end, stall_end + processor.hold_ticks)
+}
+
+// It's too soon during a hold, or if a release could cut short the one that a change would start.
+fn Scheduler.put_off_slowdown_if_too_soon(edit self) {
+  proved require @now >= @stall_end
+  claim @is_slowdown_put_off
+    == (old @is_slowdown_put_off or @now < @hold_end or @has_release_in_new_hold())
+
+  if @now < @hold_end or @is_release_near() { @is_slowdown_put_off = true }
+}
+
+// Whether a release could cut short the hold that a change of speed would start now.
+fn Scheduler.is_release_near(self) -> Bool {
+  claim result == @has_release_in_new_hold()
+
+  (_, new_hold_end) = stall_and_hold_ends(@processor, @now)
+  @processor.hold_ticks > 0 and @releases.earliest().time < new_hold_end
 }
 
 // It always speeds up for the demand, even during a hold, or a job could be late. It slows down
@@ -351,14 +298,6 @@ fn Scheduler.should_change_to(self, needed: Speed) -> Bool {
   } else {
     needed != @speed
   }
-}
-
-// Whether a hold is going on, or a release could cut short the one that a change would start now.
-fn Scheduler.is_too_soon_to_slow_down(self) -> Bool {
-  claim result == (@now < @hold_end or @has_release_in_new_hold())
-
-  (_, new_hold_end) = stall_and_hold_ends(@processor, @now)
-  @now < @hold_end or (@processor.hold_ticks > 0 and @releases.earliest().time < new_hold_end)
 }
 
 // Reports that the job of the last step has finished, and how many cycles it took in all. Include
@@ -404,10 +343,10 @@ pub fn Scheduler.finish(edit self, used: Cycles) {
   }
 }
 
-// Releases every job whose time has come.
+// Releases every job whose time has come. A slowdown that was put off is then judged afresh.
 fn Scheduler.release_jobs(edit self) {
   proved require @running is none and @now >= @stall_end
-  claim @releases.earliest().time > @now
+  claim @releases.earliest().time > @now and not @is_slowdown_put_off
   claim @governor.has_terms_of(old @governor) and @has_plans_of(old self)
   claim every task, progress in old @progress {
     if progress.next_release() <= @now {
@@ -415,6 +354,11 @@ fn Scheduler.release_jobs(edit self) {
     } else {
       @is_unchanged(task, old self)
     }
+  }
+
+  // If no task starts before this tick, only those that start at it have released a job.
+  claim if (old @progress).all(progress => progress.offset >= @now and progress.leaves_at is none) {
+    every progress in @progress { progress.released == Int(progress.offset == @now) }
   }
 
   loop {
@@ -447,6 +391,7 @@ fn Scheduler.release_jobs(edit self) {
   }
 
   @is_leaving_job_unreleased = false
+  @is_slowdown_put_off = false
 }
 
 fn Progress.of(task: Task) -> Progress {

@@ -126,6 +126,9 @@ pub fn Scheduler.is_pending(self) -> Bool { @pending is not none }
 // Whether this tick is clear, and the switch's stall would delay no release that can't afford it.
 // A task that has left has no next release, so this needn't look at each task.
 fn Scheduler.should_switch(self) -> Bool {
+  proved require @now >= @stall_end
+  claim result == @may_switch_at(@now)
+
   if @pending is some(pending)
       and @deadlines.earliest().time == no_time
       and not @is_leaving_job_unreleased {

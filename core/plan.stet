@@ -126,6 +126,9 @@ pub fn Plan.admit(processor: Processor, tasks: [Task]) -> Plan fails Overloaded 
   governor = reclaiming(processor, up_to(speeds, steady), tasks)
     else Governor.with_room(processor, [steady], tasks)
     else without_room
+
+  // Stating this spares each importer a long search.
+  prove every speed in governor.speeds { speeds.has(speed) and speed.rate <= steady.rate }
   Plan { processor, tasks, governor }
 }
 
@@ -219,6 +222,12 @@ fn slowest_steady(speeds: [Speed], tasks: [Task]) -> Governor? {
 // or the allowances would keep every job that fast.
 fn reclaiming(processor: Processor, speeds: [Speed], tasks: [Task]) -> Governor? {
   proved require speeds.size > 0 and is_slowest_first(speeds)
+  claim if result is some(governor) {
+    governor.speeds == speeds
+      and governor.tasks() == tasks
+      and governor.reserves_only_allowances()
+      and governor.has_room_for_stalls(processor)
+  }
 
   governor = try Governor.with_room(processor, speeds, tasks)
   if governor.slowest_after_release().rate < governor.steady_speed().rate { governor } else { none }

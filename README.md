@@ -1,7 +1,12 @@
 # slowdown
-A Stet package that schedules periodic tasks by earliest deadline, and lowers the processor's speed when jobs finish under budget. It allows for the time and the energy of the stall at each change of speed, and skips speeds where finishing quickly and sleeping would cost less. It can switch from one set of tasks to another while it runs, and give each new speed time to settle.
+This Stet package saves energy on a device that has periodic work with deadlines, such as a podcast player. You declare the most work that each job could need. The package runs the job with the earliest deadline, and slows the processor down when jobs turn out to need less. It can drive a real device, or simulate one and report its energy.
 
-Add it with `stet add DIR power/slowdown`. Then:
+## A first run
+Time is counted in *ticks*, whose length is your choice. Each of a processor's *speeds* has a rate, in cycles per tick, and a power, in energy per tick. The fastest is *full speed*. Each change of speed causes a *stall*, which is a few ticks in which nothing runs.
+
+A *task* starts, or *releases*, a *job* at its `offset` and once in each period after that. The job is due at the next release. The task declares the most cycles that a job may need, which is its *budget*, and a job that needs more *overruns*. To *admit* a set of tasks is to check that they fit on the processor, and the result is a *plan*.
+
+In your own Stet project, run `stet add DIR power/slowdown`, where DIR is this folder. Put this in src/main.stet, and run it with `stet run src/main.stet`.
 
 ```stet
 import power/slowdown { Plan, Processor, Speed, Task }
@@ -26,24 +31,47 @@ fn main() {
 }
 ```
 
-It ends by printing `149480 against 173160`. demo/main.stet is a podcast player with a pause and a lighter mode, which `stet run demo/main.stet` runs. If your program runs a simulation, its first release spends about half a minute proving their claims.
+The last argument of `run`, `cycles_of`, says how many cycles each job really needs. The program prints the *timeline*, in which each *span* is a stretch of running one job, stalling or sleeping. It ends with `149480 against 173160`, which is the run's energy and that of the same work at full speed. The summary also counts jobs, overruns, missed deadlines and changes of speed.
 
-| Call | What it does |
-|-|-|
-| `Plan.admit(processor, tasks)` | Admits the tasks, or fails with `Overloaded` or `DuplicateId`. The plan has `speeds()` and `is_steady()`. |
-| `run(plan, duration, cycles_of)` | Simulates it, and returns a timeline and a summary of jobs, misses and energy. |
-| `simulate(plan, duration, cycles_of, visit)` | The same, but passes each span to `visit` and keeps none. |
-| `run_with_requests(plan, requests, …)`, `simulate_with_requests(plan, requests, …)` | The same two, with switches of plan. |
-| `Scheduler.new(plan)` | Returns a scheduler for a real device. |
-| `scheduler.next(now)` | Says whether to run a job, stall or sleep, at what speed and until when. |
-| `scheduler.finish(used)` | Reports that the running job has ended, and reclaims its unused cycles. |
-| `scheduler.request(now, plan)` | Asks to switch plans, and returns the new plan's number. |
-| `scheduler.plan_number`, `scheduler.is_pending()` | Say which plan is in force, and whether a request is waiting. |
+For a long run, `simulate(plan, duration, cycles_of, visit)` passes each span to `visit` and keeps none. For a larger example, `stet run demo/main.stet` runs the *demo*, a podcast player with a pause and a lighter mode.
 
-Time is in ticks of your choice, a speed is a whole number of cycles per tick, and power is energy per tick. A task releases a job at its `offset` and once in each period after that, and a job is due at the next release.
+## How it chooses a speed
+A speed is *skipped* if finishing faster and sleeping would cost no more. That's so in either of these cases:
+- Its *cost per cycle*, which is (its power − sleep power) / its rate, is no less than that of a faster speed.
+- There are tasks, and their declared jobs cost no less there than at a faster speed that isn't skipped. That cost is (its power − sleep power) × the sum, over the tasks, of a job's whole ticks / its period. It's rounded if the periods' least common multiple is above 2^62, as NOTES.md says.
+
+A plan's *steady speed* is the slowest speed that isn't skipped and that its tasks fit in. It's the last of `plan.speeds()`, so nothing runs faster under that plan.
+
+From a job's release, its task *reserves* its whole budget per period. Once the job has ended, the task reserves only the cycles that it used, and the rest are *reclaimed*. A stall can't be interrupted, so a job that's released during one reserves its cycles at the end, which may start another stall.
+
+Two *allowances* are always reserved too, for the time that can be lost. They're counted in cycles at the steady speed.
+- In each of a task's periods, it allows for two stalls, and one cycle less than a tick.
+- In each length of the shortest period, it allows for one stall for every task but one.
+
+A plan has *room* if its budgets and both allowances fit at its steady speed. If it has no room, or the allowances would keep every job that fast, the plan is *steady*, as `plan.is_steady()` tells you. It stays at that speed, and never stalls or reclaims. Any other plan has every speed up to that one that isn't skipped.
+
+The *demand* is all that's reserved, and it calls for the slowest of the plan's speeds that covers it. The scheduler always speeds up when the demand calls for that, but slowing down has to pay for itself. It adds up the budgets of the tasks that have an unfinished job, counting each task once however much has been executed, and slows down only if
+
+    that sum × the fall in cost per cycle > 2 × stall ticks × (stall power − sleep power)
+
+Otherwise it judges afresh after the next release or end of a job.
+
+## Letting a new speed settle
+Bursts of changes can make a voltage regulator audible. To space them out, give the processor `hold_ticks`, from the default of 0 up to 2^32. Admission and a plan's speeds don't depend on them.
+
+```stet
+quiet = Processor { ..chip, hold_ticks: 500 }
+plan = Plan.admit(quiet, tasks)
+```
+
+Each change of speed then starts a *hold*, which lasts that many ticks from the end of its stall. After a stall over 100–110, a hold of 100 lets the next change begin at 210. There is no hold on the speed that the processor starts at.
+
+- A slowdown is *put off* during a hold. The speed still rises if the demand calls for that, since waiting could miss a deadline.
+- If hold ticks aren't 0, a slowdown is also put off when a task's next release would come before the end of the hold that it would start. A release just at that end doesn't count.
+- A slowdown stays put off until the next release or end of a job, so the end of a hold changes nothing by itself.
 
 ## On a device
-Set the processor to `scheduler.speed`, start the clock at 0, and follow the steps. Here `device` is your own code.
+A `Scheduler` makes the decisions for a real device. Its `next` returns a *step*, which says whether to run a job, stall or sleep, at what speed and until when. Its `finish` takes the cycles that the running job used. Start the clock at 0, and follow the steps. Here `device` is your own code.
 
 ```stet
 var scheduler = Scheduler.new(plan)
@@ -67,10 +95,8 @@ while device.is_on() {
 
 A job that ends inside a tick keeps the rest of that tick. Going back in time, or calling `finish` with no job running, panics. If no task has a release to come, the step's `until` is `Int.max_value()`, which is past the last tick.
 
-**Decisions, preemptions and waking up are taken to cost nothing,** so you have to pay for them. If they take up to d ticks each time round that loop, and there are n tasks, add (2n + 2) × d ticks' worth of cycles at full speed to each task's `cycles`. Add the same to each `used`, or `finish` gives them back. That covers a decision at the job's release and at its end, one at a release by each other task, and one after the stall that each of those may cause. It doesn't cover asking before `until`, or making requests, which "Switching plans" has advice for.
-
 ## Switching plans
-Admit a plan for each mode, and give a task the same `id` in each plan that it belongs to. No two tasks in a plan may share one. Then make a request in the device's loop, just before it asks for a step. Whatever changes the mode should also end `wait_until` and `run_until` early, since a switch can only happen in a call of `next`.
+A device can *switch* from one plan to another while it runs. Admit a plan for each mode, and give a task the same `id` in each plan that it belongs to. Admission fails with `DuplicateId` if two tasks in a plan share one. To ask for a switch, make a *request* just before asking for a step. Whatever changes the mode should also end `wait_until` and `run_until` early, since a switch can only happen in a call of `next`.
 
 ```stet
 decode = Task { period: 1000, cycles: 50_000, id: 1 }
@@ -100,75 +126,35 @@ while device.is_on() {
 }
 ```
 
-The first plan is number 0, and accepted requests are numbered from 1. A job has its task's `id`, and its `plan`'s number. Its `task` is a position in that plan's list, so tell tasks apart by `id`. A request fails with `DifferentProcessor`, and changes nothing, unless its plan's processor has the same full speed, sleep power, stall ticks, stall power and hold ticks.
+A request fails with `DifferentProcessor`, and changes nothing, unless its plan's processor has the same full speed, sleep power, stall ticks, stall power and hold ticks. An accepted request replaces any request that's waiting, and returns its plan's number, counting from 1. The first plan is number 0, and `scheduler.plan_number` is the one in force. A job has its `plan`'s number, and its `task` is a position in that plan's list, so tell tasks apart by the job's `id`.
 
-- A task *continues* if the requested plan has its id. It releases its next job when it would have anyway, and its job numbers go on. From the switch, its jobs have the new period and cycles. The new offset is ignored.
-- Every other task *leaves*. It releases no job after the request's tick, and its earlier jobs run as ever. It stays gone even if a later request replaces this one, so a later plan with its id has it join afresh.
+- A task *continues* if the requested plan has its id. It keeps its *beat*: it releases its next job when it would have anyway, and its job numbers go on. From the switch's tick on, its jobs belong to the new plan, and have the new period and budget. The new offset is ignored.
+- Every other task *leaves*. It releases no job after the request's tick, and its earlier jobs run as ever. It stays gone even if the request is replaced, so a later plan with its id starts it afresh.
 - The plan's other tasks *join*. Each releases job 0 at the switch's tick, plus the stall if there was one, plus its offset.
 
-At the switch, the processor stalls into the new plan's steady speed, whether or not that pays, unless it's already there. From then on, all the rules below apply to the new plan. Until its next release, each task reserves only its allowance.
+At the switch, the processor stalls into the new plan's steady speed, whether or not that pays, unless it's already there. Until its next release, each task reserves only its allowance. A switch doesn't wait for a hold or look ahead to the next release, and if it keeps the speed, the old hold goes on. A task that has left or is yet to join never puts a slowdown off.
 
-A tick is *clear* if no stall is going on, every job from before it has finished, and no leaving task releases a job at it. That's judged before the tick's own jobs are released, and any that already have been, such as those of tick 0, must finish first. From the request's tick on, the switch happens at the first clear tick, if either of these is so:
-- The switch has no stall, or one of no ticks.
-- The new plan has *room*: its declared jobs and both allowances (see "How it chooses a speed") fit at its steady speed. A steady plan may have room too.
+A tick is *clear* if no stall is going on, every job from before it has finished, and no leaving task releases a job at it. That's judged before the tick's own jobs are released, and any that already have been, such as those of tick 0, must finish first. The switch happens at the first clear tick from the request's on, if it takes no time or the new plan has room, steady or not. Otherwise it waits for a *gap*, which is a clear tick from which its stall would end no later than every continuing task's next release.
 
-A continuing task's job that's released at the switch's tick, or during its stall, belongs to the new plan and keeps its beat. As in any stall, it reserves its cycles when the stall ends.
+To simulate switches, pass a list of `Request { tick, plan }` after the plan to `run_with_requests` or `simulate_with_requests`. Each is made before its tick's decisions. Both calls fail with `BadRequest` before anything runs, if the ticks don't rise strictly or a request would be refused. Their `summary` covers the whole run, and a job that was never released isn't a miss. Their `switch_ticks` has the tick at which each request took effect, or none if it didn't.
 
-**Otherwise the switch waits for a gap, and if none comes, the request stays pending.** A gap is a clear tick from which the switch's stall would end no later than every continuing task's next release. Meanwhile the tasks that were told to leave stay gone. If a continuing task takes 991 of every 1,000 ticks, a plan that needs a stall of 10 and has no room is held up for good. So watch `is_pending()`, or simulate your modes first.
+## Paying for the scheduler's own time
+The package takes its own calls, preemptions and waking up to cost nothing, so on a device you have to pay for them. Add the ticks below, as cycles at full speed, to each task's `cycles` in every plan. Add the same to each `used`, by the job's own plan, or `finish` gives them back.
 
-**Requests and switches are taken to cost nothing,** so you have to pay for them too. `request` allocates, and passes over both plans' tasks. The decision that switches passes over the new tasks, and frees the old plan's memory. Say that a call of `request` takes up to r ticks, that those calls begin at least g ticks apart, and that a switch adds up to s ticks to the d of its decision. Then on top of what pays for decisions, add
+**For decisions, add (2n + 2) × d ticks,** if there are n tasks and those costs come to at most d ticks each time round the loop. That covers a decision at the job's release and at its end, one at a release by each other task, and one after the stall that each of those may cause. It doesn't cover asking before `until`.
 
-    (⌈the task's period / g⌉ + 1) × (r + d) + s + d
-
-ticks' worth of cycles at full speed to each task's `cycles`, in every plan. Add the same to each `used`, by the period in the job's own plan. That covers each request that can begin in a job's period, one that's already under way, and the extra time round the loop that each causes. It also covers one switch and the decision after its stall, since no other switch can come until the job has finished. A refused request counts too, and a press that comes too soon has to wait.
+**For requests and switches, also add (⌈the task's period / g⌉ + 1) × (r + d) + s + d ticks.** Here a call of `request` takes up to r ticks, and a switch adds up to s ticks to its decision. The calls have to begin at least g ticks apart, refused ones included, so a press that comes too soon has to wait. That covers each request that can begin in a job's period, one that's already under way, and the extra time round the loop that each causes. It also covers one switch and the decision after its stall, since no other can come until the job has finished.
 
 For example, with r = 150, g = 1000, and s and d too small to count, a task with a period of 1000 adds 300 ticks. At a full speed of 100, its 45,000 cycles become 75,000.
 
-To simulate it, pass a list of `Request { tick, plan }` to `run_with_requests` or `simulate_with_requests`. Each is made before its tick's decisions. They fail with `BadRequest` before anything runs, if the ticks don't rise strictly or a request would be refused. The timeline and the summary cover the whole run, and a job that was never released isn't a miss. Each result has a `summary` and `switch_ticks`, which is the tick at which each request took effect, or none if it didn't.
+## Limits
+**A late wake-up, like an overrun, gets no extra speed.** Any task may then be late, and a set that fills its steady speed never catches up. If a task needs all of every period at that speed, and the device first asks for a step at tick 1, every job ends one tick late.
 
-## Letting a new speed settle
-Bursts of changes can make a voltage regulator audible. To space them out, give the processor `hold_ticks`, from 0 to 2^32. They're 0 unless you give them.
+**A task that's alone gains nothing from finishing early,** since the saving comes from the jobs that run after a short one.
 
-```stet
-quiet = Processor { ..chip, hold_ticks: 500 }
-plan = Plan.admit(quiet, tasks)
-```
+**Adding a speed to the chip can make a plan steady, and dearer when jobs are far below budget.** The new speed may become the steady speed, and have no room. In tests/limits.tests, adding a speed of 75 between 50 and 100 raises a run's energy by 71%.
 
-Each change of speed then starts a *hold*, which lasts that many ticks from the end of its stall. After a stall over 100–110, a hold of 100 lets the next change begin at 210. The speed at tick 0 starts no hold. It works the same on a device and in every simulation, and admission and a plan's speeds don't depend on it.
-
-- During a hold, the speed isn't lowered. Jobs run, the processor sleeps, and cycles are reserved and given back as ever.
-- If hold ticks aren't 0, it isn't lowered either when any task's next release would come before the end of the hold that the change would start. That's now, plus the stall ticks, plus the hold ticks. A release just at that end doesn't count, nor does one by a task that has left or is yet to join.
-- The end of a hold changes nothing by itself. A slowdown that was put off, for either reason, is judged afresh after the next release or end of a job.
-- A switch of plans doesn't wait for a hold, or look ahead to the next release. If it changes the speed, it starts a new hold. Otherwise the old one goes on.
-
-**The speed still rises during a hold if a release reserves more than it covers,** since waiting could miss a deadline. That starts a new hold. So a hold doesn't promise a gap between every two changes: a rise can come soon after another rise, or after a switch. Simulate your tasks to see how often it gives way.
-
-**A hold as long as the shortest period can stop all slowing down,** since a release is then always too near. With one of 24 ms, the demo's first minute would stay at full speed.
-
-A hold costs energy, since a job may run faster than what's reserved calls for. With one of 5 ms, the demo's first minute would have 3,145 changes instead of 3,957, and none within 5 ms of the last instead of 937. It would use 602 mJ instead of 561.
-
-## How it chooses a speed
-A speed is *skipped* if finishing faster and sleeping would cost no more. There are two tests:
-- Its cost per cycle, which is (its power − sleep power) / its rate, is no less than that of a faster speed.
-- The declared jobs cost no less there than at a faster speed that isn't skipped. That cost is (its power − sleep power) × the sum, over the tasks, of a job's whole ticks / its period. This test is left out if there are no tasks, and rounds as admission does if the periods' least common multiple is above 2^62.
-
-A plan's *steady speed* is the slowest speed that isn't skipped and that the set fits in. It's the last of `plan.speeds()`, so nothing runs faster under that plan.
-
-Each task reserves its declared cycles per period from a job's release, and only the cycles that the job used once it has ended. The demand calls for the slowest of the plan's speeds that covers the total. So the saving comes from the jobs that run after a short one, and a task that's alone gains nothing from finishing early.
-
-Two allowances are always reserved too, counted in cycles at the steady speed:
-- In each of a task's periods, two stalls, and one cycle less than a tick.
-- In each length of the shortest period, one stall for every task but one.
-
-If the allowances don't fit at the steady speed, or would keep every job that fast, the plan is *steady*. It stays at that speed, and never stalls or reclaims. Otherwise it has every speed up to that one that isn't skipped.
-
-**Slowing down has to pay for itself.** Add up the declared cycles of every task that has a released, unfinished job, counting each task once, however much has been executed. When the demand calls for a slower speed, the scheduler changes to it only if no hold puts that off, and only if
-
-    that sum × the fall in cost per cycle > 2 × stall ticks × (stall power − sleep power)
-
-Otherwise it stays where it is, and judges afresh after the next release or end of a job. It always speeds up when the demand calls for that, even during a hold.
-
-**Jobs far below their budgets can still lose energy to stalls,** since the saving is judged by what they declared. If the first example's chip stalled at its full power, and jobs needed 1% of their budgets, a run would use 146% of the energy of full speed. So simulate your own tasks first. To keep a set at its steady speed, admit it again without the slower speeds. Its runs are still compared with full speed.
+**Jobs far below their budgets can lose energy to stalls,** since the saving is judged by what they declared. If the first example's chip stalled at its full power, and jobs needed 1% of their budgets, a run would use 146% of the energy of full speed. So simulate your own tasks first. To keep a set at its steady speed, admit it again without the slower speeds. Its runs are still compared with full speed.
 
 ```stet
 steady = plan.speeds()[plan.speeds().size - 1]
@@ -176,81 +162,62 @@ speeds = chip.speeds.filter(speed => speed.rate >= steady.rate)
 steady_plan = Plan.admit(Processor { ..chip, speeds }, tasks)
 ```
 
-**Why no deadline is missed.** Suppose that a job is the first to miss. Take the longest interval that ends at its deadline, and throughout which some job that's due by then is waiting or running. The processor spends it on stalls and on m jobs, whose periods all lie inside it. Each stall after the first follows a release or the end of a job. There are m releases and at most m - 1 ends for those jobs, and for n tasks, at most n - 1 releases of jobs that are due later. That makes at most 2m + n - 1 stalls, which the allowances cover, since the interval is no shorter than the shortest period. Each job also had its own cycles and its last tick reserved over its period, and the speed never fell below the total. So every job was supplied with all its cycles, and none missed. core/ledger.stet has the form of this argument that the prover checks. A task that leaves keeps what it reserved until the switch, and no job is left over at a switch, so the argument starts afresh for each plan. The switch's stall only delays a release if the new plan has room, and is then the interval's first stall. A hold only keeps the speed higher, and its end causes no stall.
+**If a switch needs a gap and none comes, the request waits for good,** and the tasks that were told to leave stay gone. That happens if the stall is 10 ticks and a continuing task takes 991 of every 1,000. So watch `scheduler.is_pending()`, or simulate your modes first.
 
-## What's proved, and what's tested
-The proofs say what's true when a call returns.
+**A hold doesn't keep every two changes apart.** A rise can come soon after another rise, or after a switch. Simulate your tasks to see how often.
 
-Proved of a simulated run, with or without requests (core/simulation.stet):
-- **An admitted set misses no deadline,** if no job needs more than its task declared. That includes stalls, any hold, and any requests. No job runs past its deadline, every job that has started and is due by the end has had all its cycles, and the summary counts no miss.
-- With no requests and no overrun, no job is left out: each one that's due by the end has started.
-- The summary's `overruns` is 0 just if `cycles_of` never answered with more than a task declared.
-- **A job that has started gets exactly the cycles that it needs,** even after an overrun, or if its task leaves. None gets more. Only a task's last job in the run, under the last plan that ran any, can be unfinished.
-- The timeline has no gap or overlap, and uses only the plans' speeds. A job runs at one of its own plan's speeds, never before its release, and executes no more cycles than that speed supplies.
-- The summary's `energy` is that of the timeline.
-- The simulated processor runs at the speed that the scheduler chose, and stalls for the declared time at each change. That the timeline still shows this, once its steps are joined into spans, is only tested.
+**A hold costs energy,** since a job may run faster than the demand calls for. With one of 5 ms, the demo's first minute would use 602 mJ instead of 561. It would have 3,145 changes instead of 3,957, and none within 5 ms of the last instead of 937. A hold as long as the shortest period can stop all slowing down, as one of 24 ms would in that minute.
 
-Those are for `run` and `run_with_requests`. Less is proved of `simulate` and `simulate_with_requests`: if no job overruns, they count no miss, and no span that they pass on is late.
+NOTES.md has the ranges of the numbers, and the rules for ties and other rare cases.
 
-Proved of the scheduler, however you drive it (core/scheduler.stet, core/switching.stet and core/governor.stet):
-- **The speed always covers the reserved demand,** and is one of the speeds of the plan in force. A job that's released during a stall reserves its cycles when the stall ends.
-- A job runs at the slowest of the plan's speeds that covers the demand, unless slowing down to that wouldn't pay, or a hold has put it off.
-- **The speed is never lowered unless the waiting jobs, as declared, would save more than two stalls cost,** or a switch goes to the new steady speed. The comparison is exact.
-- An unfinished job has all its declared cycles reserved. After `finish(used)`, its task keeps just `used` and the job's allowance, and never more than it had. If its next job is already waiting, it gives nothing back.
-- Apart from a switch, a task's reservation changes only when it releases or finishes a job. The running totals never drift.
-- The job that runs is the waiting one with the earliest deadline, and the processor never sleeps while a job is waiting.
-- Every change of speed is a stall of the declared length. Until it ends, `next` answers with that same stall.
-- Once a job is running, the speed stays as it is until that job ends or another is released, however often you ask, and even if a hold ends.
-- `next` always ends. It and `finish` never allocate, even in a switch. That's checked for this project's native build.
+## What's proved
+Each proof says what's true when a call returns.
 
-Of holds:
-- Each change of speed starts a hold of the declared length, from the end of its stall. Nothing else starts or ends one.
-- **During a hold, the rate changes only for a switch, or to rise because it no longer covers the demand.**
-- **With hold ticks, only a switch lowers the speed when a release would come before the end of the new hold.**
-- A slowdown is only put off for that reason or during a hold, and only until the next release or end of a job. With no hold ticks, none is put off.
+These are proved of `run` and `run_with_requests`, in core/simulation.stet:
+- **If no job overruns, no deadline is missed,** whatever the stalls, holds and requests. With no requests, no job that's due is left out either.
+- **A job that has started gets exactly the cycles that it needs,** even after an overrun, or if its task leaves. Only a task's last job, under the last plan that ran any, can be unfinished.
+- The timeline covers each tick once, and uses only the plans' speeds. A job runs at one of its own plan's, never before its release, and no faster than that speed allows.
+- The summary's energy is the timeline's, and it counts no overrun just if there was none.
 
-Of requests and switches:
-- A request is refused just if its processor has a different full speed, sleep power, stall ticks, stall power or hold ticks. A refused request changes nothing.
-- A request tells just the tasks whose ids it lacks to leave, and they release no job after its tick.
-- **A switch waits until every released job has finished.** It goes to the plan that was requested last. Its stall only delays a release if that plan has reserved time for stalls.
-- **A call of `next` at a clear tick always switches** if the switch takes no time, the new plan has reserved time for stalls, or there's a gap. No other call does. That doesn't promise that such a tick ever comes.
-- The processor only sleeps with a request pending if the switch's stall would delay a continuing task's release.
-- **A continuing task keeps its beat.** Its first job under the new plan is released at the deadline of the one before, and has the next number.
-- A joining task starts with job 0, at its offset after the switch and any stall. Until its first release under the new plan, each task reserves only its allowance.
+Of `simulate` and `simulate_with_requests`, it's proved that if no job overruns, they count no miss and pass on no late span.
 
-Proved of admission (core/plan.stet):
-- **Every speed of a plan is one that its processor has,** at the same power. That goes for any plan, however it was made.
+These are proved of each call of a scheduler, however you drive it. core/rules.stet spells out the rules of `next`.
+- **The speed always covers the demand,** and is one of those of the plan in force.
+- An unfinished job has its whole budget reserved. `finish` reclaims what it didn't use, unless the task's next job is already waiting. Apart from releases and switches, nothing else changes the demand.
+- The waiting job with the earliest deadline runs, and the processor never sleeps while one is waiting.
+- A job runs at the speed that the demand calls for, unless slowing down wouldn't pay or has been put off. Only a switch lowers the speed when that wouldn't pay.
+- Each change of speed is a stall of the declared length, however often you ask. A running job's speed stays as it is until that job ends or another is released.
+- Holds start, put slowdowns off and give way as described above, and nothing else puts a slowdown off.
+- Requests are refused, and tasks continue, leave and join, as described above.
+- A call of `next` switches just if its tick is clear, and the switch takes no time, has a gap, or is to a plan that has reserved time for stalls. That doesn't promise that such a tick comes.
+- `next` always ends. In this project's native build, it and `finish` never allocate.
+
+These are proved of admission, in core/plan.stet:
+- Every speed of a plan is one of its processor's, and none is skipped for its cost per cycle.
 - It fails with `DuplicateId` just if two tasks share an id.
-- A plan has no speed at which finishing faster and sleeping would cost less per cycle.
+- If the periods' least common multiple is at most 2^62, a set with no repeated id is admitted if its jobs' whole ticks fit at full speed. Its plan has no speed that's skipped or above its steady speed, and unless it's steady, it has all the others. If it has room, it reserves time for stalls.
 
-Also proved of admission, if the periods' least common multiple is at most 2^62:
-- A set with no repeated id is admitted if its jobs, each rounded up to whole ticks, fit at full speed.
-- **A plan has no speed above its steady speed,** and none that's skipped. Unless it's steady, it has every slower speed that isn't skipped.
-- **A plan that has room reserves time for stalls,** even if it's steady, so a switch to it needs no gap.
-- If there are tasks, their declared jobs and the sleep between them cost less at each of a plan's speeds than at any faster speed that isn't skipped, such as full speed.
+The deadline proof is of the real scheduler on a simulated processor, which takes the chosen speed and stalls for the declared time. core/ledger.stet gives the argument. Your device has the promise only if it behaves the same way: it asks for its next step by `until`, reports each job's end and its true cycles at once, and loses no time but the declared stalls.
 
-Where the proofs stop:
-- The deadline proof is of the real scheduler on a simulated processor (core/device.stet). Your device has the promise only if it behaves the same way: it asks for its next step by `until`, reports each job's end and its true cycles at once, and loses no time but the declared stalls. That the advice above makes up for the time that decisions, requests and switches take is only tested.
-- The rules about a run are proved for the closures that this project passes. For a call with your own closure, you can claim that nothing is late if `summary.overruns` is 0, as slow/importers.sh does. The prover can't tell from your closure that it will be 0.
+The rules about a run are proved for the closures that this project passes. With your own closure, you can claim that nothing is late if `summary.overruns` is 0, as slow/importers.sh does. The prover can't tell from your closure that it will be 0.
 
-Only tested, mostly against a plain model that takes one tick at a time:
-- That a whole timeline keeps its holds, gives each slowdown its whole hold unless there's a switch, and, with requests, has every job on its beat and leaves none out. Those rules are proved only for each call of the scheduler.
-- That the steps ask for a call at the first clear tick, and that a plan with no room waits for a gap.
-- That asking for a step more often changes nothing, beyond what's proved above of a stall and a running job.
-- Which sets are steady, and so that any set reclaims at all. Also admission with larger common multiples, and that no more is reserved than the rules above call for.
-- That admission and a plan's speeds don't depend on the hold.
-- That if every task starts at tick 0 and every job needs all its declared cycles, a run with no requests stays at the steady speed, and over a common multiple of the periods costs no more than full speed.
-- That the two loops above set the speed once for each change, however often the device is woken.
-- The way to keep a set at its steady speed, the words of a refusal, and which id or request it names.
-- That a simulation checks its requests first, makes each at its tick, and reports the right `switch_ticks`. Also that a sleep or a stall in the timeline has a speed of the plan in force.
-- That `simulate` passes on every span, and that its energy adds up.
-- Which of two jobs with the same deadline runs. Also that `cycles_of` is asked only once for each job, and that its answer reaches the simulation unchanged.
-- `full_speed_energy`, the counts of finished jobs and changes of speed, and the counts of overruns and misses once a job has overrun.
-- That calls other than `next` end, that valid input never makes a call panic, and that the functions in slowdown.stet pass their arguments on to the proved ones. Indexes and sums that aren't proved safe are checked at run time.
+## What's only tested
+The rest is only tested, mostly against tests/model.tests, a plain model that takes one tick at a time. The tests check these things:
+- This page's advice works. That covers the two loops, paying for the scheduler's time, and keeping a set at its steady speed.
+- Admission makes the right sets steady, so that the others do reclaim. It reserves no more than is described here, ignores the hold, rounds safely above 2^62, and gives the right words and id in a refusal.
+- A whole timeline shows each stall, respects each hold, and sleeps and stalls at speeds of the plan in force. With requests, it has every job on its beat and leaves none out.
+- A simulation checks its requests first, names the bad one, makes each at its tick, and reports the right `switch_ticks`. The steps ask for a call at the first clear tick, and a plan with no room waits for a gap.
+- The summary's other figures are right, such as `full_speed_energy` and its counts once a job has overrun. `simulate` passes on every span, and its energy adds up.
+- Asking for a step more often changes nothing at all, and a tie between deadlines goes as NOTES.md says.
+- If every task starts at tick 0 and every job needs its whole budget, a run with no requests stays at the steady speed. Over a common multiple of the periods, it costs no more than full speed.
+- `cycles_of` is asked once for each job, and its answer is used unchanged. The functions in slowdown.stet pass their arguments on to the proved ones.
+- Calls other than `next` end, and valid input never makes a call panic. Indexes and sums that aren't proved safe are checked at run time.
 
-Tests also check deadlines, cycles and that the speed covers the demand on the fullest sets that are admitted, and on patterns that cause the most stalls. They check deadlines and cycles on a set of 100,000 tasks. They try deadlines, beats and cycles across switches between such sets too. They do all of that with and without a hold.
+Tests also try deadlines, cycles and beats on the fullest sets, on the patterns that stall most and on 100,000 tasks, with and without holds and switches.
 
-An importer proves the claims again, without proofs/found/. test/importer.sh checks that the first example can be released that way. After a change to core/, also run slow/importers.sh, which tries other importers.
+## How fast it is
+A release or the end of a job takes O(log tasks) steps, and choosing a speed takes no division. However late `next` is called, a task's overdue jobs are released in one go. On one core, bench/main.stet took about 55 ns a job with 4 tasks, 75 ns with 1,000, and 700 ns with a million, which need 360 MB.
 
-## Speed
-A release or the end of a job takes O(log tasks) steps, and choosing a speed takes no division. However late `next` is called, all of a task's overdue jobs are released in one go. Only a request and the decision that switches pass over the tasks, in O(tasks × log tasks) steps. With 1,000 tasks they took 76 µs and 10 µs, and with a million, 230 ms and 30 ms. bench/main.stet simulates ten million jobs. On one core, a job took about 55 ns with 4 tasks, 75 ns with 1,000, and 700 ns with a million, which need 360 MB.
+Only a request and the decision that switches pass over the tasks, in O(tasks × log tasks) steps. The request allocates, and the switch frees the old plan's memory. With 1,000 tasks they took 76 µs and 10 µs, and with a million, 230 ms and 30 ms.
+
+Your program's first `stet release` proves the package's claims again, which takes up to about a minute. test/importer.sh checks that the first example can be released that way. After a change to core/, also run slow/importers.sh, which tries other programs.

@@ -1,9 +1,25 @@
 // Shows why no deadline is missed. Nothing here is built: it's an account of a schedule that only
 // proofs keep, with one function for each thing that can happen.
 //
-// Pick any tick as a horizon. While a job that's due by then is unfinished, the work and the stalls
-// that are still to come before the horizon fit in what's reserved for them. Nothing that happens
-// can spoil that, and it couldn't be true of a job that was unfinished at its deadline.
+// Here's the idea. Suppose that a job is the first to miss. Take the longest interval that ends at
+// its deadline, and throughout which some job that's due by then is waiting or running. The
+// processor spends it on stalls and on m jobs, whose periods all lie inside it. Each stall after
+// the first follows a release or the end of a job. There are m releases and at most m - 1 ends for
+// those jobs, and for n tasks, at most n - 1 releases of jobs that are due later. That makes at
+// most 2m + n - 1 stalls, which the allowances cover, since the interval is no shorter than the
+// shortest period. Each job also had its own cycles and its last tick reserved over its period, and
+// the speed never fell below the total. So every job was supplied with all its cycles, and none
+// missed.
+//
+// A task that leaves keeps what it reserved until the switch, and no job is left over at a switch,
+// so the argument starts afresh for each plan. The switch's stall only delays a release if the new
+// plan has room, and is then the interval's first stall. A hold only keeps the speed higher, and
+// its end causes no stall.
+//
+// The prover checks it in another form. Pick any tick as a horizon. While a job that's due by then
+// is unfinished, the work and the stalls that are still to come before the horizon fit in what's
+// reserved for them. Nothing that happens can spoil that, and it couldn't be true of a job that was
+// unfinished at its deadline.
 //
 // Amounts are in the governor's unit, which is 1/scale of a cycle.
 

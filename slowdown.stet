@@ -3,13 +3,13 @@
 
 pub module
 
+import ./core/device
+import ./core/governor
 import ./core/plan
 import ./core/processor
-import ./core/report
 import ./core/request
 import ./core/scheduler
 import ./core/simulation
-import ./core/task
 
 pub type Tick = processor.Tick
 pub type Rate = processor.Rate
@@ -19,9 +19,9 @@ pub type HoldTicks = processor.HoldTicks
 pub type Speed = processor.Speed
 pub type Processor = processor.Processor
 
-pub type Period = task.Period
-pub type Cycles = task.Cycles
-pub type Task = task.Task
+pub type Period = governor.Period
+pub type Cycles = governor.Cycles
+pub type Task = governor.Task
 
 pub type Plan = plan.Plan
 pub type Overloaded = plan.Overloaded
@@ -38,8 +38,8 @@ pub type BadRequest = request.BadRequest
 
 pub type Run = simulation.Run
 pub type Outcome = simulation.Outcome
-pub type Span = report.Span
-pub type Summary = report.Summary
+pub type Span = device.Span
+pub type Summary = device.Summary
 
 // Simulates the ticks from 0 up to `duration`, and keeps the timeline. `cycles_of` is asked once
 // for each job, as it first runs, how many cycles it really needs.

@@ -1,15 +1,13 @@
 // A simulated processor, which follows a scheduler's steps as a real one would.
 
-import ./governor { Account, Governor }
+import ./governor { Account, Cycles, Governor }
 import ./ledger { Ledger, Share, Terms }
 import ./plan { Plan }
 import ./processor { Power, Processor, Rate, Speed, Tick, top_rate }
-import ./report { Span, Summary, cycles_for, is_job_of, is_released_by, some_plan_has }
 import ./request { Request, plan_numbered }
 import ./scheduler { Action, Job, Progress, Scheduler, Step }
-import ./task { Cycles }
 
-part proofs/device
+part report, proofs/device
 
 pub type Device {
   pub readonly plan: read Plan,  // The first.

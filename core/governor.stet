@@ -4,12 +4,9 @@
 // only what the job used once it has finished. Demand is counted in units of 1/scale cycles per
 // tick, so a decision takes no division, and what's added is later subtracted exactly.
 
-import ./processor { Processor, Speed, StallTicks, is_slowest_first, top_rate }
-import ./task { Cycles, Task }
-import ./workload {
-  Scale, busy_ticks, cycles_over, first_tasks_fit, fits_at, has_room_at, one_more_task, repeats_in,
-  scale_for, standing_demand, steady_task_demand,
-}
+import ./processor { Processor, Rate, Speed, StallTicks, Tick, is_slowest_first, top_rate }
+
+part task, workload, proofs/workload
 
 type Reservation = Int where 0 <= it <= 1 << 58
 

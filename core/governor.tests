@@ -1,6 +1,3 @@
-import ./processor { Rate }
-import ./task { Period }
-
 fn speeds_of(rates: [Rate]) -> List<Speed> { rates.map(rate => Speed { rate, power: 0 }) }
 
 fn fits(rates: [Rate], stall_ticks: StallTicks, tasks: [(Period, Cycles)]) -> Bool {

@@ -1,9 +1,9 @@
 // Decides whether a set of tasks can meet every deadline, and which speeds it may use.
 
-import ./governor { Governor }
+import ./governor {
+  Governor, Scale, Task, busy_ticks, declared_ticks, fits_at, has_room_at, repeats_in, scale_for,
+}
 import ./processor { Processor, Speed, is_slowest_first, top_rate }
-import ./task { Task }
-import ./workload { Scale, busy_ticks, declared_ticks, fits_at, has_room_at, repeats_in, scale_for }
 
 part proofs/plan
 

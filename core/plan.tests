@@ -1,6 +1,6 @@
 import ../tests/chips { chip_with }
+import ./governor { Cycles, Period }
 import ./processor { Rate, StallTicks }
-import ./task { Cycles, Period }
 
 fn rates_for(stall_ticks: StallTicks, tasks: [(Period, Cycles)]) -> List<Int> {
   processor = Processor {

@@ -1,10 +1,8 @@
 // What a simulation tells its caller: the spans of its timeline, and a summary.
+//
+// Like task.stet, this is a part so that an importer's saved types keep their module.
 
-import ./plan { Plan }
-import ./processor { Processor, Speed, Tick }
-import ./request { Request, plan_numbered }
-import ./scheduler { Action, Job, Scheduler }
-import ./task { Cycles }
+part of device
 
 // What the processor did from `start` up to `end`. It's never empty.
 pub data Span {
@@ -41,7 +39,7 @@ pub spec fn Span.is_possible(self, plan: Plan, requests: [Request]) -> Bool {
 }
 
 // It has the scheduler's speed, and is a stall for just as long as the scheduler is stalled.
-internal spec fn Span.is_true_to(self, scheduler: Scheduler) -> Bool {
+spec fn Span.is_true_to(self, scheduler: Scheduler) -> Bool {
   opaque
 
   @speed == scheduler.speed
@@ -72,13 +70,13 @@ pub spec fn cycles_for(job: Job, span: Span?) -> Int {
   if span is some(each) and each.action == :run(job) { each.cycles } else { 0 }
 }
 
-pub spec fn some_plan_has(speed: Speed, plan: Plan, requests: [Request]) -> Bool {
+spec fn some_plan_has(speed: Speed, plan: Plan, requests: [Request]) -> Bool {
   opaque
 
   plan.speeds().has(speed) or requests.any(request => request.plan.speeds().has(speed))
 }
 
-pub spec fn is_released_by(plan: Plan, requests: [Request], job: Job, tick: Int) -> Bool {
+spec fn is_released_by(plan: Plan, requests: [Request], job: Job, tick: Int) -> Bool {
   opaque
 
   job.plan <= requests.size

@@ -1,10 +1,9 @@
 // Decides what the processor does next. It never reads a clock or runs a job, so the same code can
 // drive a device or a simulation.
 
-import ./governor { Governor }
+import ./governor { Cycles, Governor, Period, Task }
 import ./plan { Plan, has_distinct_ids }
 import ./processor { Processor, Speed, Tick }
-import ./task { Cycles, Period, Task }
 import ./tournament { Tournament, no_time }
 
 part rules, switching
@@ -223,38 +222,42 @@ pub fn Scheduler.next(edit self, now: Tick) -> Step {
 
   // A slowdown stays put off unless a job is released.
   if @releases.earliest().time <= now { @release_jobs() }
+  until = @releases.earliest().time
 
   // Slowing down just to sleep would gain nothing, and the next release might undo it.
-  until = @releases.earliest().time
-  job = @earliest_job() else return Step { action: :sleep, speed: @speed, until }
+  if not @has_job() { return Step { action: :sleep, speed: @speed, until } }
 
   needed = @governor.speed()
-  if needed.rate < @speed.rate { @put_off_slowdown_if_too_soon() }
-  if @should_change_to(needed) {
-    @speed = needed
-    (@stall_end, @hold_end) = stall_and_hold_ends(@processor, now)
-    return @stall_step()
+  if needed != @speed {
+    if needed.rate < @speed.rate { @put_off_slowdown_if_too_soon() }
+    if @should_change_to(needed) {
+      @speed = needed
+      (@stall_end, @hold_end) = stall_and_hold_ends(@processor, now)
+      return @stall_step()
+    }
   }
 
+  job = @earliest_job()
   @running = job
   Step { action: :run(job), speed: @speed, until }
 }
 
+fn Scheduler.has_job(self) -> Bool {
+  claim result == any progress in @progress { progress.has_job() }
+
+  @deadlines.earliest().time != no_time
+}
+
 // Returns the waiting job with the earliest deadline.
-fn Scheduler.earliest_job(self) -> Job? {
-  claim (result is none) == every progress in @progress { not progress.has_job() }
-  claim if result is some(job) {
-    job.task < @progress.size
-      and @progress[job.task].has_job()
-      and job.deadline == @progress[job.task].deadline()
-      and job.number == @progress[job.task].job_number()
-      and job.id == @governor.accounts[job.task].task.id
-      and job.plan == @plan_number
-      and every progress in @progress { job.deadline <= progress.deadline() }
-  }
+fn Scheduler.earliest_job(self) -> Job {
+  proved require @progress.any(progress => progress.has_job())
+  claim result.task < @progress.size and @progress[result.task].has_job()
+  claim result.deadline == @progress[result.task].deadline()
+  claim result.number == @progress[result.task].job_number()
+  claim result.id == @governor.accounts[result.task].task.id and result.plan == @plan_number
+  claim every progress in @progress { result.deadline <= progress.deadline() }
 
   due = @deadlines.earliest()
-  if due.time == no_time { return none }
   Job {
     task: due.task,
     number: @progress[due.task].first_job + @progress[due.task].finished,
@@ -293,11 +296,10 @@ fn Scheduler.is_release_near(self) -> Bool {
 // only if that hasn't been put off, and the waiting jobs would repay the stalls. The answer can
 // only change at a release or the end of a job, since no stall is reserved for any other time.
 fn Scheduler.should_change_to(self, needed: Speed) -> Bool {
-  if needed.rate < @speed.rate {
-    not @is_slowdown_put_off and @processor.pays_to_slow_down(@waiting_cycles, @speed, needed)
-  } else {
-    needed != @speed
-  }
+  proved require needed != @speed
+
+  needed.rate >= @speed.rate
+    or (not @is_slowdown_put_off and @processor.pays_to_slow_down(@waiting_cycles, @speed, needed))
 }
 
 // Reports that the job of the last step has finished, and how many cycles it took in all. Include

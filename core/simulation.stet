@@ -1,14 +1,14 @@
 // Runs a plan on a simulated processor, and reports its speeds and its energy.
 
 import ./device {
-  Device, ask, due_jobs_have_started, is_later, is_within_budget, unfinished_job_is_last,
+  Device, Span, Summary, ask, cycles_for, due_jobs_have_started, is_job_of, is_later,
+  is_within_budget, unfinished_job_is_last,
 }
+import ./governor { Cycles }
 import ./plan { Plan }
 import ./processor { Processor, Tick }
-import ./report { Span, Summary, cycles_for, is_job_of }
 import ./request { Request }
 import ./scheduler { Job }
-import ./task { Cycles }
 
 pub data Run {
   timeline: List<Span>,

@@ -1,6 +1,6 @@
 import ../tests/chips { chip, fast }
+import ./governor { Task }
 import ./processor { Speed }
-import ./task { Task }
 
 fn pair() -> Plan {
   Plan.admit(chip, [Task { period: 1000, cycles: 50_000 }, Task { period: 3000, cycles: 60_000 }])

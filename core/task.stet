@@ -1,6 +1,9 @@
 // Describes a periodic task.
+//
+// This is a part and not a module, because an importer that saves a Task has recorded its module,
+// and couldn't release without `stet accept` if that changed.
 
-import ./processor { Tick }
+part of governor
 
 pub type Period = Int where 1 <= it <= 1 << 48
 pub type Cycles = Int where 0 <= it <= 1 << 56

@@ -1,10 +1,7 @@
 // Works out how much of a processor a set of tasks needs, in whole numbers. Tasks with different
 // periods are added up over a common span of ticks, which is their scale.
 
-import ./processor { Rate, StallTicks }
-import ./task { Period, Task }
-
-part proofs/workload
+part of governor
 
 const max_scale = 1 << 62
 
@@ -44,7 +41,7 @@ pub fn declared_ticks(tasks: [Task], rate: Rate, scale: Scale) -> i128 {
 // A job can also be stalled once for each other task, by the release of a job that's due later.
 // That job pays too late to help, so there's room for these stalls in even the shortest period.
 // Returns their demand, or none if this rate can't cover it.
-pub fn standing_demand(tasks: [Task], rate: Rate, stall_ticks: StallTicks, scale: Scale) -> i128? {
+fn standing_demand(tasks: [Task], rate: Rate, stall_ticks: StallTicks, scale: Scale) -> i128? {
   claim if stall_ticks == 0 { result == 0 }
   claim if result is some(standing) {
     0 <= standing <= rate * scale and every task in tasks {
@@ -100,7 +97,7 @@ pub spec fn has_room_at(tasks: [Task], rate: Int, stall_ticks: Int) -> Bool {
   }
 }
 
-pub spec fn cycles_over(tasks: [Task], allowance: Int, span: Scale) -> Int {
+spec fn cycles_over(tasks: [Task], allowance: Int, span: Scale) -> Int {
   opaque
 
   tasks.sum(task => (task.cycles + allowance) * span.ceil_div(task.period))

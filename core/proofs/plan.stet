@@ -36,5 +36,5 @@ proof fn energy_is_in_proportion(
   claim declared_energy(processor, tasks, speed, span) * scale
     == declared_energy(processor, tasks, speed, scale) * span
 
-  workload.load_is_the_same(tasks, speed.rate, span, scale)
+  governor.load_is_the_same(tasks, speed.rate, span, scale)
 }

@@ -1,6 +1,6 @@
-// The arithmetic behind workload.stet's claims.
+// The arithmetic behind the claims of workload.stet and `Governor.new`.
 
-part of workload
+part of governor
 
 proof fn longer_periods_have_room(scale: Scale, shortest: Period, period: Period, cycles: Int) {
   require shortest <= period, cycles >= 0
@@ -8,7 +8,7 @@ proof fn longer_periods_have_room(scale: Scale, shortest: Period, period: Period
 }
 
 // Tasks that fit over one span fit over any other, and so do the first few of them.
-pub proof fn first_tasks_fit(tasks: [Task], rate: Rate, scale: Scale, count: Int) {
+proof fn first_tasks_fit(tasks: [Task], rate: Rate, scale: Scale, count: Int) {
   require fits_at(tasks, rate), repeats_in(tasks, scale), 0 <= count <= tasks.size
   claim busy_ticks(tasks[..count], rate, scale) <= scale
 
@@ -58,7 +58,7 @@ proof fn has_room_over(
   }
 }
 
-pub proof fn one_more_task(
+proof fn one_more_task(
   tasks: [Task],
   allowance: Int,
   scale: Scale,
@@ -90,7 +90,7 @@ proof fn cycles_are_in_proportion(tasks: [Task], allowance: Int, span: Scale, sc
   }
 }
 
-pub proof fn steady_task_demand(tasks: [Task], rate: Rate, scale: Scale, at: Int) {
+proof fn steady_task_demand(tasks: [Task], rate: Rate, scale: Scale, at: Int) {
   require 0 <= at < tasks.size, repeats_in(tasks, scale)
 
   spec task = tasks[at]
